@@ -1,0 +1,82 @@
+// A client for scenes. It's written from the protocol and shares no code with the server, so that a
+// slip in one doesn't hide the same slip in the other.
+import cursor { ByteOrder }
+import server/scenarios { write_bytes }
+
+pub data Client { name: Text, order: ByteOrder }
+
+// Returns the low `size` bytes of `value`, in the client's order.
+pub fn Client.number(self, value: Int, size: Size) -> List<u8> {
+  little = List.filled_by(size, i => u8.wrap(value >> (8 * i)))
+  if @order is :little { little } else { little.reversed() }
+}
+
+pub fn Client.shorts(self, values: [Int]) -> List<u8> { values.flat_map(n => @number(n, 2)) }
+
+pub fn Client.longs(self, values: [Int]) -> List<u8> { values.flat_map(n => @number(n, 4)) }
+
+pub fn Client.number_at(self, bytes: [u8], at: Int, size: Size) -> Int {
+  var value = 0
+  for i in 0..size {
+    value = value * 256 + bytes[if @order is :big { at + i } else { at + size - 1 - i }]
+  }
+
+  value
+}
+
+pub fn Client.greeting(self) -> List<u8> {
+  concat([if @order is :big { "B" } else { "l" }, [0], @shorts([2, 0, 0])])
+}
+
+// Sends bytes, and returns what arrives within a second.
+pub fn Client.send(self, bytes: [u8]) -> List<u8> { write_bytes(@name, bytes, 1s).bytes() }
+
+pub fn connect(name: Str, order: ByteOrder) -> Client {
+  client = Client { name, order }
+  expect client.send(client.greeting()).starts_with(client.shorts([0, 2, 0]))
+  client
+}
+
+pub fn Client.request(self, opcode: u8, detail: u8 = 0, body: [u8] = []) -> List<u8> {
+  words = 1 + body.size.ceil_div(4)
+  var bytes = concat([[opcode, detail], @shorts([words]), body])
+  bytes.grow_to(4 * words, 0)
+  bytes
+}
+
+pub data Packet { kind: u8, detail: u8, sequence: Int, body: List<u8> }
+
+// Sends bytes, and splits what comes back by the lengths that it states, which have to be exact.
+pub fn Client.exchange(self, bytes: [u8]) -> List<Packet> {
+  received = @send(bytes)
+  var packets = List<Packet>(), at = 0
+  while at < received.size {
+    end = at + 4 * @number_at(received, at + 4, 4)
+    expect at + 8 <= end <= received.size
+    packets.push(Packet {
+      kind: received[at],
+      detail: received[at + 1],
+      sequence: @number_at(received, at + 2, 2),
+      body: received[at + 8..end],
+    })
+
+    at = end
+  }
+
+  packets
+}
+
+// Sends a request that has one reply, and returns that.
+pub fn Client.ask(self, request: [u8]) -> Packet {
+  packets = @exchange(request)
+  expect packets.map(packet => packet.kind) == [0]
+  packets[0]
+}
+
+// Sends a request that's refused, and returns the error's code and the value that it blames.
+pub fn Client.refusal(self, request: [u8]) -> (Int, List<u8>) {
+  packets = @exchange(request)
+  expect packets.map(packet => packet.kind) == [1]
+  expect packets[0].body[4..6] == [request[0], 0]
+  (Int(packets[0].detail), packets[0].body[8..])
+}

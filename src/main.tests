@@ -1,0 +1,83 @@
+// These tests run the real main on a simulated network, disk and clock.
+import cursor { ByteOrder }
+import server/scenarios { checkpoint, send_sigterm, write_bytes }
+import ./client { Client, Packet, connect }
+
+fn with_server(scenario: fn()) {
+  scenarios.run(main, settings: ["--listen", "127.0.0.1:8090"], scenario)
+}
+
+// Runs `scenario` for a client of each byte order.
+fn with_client(scenario: fn(Client)) {
+  order = each(ByteOrder.all)
+  with_server(() => scenario(connect("a", order)))
+}
+
+test "the welcome is in the byte order that the client declared" with scenarios {
+  with_server(() => {
+    vendor = "Bitmap Font Proofing Server\0"
+    big: List<u8> = [0, 0, 0, 2, 0, 0, 0, 0, 0, 0, 0, 0, 0, 0, 0, 10, 255, 255, 0, 27, 0, 0, 0, 1]
+    expect write_bytes("a", ['B', 0, 0, 2, 0, 0, 0, 0], 1s).bytes() == concat([big, vendor])
+
+    small: List<u8> = [0, 0, 2, 0, 0, 0, 0, 0, 0, 0, 0, 0, 10, 0, 0, 0, 255, 255, 27, 0, 1, 0, 0, 0]
+    expect write_bytes("b", ['l', 0, 2, 0, 0, 0, 0, 0], 1s).bytes() == concat([small, vendor])
+  })
+}
+
+test "credentials are skipped, and a client of another version is offered 2.0" with scenarios {
+  with_server(() => {
+    client = Client { name: "a", order: :big }
+    greeting = concat(["B", [1], client.shorts([3, 1, 3, 4, 4]), "namedata"])
+    expect client.send(greeting).starts_with(client.shorts([0, 2, 0]))
+    expect client.ask(client.request(1)).sequence == 1
+  })
+}
+
+test "a connection that declares no byte order is closed" with scenarios {
+  with_server(() => {
+    reply = write_bytes("a", "hello, world", 1s)
+    expect reply.bytes().is_empty() and reply.is_closed()
+  })
+}
+
+test "there are no extensions" with scenarios {
+  with_client(client => {
+    expect client.ask(client.request(1)) == Packet { kind: 0, detail: 0, sequence: 1, body: [] }
+    absent = client.ask(client.request(2, 5, "SHAPE"))
+    expect absent == Packet { kind: 0, detail: 0, sequence: 2, body: List.filled(12, u8(0)) }
+  })
+}
+
+test "a refused request is numbered, and doesn't spoil the next" with scenarios {
+  with_client(client => {
+    expect client.refusal(client.request(99, 0, "anything")) == (0, [])
+    expect client.refusal(client.request(1, 0, "long")) == (10, client.longs([2]))
+    expect client.refusal(client.request(2, 9, "short")) == (10, client.longs([3]))
+    expect client.exchange(client.request(0)) == []
+    expect client.ask(client.request(1)).sequence == 5
+  })
+}
+
+test "a request may arrive a byte at a time" with scenarios {
+  with_client(client => {
+    request = client.request(2, 1, "X")
+    for byte in request[..7] { expect client.send([byte]) == [] }
+    expect client.ask(request[7..]).sequence == 1
+  })
+}
+
+test "a request of no length is refused, and ends the connection" with scenarios {
+  with_client(client => {
+    reply = write_bytes(client.name, [1, 0, 0, 0], 1s)
+    expect reply.bytes().starts_with([1, 10]) and reply.is_closed()
+  })
+}
+
+test "a shutdown doesn't wait for an idle client" with scenarios {
+  with_client(_ => {
+    since = checkpoint()
+    send_sigterm()
+    expect since.exit_codes() == [0]
+    expect checkpoint().at - since.at < 1000
+  })
+}

@@ -1,0 +1,67 @@
+// Parses what a client sends.
+import cursor { ByteOrder, Cursor }
+import ./wire { word_size }
+
+pub const greeting_size = 8
+
+// The start of a connection. `auth_size` bytes of credentials follow it.
+pub data Greeting { order: ByteOrder, auth_size: Size }
+
+// Returns none if the client is speaking some other protocol. Its version is ignored, since the
+// server states its own and the client decides whether to go on.
+pub fn parse_greeting(bytes: [u8]) -> Greeting? {
+  order: ByteOrder = match try bytes.first() {
+    'B' => :big
+    'l' => :little
+    else => return none
+  }
+
+  Greeting { order, auth_size: word_size * Int(try number_at(bytes, 6, order)) }
+}
+
+pub const header_size = 4
+
+// The start of a request. `words` is its whole length, and `detail` depends on the opcode.
+pub data Header { opcode: u8, detail: u8, words: u16 }
+
+pub fn parse_header(bytes: [u8], order: ByteOrder) -> Header {
+  require bytes.size == header_size
+
+  words = number_at(bytes, 2, order) else panic("a header has four bytes")
+  Header { opcode: bytes[0], detail: bytes[1], words }
+}
+
+fn number_at(bytes: [u8], at: Int, order: ByteOrder) -> u16? {
+  match order {
+    :big => bytes.be16(at)
+    :little => bytes.le16(at)
+  }
+}
+
+pub type Request = no_op | list_extensions | query_extension
+
+// The protocol's errors. Each holds the value that was wrong, if the client is told it.
+pub type Refusal = unknown_request | bad_length(words: u16)
+
+// Fails unless `body` holds exactly the request's fields and their padding.
+pub fn parse(header: Header, body: [u8], order: ByteOrder) -> Request fails Refusal {
+  var fields = cursor.new(body)
+  request = read_fields(header, edit fields, order) catch cursor.Error(_) {
+    fail Refusal.bad_length(header.words)
+  }
+
+  if fields.remaining() >= word_size { fail Refusal.bad_length(header.words) }
+  request
+}
+
+fn read_fields(header: Header, edit fields: Cursor, _order: ByteOrder) -> Request {
+  match header.opcode {
+    0 => :no_op
+    1 => :list_extensions
+    2 => {
+      _ = fields.bytes(header.detail)
+      :query_extension
+    }
+    else => fail Refusal.unknown_request
+  }
+}

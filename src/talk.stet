@@ -1,0 +1,58 @@
+// Handles one connection: it reads each request, and sends the session's answer.
+import net
+import tasks
+import server/listener { Connection }
+import ./reply
+import ./request { Header, Refusal }
+import ./session { Answer, Session }
+import ./wire { word_size }
+
+pub const options: listener.Options = listener.Options {
+  shutdown_timeout: 4s,
+  files_per_connection: 0,
+  limits: tasks.Limits { cpu: :per_slice(10s), memory: 64 << 20 },
+}
+
+pub fn handle_connection(edit connection: Connection) {
+  connection.mark_idle()
+  greeting = request.parse_greeting(connection.read_exact(request.greeting_size)) else return
+  _ = connection.read_exact(greeting.auth_size)  // Anyone who can connect may read the fonts.
+  connection.send(reply.welcome(greeting.order))
+
+  var client = Session(greeting.order)
+  loop {
+    connection.mark_idle()
+    header = request.parse_header(connection.read_exact(request.header_size), client.order)
+    client.count_request()
+
+    // A request can't be shorter than its header, so there's no telling where the next one starts.
+    if header.words == 0 {
+      return connection.send(error(client, header, :bad_length(0)))
+    }
+
+    body = connection.read_exact(word_size * Int(header.words) - request.header_size)
+    answer = client.answer(request.parse(header, body, client.order)) catch refusal {
+      :packet(error(client, header, refusal))
+    }
+
+    send_answer(edit connection, answer)
+  }
+}
+
+fn send_answer(edit connection: Connection, answer: Answer) {
+  match answer {
+    :silence => {}
+    :packet(bytes) => connection.send(bytes)
+  }
+}
+
+fn error(client: Session, header: Header, refusal: Refusal) -> List<u8> {
+  reply.error(client.envelope(), refusal, header.opcode, timestamp())
+}
+
+// The protocol's clock counts milliseconds from any origin, and wraps.
+fn timestamp() -> u32 { u32.wrap(Clock.now().ms()) }
+
+// The protocol has no goodbye, and its "busy" needs a byte order, which a client that's turned away
+// hasn't declared yet.
+pub fn send_goodbye(_socket: net.Conn, _reason: listener.EndReason) {}

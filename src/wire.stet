@@ -1,0 +1,53 @@
+// Numbers and packets in a client's byte order. All that the server sends is built by a Writer.
+import cursor { ByteOrder }
+
+pub type Writer { pub readonly order: ByteOrder, pub readonly bytes: List<u8> = [] }
+
+pub fn Writer.new(order: ByteOrder) -> Writer { Writer { order } }
+
+pub fn Writer.put8(edit self, number: u8) { @bytes.push(number) }
+
+pub fn Writer.put16(edit self, number: u16) {
+  match @order {
+    :big => @bytes.put_be16(number)
+    :little => @bytes.put_le16(number)
+  }
+}
+
+pub fn Writer.put32(edit self, number: u32) {
+  match @order {
+    :big => @bytes.put_be32(number)
+    :little => @bytes.put_le32(number)
+  }
+}
+
+pub fn Writer.put_bytes(edit self, bytes: [u8]) { @bytes.extend(bytes) }
+
+// The protocol counts lengths in words of four bytes, and pads to a whole word.
+pub const word_size = 4
+
+pub fn padding_after(size: Size) -> Size { size.round_up(word_size) - size }
+
+pub fn Writer.pad(edit self) { @bytes.grow_by(padding_after(@bytes.size), 0) }
+
+pub table PacketKind | code: u8 {
+  reply              | 0
+  error              | 1
+}
+
+// Whom a packet is for, and the number of the request that it follows.
+pub data Envelope { order: ByteOrder, sequence: u16 }
+
+const header_size = 8
+
+// Puts the header that every packet has in front of `body`, and pads it.
+pub fn Envelope.packet(self, kind: PacketKind, detail: u8, body: [u8]) -> List<u8> {
+  var out = Writer(@order)
+  out.put8(kind.code)
+  out.put8(detail)
+  out.put16(@sequence)
+  out.put32(u32((header_size + body.size).ceil_div(word_size)))
+  out.put_bytes(body)
+  out.pad()
+  out.bytes
+}
