@@ -73,13 +73,17 @@ fn first_pixels(byte: u8, count: Int) -> u8 {
   byte & u8.wrap(0xff00 >> count)
 }
 
-// Returns the smallest rectangle that has all the ink, or none if the picture is blank.
-pub fn Picture.ink_rect(self) -> Rect? {
-  claim every y in @rect.top..@rect.bottom {
-    every x in @rect.left..@rect.right {
-      if @is_inked(x, y) { result is some(ink) and ink.has(x, y) }
+pub spec fn Rect.encloses_ink_of(self, picture: Picture) -> Bool {
+  every y in picture.rect.top..picture.rect.bottom {
+    every x in picture.rect.left..picture.rect.right {
+      if picture.is_inked(x, y) { @has(x, y) }
     }
   }
+}
+
+// Returns the smallest rectangle that has all the ink, or none if the picture is blank.
+pub fn Picture.ink_rect(self) -> Rect? {
+  claim (result else nowhere).encloses_ink_of(self)
 
   var left = @rect.right, top = @rect.bottom, right = @rect.left, bottom = @rect.top
   for y in @rect.top..@rect.bottom {
