@@ -1,0 +1,190 @@
+// Reads a font in Adobe's Glyph Bitmap Distribution Format, which font editors export. Keywords
+// that the protocol has no use for are skipped, and so are the counts that a designer's edit would
+// spoil.
+import codec
+import ./font { Description, Font, Glyph, Name, Property, Value }
+import ./picture { Coordinate, Picture, Rect, max_reach }
+
+pub data Error { line_number: Int, problem: Text }
+
+Error is Shown {
+  fn text(self) -> Text { "line {@line_number}: {@problem}" }
+}
+
+// `rest` is what's unread, and `line_number` is that of the last line that was read.
+type Reader { rest: [u8], line_number: Int = 0 }
+
+pub fn parse(file: [u8]) -> Font fails Error {
+  var reader = Reader { rest: file }
+  if reader.next_statement().0 != "STARTFONT" { reader.refuse("this isn't a BDF font") }
+
+  var name: Name? = none, properties = List<Property>(), glyphs = Map<u16, Glyph>()
+  loop {
+    (keyword, arguments) = reader.next_statement()
+    match keyword {
+      "FONT" => name = reader.font_name(arguments)
+      "SIZE" => reader.check_depth(arguments)
+      "STARTPROPERTIES" => properties.append(reader.read_properties())
+      "STARTCHAR" => reader.read_glyph(edit glyphs)
+      "ENDFONT" => break
+      else => {}
+    }
+  }
+
+  description = reader.describe(name else reader.refuse("the font has no FONT line"), properties)
+  Font.of(description, glyphs) else reader.refuse("no glyph has a code from 0 to 65535")
+}
+
+fn Reader.refuse(self, problem: Str) -> never fails Error {
+  fail Error { line_number: @line_number, problem }
+}
+
+// Returns the next line that isn't blank or a comment.
+fn Reader.next_line(edit self) -> [u8] fails Error {
+  loop {
+    if @rest.is_empty() { @refuse("the file ends before ENDFONT") }
+    (line, after) = @rest.cut('\n')
+    @rest = after else []
+    @line_number += 1
+    trimmed = line.trim()
+    if not trimmed.is_empty() and not trimmed.starts_with("COMMENT") { return trimmed }
+  }
+}
+
+// Returns the next line's keyword, and the rest of it.
+fn Reader.next_statement(edit self) -> ([u8], [u8]) fails Error {
+  line = @next_line()
+  end = line.find_where(byte => byte.is_space()) else line.size
+  (line[..end], line[end..].trim())
+}
+
+fn Reader.numbers(self, arguments: [u8]) -> List<Int> fails Error {
+  arguments.words().map(word => word.to_int() else @refuse("expected whole numbers"))
+}
+
+fn Reader.coordinate(self, number: Int) -> Coordinate fails Error {
+  Coordinate.of(number) else @refuse("{number} is more than {max_reach} pixels from the origin")
+}
+
+// A name with a wildcard in it could open some other font.
+fn Reader.font_name(self, name: [u8]) -> Name fails Error {
+  if name.has('*') or name.has('?') { @refuse("a font's name can't have * or ?") }
+  Name.of(copy name) else @refuse("a font's name needs 1 to 255 bytes")
+}
+
+// A fourth number is the bits in each pixel. Gray pixels would be misread as stripes.
+fn Reader.check_depth(self, arguments: [u8]) fails Error {
+  if arguments.words().get(3) is some(depth) and depth != "1" {
+    @refuse("only fonts with one bit for each pixel can be served")
+  }
+}
+
+fn Reader.read_properties(edit self) -> List<Property> fails Error {
+  var properties = List<Property>()
+  loop {
+    (name, value) = @next_statement()
+    if name == "ENDPROPERTIES" { return properties }
+    properties.push(Property { name, value: @property_value(value) })
+  }
+}
+
+fn Reader.property_value(self, text: [u8]) -> Value fails Error {
+  if text.strip_prefix("\"")?.strip_suffix("\"") is some(quoted) {
+    return :string(quoted.replace("\"\"", "\""))
+  }
+
+  number = text.to_int() else @refuse("a property needs a quoted string or a whole number")
+  :number(i32.of(number) else @refuse("a property's number has to fit in 32 bits"))
+}
+
+fn Reader.describe(self, name: Name, take properties: List<Property>) -> Description fails Error {
+  var description = Description { name }
+  for property in properties {
+    :number(number) = property.value else continue
+    match property.name[..] {
+      "FONT_ASCENT" => description.ascent = @coordinate(number)
+      "FONT_DESCENT" => description.descent = @coordinate(number)
+      "DEFAULT_CHAR" => description.default_char = u16.of(number)
+      else => {}
+    }
+  }
+
+  // Clients look here for the name of a font that they opened by a pattern.
+  properties.retain(property => property.name != "FONT")
+  properties.push(Property { name: concat(["FONT"]), value: :string(name) })
+  Description { ..description, properties }
+}
+
+// Adds the glyph to `glyphs`, unless it has no code that the protocol can ask for.
+fn Reader.read_glyph(edit self, edit glyphs: Map<u16, Glyph>) fails Error {
+  var encoding: Int? = none, advance: Coordinate? = none, rect: Rect? = none, attributes: u16 = 0
+  loop {
+    (keyword, arguments) = @next_statement()
+    match keyword {
+      "ENCODING" => encoding = @encoding(arguments, glyphs)
+      "DWIDTH" => advance = @advance(arguments)
+      "BBX" => rect = @bounding_box(arguments)
+      "ATTRIBUTES" => attributes = @attributes(arguments)
+      "BITMAP" => break
+      "STARTCHAR" | "ENDCHAR" | "ENDFONT" => @refuse("the glyph has no BITMAP")
+      else => {}
+    }
+  }
+
+  code = u16.of(encoding else @refuse("the glyph has no ENCODING"))
+  width = advance else @refuse("the glyph has no DWIDTH")
+  drawn = @read_picture(rect else @refuse("the glyph has no BBX"))
+  if code is some(known) { glyphs[known] = Glyph(drawn, width, attributes) }
+}
+
+fn Reader.encoding(self, arguments: [u8], taken: Map<u16, Glyph>) -> Int fails Error {
+  number = match @numbers(arguments) {
+    [code] | [-1, code] => code
+    else => @refuse("ENCODING needs a code")
+  }
+
+  if u16.of(number) is some(code) and taken.has(code) { @refuse("two glyphs have the code {code}") }
+  number
+}
+
+fn Reader.advance(self, arguments: [u8]) -> Coordinate fails Error {
+  [across, 0] = @numbers(arguments) else @refuse("DWIDTH needs a width, and then 0")
+  @coordinate(across)
+}
+
+// BDF measures upward, to the box's lower left corner.
+fn Reader.bounding_box(self, arguments: [u8]) -> Rect fails Error {
+  [width, height, x, y] = @numbers(arguments) else @refuse("BBX needs four numbers")
+  if not (0 <= width <= 2 * max_reach and 0 <= height <= 2 * max_reach) {
+    @refuse("a glyph's width and height have to be from 0 to {2 * max_reach}")
+  }
+
+  left = @coordinate(x)
+  base = @coordinate(y)
+  Rect { left, top: -@coordinate(base + height), right: @coordinate(left + width), bottom: -base }
+}
+
+fn Reader.attributes(self, arguments: [u8]) -> u16 fails Error {
+  if arguments.size == 4 and codec.from_hex(arguments)?.be16(0) is some(bits) { return bits }
+  @refuse("ATTRIBUTES needs four hex digits")
+}
+
+// Reads the rows that follow BITMAP, and the ENDCHAR after them.
+fn Reader.read_picture(edit self, rect: Rect) -> Picture fails Error {
+  var rows = List<u8>(), count = 0
+  loop {
+    line = @next_line()
+    if line == "ENDCHAR" { break }
+    row = codec.from_hex(line) else @refuse("expected ENDCHAR, or pairs of hex digits")
+    if row.size < rect.row_size() { @refuse("the row is narrower than BBX says") }
+    rows.extend(row[..rect.row_size()])
+    count += 1
+  }
+
+  // The rows of a glyph with no width may be blank lines.
+  if count != rect.height() and rect.width() > 0 {
+    @refuse("BBX says {rect.height()} rows, but there are {count}")
+  }
+
+  Picture { rect, rows }
+}

@@ -1,0 +1,102 @@
+const sketch: [u8] = embed "../fonts/sketch.bdf"
+
+const small = """
+  STARTFONT 2.1
+  FONT small
+  SIZE 10 75 75
+  STARTPROPERTIES 2
+  NOTICE "a ""rough"" draft"
+  FONT_ASCENT 5
+  ENDPROPERTIES
+  STARTCHAR A
+  ENCODING 65
+  DWIDTH 4 0
+  BBX 3 2 -1 1
+  ATTRIBUTES 01C0
+  BITMAP
+  a0
+  40
+  ENDCHAR
+  ENDFONT
+  """
+
+fn drawing(glyph: Glyph) -> List<Text> {
+  ink = glyph.ink
+  List.filled_by(ink.height(), row => {
+    List
+      .filled_by(ink.width(), x => glyph.picture.is_inked(ink.left + x, ink.top + row))
+      .map(is_inked => if is_inked { "#" } else { "." })
+      .join("")
+  })
+}
+
+fn glyph_of(file: [u8], code: u16) -> Glyph {
+  parse(file).glyphs.get(code) else panic("there's no glyph {code}")
+}
+
+// Returns why `small` is refused after an edit.
+fn problem_with(before: Str, after: Str) -> Text {
+  _ = parse(small.replace(before, after)) catch e { return e.text() }
+  "none"
+}
+
+test "a glyph's pixels and measurements are read" {
+  glyph = glyph_of(small, 65)
+  expect drawing(glyph) == ["#.#", ".#."]
+  expect glyph.metrics()
+    == font.Metrics { left: -1, right: 2, advance: 4, ascent: 3, descent: -1, attributes: 0x01c0 }
+  expect drawing(glyph_of(sketch, 'W'))[3] == ".#..#.#..#."
+}
+
+test "properties are kept, with the font's name among them" {
+  read_font = parse(small)
+  expect read_font.description.properties == [
+    Property { name: concat(["NOTICE"]), value: :string(concat(["a \"rough\" draft"])) },
+    Property { name: concat(["FONT_ASCENT"]), value: :number(5) },
+    Property { name: concat(["FONT"]), value: :string(concat(["small"])) },
+  ]
+  expect (read_font.ascent(), read_font.descent()) == (5, -1)
+  expect parse(sketch).description.default_char == 32
+}
+
+test "line endings, comments and extra padding make no difference" {
+  (before, after) = each(("\n", "\r\n"), ("\n", "\n\nCOMMENT hm\n"), ("a0", "A0ff"), ("a0", "bf"))
+  expect drawing(glyph_of(small.replace(before, after), 65)) == ["#.#", ".#."]
+}
+
+test "blank margins aren't part of a glyph's extents" {
+  expect glyph_of(small.replace("a0", "00"), 65).ink
+    == Rect { left: 0, top: -2, right: 1, bottom: -1 }
+}
+
+test "a glyph that the protocol can't ask for is left out" {
+  edited = sketch.replace("ENCODING 66", each("ENCODING -1", "ENCODING 65602"))
+  expect parse(edited).glyphs.keys() == [32, 65, 68, 87, 106]
+  expect parse(small.replace("ENCODING 65", "ENCODING -1 200")).glyphs.keys() == [200]
+}
+
+test "a file that's cut short anywhere is refused" {
+  expect parse(small.bytes[..each(0..small.size)]) fails Error { .. }
+}
+
+test "two glyphs can't share a code" {
+  expect parse(sketch.replace("ENCODING 66", "ENCODING 65")) fails Error {
+    problem: "two glyphs have the code 65",
+    ..,
+  }
+}
+
+expect problem_with("STARTFONT", "hello") == "line 1: this isn't a BDF font"
+expect problem_with("FONT small\n", "") == "line 16: the font has no FONT line"
+expect problem_with("small", "sm*") == "line 2: a font's name can't have * or ?"
+expect problem_with("small", "x".repeat(256)) == "line 2: a font's name needs 1 to 255 bytes"
+expect problem_with("75 75", "75 75 4").starts_with("line 3: only fonts with one bit")
+expect problem_with("ASCENT 5", "ASCENT five").starts_with("line 6: a property needs")
+expect problem_with("ENCODING 65\n", "") == "line 12: the glyph has no ENCODING"
+expect problem_with("ENCODING 65", "ENCODING -1") == "line 17: no glyph has a code from 0 to 65535"
+expect problem_with("DWIDTH 4 0", "DWIDTH 4 4") == "line 10: DWIDTH needs a width, and then 0"
+expect problem_with("3 2 -1 1", "-3 2 -1 1").starts_with("line 11: a glyph's width and height")
+expect problem_with("3 2 -1 1", "3 2 2046 1").starts_with("line 11: 2049 is more than 2048 pixels")
+expect problem_with("3 2 -1 1", "9 2 -1 1") == "line 14: the row is narrower than BBX says"
+expect problem_with("40\n", "") == "line 15: BBX says 2 rows, but there are 1"
+expect problem_with("40\n", "4g\n") == "line 15: expected ENDCHAR, or pairs of hex digits"
