@@ -80,3 +80,25 @@ pub fn Client.refusal(self, request: [u8]) -> (Int, List<u8>) {
   expect packets[0].body[4..6] == [request[0], 0]
   (Int(packets[0].detail), packets[0].body[8..])
 }
+
+// Builds a ListFonts, or another request of the same form.
+pub fn Client.search(self, opcode: u8, pattern: [u8], max_names: Int = 1000) -> List<u8> {
+  @request(opcode, 0, concat([@longs([max_names]), @shorts([pattern.size, 0]), pattern]))
+}
+
+pub fn Client.names_in(self, reply: Packet) -> List<Text> {
+  expect @number_at(reply.body, 0, 4) == 0
+  var names = List<Text>(), at = 8
+  for _ in 0..@number_at(reply.body, 4, 4) {
+    end = at + 1 + reply.body[at]
+    names.push(Text.from_latin1(reply.body[at + 1..end]))
+    at = end
+  }
+
+  expect reply.body.size == at.round_up(4)
+  names
+}
+
+pub fn Client.list_fonts(self, pattern: [u8], max_names: Int = 1000) -> List<Text> {
+  @names_in(@ask(@search(13, pattern, max_names)))
+}

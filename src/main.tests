@@ -1,10 +1,30 @@
 // These tests run the real main on a simulated network, disk and clock.
 import cursor { ByteOrder }
-import server/scenarios { checkpoint, send_sigterm, write_bytes }
+import server/scenarios { Checkpoint, checkpoint, run_command, send_sigterm, write_bytes }
 import ./client { Client, Packet, connect }
 
+const sketch: [u8] = embed "../fonts/sketch.bdf"
+const sketch_name = "-Draft-Sketch-Medium-R-Normal--10-100-75-75-P-60-ISO8859-1"
+
+// The sample under another name, with its B and D moved to codes of two bytes.
+const wide: List<u8> = sketch
+  .replace(sketch_name, "Wide")
+  .replace("ENCODING 66", "ENCODING 510")
+  .replace("ENCODING 68", "ENCODING 513")
+
 fn with_server(scenario: fn()) {
-  scenarios.run(main, settings: ["--listen", "127.0.0.1:8090"], scenario)
+  scenarios.run(
+    main,
+    settings: ["--listen", "127.0.0.1:8090", "--fonts", "fonts"],
+    files: [
+      ("fonts/a-wide.bdf", wide),
+      ("fonts/broken.bdf", "STARTFONT 2.1\nFONT broken\n"),
+      ("fonts/notes.txt", "not a font"),
+      ("fonts/sketch.bdf", sketch),
+      ("fonts/twin.bdf", sketch.replace(sketch_name, "WIDE")),
+    ],
+    scenario,
+  )
 }
 
 // Runs `scenario` for a client of each byte order.
@@ -79,5 +99,31 @@ test "a shutdown doesn't wait for an idle client" with scenarios {
     send_sigterm()
     expect since.exit_codes() == [0]
     expect checkpoint().at - since.at < 1000
+  })
+}
+
+test "fonts are listed by pattern, in the order of their names" with scenarios {
+  with_client(client => {
+    expect client.list_fonts("*") == [sketch_name, "Wide"]
+    expect client.list_fonts("*", 0xffff_ffff) == [sketch_name, "Wide"]
+    expect client.list_fonts("*", 1) == [sketch_name]
+    expect client.list_fonts("w?DE") == ["Wide"]
+    expect client.list_fonts("*", 0) == []
+    expect client.list_fonts("") == []
+  })
+}
+
+test "the log says why a font file isn't served" with scenarios {
+  with_server(() => {
+    problems = Checkpoint {}.log_lines().filter(line => line.contains("not serving"))
+    expect problems.size == 2
+    expect problems[0].contains("broken.bdf") and problems[0].contains("line 2: the file ends")
+    expect problems[1].contains("twin.bdf") and problems[1].contains("the same FONT name")
+  })
+}
+
+test "the server doesn't start without its folder" with scenarios {
+  scenarios.run(main, autostart: false, () => {
+    expect run_command("--listen 127.0.0.1:8090 --fonts nowhere").exit_code == 1
   })
 }

@@ -1,5 +1,6 @@
 // Lays out what the server sends.
 import cursor { ByteOrder }
+import ./font { Name }
 import ./request { Refusal }
 import ./wire { Envelope, Writer, word_size }
 
@@ -44,3 +45,16 @@ pub fn error(to: Envelope, refusal: Refusal, opcode: u8, timestamp: u32) -> List
 pub fn no_extensions(to: Envelope) -> List<u8> { to.packet(:reply, 0, []) }
 
 pub fn extension_absent(to: Envelope) -> List<u8> { to.packet(:reply, 0, [0; 12]) }
+
+pub fn names(to: Envelope, found: [Name]) -> List<u8> {
+  var body = Writer(to.order)
+  body.put32(0)  // No more replies follow.
+  body.put32(u32(found.size))
+  for name in found { put_name(edit body, name) }
+  to.packet(:reply, 0, body.bytes)
+}
+
+fn put_name(edit out: Writer, name: Name) {
+  out.put8(u8(name.size))
+  out.put_bytes(name)
+}

@@ -1,5 +1,6 @@
 // Parses what a client sends.
 import cursor { ByteOrder, Cursor }
+import ./pattern { Pattern }
 import ./wire { word_size }
 
 pub const greeting_size = 8
@@ -38,7 +39,9 @@ fn number_at(bytes: [u8], at: Int, order: ByteOrder) -> u16? {
   }
 }
 
-pub type Request = no_op | list_extensions | query_extension
+pub data Search { pattern: Pattern, max_names: u32 }
+
+pub type Request = no_op | list_extensions | query_extension | list_fonts(Search)
 
 // The protocol's errors. Each holds the value that was wrong, if the client is told it.
 pub type Refusal = unknown_request | bad_length(words: u16)
@@ -54,7 +57,7 @@ pub fn parse(header: Header, body: [u8], order: ByteOrder) -> Request fails Refu
   request
 }
 
-fn read_fields(header: Header, edit fields: Cursor, _order: ByteOrder) -> Request {
+fn read_fields(header: Header, edit fields: Cursor, order: ByteOrder) -> Request {
   match header.opcode {
     0 => :no_op
     1 => :list_extensions
@@ -62,6 +65,14 @@ fn read_fields(header: Header, edit fields: Cursor, _order: ByteOrder) -> Reques
       _ = fields.bytes(header.detail)
       :query_extension
     }
+    13 => :list_fonts(read_search(edit fields, order))
     else => fail Refusal.unknown_request
   }
+}
+
+fn read_search(edit fields: Cursor, order: ByteOrder) -> Search {
+  max_names = fields.u32(order)
+  size = fields.u16(order)
+  _ = fields.bytes(2)
+  Search { pattern: Pattern(fields.bytes(size)), max_names }
 }

@@ -2,6 +2,7 @@
 import net
 import tasks
 import server/listener { Connection }
+import ./folder { Fonts }
 import ./reply
 import ./request { Header, Refusal }
 import ./session { Answer, Session }
@@ -31,7 +32,10 @@ pub fn handle_connection(edit connection: Connection) {
     }
 
     body = connection.read_exact(word_size * Int(header.words) - request.header_size)
-    answer = client.answer(request.parse(header, body, client.order)) catch refusal {
+    answer = client.answer(
+      request.parse(header, body, client.order),
+      Fonts.current().value,
+    ) catch refusal {
       :packet(error(client, header, refusal))
     }
 

@@ -1,0 +1,26 @@
+// The fonts that are on offer at one moment.
+import ./font { Font }
+import ./pattern { Pattern }
+
+pub data Entry { key: Text, font: Frozen<Font> }
+
+// The entries are sorted by key, and no two have the same one.
+pub type Catalogue { entries: List<Entry> = [] }
+
+// Takes the fonts by their `pattern.key_of`.
+pub fn Catalogue.of(fonts: Map<Text, Frozen<Font>>) -> Catalogue {
+  var entries = fonts.map((key, font) => Entry { key, font })
+  entries.sort_by(entry => entry.key[..])
+  Catalogue { entries }
+}
+
+// Returns the first `limit` fonts whose names match.
+pub fn Catalogue.find(self, wanted: Pattern, limit: Int) -> List<Frozen<Font>> {
+  var found = List<Frozen<Font>>()
+  for entry in @entries {
+    if found.size >= limit { break }
+    if wanted.matches(entry.key) { found.push(entry.font) }
+  }
+
+  found
+}
