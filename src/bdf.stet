@@ -5,6 +5,8 @@ import codec
 import ./font { Description, Font, Glyph, Name, Property, Value }
 import ./picture { Coordinate, Picture, Rect, max_reach }
 
+const max_properties_size = 1 << 20  // They all go in one reply.
+
 pub data Error { line_number: Int, problem: Text }
 
 Error is Shown {
@@ -24,7 +26,7 @@ pub fn parse(file: [u8]) -> Font fails Error {
     match keyword {
       "FONT" => name = reader.font_name(arguments)
       "SIZE" => reader.check_depth(arguments)
-      "STARTPROPERTIES" => properties.append(reader.read_properties())
+      "STARTPROPERTIES" => properties = reader.read_properties()
       "STARTCHAR" => reader.read_glyph(edit glyphs)
       "ENDFONT" => break
       else => {}
@@ -81,8 +83,10 @@ fn Reader.check_depth(self, arguments: [u8]) fails Error {
 
 fn Reader.read_properties(edit self) -> List<Property> fails Error {
   var properties = List<Property>()
+  unread = @rest.size
   loop {
     (name, value) = @next_statement()
+    if unread - @rest.size > max_properties_size { @refuse("the properties take over 1 MiB") }
     if name == "ENDPROPERTIES" { return properties }
     properties.push(Property { name, value: @property_value(value) })
   }

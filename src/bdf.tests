@@ -100,3 +100,4 @@ expect problem_with("3 2 -1 1", "3 2 2046 1").starts_with("line 11: 2049 is more
 expect problem_with("3 2 -1 1", "9 2 -1 1") == "line 14: the row is narrower than BBX says"
 expect problem_with("40\n", "") == "line 15: BBX says 2 rows, but there are 1"
 expect problem_with("40\n", "4g\n") == "line 15: expected ENDCHAR, or pairs of hex digits"
+expect problem_with("rough", "x".repeat(1 << 20)) == "line 5: the properties take over 1 MiB"

@@ -49,6 +49,16 @@ pub fn parse_format(word: u32) -> Format? {
   }
 }
 
+// Whether the fields of `hint` that `mask` names could all be part of one format.
+pub fn is_valid_hint(hint: u32, mask: u32) -> Bool {
+  // A field that isn't named becomes the value that suits every other: the widest pad, or else 0.
+  var word = hint
+  if (mask & 0x04) == 0 { word &= ~framing_bits }
+  if (mask & 0x08) == 0 { word |= pad_bits }
+  if (mask & 0x10) == 0 { word &= ~unit_bits }
+  mask <= 0x1f and parse_format(word) is not none
+}
+
 pub fn Format.scanline_size(self, frame: Rect) -> Size {
   // A scanline has all of its pixels, and just enough padding.
   claim result <= 512

@@ -29,3 +29,9 @@ expect List.filled_by(1 << 16, word => parse_format(u32(word))).count(f => f is 
 expect parse_format(0x000c) is none
 expect parse_format(0x1000) is none
 expect parse_format(0x1_0000) is none
+
+expect is_valid_hint(0x2203, 0x1f)
+expect is_valid_hint(0x100c, 0x13)
+expect not is_valid_hint(0x1000, 0x18)
+expect not is_valid_hint(0x000c, 0x04)
+expect not is_valid_hint(0, 0x20)

@@ -102,3 +102,36 @@ pub fn Client.names_in(self, reply: Packet) -> List<Text> {
 pub fn Client.list_fonts(self, pattern: [u8], max_names: Int = 1000) -> List<Text> {
   @names_in(@ask(@search(13, pattern, max_names)))
 }
+
+pub fn Client.open_request(self, id: Int, pattern: [u8], mask: Int = 0, hint: Int = 0) -> List<u8> {
+  @request(15, 0, concat([@longs([id, mask, hint]), [u8(pattern.size)], pattern]))
+}
+
+pub fn Client.open(self, id: Int, pattern: [u8]) {
+  expect @ask(@open_request(id, pattern)).body == [0, 0, 0, 0, 1, 0, 0, 0]
+}
+
+// Builds a request whose only field is an id or a mask.
+pub fn Client.about(self, opcode: u8, id: Int) -> List<u8> { @request(opcode, 0, @longs([id])) }
+
+// Returns the properties in an XFONTINFO, each as NAME=value, and whatever follows them.
+pub fn Client.properties_in(self, info: [u8]) -> (List<Text>, List<u8>) {
+  count = @number_at(info, 40, 4)
+  strings = info[48 + 20 * count..]
+  properties = List.filled_by(count, i => {
+    entry = info[48 + 20 * i..][..20]
+    value = match entry[16] {
+      0 => @string_at(entry[8..], strings)
+      2 => "{i32.wrap(@number_at(entry, 8, 4))}"
+      else => panic("a property of an unknown type")
+    }
+
+    "{@string_at(entry, strings)}={value}"
+  })
+
+  (properties, strings[@number_at(info, 44, 4)..])
+}
+
+fn Client.string_at(self, place: [u8], strings: [u8]) -> Text {
+  Text.from_latin1(strings[@number_at(place, 0, 4)..][..@number_at(place, 4, 4)])
+}

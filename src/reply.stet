@@ -1,6 +1,6 @@
 // Lays out what the server sends.
 import cursor { ByteOrder }
-import ./font { Name }
+import ./font { Font, Metrics, Name, Property }
 import ./request { Refusal }
 import ./wire { Envelope, Writer, word_size }
 
@@ -24,8 +24,13 @@ pub fn welcome(order: ByteOrder) -> List<u8> {
 }
 
 table error_code(refusal: Refusal) -> u8 {
-  :unknown_request => 0
-  :bad_length(_)   => 10
+  :unknown_request  => 0
+  :bad_format(_)    => 1
+  :font_not_open(_) => 2
+  :bad_id_choice(_) => 6
+  :no_such_name     => 7
+  :too_large        => 9
+  :bad_length(_)    => 10
 }
 
 pub fn error(to: Envelope, refusal: Refusal, opcode: u8, timestamp: u32) -> List<u8> {
@@ -35,7 +40,8 @@ pub fn error(to: Envelope, refusal: Refusal, opcode: u8, timestamp: u32) -> List
   body.put8(0)  // Only an extension has a minor opcode.
   body.pad()
   match refusal {
-    :unknown_request => {}
+    :unknown_request | :no_such_name | :too_large => {}
+    :bad_format(value) | :font_not_open(value) | :bad_id_choice(value) => body.put32(value)
     :bad_length(words) => body.put32(words)
   }
 
@@ -57,4 +63,85 @@ pub fn names(to: Envelope, found: [Name]) -> List<u8> {
 fn put_name(edit out: Writer, name: Name) {
   out.put8(u8(name.size))
   out.put_bytes(name)
+}
+
+// Says that the font has no other id, and that the client may share it among its own users.
+pub fn font_opened(to: Envelope) -> List<u8> { to.packet(:reply, 0, [0, 0, 0, 0, 1]) }
+
+pub fn font_info(to: Envelope, font: Font) -> List<u8> {
+  var body = Writer(to.order)
+  put_font_info(edit body, font)
+  to.packet(:reply, 0, body.bytes)
+}
+
+// One of a series of replies, which `end_of_listing` ends. `following` counts that one too.
+pub fn listed_font(to: Envelope, font: Font, following: Size) -> List<u8> {
+  var body = Writer(to.order)
+  body.put32(u32(following))
+  put_font_info(edit body, font)
+  body.put_bytes(font.description.name)
+  to.packet(:reply, u8(font.description.name.size), body.bytes)
+}
+
+pub fn end_of_listing(to: Envelope) -> List<u8> { to.packet(:reply, 0, []) }
+
+const no_default_char: u16 = 0xffff
+
+fn put_font_info(edit out: Writer, font: Font) {
+  var flags: u32 = 0
+  if font.has_every_code() { flags |= 1 }
+  if font.has_ink_inside() { flags |= 2 }
+  if font.may_overlap { flags |= 4 }
+  out.put32(flags)
+  out.put_code(font.codes.first)
+  out.put_code(font.codes.last)
+  out.put_bytes([0, 0])  // Text is drawn from left to right.
+  out.put_code(font.description.default_char else no_default_char)
+  put_metrics(edit out, font.min_bounds)
+  put_metrics(edit out, font.max_bounds)
+  out.put_signed16(i16(font.ascent()))
+  out.put_signed16(i16(font.descent()))
+  put_properties(edit out, font.description.properties)
+}
+
+fn put_metrics(edit out: Writer, metrics: Metrics) {
+  out.put_signed16(i16(metrics.left))
+  out.put_signed16(i16(metrics.right))
+  out.put_signed16(i16(metrics.advance))
+  out.put_signed16(i16(metrics.ascent))
+  out.put_signed16(i16(metrics.descent))
+  out.put16(metrics.attributes)
+}
+
+// Writes a table whose entries point into the strings that follow it.
+fn put_properties(edit out: Writer, properties: [Property]) {
+  var entries = Writer(out.order), strings = Writer(out.order)
+  for property in properties {
+    put_string(edit entries, edit strings, property.name)
+    match property.value {
+      :string(text) => {
+        put_string(edit entries, edit strings, text)
+        entries.put8(0)  // A string
+      }
+      :number(number) => {
+        entries.put32(u32.wrap(number))
+        entries.put32(0)
+        entries.put8(2)  // A signed number
+      }
+    }
+
+    entries.pad()
+  }
+
+  strings.pad()  // Then it makes no difference whether a client expects padding after them.
+  out.put32(u32(properties.size))
+  out.put32(u32(strings.bytes.size))
+  out.put_bytes(entries.bytes)
+  out.put_bytes(strings.bytes)
+}
+
+fn put_string(edit entries: Writer, edit strings: Writer, text: [u8]) {
+  entries.put32(u32(strings.bytes.size))
+  entries.put32(u32(text.size))
+  strings.put_bytes(text)
 }

@@ -1,5 +1,6 @@
 // Parses what a client sends.
 import cursor { ByteOrder, Cursor }
+import ./bitmap
 import ./pattern { Pattern }
 import ./wire { word_size }
 
@@ -41,10 +42,25 @@ fn number_at(bytes: [u8], at: Int, order: ByteOrder) -> u16? {
 
 pub data Search { pattern: Pattern, max_names: u32 }
 
-pub type Request = no_op | list_extensions | query_extension | list_fonts(Search)
+pub type Request =
+  | no_op
+  | list_extensions
+  | query_extension
+  | list_fonts(Search)
+  | list_fonts_with_info(Search)
+  | open_font(id: u32, pattern: Pattern)
+  | query_info(id: u32)
+  | close_font(id: u32)
 
 // The protocol's errors. Each holds the value that was wrong, if the client is told it.
-pub type Refusal = unknown_request | bad_length(words: u16)
+pub type Refusal =
+  | unknown_request
+  | bad_format(word: u32)
+  | font_not_open(id: u32)
+  | bad_id_choice(id: u32)
+  | no_such_name
+  | too_large
+  | bad_length(words: u16)
 
 // Fails unless `body` holds exactly the request's fields and their padding.
 pub fn parse(header: Header, body: [u8], order: ByteOrder) -> Request fails Refusal {
@@ -66,6 +82,10 @@ fn read_fields(header: Header, edit fields: Cursor, order: ByteOrder) -> Request
       :query_extension
     }
     13 => :list_fonts(read_search(edit fields, order))
+    14 => :list_fonts_with_info(read_search(edit fields, order))
+    15 => read_open_font(edit fields, order)
+    16 => :query_info(fields.u32(order))
+    21 => :close_font(fields.u32(order))
     else => fail Refusal.unknown_request
   }
 }
@@ -75,4 +95,19 @@ fn read_search(edit fields: Cursor, order: ByteOrder) -> Search {
   size = fields.u16(order)
   _ = fields.bytes(2)
   Search { pattern: Pattern(fields.bytes(size)), max_names }
+}
+
+// The hint is only checked, since bitmaps are laid out when they're asked for.
+fn read_open_font(edit fields: Cursor, order: ByteOrder) -> Request {
+  id = fields.u32(order)
+  mask = fields.u32(order)
+  hint = fields.u32(order)
+  pattern = Pattern(read_name(edit fields))
+  if not bitmap.is_valid_hint(hint, mask) { fail Refusal.bad_format(hint) }
+  :open_font(id, pattern)
+}
+
+fn read_name(edit fields: Cursor) -> List<u8> {
+  size = fields.u8()
+  fields.bytes(size)
 }

@@ -1,11 +1,19 @@
 // What one client has set up, and how its requests are answered. Nothing here waits.
 import cursor { ByteOrder }
 import ./catalogue { Catalogue }
+import ./font { Font }
+import ./pattern { Pattern }
 import ./reply
 import ./request { Refusal, Request }
 import ./wire { Envelope }
 
-pub type Session { pub readonly order: ByteOrder, sequence: u16 = 0 }
+const max_ids = 16_384  // How many things of one kind a client may have open.
+
+pub type Session {
+  pub readonly order: ByteOrder,
+  sequence: u16 = 0,
+  fonts: Map<u32, Frozen<Font>> = Map(),  // Each is as it was when it was opened.
+}
 
 pub fn Session.new(order: ByteOrder) -> Session { Session { order } }
 
@@ -14,7 +22,8 @@ pub fn Session.count_request(edit self) { @sequence = @sequence +% 1 }
 
 pub fn Session.envelope(self) -> Envelope { Envelope { order: @order, sequence: @sequence } }
 
-pub type Answer = silence | packet(List<u8>)
+// An answer that could be large is laid out piece by piece as it's sent.
+pub type Answer = silence | packet(List<u8>) | listing(List<Frozen<Font>>)
 
 pub fn Session.answer(edit self, asked: Request, offered: Catalogue) -> Answer {
   to = @envelope()
@@ -26,5 +35,30 @@ pub fn Session.answer(edit self, asked: Request, offered: Catalogue) -> Answer {
       found = offered.find(search.pattern, search.max_names)
       :packet(reply.names(to, found.map(each => each.description.name)))
     }
+    :list_fonts_with_info(search) => :listing(offered.find(search.pattern, search.max_names))
+    :open_font(id, wanted) => {
+      @open_font(id, wanted, offered)
+      :packet(reply.font_opened(to))
+    }
+    :query_info(id) => :packet(reply.font_info(to, @font(id).value))
+    :close_font(id) => {
+      _ = @fonts.swap_remove(id) else fail Refusal.font_not_open(id)
+      :silence
+    }
   }
+}
+
+fn Session.open_font(edit self, id: u32, wanted: Pattern, offered: Catalogue) {
+  check_new_id(id, is_taken: @fonts.has(id), count: @fonts.size)
+  @fonts[id] = offered.find(wanted, 1).first() else fail Refusal.no_such_name
+}
+
+fn Session.font(self, id: u32) -> Frozen<Font> {
+  @fonts.get(id) else fail Refusal.font_not_open(id)
+}
+
+// A client chooses its own ids, which have 29 bits and aren't 0.
+fn check_new_id(id: u32, is_taken: Bool, count: Size) {
+  if is_taken or not (1 <= id < 1 << 29) { fail Refusal.bad_id_choice(id) }
+  if count >= max_ids { fail Refusal.too_large }
 }

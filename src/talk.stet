@@ -6,7 +6,7 @@ import ./folder { Fonts }
 import ./reply
 import ./request { Header, Refusal }
 import ./session { Answer, Session }
-import ./wire { word_size }
+import ./wire { Envelope, word_size }
 
 pub const options: listener.Options = listener.Options {
   shutdown_timeout: 4s,
@@ -39,14 +39,21 @@ pub fn handle_connection(edit connection: Connection) {
       :packet(error(client, header, refusal))
     }
 
-    send_answer(edit connection, answer)
+    send_answer(edit connection, client.envelope(), answer)
   }
 }
 
-fn send_answer(edit connection: Connection, answer: Answer) {
+fn send_answer(edit connection: Connection, to: Envelope, answer: Answer) {
   match answer {
     :silence => {}
     :packet(bytes) => connection.send(bytes)
+    :listing(fonts) => {
+      for i, font in fonts {
+        connection.send(reply.listed_font(to, font.value, fonts.size - i))
+      }
+
+      connection.send(reply.end_of_listing(to))
+    }
   }
 }
 

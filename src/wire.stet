@@ -14,12 +14,17 @@ pub fn Writer.put16(edit self, number: u16) {
   }
 }
 
+pub fn Writer.put_signed16(edit self, number: i16) { @put16(u16.wrap(number)) }
+
 pub fn Writer.put32(edit self, number: u32) {
   match @order {
     :big => @bytes.put_be32(number)
     :little => @bytes.put_le32(number)
   }
 }
+
+// A character's code is a pair of bytes and not a number, so its row comes first in either order.
+pub fn Writer.put_code(edit self, code: u16) { @bytes.put_be16(code) }
 
 pub fn Writer.put_bytes(edit self, bytes: [u8]) { @bytes.extend(bytes) }
 
