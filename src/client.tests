@@ -1,5 +1,6 @@
 // A client for scenes. It's written from the protocol and shares no code with the server, so that a
 // slip in one doesn't hide the same slip in the other.
+import arrays
 import cursor { ByteOrder }
 import server/scenarios { write_bytes }
 
@@ -134,4 +135,36 @@ pub fn Client.properties_in(self, info: [u8]) -> (List<Text>, List<u8>) {
 
 fn Client.string_at(self, place: [u8], strings: [u8]) -> Text {
   Text.from_latin1(strings[@number_at(place, 0, 4)..][..@number_at(place, 4, 4)])
+}
+
+// The characters that a query names. They're sent as two bytes each if `is_wide` is set.
+pub data Chars { codes: List<Int>, is_ranges: Bool = true, is_wide: Bool = false }
+
+fn Client.query(self, narrow_opcode: u8, leading: [Int], chars: Chars) -> List<u8> {
+  opcode = if chars.is_wide { narrow_opcode + 1 } else { narrow_opcode }
+  codes = chars.codes.flat_map(code => {
+    if chars.is_wide { concat([[u8(code / 256), u8(code % 256)]]) } else { concat([[u8(code)]]) }
+  })
+
+  @request(opcode, if chars.is_ranges { 1 } else { 0 }, concat([
+    @longs(leading),
+    @longs([chars.codes.size]),
+    codes,
+  ]))
+}
+
+pub fn Client.extents_request(self, id: Int, chars: Chars) -> List<u8> { @query(17, [id], chars) }
+
+// The left and right bearings, the width, the ascent and the descent.
+pub type Extents = [Int; 5]
+
+fn Client.extents_at(self, bytes: [u8], at: Int) -> Extents {
+  arrays.map([0, 2, 4, 6, 8], field => Int(i16.wrap(@number_at(bytes, at + field, 2))))
+}
+
+pub fn Client.extents(self, id: Int, chars: Chars) -> List<Extents> {
+  body = @ask(@extents_request(id, chars)).body
+  count = @number_at(body, 0, 4)
+  expect body.size == 4 + 12 * count
+  List.filled_by(count, i => @extents_at(body, 4 + 12 * i))
 }

@@ -130,6 +130,13 @@ pub fn Font.ascent(self) -> Coordinate { @description.ascent else @max_bounds.as
 
 pub fn Font.descent(self) -> Coordinate { @description.descent else @max_bounds.descent }
 
+pub fn Font.metrics_at(self, code: u16) -> Metrics {
+  claim if @glyphs.get(code) is some(glyph) { result == glyph.metrics() }
+  claim (result == missing) == not @glyphs.has(code)
+
+  @glyphs.get(code)?.metrics() else missing
+}
+
 pub fn Font.has_every_code(self) -> Bool { @glyphs.size == @codes.size() }
 
 // Whether all ink is between its glyph's origin and the next, and within the font's ascent and

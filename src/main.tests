@@ -1,7 +1,7 @@
 // These tests run the real main on a simulated network, disk and clock.
 import cursor { ByteOrder }
 import server/scenarios { Checkpoint, checkpoint, run_command, send_sigterm, write_bytes }
-import ./client { Client, Packet, connect }
+import ./client { Chars, Client, Extents, Packet, connect }
 
 const sketch: [u8] = embed "../fonts/sketch.bdf"
 const sketch_name = "-Draft-Sketch-Medium-R-Normal--10-100-75-75-P-60-ISO8859-1"
@@ -63,8 +63,8 @@ test "a connection that declares no byte order is closed" with scenarios {
 test "there are no extensions" with scenarios {
   with_client(client => {
     expect client.ask(client.request(1)) == Packet { kind: 0, detail: 0, sequence: 1, body: [] }
-    absent = client.ask(client.request(2, 5, "SHAPE"))
-    expect absent == Packet { kind: 0, detail: 0, sequence: 2, body: List.filled(12, u8(0)) }
+    answer = client.ask(client.request(2, 5, "SHAPE"))
+    expect answer == Packet { kind: 0, detail: 0, sequence: 2, body: List.filled(12, u8(0)) }
   })
 }
 
@@ -192,5 +192,44 @@ test "an open is refused for a bad id, name or hint, and leaves the id free" wit
     expect client.refusal(client.open_request(1, "broken")) == (7, [])
     expect client.refusal(client.open_request(1, "*", 0x1f, 0x1000)) == (1, client.longs([0x1000]))
     client.open(1, "*")
+  })
+}
+
+const capital: Extents = [0, 5, 6, 7, 0]
+const absent: Extents = [0, 0, 0, 0, 0]
+
+test "a missing character has zeros in its place among the extents" with scenarios {
+  is_wide = each(false, true)
+  with_client(client => {
+    client.open(1, sketch_name)
+    expect client.extents(1, Chars { codes: [65, 69, 105], is_wide })
+      == [capital, capital, absent, capital, absent, absent, [-1, 2, 3, 7, 2]]
+    expect client.extents(1, Chars { codes: [87, 255, 32], is_ranges: false, is_wide })
+      == [[0, 11, 12, 7, 0], absent, [0, 0, 4, 0, 0]]
+    expect client.extents(1, Chars { codes: [], is_ranges: false, is_wide }) == []
+    expect client.extents(1, Chars { codes: [], is_wide }).size == 106 - 32 + 1
+  })
+}
+
+test "a range of wide codes runs on from one row to the next" with scenarios {
+  with_client(client => {
+    client.open(1, "wide")
+    expect client.extents(1, Chars { codes: [510, 513], is_wide: true })
+      == [capital, absent, absent, capital]
+    whole = client.extents(1, Chars { codes: [], is_wide: true })
+    expect whole.size == 3 * 256
+    expect List.filled_by(whole.size, code => code).filter(code => whole[code] != absent)
+      == [32, 65, 87, 106, 510, 513]
+  })
+}
+
+test "a query is refused for a bad font, range or count" with scenarios {
+  with_client(client => {
+    client.open(1, sketch_name)
+    expect client.refusal(client.extents_request(2, Chars { codes: [] })) == (2, client.longs([2]))
+    expect client.refusal(client.extents_request(1, Chars { codes: [66, 65] }))
+      == (3, [0, 66, 0, 65])
+    expect client.refusal(client.request(18, 0, client.longs([1, 0xffff_ffff])))
+      == (10, client.longs([3]))
   })
 }

@@ -2,7 +2,7 @@
 import cursor { ByteOrder }
 import ./font { Font, Metrics, Name, Property }
 import ./request { Refusal }
-import ./wire { Envelope, Writer, word_size }
+import ./wire { Envelope, Writer, has_i16, has_u16, has_u32, word_size }
 
 const vendor = "Bitmap Font Proofing Server"
 const release = 1
@@ -27,6 +27,7 @@ table error_code(refusal: Refusal) -> u8 {
   :unknown_request  => 0
   :bad_format(_)    => 1
   :font_not_open(_) => 2
+  :bad_range(_, _)  => 3
   :bad_id_choice(_) => 6
   :no_such_name     => 7
   :too_large        => 9
@@ -42,6 +43,10 @@ pub fn error(to: Envelope, refusal: Refusal, opcode: u8, timestamp: u32) -> List
   match refusal {
     :unknown_request | :no_such_name | :too_large => {}
     :bad_format(value) | :font_not_open(value) | :bad_id_choice(value) => body.put32(value)
+    :bad_range(first, last) => {
+      body.put_code(first)
+      body.put_code(last)
+    }
     :bad_length(words) => body.put32(words)
   }
 
@@ -105,6 +110,8 @@ fn put_font_info(edit out: Writer, font: Font) {
 }
 
 fn put_metrics(edit out: Writer, metrics: Metrics) {
+  claim out.extends(old out, 12) and has_metrics(out.bytes, old out.bytes.size, out.order, metrics)
+
   out.put_signed16(i16(metrics.left))
   out.put_signed16(i16(metrics.right))
   out.put_signed16(i16(metrics.advance))
@@ -144,4 +151,36 @@ fn put_string(edit entries: Writer, edit strings: Writer, text: [u8]) {
   entries.put32(u32(strings.bytes.size))
   entries.put32(u32(text.size))
   strings.put_bytes(text)
+}
+
+pub fn extents(to: Envelope, font: Font, codes: [u16]) -> List<u8> {
+  // The nth entry is that of the nth code, and it's all zeros if the font lacks that character.
+  claim result.size == 12 + 12 * codes.size and has_u32(result, 8, to.order, codes.size)
+  claim every i, code in codes {
+    has_metrics(result, 12 + 12 * i, to.order, font.metrics_at(code))
+  }
+
+  var body = Writer(to.order)
+  body.put32(u32(codes.size))
+  for done, code in codes {
+    invariant body.order == to.order and body.bytes.size == 4 + 12 * done
+    invariant has_u32(body.bytes, 0, to.order, codes.size)
+    invariant every i in 0..done {
+      has_metrics(body.bytes, 4 + 12 * i, to.order, font.metrics_at(codes[i]))
+    }
+
+    put_metrics(edit body, font.metrics_at(code))
+  }
+
+  to.packet(:reply, 0, body.bytes)
+}
+
+// How a client reads an XCHARINFO.
+pub spec fn has_metrics(bytes: [u8], at: Int, order: ByteOrder, metrics: Metrics) -> Bool {
+  has_i16(bytes, at, order, metrics.left)
+    and has_i16(bytes, at + 2, order, metrics.right)
+    and has_i16(bytes, at + 4, order, metrics.advance)
+    and has_i16(bytes, at + 6, order, metrics.ascent)
+    and has_i16(bytes, at + 8, order, metrics.descent)
+    and has_u16(bytes, at + 10, order, metrics.attributes)
 }

@@ -42,6 +42,9 @@ fn number_at(bytes: [u8], at: Int, order: ByteOrder) -> u16? {
 
 pub data Search { pattern: Pattern, max_names: u32 }
 
+// The characters that a query names, either one by one or as the ends of ranges.
+pub type Selection = list(List<u16>) | ranges(ends: List<u16>)
+
 pub type Request =
   | no_op
   | list_extensions
@@ -50,6 +53,7 @@ pub type Request =
   | list_fonts_with_info(Search)
   | open_font(id: u32, pattern: Pattern)
   | query_info(id: u32)
+  | query_extents(id: u32, Selection)
   | close_font(id: u32)
 
 // The protocol's errors. Each holds the value that was wrong, if the client is told it.
@@ -57,6 +61,7 @@ pub type Refusal =
   | unknown_request
   | bad_format(word: u32)
   | font_not_open(id: u32)
+  | bad_range(first: u16, last: u16)
   | bad_id_choice(id: u32)
   | no_such_name
   | too_large
@@ -85,6 +90,10 @@ fn read_fields(header: Header, edit fields: Cursor, order: ByteOrder) -> Request
     14 => :list_fonts_with_info(read_search(edit fields, order))
     15 => read_open_font(edit fields, order)
     16 => :query_info(fields.u32(order))
+    17 | 18 => {
+      id = fields.u32(order)
+      :query_extents(id, read_selection(header, edit fields, order, is_wide: header.opcode == 18))
+    }
     21 => :close_font(fields.u32(order))
     else => fail Refusal.unknown_request
   }
@@ -110,4 +119,20 @@ fn read_open_font(edit fields: Cursor, order: ByteOrder) -> Request {
 fn read_name(edit fields: Cursor) -> List<u8> {
   size = fields.u8()
   fields.bytes(size)
+}
+
+// A wide code is a row and then a column, in either byte order.
+fn read_selection(
+  header: Header,
+  edit fields: Cursor,
+  order: ByteOrder,
+  is_wide: Bool,
+) -> Selection {
+  count = Int(fields.u32(order))
+  var codes = List<u16>()
+  for _ in 0..count {
+    codes.push(if is_wide { fields.be16() } else { u16(fields.u8()) })
+  }
+
+  if header.detail == 0 { :list(codes) } else { :ranges(codes) }
 }

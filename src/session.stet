@@ -5,6 +5,7 @@ import ./font { Font }
 import ./pattern { Pattern }
 import ./reply
 import ./request { Refusal, Request }
+import ./selection
 import ./wire { Envelope }
 
 const max_ids = 16_384  // How many things of one kind a client may have open.
@@ -41,6 +42,10 @@ pub fn Session.answer(edit self, asked: Request, offered: Catalogue) -> Answer {
       :packet(reply.font_opened(to))
     }
     :query_info(id) => :packet(reply.font_info(to, @font(id).value))
+    :query_extents(id, chosen) => {
+      font = @font(id)
+      :packet(reply.extents(to, font.value, selection.codes_of(chosen, font.codes)))
+    }
     :close_font(id) => {
       _ = @fonts.swap_remove(id) else fail Refusal.font_not_open(id)
       :silence

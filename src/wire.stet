@@ -5,18 +5,52 @@ pub type Writer { pub readonly order: ByteOrder, pub readonly bytes: List<u8> = 
 
 pub fn Writer.new(order: ByteOrder) -> Writer { Writer { order } }
 
+// How a client reads numbers. These are written apart from the code that they check.
+pub spec fn has_u16(bytes: [u8], at: Int, order: ByteOrder, number: Int) -> Bool {
+  0 <= at <= bytes.size - 2
+    and number == match order {
+      :big => 256 * bytes[at] + bytes[at + 1]
+      :little => bytes[at] + 256 * bytes[at + 1]
+    }
+}
+
+pub spec fn has_i16(bytes: [u8], at: Int, order: ByteOrder, number: Int) -> Bool {
+  has_u16(bytes, at, order, if number < 0 { number + 0x1_0000 } else { number })
+}
+
+pub spec fn has_u32(bytes: [u8], at: Int, order: ByteOrder, number: Int) -> Bool {
+  (high_at, low_at) = if order is :big { (at, at + 2) } else { (at + 2, at) }
+  has_u16(bytes, high_at, order, number / 0x1_0000)
+    and has_u16(bytes, low_at, order, number % 0x1_0000)
+}
+
+// Whether this is `before` with `size` more bytes.
+pub spec fn Writer.extends(self, before: Writer, size: Int) -> Bool {
+  @order == before.order
+    and @bytes.size == before.bytes.size + size
+    and before.bytes.is_prefix_of(@bytes)
+}
+
 pub fn Writer.put8(edit self, number: u8) { @bytes.push(number) }
 
 pub fn Writer.put16(edit self, number: u16) {
+  claim @extends(old self, 2) and has_u16(@bytes, old @bytes.size, @order, number)
+
   match @order {
     :big => @bytes.put_be16(number)
     :little => @bytes.put_le16(number)
   }
 }
 
-pub fn Writer.put_signed16(edit self, number: i16) { @put16(u16.wrap(number)) }
+pub fn Writer.put_signed16(edit self, number: i16) {
+  claim @extends(old self, 2) and has_i16(@bytes, old @bytes.size, @order, number)
+
+  @put16(u16.wrap(number))
+}
 
 pub fn Writer.put32(edit self, number: u32) {
+  claim @extends(old self, 4) and has_u32(@bytes, old @bytes.size, @order, number)
+
   match @order {
     :big => @bytes.put_be32(number)
     :little => @bytes.put_le32(number)
@@ -47,6 +81,10 @@ const header_size = 8
 
 // Puts the header that every packet has in front of `body`, and pads it.
 pub fn Envelope.packet(self, kind: PacketKind, detail: u8, body: [u8]) -> List<u8> {
+  claim result.size % 4 == 0 and 0 <= result.size - 8 - body.size < 4
+  claim has_u16(result, 2, @order, @sequence) and has_u32(result, 4, @order, result.size / 4)
+  claim every i in 0..body.size { result[8 + i] == body[i] }
+
   var out = Writer(@order)
   out.put8(kind.code)
   out.put8(detail)
