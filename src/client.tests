@@ -168,3 +168,71 @@ pub fn Client.extents(self, id: Int, chars: Chars) -> List<Extents> {
   expect body.size == 4 + 12 * count
   List.filled_by(count, i => @extents_at(body, 4 + 12 * i))
 }
+
+pub data Layout { is_big: Bool, is_highest_first: Bool, framing: Int, pad: Int, unit: Int }
+
+// Every bitmap format that the protocol allows. `pad` and `unit` are in bytes.
+pub fn all_layouts() -> List<Layout> {
+  List
+    .filled_by(4 * 3 * 16, n => Layout {
+      is_big: n % 2 == 1,
+      is_highest_first: n / 2 % 2 == 1,
+      framing: n / 4 % 3,
+      pad: 1 << (n / 12 % 4),
+      unit: 1 << (n / 48),
+    })
+    .filter(layout => layout.unit <= layout.pad)
+}
+
+pub const plain: Layout = Layout {
+  is_big: true,
+  is_highest_first: true,
+  framing: 0,
+  pad: 1,
+  unit: 1,
+}
+
+pub fn Layout.word(self) -> Int {
+  code_of = [0, 0, 1, 0, 2, 0, 0, 0, 3]
+  orders = (if @is_big { 1 } else { 0 }) + (if @is_highest_first { 2 } else { 0 })
+  orders + 4 * @framing + 0x100 * code_of[@pad] + 0x1000 * code_of[@unit]
+}
+
+// Returns a bitmap's rows of # and . as they were drawn. Its padding has to be blank.
+pub fn Layout.decode(self, image: [u8], width: Int) -> List<Text> {
+  if image.is_empty() { return [] }
+  size = width.ceil_div(8 * @pad) * @pad
+  expect image.size % size == 0
+  List.filled_by(image.size / size, y => {
+    var row = ""
+    for at in 0..size by @unit {
+      bytes = image[y * size + at..][..@unit]
+      digits = (if @is_big { copy bytes } else { bytes.reversed() }).flat_map(b => concat([
+        Int(b).to_radix(2, 8),
+      ]))
+      for digit in if @is_highest_first { digits } else { digits.reversed() } {
+        row.push(if digit == '1' { '#' } else { '.' })
+      }
+    }
+
+    expect not row[width..].has('#')
+    row.truncate(width)
+    row
+  })
+}
+
+pub fn Client.bitmaps_request(self, id: Int, format: Int, chars: Chars) -> List<u8> {
+  @query(19, [id, format], chars)
+}
+
+pub fn Client.bitmaps(self, id: Int, layout: Layout, chars: Chars) -> List<List<u8>> {
+  body = @ask(@bitmaps_request(id, layout.word(), chars)).body
+  count = @number_at(body, 4, 4)
+  images = body[12 + 8 * count..]
+  expect @number_at(body, 0, 4) == 0 and images.size == @number_at(body, 8, 4).round_up(4)
+  List.filled_by(count, i => {
+    position = @number_at(body, 12 + 8 * i, 4)
+    expect position % layout.pad == 0
+    copy images[position..][..@number_at(body, 16 + 8 * i, 4)]
+  })
+}

@@ -1,7 +1,8 @@
 // These tests run the real main on a simulated network, disk and clock.
 import cursor { ByteOrder }
+import tasks
 import server/scenarios { Checkpoint, checkpoint, run_command, send_sigterm, write_bytes }
-import ./client { Chars, Client, Extents, Packet, connect }
+import ./client { Chars, Client, Extents, Layout, Packet, all_layouts, connect, plain }
 
 const sketch: [u8] = embed "../fonts/sketch.bdf"
 const sketch_name = "-Draft-Sketch-Medium-R-Normal--10-100-75-75-P-60-ISO8859-1"
@@ -231,5 +232,94 @@ test "a query is refused for a bad font, range or count" with scenarios {
       == (3, [0, 66, 0, 65])
     expect client.refusal(client.request(18, 0, client.longs([1, 0xffff_ffff])))
       == (10, client.longs([3]))
+  })
+}
+
+const letter_b: List<Text> = ["####.", "#...#", "#...#", "####.", "#...#", "#...#", "####."]
+const letter_d: List<Text> = ["####.", "#...#", "#...#", "#...#", "#...#", "#...#", "####."]
+const letter_j: List<Text> = ["..#", "...", "..#", "..#", "..#", "..#", "..#", "..#", "##."]
+
+const letter_w: List<Text> = [
+  "#....#....#",
+  "#....#....#",
+  "#....#....#",
+  ".#..#.#..#.",
+  ".#..#.#..#.",
+  "..##...##..",
+  "..#.....#..",
+]
+
+// The sample's cell runs from a pixel left of the origin to 12 right of it, and from 8 above the
+// baseline to 2 below. Returns a letter that's 7 high as `framing` shows it.
+fn framed(rows: [Text], left: Int, framing: Int) -> List<Text> {
+  if framing == 0 { return copy rows }
+  widened = rows.map(row => (".".repeat(left + 1) + row).pad_end(13, '.'))
+  if framing == 1 { return widened }
+  List.filled_by(10, y => widened.get(y - 1) else ".".repeat(13))
+}
+
+test "every bitmap format decodes to the pictures that were drawn" with scenarios {
+  with_client(client => {
+    client.open(1, sketch_name)
+    expect all_layouts().size == 120
+    for layout in all_layouts() {
+      images = client.bitmaps(1, layout, Chars { codes: [66, 68, 87, 87, 106] })
+      expect images.size == 5 and images[1] == []
+      for (at, rows, left) in [
+        (0, letter_b, 0),
+        (2, letter_d, 0),
+        (3, letter_w, 0),
+        (4, letter_j, -1),
+      ] {
+        expected = framed(rows, left, layout.framing)
+        expect layout.decode(images[at], expected[0].size) == expected
+      }
+    }
+  })
+}
+
+test "a blank glyph fills its cell, and a missing one has no bitmap" with scenarios {
+  with_client(client => {
+    client.open(1, sketch_name)
+    chars = Chars { codes: [32, 33, 0], is_ranges: false }
+    expect client.bitmaps(1, plain, chars) == [[], [], []]
+    expect client.bitmaps(1, Layout { ..plain, framing: 2 }, chars)
+      == [List.filled(20, u8(0)), [], []]
+  })
+}
+
+test "a reply that's sent in many pieces keeps each bitmap on its code" with scenarios {
+  with_client(client => {
+    client.open(1, "wide")
+    ends = List.filled_by(2 * 3001, i => if i % 2 == 0 { 510 } else { 513 })
+    images = client.bitmaps(1, plain, Chars { codes: ends, is_wide: true })
+    expect images[..4].map(image => plain.decode(image, 5)) == [letter_b, [], [], letter_d]
+    expect images == List.filled_by(4 * 3001, i => images[i % 4])
+    expect client.ask(client.request(1)).sequence == 3
+  })
+}
+
+test "a format that the protocol doesn't allow is refused" with scenarios {
+  with_client(client => {
+    client.open(1, sketch_name)
+    for word in [0x000c, 0x2100, 0x0010] {
+      expect client.refusal(client.bitmaps_request(1, word, Chars { codes: [] }))
+        == (1, client.longs([word]))
+    }
+  })
+}
+
+test "clients that ask at once each get their own byte order, font and format" with scenarios {
+  with_server(() => {
+    drawings = simulate(only: [], () => tasks.map_index(4, i => {
+      client = connect("client-{i}", ByteOrder.all[i % 2])
+      layout = Layout { ..plain, is_highest_first: i % 3 == 0, pad: 1 << i }
+      client.open(1, if i < 2 { sketch_name } else { "wide" })
+      images =
+        client.bitmaps(1, layout, Chars { codes: [66, 513], is_ranges: false, is_wide: true })
+      images.map(image => layout.decode(image, 5))
+    }))
+
+    expect drawings == [[letter_b, []], [letter_b, []], [[], letter_d], [[], letter_d]]
   })
 }

@@ -148,8 +148,7 @@ fn put_properties(edit out: Writer, properties: [Property]) {
 }
 
 fn put_string(edit entries: Writer, edit strings: Writer, text: [u8]) {
-  entries.put32(u32(strings.bytes.size))
-  entries.put32(u32(text.size))
+  put_place(edit entries, strings.bytes.size, text.size)
   strings.put_bytes(text)
 }
 
@@ -183,4 +182,56 @@ pub spec fn has_metrics(bytes: [u8], at: Int, order: ByteOrder, metrics: Metrics
     and has_i16(bytes, at + 6, order, metrics.ascent)
     and has_i16(bytes, at + 8, order, metrics.descent)
     and has_u16(bytes, at + 10, order, metrics.attributes)
+}
+
+// Starts a reply whose bitmaps have these sizes. They have to follow it with no gaps, and then be
+// padded. The protocol allows several shorter replies, but X.Org's client libraries read only one.
+pub fn bitmaps_head(to: Envelope, sizes: [Size]) -> List<u8> fails Refusal {
+  // The nth entry points just past the bitmaps before it, and has the size of the nth.
+  claim succeeds == (sizes.sum() < 1 << 32)
+  claim if succeeds {
+    result.size == 20 + 8 * sizes.size
+      and has_u32(result, 4, to.order, (result.size + sizes.sum() + 3) / 4)
+      and has_u32(result, 12, to.order, sizes.size)
+      and has_u32(result, 16, to.order, sizes.sum())
+  }
+
+  claim if succeeds {
+    every i, size in sizes {
+      has_place(result, 20 + 8 * i, to.order, sizes[..i].sum(), size)
+    }
+  }
+
+  total = u32.of(sizes.sum()) else fail Refusal.too_large
+  var body = Writer(to.order), position = 0
+  body.put32(0)  // No more replies follow.
+  body.put32(u32(sizes.size))
+  body.put32(total)
+  for done, size in sizes {
+    invariant body.order == to.order and body.bytes.size == 12 + 8 * done
+    invariant position == sizes[..done].sum()
+    invariant has_u32(body.bytes, 4, to.order, sizes.size)
+      and has_u32(body.bytes, 8, to.order, total)
+    invariant every i in 0..done {
+      has_place(body.bytes, 12 + 8 * i, to.order, sizes[..i].sum(), sizes[i])
+    }
+
+    put_place(edit body, position, size)
+    position += size
+  }
+
+  to.packet(:reply, 0, body.bytes, following: total)
+}
+
+fn put_place(edit out: Writer, position: Int, size: Int) {
+  claim out.extends(old out, 8)
+    and has_place(out.bytes, old out.bytes.size, out.order, position, size)
+
+  out.put32(u32(position))
+  out.put32(u32(size))
+}
+
+// How a client reads an OFFSET32.
+pub spec fn has_place(bytes: [u8], at: Int, order: ByteOrder, position: Int, size: Int) -> Bool {
+  has_u32(bytes, at, order, position) and has_u32(bytes, at + 4, order, size)
 }

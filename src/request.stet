@@ -1,6 +1,6 @@
 // Parses what a client sends.
 import cursor { ByteOrder, Cursor }
-import ./bitmap
+import ./bitmap { Format }
 import ./pattern { Pattern }
 import ./wire { word_size }
 
@@ -54,6 +54,7 @@ pub type Request =
   | open_font(id: u32, pattern: Pattern)
   | query_info(id: u32)
   | query_extents(id: u32, Selection)
+  | query_bitmaps(id: u32, Format, Selection)
   | close_font(id: u32)
 
 // The protocol's errors. Each holds the value that was wrong, if the client is told it.
@@ -93,6 +94,12 @@ fn read_fields(header: Header, edit fields: Cursor, order: ByteOrder) -> Request
     17 | 18 => {
       id = fields.u32(order)
       :query_extents(id, read_selection(header, edit fields, order, is_wide: header.opcode == 18))
+    }
+    19 | 20 => {
+      id = fields.u32(order)
+      word = fields.u32(order)
+      chosen = read_selection(header, edit fields, order, is_wide: header.opcode == 20)
+      :query_bitmaps(id, bitmap.parse_format(word) else fail Refusal.bad_format(word), chosen)
     }
     21 => :close_font(fields.u32(order))
     else => fail Refusal.unknown_request

@@ -2,6 +2,7 @@
 import cursor { ByteOrder }
 import ./catalogue { Catalogue }
 import ./font { Font }
+import ./images { Images }
 import ./pattern { Pattern }
 import ./reply
 import ./request { Refusal, Request }
@@ -24,7 +25,11 @@ pub fn Session.count_request(edit self) { @sequence = @sequence +% 1 }
 pub fn Session.envelope(self) -> Envelope { Envelope { order: @order, sequence: @sequence } }
 
 // An answer that could be large is laid out piece by piece as it's sent.
-pub type Answer = silence | packet(List<u8>) | listing(List<Frozen<Font>>)
+pub type Answer =
+  | silence
+  | packet(List<u8>)
+  | listing(List<Frozen<Font>>)
+  | bitmaps(head: List<u8>, Images)
 
 pub fn Session.answer(edit self, asked: Request, offered: Catalogue) -> Answer {
   to = @envelope()
@@ -45,6 +50,11 @@ pub fn Session.answer(edit self, asked: Request, offered: Catalogue) -> Answer {
     :query_extents(id, chosen) => {
       font = @font(id)
       :packet(reply.extents(to, font.value, selection.codes_of(chosen, font.codes)))
+    }
+    :query_bitmaps(id, format, chosen) => {
+      font = @font(id)
+      wanted = Images { font, format, codes: selection.codes_of(chosen, font.codes) }
+      :bitmaps(reply.bitmaps_head(to, wanted.sizes()), wanted)
     }
     :close_font(id) => {
       _ = @fonts.swap_remove(id) else fail Refusal.font_not_open(id)

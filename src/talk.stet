@@ -3,10 +3,13 @@ import net
 import tasks
 import server/listener { Connection }
 import ./folder { Fonts }
+import ./images { Images }
 import ./reply
 import ./request { Header, Refusal }
 import ./session { Answer, Session }
 import ./wire { Envelope, word_size }
+
+const piece_size = 64 << 10
 
 pub const options: listener.Options = listener.Options {
   shutdown_timeout: 4s,
@@ -54,7 +57,25 @@ fn send_answer(edit connection: Connection, to: Envelope, answer: Answer) {
 
       connection.send(reply.end_of_listing(to))
     }
+    :bitmaps(head, wanted) => send_bitmaps(edit connection, head, wanted)
   }
+}
+
+// Only one piece is in memory at a time, however large the reply or slow the client.
+fn send_bitmaps(edit connection: Connection, take head: List<u8>, wanted: Images) {
+  var piece = head, sent = 0
+  for code in wanted.codes {
+    if piece.size >= piece_size {
+      connection.send(piece)
+      sent += piece.size
+      piece.clear()
+    }
+
+    piece.extend(wanted.draw(code))
+  }
+
+  piece.grow_by(wire.padding_after(sent + piece.size), 0)
+  connection.send(piece)
 }
 
 fn error(client: Session, header: Header, refusal: Refusal) -> List<u8> {

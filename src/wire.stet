@@ -79,17 +79,25 @@ pub data Envelope { order: ByteOrder, sequence: u16 }
 
 const header_size = 8
 
-// Puts the header that every packet has in front of `body`, and pads it.
-pub fn Envelope.packet(self, kind: PacketKind, detail: u8, body: [u8]) -> List<u8> {
+// Puts the header that every packet has in front of `body`, and pads it. If `following` isn't 0,
+// the caller goes on to send that many more bytes, and their padding.
+pub fn Envelope.packet(
+  self,
+  kind: PacketKind,
+  detail: u8,
+  body: [u8],
+  following: u32 = 0,
+) -> List<u8> {
   claim result.size % 4 == 0 and 0 <= result.size - 8 - body.size < 4
-  claim has_u16(result, 2, @order, @sequence) and has_u32(result, 4, @order, result.size / 4)
+  claim has_u16(result, 2, @order, @sequence)
+  claim has_u32(result, 4, @order, (result.size + following + 3) / 4)
   claim every i in 0..body.size { result[8 + i] == body[i] }
 
   var out = Writer(@order)
   out.put8(kind.code)
   out.put8(detail)
   out.put16(@sequence)
-  out.put32(u32((header_size + body.size).ceil_div(word_size)))
+  out.put32(u32((header_size + body.size).ceil_div(word_size) + Int(following).ceil_div(word_size)))
   out.put_bytes(body)
   out.pad()
   out.bytes
