@@ -1,6 +1,9 @@
 // The fonts that are on offer at one moment.
-import ./font { Font }
+import ./font { Font, Name }
 import ./pattern { Pattern }
+
+// The protocol lets a server group its fonts in catalogues, and requires one that has them all.
+pub const only_name: Name = concat(["all"])
 
 pub data Entry { key: Text, font: Frozen<Font> }
 

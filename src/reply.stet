@@ -1,7 +1,7 @@
 // Lays out what the server sends.
 import cursor { ByteOrder }
 import ./font { Font, Metrics, Name, Property }
-import ./request { Refusal }
+import ./request { Refusal, Resolution }
 import ./wire { Envelope, Writer, has_i16, has_u16, has_u32, word_size }
 
 const vendor = "Bitmap Font Proofing Server"
@@ -24,25 +24,29 @@ pub fn welcome(order: ByteOrder) -> List<u8> {
 }
 
 table error_code(refusal: Refusal) -> u8 {
-  :unknown_request  => 0
-  :bad_format(_)    => 1
-  :font_not_open(_) => 2
-  :bad_range(_, _)  => 3
-  :bad_id_choice(_) => 6
-  :no_such_name     => 7
-  :too_large        => 9
-  :bad_length(_)    => 10
+  :unknown_request    => 0
+  :bad_format(_)      => 1
+  :font_not_open(_)   => 2
+  :bad_range(_, _)    => 3
+  :no_such_context(_) => 5
+  :bad_id_choice(_)   => 6
+  :no_such_name       => 7
+  :bad_resolution(_)  => 8
+  :too_large          => 9
+  :bad_length(_)      => 10
 }
 
 pub fn error(to: Envelope, refusal: Refusal, opcode: u8, timestamp: u32) -> List<u8> {
   var body = Writer(to.order)
   body.put32(timestamp)
   body.put8(opcode)
-  body.put8(0)  // Only an extension has a minor opcode.
-  body.pad()
+  body.put8(0)                                         // Only an extension has a minor opcode.
+  if refusal is not :bad_resolution(_) { body.pad() }  // That one starts where the padding would.
   match refusal {
     :unknown_request | :no_such_name | :too_large => {}
-    :bad_format(value) | :font_not_open(value) | :bad_id_choice(value) => body.put32(value)
+    :bad_format(value) | :font_not_open(value) | :no_such_context(value) | :bad_id_choice(value) =>
+      body.put32(value)
+    :bad_resolution(resolution) => put_resolution(edit body, resolution)
     :bad_range(first, last) => {
       body.put_code(first)
       body.put_code(last)
@@ -65,9 +69,30 @@ pub fn names(to: Envelope, found: [Name]) -> List<u8> {
   to.packet(:reply, 0, body.bytes)
 }
 
+pub fn catalogue_in_use(to: Envelope, name: Name) -> List<u8> {
+  var body = Writer(to.order)
+  put_name(edit body, name)
+  to.packet(:reply, 1, body.bytes)
+}
+
 fn put_name(edit out: Writer, name: Name) {
   out.put8(u8(name.size))
   out.put_bytes(name)
+}
+
+// Reports success, with no authorization protocol chosen.
+pub fn context_created(to: Envelope) -> List<u8> { to.packet(:reply, 0, [0; 4]) }
+
+pub fn resolutions(to: Envelope, all: [Resolution]) -> List<u8> {
+  var body = Writer(to.order)
+  for resolution in all { put_resolution(edit body, resolution) }
+  to.packet(:reply, u8(all.size), body.bytes)
+}
+
+fn put_resolution(edit out: Writer, resolution: Resolution) {
+  out.put16(resolution.x)
+  out.put16(resolution.y)
+  out.put16(resolution.point_size)
 }
 
 // Says that the font has no other id, and that the client may share it among its own users.

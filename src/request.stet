@@ -45,10 +45,21 @@ pub data Search { pattern: Pattern, max_names: u32 }
 // The characters that a query names, either one by one or as the ends of ranges.
 pub type Selection = list(List<u16>) | ranges(ends: List<u16>)
 
+// Pixels to the inch, and a size in tenths of a point.
+pub data Resolution { x: u16, y: u16, point_size: u16 }
+
 pub type Request =
   | no_op
   | list_extensions
   | query_extension
+  | list_catalogues(Search)
+  | set_catalogues(names: List<List<u8>>)
+  | get_catalogues
+  | create_context(id: u32)
+  | free_context(id: u32)
+  | set_context(id: u32)
+  | set_resolutions(List<Resolution>)
+  | get_resolutions
   | list_fonts(Search)
   | list_fonts_with_info(Search)
   | open_font(id: u32, pattern: Pattern)
@@ -63,8 +74,10 @@ pub type Refusal =
   | bad_format(word: u32)
   | font_not_open(id: u32)
   | bad_range(first: u16, last: u16)
+  | no_such_context(id: u32)
   | bad_id_choice(id: u32)
   | no_such_name
+  | bad_resolution(Resolution)
   | too_large
   | bad_length(words: u16)
 
@@ -87,6 +100,18 @@ fn read_fields(header: Header, edit fields: Cursor, order: ByteOrder) -> Request
       _ = fields.bytes(header.detail)
       :query_extension
     }
+    3 => :list_catalogues(read_search(edit fields, order))
+    4 => :set_catalogues(List.filled_by(header.detail, _ => read_name(edit fields)))
+    5 => :get_catalogues
+    8 => {
+      id = fields.u32(order)
+      _ = fields.bytes(fields.remaining())  // The credentials, which aren't needed
+      :create_context(id)
+    }
+    9 => :free_context(fields.u32(order))
+    10 => :set_context(fields.u32(order))
+    11 => :set_resolutions(List.filled_by(header.detail, _ => read_resolution(edit fields, order)))
+    12 => :get_resolutions
     13 => :list_fonts(read_search(edit fields, order))
     14 => :list_fonts_with_info(read_search(edit fields, order))
     15 => read_open_font(edit fields, order)
@@ -104,6 +129,14 @@ fn read_fields(header: Header, edit fields: Cursor, order: ByteOrder) -> Request
     21 => :close_font(fields.u32(order))
     else => fail Refusal.unknown_request
   }
+}
+
+fn read_resolution(edit fields: Cursor, order: ByteOrder) -> Resolution {
+  x = fields.u16(order)
+  y = fields.u16(order)
+  resolution = Resolution { x, y, point_size: fields.u16(order) }
+  if x == 0 or y == 0 or resolution.point_size == 0 { fail Refusal.bad_resolution(resolution) }
+  resolution
 }
 
 fn read_search(edit fields: Cursor, order: ByteOrder) -> Search {

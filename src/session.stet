@@ -5,16 +5,22 @@ import ./font { Font }
 import ./images { Images }
 import ./pattern { Pattern }
 import ./reply
-import ./request { Refusal, Request }
+import ./request { Refusal, Request, Resolution }
 import ./selection
 import ./wire { Envelope }
 
 const max_ids = 16_384  // How many things of one kind a client may have open.
 
+const default_resolution: Resolution = Resolution { x: 75, y: 75, point_size: 120 }
+
 pub type Session {
   pub readonly order: ByteOrder,
   sequence: u16 = 0,
   fonts: Map<u32, Frozen<Font>> = Map(),  // Each is as it was when it was opened.
+
+  // These two are only kept to be checked or reported, since no font is restricted or scaled.
+  contexts: Set<u32> = Set(),
+  resolutions: List<Resolution> = [default_resolution],
 }
 
 pub fn Session.new(order: ByteOrder) -> Session { Session { order } }
@@ -37,6 +43,35 @@ pub fn Session.answer(edit self, asked: Request, offered: Catalogue) -> Answer {
     :no_op => :silence
     :list_extensions => :packet(reply.no_extensions(to))
     :query_extension => :packet(reply.extension_absent(to))
+    :list_catalogues(search) => {
+      is_found =
+        search.max_names > 0 and search.pattern.matches(pattern.key_of(catalogue.only_name))
+      :packet(reply.names(to, if is_found { [catalogue.only_name] } else { [] }))
+    }
+    :set_catalogues(names) => {
+      if names.any(name => name.lower_ascii() != catalogue.only_name) { fail Refusal.no_such_name }
+      :silence
+    }
+    :get_catalogues => :packet(reply.catalogue_in_use(to, catalogue.only_name))
+    :create_context(id) => {
+      check_new_id(id, is_taken: @contexts.has(id), count: @contexts.size)
+      @contexts.add(id)
+      :packet(reply.context_created(to))
+    }
+    :free_context(id) => {
+      if not @contexts.swap_remove(id) { fail Refusal.no_such_context(id) }
+      :silence
+    }
+    :set_context(id) => {
+      // 0 goes back to the connection's own credentials.
+      if id != 0 and not @contexts.has(id) { fail Refusal.no_such_context(id) }
+      :silence
+    }
+    :set_resolutions(given) => {
+      @resolutions = if given.is_empty() { [default_resolution] } else { given }
+      :silence
+    }
+    :get_resolutions => :packet(reply.resolutions(to, @resolutions))
     :list_fonts(search) => {
       found = offered.find(search.pattern, search.max_names)
       :packet(reply.names(to, found.map(each => each.description.name)))
