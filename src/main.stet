@@ -6,7 +6,8 @@ import cli
 import net
 import tasks
 import server/listener
-import ./folder { Fonts, Shelf }
+import ./folder
+import ./shelf { Fonts, Shelf }
 import ./talk
 
 data Options {
@@ -19,7 +20,8 @@ Options is cli.Cli { fonts as "--fonts" }
 // The exit code is 2 for a bad option, and 1 for any other failure.
 fn main() {
   Options { listen: address, fonts } = cli.read<Options>("fontproof")
-  with Fonts = Shelf(folder.load(fonts.path())) {
+  with Fonts = Shelf() {
+    drafts = folder.load(fonts.path())
     has_listened = listener.serve(
       address.host,
       address.port,
@@ -27,6 +29,10 @@ fn main() {
       port => Console.line("listening on {address.line_with_port(port)}"),
       connection => talk.handle_connection(edit connection),
       talk.send_goodbye,
+      background: () => {
+        var watched = copy drafts  // A task can't change what it captures.
+        watched.watch()
+      },
     )
     if not has_listened { tasks.quit(1) }
   }

@@ -1,7 +1,9 @@
 // These tests run the real main on a simulated network, disk and clock.
 import cursor { ByteOrder }
 import tasks
-import server/scenarios { Checkpoint, checkpoint, run_command, send_sigterm, write_bytes }
+import server/scenarios {
+  Checkpoint, checkpoint, remove_file, run_command, send_sigterm, wait, write_bytes, write_file,
+}
 import ./client { Chars, Client, Extents, Layout, Packet, all_layouts, connect, plain }
 
 const sketch: [u8] = embed "../fonts/sketch.bdf"
@@ -361,5 +363,68 @@ test "resolutions are kept until they're replaced or reset" with scenarios {
 
     expect client.ask(client.request(11) + client.request(12)).body
       == client.shorts([75, 75, 120, 0])
+  })
+}
+
+// The sample, with its B redrawn as a short bar.
+const redrawn: List<u8> =
+  sketch.replace("5 7 0 0\nBITMAP\nF0\n88\n88\nF0\n88\n88\nF0", "2 1 0 0\nBITMAP\nC0")
+
+fn drawing_of_b(client: Client, id: Int) -> List<Text> {
+  chars = Chars { codes: [66, 66] }
+  plain.decode(client.bitmaps(id, plain, chars)[0], client.extents(id, chars)[0][1])
+}
+
+test "a saved draft is served within two seconds, and a font that's open stays as it was"
+    with scenarios {
+  with_client(client => {
+    client.open(1, sketch_name)
+    write_file("fonts/sketch.bdf", redrawn)
+    wait(2s)
+    client.open(2, sketch_name)
+    expect drawing_of_b(client, 2) == ["##"]
+
+    remove_file("fonts/sketch.bdf")
+    wait(2s)
+    expect client.list_fonts("*") == ["Wide"]
+    expect drawing_of_b(client, 1) == letter_b
+    expect drawing_of_b(client, 2) == ["##"]
+  })
+}
+
+test "a half-saved file is withdrawn until it's whole, and logged once" with scenarios {
+  with_client(client => {
+    since = checkpoint()
+    write_file("fonts/sketch.bdf", sketch[..sketch.size - 10])
+    wait(10s)
+    expect client.list_fonts("*") == ["Wide"]
+    expect since.log_lines().count(line => line.contains("not serving")) == 1
+
+    write_file("fonts/sketch.bdf", sketch)
+    wait(2s)
+    expect client.list_fonts("*") == [sketch_name, "Wide"]
+  })
+}
+
+test "a name passes to the next file that has it" with scenarios {
+  with_client(client => {
+    remove_file("fonts/a-wide.bdf")
+    wait(2s)
+    expect client.list_fonts("wide") == ["WIDE"]
+  })
+}
+
+test "clients that open a font while it's being saved each get one whole version" with scenarios {
+  with_server(() => {
+    write_file("fonts/sketch.bdf", redrawn)
+    drawings = simulate(only: [], () => tasks.map_index(3, i => {
+      client = connect("client-{i}", :little)
+      _ = tasks.sleep(750ms * i)
+      client.open(1, sketch_name)
+      drawing_of_b(client, 1)
+    }))
+
+    expect drawings[0] == letter_b and drawings[2] == ["##"]
+    expect drawings[1] == letter_b or drawings[1] == ["##"]
   })
 }

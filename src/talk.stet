@@ -2,11 +2,11 @@
 import net
 import tasks
 import server/listener { Connection }
-import ./folder { Fonts }
 import ./images { Images }
 import ./reply
 import ./request { Header, Refusal }
 import ./session { Answer, Session }
+import ./shelf { Fonts }
 import ./wire { Envelope, word_size }
 
 const piece_size = 64 << 10
