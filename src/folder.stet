@@ -6,7 +6,7 @@ import ./bdf
 import ./catalogue { Catalogue }
 import ./font { Font }
 import ./pattern
-import ./shelf { Fonts }
+import ./shelf { Change, Fonts }
 
 const max_file_size = 64 << 20  // That's 1 KiB for each code that the protocol has.
 const scan_interval = 500ms
@@ -125,7 +125,8 @@ fn Folder.publish(edit self) {
     if @problems.get(name) != reason { Log.line("not serving {name}: {reason}") }
   }
 
-  if served != @served { Fonts.replace(Frozen.of(Catalogue.of(fonts))) }
+  change = Change { added: not @served.has_all(served), removed: not served.has_all(@served) }
+  if not change.is_nothing() { Fonts.replace(Frozen.of(Catalogue.of(fonts)), change) }
   @served = served
   @problems = problems
 }

@@ -428,3 +428,46 @@ test "clients that open a font while it's being saved each get one whole version
     expect drawings[1] == letter_b or drawings[1] == ["##"]
   })
 }
+
+test "a client that asks is told when fonts are added, redrawn or removed" with scenarios {
+  with_client(client => {
+    bystander = connect("b", :big)
+    expect client.ask(client.about(6, 3) + client.request(7)).body == client.longs([3])
+    for (step, expected) in [(0, [u8(1), 0]), (1, [1, 1]), (2, [0, 1])] {
+      match step {
+        0 => write_file("fonts/new.bdf", sketch.replace(sketch_name, "new"))
+        1 => write_file("fonts/new.bdf", redrawn.replace(sketch_name, "new"))
+        else => remove_file("fonts/new.bdf")
+      }
+
+      wait(2s)
+      [event] = client.exchange([]) else panic("not one event")
+      expect (event.kind, event.detail, event.sequence) == (2, 2, 2)
+      expect event.body[4..6] == expected
+    }
+
+    expect bystander.exchange([]) == []
+  })
+}
+
+test "an event mask is refused for an unknown event or extension" with scenarios {
+  with_client(client => {
+    expect client.refusal(client.about(6, 4)) == (4, client.longs([4]))
+    expect client.refusal(client.request(6, 128, client.longs([0]))) == (0, [])
+    expect client.refusal(client.request(7, 128)) == (0, [])
+    expect client.ask(client.request(7)).body == client.longs([0])
+  })
+}
+
+test "a silent client stays connected for as long as it answers KeepAlive" with scenarios {
+  with_client(client => {
+    wait(11m, jumps: 11)
+    expect client.exchange([]).map(event => (event.kind, event.detail)) == [(2, 0)]
+    expect client.exchange(client.request(0)) == []
+
+    wait(15m, jumps: 15)
+    expect not write_bytes(client.name, [], 1s).is_closed()
+    wait(11m, jumps: 11)
+    expect write_bytes(client.name, [], 1s).is_closed()
+  })
+}

@@ -2,6 +2,7 @@
 import cursor { ByteOrder }
 import ./font { Font, Metrics, Name, Property }
 import ./request { Refusal, Resolution }
+import ./shelf { Change }
 import ./wire { Envelope, Writer, has_i16, has_u16, has_u32, word_size }
 
 const vendor = "Bitmap Font Proofing Server"
@@ -28,6 +29,7 @@ table error_code(refusal: Refusal) -> u8 {
   :bad_format(_)      => 1
   :font_not_open(_)   => 2
   :bad_range(_, _)    => 3
+  :bad_event_mask(_)  => 4
   :no_such_context(_) => 5
   :bad_id_choice(_)   => 6
   :no_such_name       => 7
@@ -44,8 +46,11 @@ pub fn error(to: Envelope, refusal: Refusal, opcode: u8, timestamp: u32) -> List
   if refusal is not :bad_resolution(_) { body.pad() }  // That one starts where the padding would.
   match refusal {
     :unknown_request | :no_such_name | :too_large => {}
-    :bad_format(value) | :font_not_open(value) | :no_such_context(value) | :bad_id_choice(value) =>
-      body.put32(value)
+    :bad_format(value)
+      | :font_not_open(value)
+      | :bad_event_mask(value)
+      | :no_such_context(value)
+      | :bad_id_choice(value) => body.put32(value)
     :bad_resolution(resolution) => put_resolution(edit body, resolution)
     :bad_range(first, last) => {
       body.put_code(first)
@@ -55,6 +60,26 @@ pub fn error(to: Envelope, refusal: Refusal, opcode: u8, timestamp: u32) -> List
   }
 
   to.packet(:error, error_code(refusal), body.bytes)
+}
+
+pub fn keep_alive(to: Envelope, timestamp: u32) -> List<u8> {
+  var body = Writer(to.order)
+  body.put32(timestamp)
+  to.packet(:event, 0, body.bytes)
+}
+
+pub fn fonts_changed(to: Envelope, change: Change, timestamp: u32) -> List<u8> {
+  var body = Writer(to.order)
+  body.put32(timestamp)
+  body.put8(if change.added { 1 } else { 0 })
+  body.put8(if change.removed { 1 } else { 0 })
+  to.packet(:event, 2, body.bytes)
+}
+
+pub fn event_mask(to: Envelope, mask: u32) -> List<u8> {
+  var body = Writer(to.order)
+  body.put32(mask)
+  to.packet(:reply, 0, body.bytes)
 }
 
 pub fn no_extensions(to: Envelope) -> List<u8> { to.packet(:reply, 0, []) }

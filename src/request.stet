@@ -55,6 +55,8 @@ pub type Request =
   | list_catalogues(Search)
   | set_catalogues(names: List<List<u8>>)
   | get_catalogues
+  | set_event_mask(extension: u8, mask: u32)
+  | get_event_mask(extension: u8)
   | create_context(id: u32)
   | free_context(id: u32)
   | set_context(id: u32)
@@ -74,6 +76,7 @@ pub type Refusal =
   | bad_format(word: u32)
   | font_not_open(id: u32)
   | bad_range(first: u16, last: u16)
+  | bad_event_mask(mask: u32)
   | no_such_context(id: u32)
   | bad_id_choice(id: u32)
   | no_such_name
@@ -103,6 +106,8 @@ fn read_fields(header: Header, edit fields: Cursor, order: ByteOrder) -> Request
     3 => :list_catalogues(read_search(edit fields, order))
     4 => :set_catalogues(List.filled_by(header.detail, _ => read_name(edit fields)))
     5 => :get_catalogues
+    6 => :set_event_mask(header.detail, fields.u32(order))
+    7 => :get_event_mask(header.detail)
     8 => {
       id = fields.u32(order)
       _ = fields.bytes(fields.remaining())  // The credentials, which aren't needed

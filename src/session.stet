@@ -11,11 +11,15 @@ import ./wire { Envelope }
 
 const max_ids = 16_384  // How many things of one kind a client may have open.
 
+const catalogue_events: u32 = 1  // There never are any, since the catalogues are fixed.
+const font_events: u32 = 2
+
 const default_resolution: Resolution = Resolution { x: 75, y: 75, point_size: 120 }
 
 pub type Session {
   pub readonly order: ByteOrder,
   sequence: u16 = 0,
+  event_mask: u32 = 0,
   fonts: Map<u32, Frozen<Font>> = Map(),  // Each is as it was when it was opened.
 
   // These two are only kept to be checked or reported, since no font is restricted or scaled.
@@ -29,6 +33,8 @@ pub fn Session.new(order: ByteOrder) -> Session { Session { order } }
 pub fn Session.count_request(edit self) { @sequence = @sequence +% 1 }
 
 pub fn Session.envelope(self) -> Envelope { Envelope { order: @order, sequence: @sequence } }
+
+pub fn Session.wants_font_events(self) -> Bool { (@event_mask & font_events) != 0 }
 
 // An answer that could be large is laid out piece by piece as it's sent.
 pub type Answer =
@@ -53,6 +59,16 @@ pub fn Session.answer(edit self, asked: Request, offered: Catalogue) -> Answer {
       :silence
     }
     :get_catalogues => :packet(reply.catalogue_in_use(to, catalogue.only_name))
+    :set_event_mask(extension, mask) => {
+      if extension != 0 { fail Refusal.unknown_request }
+      if (mask & ~(catalogue_events | font_events)) != 0 { fail Refusal.bad_event_mask(mask) }
+      @event_mask = mask
+      :silence
+    }
+    :get_event_mask(extension) => {
+      if extension != 0 { fail Refusal.unknown_request }
+      :packet(reply.event_mask(to, @event_mask))
+    }
     :create_context(id) => {
       check_new_id(id, is_taken: @contexts.has(id), count: @contexts.size)
       @contexts.add(id)

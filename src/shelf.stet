@@ -1,12 +1,35 @@
 // The catalogue that all connections share. It's only ever replaced whole.
+import tasks
 import ./catalogue { Catalogue }
 
-pub shared port Fonts = Shelf { current, replace }
+pub shared port Fonts = Shelf { current, edition, replace }
 
-pub type Shelf { catalogue: Frozen<Catalogue> }
+pub const replaced: tasks.Notify = tasks.Notify.new()
+
+// A font that's redrawn counts as both.
+pub data Change { added: Bool, removed: Bool }
+
+pub fn Change.is_nothing(self) -> Bool { not @added and not @removed }
+
+// How many times fonts have been added and removed. Each connection compares this with the last
+// that it saw, so nothing piles up for a slow one.
+pub type Edition { additions: Int = 0, removals: Int = 0 }
+
+pub fn Edition.change_since(self, earlier: Edition) -> Change {
+  Change { added: @additions != earlier.additions, removed: @removals != earlier.removals }
+}
+
+pub type Shelf { catalogue: Frozen<Catalogue>, history: Edition = Edition {} }
 
 pub fn Shelf.new() -> Shelf { Shelf { catalogue: Frozen.of(Catalogue.of(Map())) } }
 
 pub fn Shelf.current(self) -> Frozen<Catalogue> { @catalogue }
 
-pub fn Shelf.replace(edit self, take next: Frozen<Catalogue>) { @catalogue = next }
+pub fn Shelf.edition(self) -> Edition { @history }
+
+pub fn Shelf.replace(edit self, take next: Frozen<Catalogue>, change: Change) {
+  @catalogue = next
+  if change.added { @history.additions += 1 }
+  if change.removed { @history.removals += 1 }
+  replaced.wake_all()
+}

@@ -6,10 +6,13 @@ import ./images { Images }
 import ./reply
 import ./request { Header, Refusal }
 import ./session { Answer, Session }
-import ./shelf { Fonts }
+import ./shelf { Edition, Fonts }
 import ./wire { Envelope, word_size }
 
 const piece_size = 64 << 10
+
+// A client that's silent for this long is sent a KeepAlive, and has as long again to say anything.
+const quiet_time = 10m
 
 pub const options: listener.Options = listener.Options {
   shutdown_timeout: 4s,
@@ -23,9 +26,9 @@ pub fn handle_connection(edit connection: Connection) {
   _ = connection.read_exact(greeting.auth_size)  // Anyone who can connect may read the fonts.
   connection.send(reply.welcome(greeting.order))
 
-  var client = Session(greeting.order)
+  var client = Session(greeting.order), seen = Fonts.edition()
   loop {
-    connection.mark_idle()
+    wait_for_request(edit connection, client, edit seen)
     header = request.parse_header(connection.read_exact(request.header_size), client.order)
     client.count_request()
 
@@ -43,6 +46,33 @@ pub fn handle_connection(edit connection: Connection) {
     }
 
     send_answer(edit connection, client.envelope(), answer)
+  }
+}
+
+// Sends events until a request starts to arrive. They're only sent here, so none splits a reply.
+// `seen` is the last edition that the client has been told of, or didn't want to hear about.
+fn wait_for_request(edit connection: Connection, client: Session, edit seen: Edition) {
+  var deadline = Clock.monotonic() + quiet_time, was_asked = false
+  loop {
+    latest = Fonts.edition()
+    change = latest.change_since(seen)
+    seen = latest
+    if client.wants_font_events() and not change.is_nothing() {
+      connection.send(reply.fonts_changed(client.envelope(), change, timestamp()))
+    }
+
+    connection.mark_idle()
+    time_left = deadline - Clock.monotonic()
+    match connection.wait_for_input_or(shelf.replaced, time_left, () => Fonts.edition() != latest) {
+      :input => return
+      :condition_met => {}
+      :timed_out if was_asked => fail listener.EndReason.idle
+      :timed_out => {
+        connection.send(reply.keep_alive(client.envelope(), timestamp()))
+        deadline = Clock.monotonic() + quiet_time
+        was_asked = true
+      }
+    }
   }
 }
 

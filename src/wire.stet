@@ -72,6 +72,7 @@ pub fn Writer.pad(edit self) { @bytes.grow_by(padding_after(@bytes.size), 0) }
 pub table PacketKind | code: u8 {
   reply              | 0
   error              | 1
+  event              | 2
 }
 
 // Whom a packet is for, and the number of the request that it follows.
