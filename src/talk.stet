@@ -17,6 +17,7 @@ const quiet_time = 10m
 pub const options: listener.Options = listener.Options {
   shutdown_timeout: 4s,
   files_per_connection: 0,
+  memory_per_connection: 4 << 20,  // what a client holds if it stops reading the largest extents
   limits: tasks.Limits { cpu: :per_slice(10s), memory: 64 << 20 },
 }
 

@@ -1,0 +1,172 @@
+// Runs the built server on real sockets and files, for what a simulation can't show: a font with
+// every code, the largest glyph, the largest requests and many clients.
+import exec
+import io
+import net
+import settings
+import unix
+
+fn main() {
+  program = Env.get("PROGRAM") else panic("PROGRAM isn't set")
+  port = settings.port("PORT") else panic("PORT isn't set")
+  save_fonts()
+  command = exec.any_program(program, ["--listen", "127.0.0.1:{port}", "--fonts", "fonts"])
+  :started(server) = exec.start(command, exec.Start { output: :pipe, error: :inherit })
+    else panic("the server didn't start")
+  if Exec.stream(server, :output)?.next() is none { panic("the server didn't start") }
+
+  // This one asks for nearly 4 GiB and reads none of it, which mustn't hold up the others.
+  var stalled = connect(port, "huge")
+  stalled.send(19, 0, concat([longs([1, plain_format, 2047]), List.filled(2047, u8(0))]))
+
+  check_whole_font_for_many_clients(port)
+  check_largest_queries(port)
+  check_largest_glyph(port)
+  check_limit_on_open_fonts(port)
+
+  ensure(long_at(stalled.receive(20), 16) == 2047 << 21, "the largest reply is under way")
+
+  // On Windows, :term is a kill.
+  stopped = exec.stop(server, :term, 10s)
+  if stopped is not :exited(0) and Process.system() is not :windows {
+    panic("the server didn't stop cleanly")
+  }
+}
+
+const plain_format = 3  // The highest bit first, with rows padded to a byte.
+
+fn is_drawn(code: Int) -> Bool { code % 7 != 3 }
+
+// The middle row of each glyph in "full" spells its code. "huge" has one glyph of the largest size.
+fn save_fonts() {
+  io.make_folders("fonts")
+  var full = "STARTFONT 2.1\nFONT full\n"
+  for code in 0..=0xffff {
+    if is_drawn(code) {
+      full.add(glyph(code, "16 3 0 0", "ffff\n{code.hex(4)}\nffff\n"))
+    }
+  }
+
+  io.save("fonts/full.bdf", "{full}ENDFONT\n")
+  huge = glyph(0, "4096 4096 -2048 -2048", "{"c1".repeat(512)}\n".repeat(4096))
+  io.save("fonts/huge.bdf", "STARTFONT 2.1\nFONT huge\n{huge}ENDFONT\n")
+}
+
+fn glyph(code: Int, box: Str, rows: Str) -> Text {
+  "STARTCHAR x\nENCODING {code}\nDWIDTH 16 0\nBBX {box}\nBITMAP\n{rows}ENDCHAR\n"
+}
+
+fn check_whole_font_for_many_clients(port: net.Port) {
+  var clients = List<Client>()
+  for _ in 0..100 { clients.push(connect(port, "full")) }
+  for client in clients { client.send(20, 1, longs([1, plain_format, 0])) }
+  for edit client in clients { check_images(client.reply(), 0x1_0000) }
+}
+
+fn check_largest_queries(port: net.Port) {
+  var client = connect(port, "full")
+  four_times = longs([8, 0xffff, 0xffff, 0xffff, 0xffff])
+  client.send(20, 1, longs([1, plain_format]) + four_times)
+  check_images(client.reply(), 0x4_0000)
+
+  client.send(18, 1, longs([1]) + four_times)
+  extents = client.reply()
+  for i in 0..0x4_0000 {
+    right_bearing = extents.be16(12 + 12 * i + 2)
+    ensure(
+      right_bearing == (if is_drawn(i % 0x1_0000) { 16 } else { 0 }),
+      "extents keep their places",
+    )
+  }
+
+  // This fills the longest request.
+  count = (4 * 0xffff - 16) / 2
+  var list = longs([1, plain_format, count])
+  for i in 0..count { list.put_be16(u16(i % 0x1_0000)) }
+  client.send(20, 0, list)
+  check_images(client.reply(), count)
+}
+
+// Checks a reply for `count` codes of "full", which count up from 0 and wrap.
+fn check_images(reply: [u8], count: Int) {
+  ensure(long_at(reply, 12) == count, "there's an entry for each code")
+  images = reply[20 + 8 * count..]
+  for i in 0..count {
+    code = i % 0x1_0000
+    image = images[long_at(reply, 20 + 8 * i)..][..long_at(reply, 24 + 8 * i)]
+    is_right = if is_drawn(code) {
+      image.size == 6 and image.be16(2) == u16(code)
+    } else {
+      image.is_empty()
+    }
+
+    ensure(is_right, "each bitmap is on its own code")
+  }
+}
+
+fn check_largest_glyph(port: net.Port) {
+  var client = connect(port, "huge")
+  client.send(19, 1, longs([1, 0x3300, 0]))  // The lowest bit first, in units of 64 bits.
+  ensure(client.reply()[28..] == List.filled(2 << 20, u8(0x83)), "the largest glyph is whole")
+
+  client.send(19, 0, concat([longs([1, plain_format, 2048]), List.filled(2048, u8(0))]))
+  ensure(client.reply().starts_with(alloc_error), "4 GiB of bitmaps are refused")
+}
+
+const alloc_error: [u8; 2] = [1, 9]
+
+fn check_limit_on_open_fonts(port: net.Port) {
+  var client = connect(port, "full")
+  for id in 2..=16_384 {
+    ensure(client.open(id, "full")[0] == 0, "16,384 fonts can be open")
+  }
+
+  ensure(client.open(16_385, "full").starts_with(alloc_error), "one more is refused")
+}
+
+fn ensure(holds: Bool, what: Str) {
+  if not holds { panic("expected that {what}") }
+}
+
+// A big-endian client.
+type Client { socket: net.Conn, unread: List<u8> = [] }
+
+// Connects, and opens `font` with the id 1.
+fn connect(port: net.Port, font: Str) -> Client {
+  var client = Client { socket: net.connect("127.0.0.1", port) }
+  client.socket.add(['B', 0, 0, 2, 0, 0, 0, 0])
+  welcome = client.receive(16)
+  _ = client.receive(4 * long_at(welcome, 12) - 4)
+  ensure(client.open(1, font)[0] == 0, "the font opens")
+  client
+}
+
+fn Client.open(edit self, id: Int, font: Str) -> List<u8> {
+  @send(15, 0, concat([longs([id, 0, 0]), [u8(font.size)], font]))
+  @reply()
+}
+
+fn Client.send(self, opcode: u8, detail: u8, body: [u8]) {
+  words = 1 + body.size.ceil_div(4)
+  var request = concat([[opcode, detail], u16(words).be_bytes(), body])
+  request.grow_to(4 * words, 0)
+  @socket.add(request)
+}
+
+fn Client.reply(edit self) -> List<u8> {
+  header = @receive(8)
+  header + @receive(4 * long_at(header, 4) - 8)
+}
+
+fn Client.receive(edit self, size: Int) -> List<u8> {
+  while @unread.size < size {
+    @unread.append(@socket.next() else panic("the server hung up"))
+  }
+
+  rest = @unread.split_off(size)
+  replace(edit @unread, rest)
+}
+
+fn longs(values: [Int]) -> List<u8> { values.flat_map(value => concat([u32(value).be_bytes()])) }
+
+fn long_at(bytes: [u8], at: Int) -> Int { Int(bytes.be32(at) else panic("the reply is too short")) }
