@@ -92,6 +92,11 @@ spec fn is_within(ink: Rect, low: Metrics, high: Metrics) -> Bool {
 
 // Returns none if there are no glyphs.
 pub fn Font.of(take description: Description, take glyphs: Map<u16, Glyph>) -> Font? {
+  claim match result {
+    none => (old glyphs).is_empty()
+    some(font) => identical(font.glyphs, old glyphs)
+  }
+
   if glyphs.is_empty() { return none }
 
   var first = glyphs.key_at(0), last = first

@@ -18,6 +18,17 @@ pub fn codes_of(selection: Selection, whole: CodeRange) -> List<u16> fails Refus
 // The ends come in pairs. A last one on its own runs to the end of the font, and none at all means
 // the whole font.
 fn ranges_of(ends: [u16], whole: CodeRange) -> List<CodeRange> fails Refusal {
+  claim if ends.is_empty() { succeeds and result == [whole] }
+  claim succeeds == every i in 0..(ends.size + 1) / 2 {
+    whole.first <= ends[2 * i] <= (ends.get(2 * i + 1) else whole.last) <= whole.last
+  }
+
+  claim if succeeds and not ends.is_empty() {
+    result.size == (ends.size + 1) / 2 and every i, range in result {
+      range.first == ends[2 * i] and range.last == (ends.get(2 * i + 1) else whole.last)
+    }
+  }
+
   if ends.is_empty() { return [whole] }
 
   var ranges = List<CodeRange>()
