@@ -13,3 +13,25 @@ The protocol's document wasn't at hand. Layouts follow X.Org's `FSproto.h`, and 
 4. Each reply is exactly as long as it says and carries its request's number, and a refused request doesn't spoil the next.
 5. A font that I have open never changes under me, so its measurements and bitmaps belong together.
 6. A broken or half-saved file is never served, and neither it nor another client takes the other fonts from me.
+
+## Other rules
+**Files**
+- Only `.bdf` files directly in the folder are read. Names that start with a dot are skipped, and a link has to stay inside the folder.
+- A changed file is read once it has stayed the same for half a second. A change that keeps both its size and its time isn't seen.
+- A file that becomes broken is withdrawn, so that nobody proofs the version before it by mistake.
+- If the folder can't be listed, the server doesn't start. If that happens later, it keeps the fonts that it has.
+- If two files have the same `FONT` name, ignoring case, the one whose file name sorts first is served.
+- A file is broken if it's cut short, has no glyph with a code, has two glyphs with one code, has gray pixels, or has `*` or `?` in its font's name. The counts after `CHARS` and `STARTPROPERTIES` aren't checked.
+- A glyph with no code, or one over 65535, is left out.
+- A file may have 64 MiB, its properties 1 MiB, and its font's name 255 bytes. A glyph may reach 2048 pixels from its origin.
+
+**Answers**
+- Fonts are listed in the order of their lower-case names, and a pattern opens the first that it matches.
+- Extents are those of the ink, without any blank margin that `BBX` has. A blank glyph of no width has both bearings at 1, so that it doesn't look missing.
+- The default character is reported, as 0xFFFF if there's none, but is never sent in a missing one's place.
+- Without `FONT_ASCENT` or `FONT_DESCENT`, the glyphs' largest is used. The `FONT` property is always the font's name.
+- A query may name 262,144 characters, and its bitmaps have to total under 4 GiB. A client may have 16,384 fonts open, and as many access contexts. Beyond those it gets an Alloc error.
+
+**Connections**
+- A client that's silent for ten minutes is sent a KeepAlive, and is disconnected if it's silent for ten more. One that stalls for a minute partway through a request or a reply is disconnected.
+- A connection is closed if it doesn't start with `B` or `l`, and after the Length error for a request of length 0.
