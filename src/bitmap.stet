@@ -157,11 +157,7 @@ spec fn Format.bit_of(self, pixel: Int) -> Int {
 // Where the protocol says that a pixel is, `mirror` and `bit_of` say so too.
 proof fn pixel_place(format: Format, line: [u8], x: Int) {
   require line.size <= 512 and line.size % format.pad.bytes == 0 and 0 <= x < 8 * line.size
-  claim 0 <= format.mirror(x / 8) < line.size and format.mirror(format.mirror(x / 8)) == x / 8 by {
-    cases format.unit
-  }
+  claim 0 <= format.mirror(x / 8) < line.size and format.mirror(format.mirror(x / 8)) == x / 8
 
-  claim shows_ink(line, format, x) == is_set(line[format.mirror(x / 8)], format.bit_of(x % 8)) by {
-    cases format.unit
-  }
+  claim shows_ink(line, format, x) == is_set(line[format.mirror(x / 8)], format.bit_of(x % 8))
 }

@@ -213,7 +213,6 @@ pub fn extents(to: Envelope, font: Font, codes: [u16]) -> List<u8> {
   body.put32(u32(codes.size))
   for done, code in codes {
     invariant body.order == to.order and body.bytes.size == 4 + 12 * done
-    invariant has_u32(body.bytes, 0, to.order, codes.size)
     invariant every i in 0..done {
       has_metrics(body.bytes, 4 + 12 * i, to.order, font.metrics_at(codes[i]))
     }
@@ -260,8 +259,6 @@ pub fn bitmaps_head(to: Envelope, sizes: [Size]) -> List<u8> fails Refusal {
   for done, size in sizes {
     invariant body.order == to.order and body.bytes.size == 12 + 8 * done
     invariant position == sizes[..done].sum()
-    invariant has_u32(body.bytes, 4, to.order, sizes.size)
-      and has_u32(body.bytes, 8, to.order, total)
     invariant every i in 0..done {
       has_place(body.bytes, 12 + 8 * i, to.order, sizes[..i].sum(), sizes[i])
     }

@@ -55,7 +55,6 @@ fn expand(ranges: [CodeRange]) -> List<u16> fails Refusal {
   var codes = List<u16>()
   for done, range in ranges {
     invariant codes.size == total_size(ranges[..done])
-    invariant every i in 0..done { has_run(codes, total_size(ranges[..i]), ranges[i]) }
 
     codes.append(List.filled_by(range.size(), step => u16(range.first + step)))
   }
