@@ -471,3 +471,13 @@ test "a silent client stays connected for as long as it answers KeepAlive" with 
     expect write_bytes(client.name, [], 1s).is_closed()
   })
 }
+
+test "a client that stalls partway through a request is disconnected" with scenarios {
+  with_client(client => {
+    expect client.send(client.about(16, 1)[..each(2, 6)]) == []
+    wait(55s)
+    expect not write_bytes(client.name, [], 1s).is_closed()
+    wait(10s)
+    expect write_bytes(client.name, [], 1s).is_closed()
+  })
+}
