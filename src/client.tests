@@ -1,6 +1,5 @@
 // A client for scenes. It's written from the protocol and shares no code with the server, so that a
 // slip in one doesn't hide the same slip in the other.
-import arrays
 import cursor { ByteOrder }
 import server/scenarios { write_bytes }
 
@@ -159,7 +158,9 @@ pub fn Client.extents_request(self, id: Int, chars: Chars) -> List<u8> { @query(
 pub type Extents = [Int; 5]
 
 fn Client.extents_at(self, bytes: [u8], at: Int) -> Extents {
-  arrays.map([0, 2, 4, 6, 8], field => Int(i16.wrap(@number_at(bytes, at + field, 2))))
+  var fields: Extents = [0; 5]
+  for i in 0..5 { fields[i] = i16.wrap(@number_at(bytes, at + 2 * i, 2)) }
+  fields
 }
 
 pub fn Client.extents(self, id: Int, chars: Chars) -> List<Extents> {
