@@ -1,6 +1,6 @@
 // Reads a font in Adobe's Glyph Bitmap Distribution Format, which font editors export. Keywords
 // that the protocol has no use for are skipped, and so are the counts that a designer's edit would
-// spoil.
+// spoil. But a line that's out of place is never skipped, since a glyph could be lost with it.
 import codec
 import ./font { Description, Font, Glyph, Name, Property, Value }
 import ./picture { Coordinate, Picture, Rect, max_reach }
@@ -29,10 +29,13 @@ pub fn parse(file: [u8]) -> Font fails Error {
       "STARTPROPERTIES" => properties = reader.read_properties()
       "STARTCHAR" => reader.read_glyph(edit glyphs)
       "ENDFONT" => break
-      else => {}
+      "STARTFONT" => reader.refuse("a second font starts here")
+      "ENDPROPERTIES" => reader.refuse("ENDPROPERTIES has no STARTPROPERTIES before it")
+      else => reader.check_outside_glyph(keyword)
     }
   }
 
+  reader.read_trailer()
   description = reader.describe(name else reader.refuse("the font has no FONT line"), properties)
   Font.of(description, glyphs) else reader.refuse("no glyph has a code from 0 to 65535")
 }
@@ -41,23 +44,48 @@ fn Reader.refuse(self, problem: Str) -> never fails Error {
   fail Error { line_number: @line_number, problem }
 }
 
+fn Reader.take_line(edit self) -> [u8] {
+  (line, after) = @rest.cut('\n')
+  @rest = after else []
+  @line_number += 1
+  line.trim()
+}
+
 // Returns the next line that isn't blank or a comment.
 fn Reader.next_line(edit self) -> [u8] fails Error {
   loop {
     if @rest.is_empty() { @refuse("the file ends before ENDFONT") }
-    (line, after) = @rest.cut('\n')
-    @rest = after else []
-    @line_number += 1
-    trimmed = line.trim()
-    if not trimmed.is_empty() and not trimmed.starts_with("COMMENT") { return trimmed }
+    line = @take_line()
+    if line.has(0) {
+      @refuse("there are zero bytes here, so part of the file wasn't saved")
+    }
+
+    if not line.is_empty() and not line.starts_with("COMMENT") { return line }
   }
 }
 
-// Returns the next line's keyword, and the rest of it.
-fn Reader.next_statement(edit self) -> ([u8], [u8]) fails Error {
-  line = @next_line()
+fn Reader.next_statement(edit self) -> ([u8], [u8]) fails Error { statement_on(@next_line()) }
+
+// Returns a line's keyword, and the rest of it.
+fn statement_on(line: [u8]) -> ([u8], [u8]) {
   end = line.find_where(byte => byte.is_space()) else line.size
   (line[..end], line[end..].trim())
+}
+
+// DWIDTH isn't here, since a font may have one too.
+fn is_only_for_glyphs(keyword: [u8]) -> Bool {
+  keyword is "STARTCHAR" | "ENCODING" | "BBX" | "BITMAP" | "ENDCHAR"
+}
+
+fn Reader.check_outside_glyph(self, keyword: [u8]) fails Error {
+  if is_only_for_glyphs(keyword) { @refuse("{keyword.utf8_lossy()} has no STARTCHAR before it") }
+}
+
+// Reads what follows ENDFONT.
+fn Reader.read_trailer(edit self) fails Error {
+  while not @rest.is_empty() {
+    if is_only_for_glyphs(statement_on(@take_line()).0) { @refuse("a glyph comes after ENDFONT") }
+  }
 }
 
 fn Reader.numbers(self, arguments: [u8]) -> List<Int> fails Error {
@@ -88,6 +116,7 @@ fn Reader.read_properties(edit self) -> List<Property> fails Error {
     (name, value) = @next_statement()
     if unread - @rest.size > max_properties_size { @refuse("the properties take over 1 MiB") }
     if name == "ENDPROPERTIES" { return properties }
+    if name == "ENCODING" and not value.starts_with("\"") { @check_outside_glyph(name) }
     properties.push(Property { name, value: @property_value(value) })
   }
 }
@@ -125,6 +154,10 @@ fn Reader.read_glyph(edit self, edit glyphs: Map<u16, Glyph>) fails Error {
   loop {
     (keyword, arguments) = @next_statement()
     match keyword {
+      // The end of one glyph has been lost, along with the start of another.
+      "ENCODING" if encoding is not none => @refuse("the glyph has a second ENCODING")
+      "DWIDTH" if advance is not none => @refuse("the glyph has a second DWIDTH")
+      "BBX" if rect is not none => @refuse("the glyph has a second BBX")
       "ENCODING" => encoding = @encoding(arguments, glyphs)
       "DWIDTH" => advance = @advance(arguments)
       "BBX" => rect = @bounding_box(arguments)

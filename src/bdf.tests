@@ -101,3 +101,64 @@ expect problem_with("3 2 -1 1", "9 2 -1 1") == "line 14: the row is narrower tha
 expect problem_with("40\n", "") == "line 15: BBX says 2 rows, but there are 1"
 expect problem_with("40\n", "4g\n") == "line 15: expected ENDCHAR, or pairs of hex digits"
 expect problem_with("rough", "x".repeat(1 << 20)) == "line 5: the properties take over 1 MiB"
+expect problem_with("ASCENT 5", "ASCENT 2147483648").ends_with("has to fit in 32 bits")
+expect problem_with("DWIDTH 4 0\n", "") == "line 12: the glyph has no DWIDTH"
+expect problem_with("BBX 3 2 -1 1\n", "") == "line 12: the glyph has no BBX"
+expect problem_with("BITMAP\n", "") == "line 15: the glyph has no BITMAP"
+
+// Each of these could be read as a font, but not as the one that was drawn.
+expect problem_with("STARTCHAR A\n", "") == "line 8: ENCODING has no STARTCHAR before it"
+expect problem_with("STARTCHAR", "STARTCHR") == "line 9: ENCODING has no STARTCHAR before it"
+
+expect problem_with("ENDPROPERTIES\nSTARTCHAR A\n", "")
+  == "line 7: ENCODING has no STARTCHAR before it"
+
+expect problem_with("STARTPROPERTIES 2\n", "")
+  == "line 6: ENDPROPERTIES has no STARTPROPERTIES before it"
+
+expect problem_with("BITMAP", "ENCODING 66\nBITMAP") == "line 13: the glyph has a second ENCODING"
+expect problem_with("BITMAP", "DWIDTH 5 0\nBITMAP") == "line 13: the glyph has a second DWIDTH"
+expect problem_with("BITMAP", "BBX 3 2 0 0\nBITMAP") == "line 13: the glyph has a second BBX"
+expect problem_with("ENDFONT", "STARTFONT 2.1\nENDFONT") == "line 17: a second font starts here"
+expect problem_with("ENDFONT", "ENDFONT\n\nSTARTCHAR B") == "line 19: a glyph comes after ENDFONT"
+expect problem_with("SIZE", "\0\0\0\0").starts_with("line 3: there are zero bytes")
+
+// These do no harm.
+expect problem_with("ENDFONT", "ENDFONT\nCOMMENT done\n\u{1a}") == "none"
+expect problem_with("SIZE", "DWIDTH 4 0\nSIZE") == "none"
+expect problem_with("NOTICE", "ENCODING") == "none"
+
+fn sketch_lines() -> List<Text> { sketch.utf8_lossy().lines().map(line => "{line}\n") }
+
+test "a slip in one line never costs a glyph, or changes one" {
+  whole = parse(sketch)
+  for at, line in sketch_lines() {
+    for slip in ["", "X{line}", line[1..], line.lower_ascii(), "COMMENT {line}", line + line] {
+      var lines = sketch_lines()
+      lines[at] = slip
+      damaged = parse(lines.join("")) catch _ { continue }
+      expect damaged.glyphs == whole.glyphs
+    }
+  }
+}
+
+test "whichever lines are lost, a file is only read if every glyph that's left is whole" {
+  lines = sketch_lines()
+  from = each(0..lines.size)
+  for to in from..lines.size {
+    left = lines[..from] + lines[to..]
+    damaged = parse(left.join("")) catch _ { continue }
+    for keyword in ["STARTCHAR", "ENCODING", "DWIDTH", "BBX", "BITMAP", "ENDCHAR"] {
+      expect left.count(line => line.starts_with(keyword)) == damaged.glyphs.size
+    }
+  }
+}
+
+// A crash can leave zeros in place of what hadn't reached the disk.
+test "a file with a hole in it is refused" {
+  size = each(1, 64, 100)
+  for from in 0..sketch.size - size {
+    holed = concat([sketch[..from], List.filled(size, u8(0)), sketch[from + size..]])
+    expect parse(holed) fails Error { .. }
+  }
+}
