@@ -17,11 +17,24 @@ Error is Shown {
 type Reader { rest: [u8], line_number: Int = 0 }
 
 pub fn parse(file: [u8]) -> Font fails Error {
+  // No glyph is lost or made up, wherever in the file its ENCODING line is.
+  claim if succeeds {
+    every code: u16 { result.glyphs.has(code) == has_encoding(file, code) }
+  }
+
+  // A file that stops before its ENDFONT is refused.
+  claim if succeeds { has_end(file) }
+
   var reader = Reader { rest: file }
   if reader.next_statement().0 != "STARTFONT" { reader.refuse("this isn't a BDF font") }
 
   var name: Name? = none, properties = List<Property>(), glyphs = Map<u16, Glyph>()
   loop {
+    invariant if has_end(reader.rest) { has_end(file) }
+    invariant every code: u16 {
+      has_encoding(file, code) == (glyphs.has(code) or has_encoding(reader.rest, code))
+    }
+
     (keyword, arguments) = reader.next_statement()
     match keyword {
       "FONT" => name = reader.font_name(arguments)
@@ -40,11 +53,56 @@ pub fn parse(file: [u8]) -> Font fails Error {
   Font.of(description, glyphs) else reader.refuse("no glyph has a code from 0 to 65535")
 }
 
+// These two look at each line by itself, and know nothing of how a file is arranged.
+spec fn has_encoding(text: [u8], code: Int) -> Bool {
+  if text.is_empty() { return false }
+  (line, after) = text.cut('\n')
+  gives_code(keyword_of(line.trim()), arguments_of(line.trim()), code)
+    or has_encoding(after else [], code)
+}
+
+spec fn has_end(text: [u8]) -> Bool {
+  if text.is_empty() { return false }
+  (line, after) = text.cut('\n')
+  keyword_of(line.trim()) == "ENDFONT" or has_end(after else [])
+}
+
+spec fn keyword_of(line: [u8]) -> [u8] {
+  line[..line.find_where(byte => byte.is_space()) else line.size]
+}
+
+spec fn arguments_of(line: [u8]) -> [u8] { line[keyword_of(line).size..].trim() }
+
+// The code is the last number, since it may follow a -1. With a quoted string, it's a property.
+spec fn gives_code(keyword: [u8], arguments: [u8], code: Int) -> Bool {
+  keyword == "ENCODING" and not arguments.starts_with("\"") and ends_in(arguments, code)
+}
+
+spec fn ends_in(arguments: [u8], number: Int) -> Bool {
+  arguments.word_list().last() is some(word) and parsed_int(word) == number
+}
+
+// Whether `keyword` and `arguments` were the only statement that was read since `before`.
+spec fn Reader.has_read(self, before: Reader, keyword: [u8], arguments: [u8]) -> Bool {
+  has_end(before.rest) == (keyword == "ENDFONT" or has_end(@rest)) and every code: u16 {
+    has_encoding(before.rest, code)
+      == (gives_code(keyword, arguments, code) or has_encoding(@rest, code))
+  }
+}
+
+// Whether nothing that was read since `before` gave a code.
+spec fn Reader.has_passed_no_code(self, before: Reader) -> Bool {
+  (has_end(before.rest) or not has_end(@rest))
+    and every code: u16 { has_encoding(before.rest, code) == has_encoding(@rest, code) }
+}
+
 fn Reader.refuse(self, problem: Str) -> never fails Error {
   fail Error { line_number: @line_number, problem }
 }
 
 fn Reader.take_line(edit self) -> [u8] {
+  claim @has_read(old self, keyword_of(result), arguments_of(result))
+
   (line, after) = @rest.cut('\n')
   @rest = after else []
   @line_number += 1
@@ -53,7 +111,13 @@ fn Reader.take_line(edit self) -> [u8] {
 
 // Returns the next line that isn't blank or a comment.
 fn Reader.next_line(edit self) -> [u8] fails Error {
+  claim if succeeds {
+    @has_read(old self, keyword_of(result), arguments_of(result))
+  }
+
   loop {
+    invariant @has_read(old self, [], [])
+
     if @rest.is_empty() { @refuse("the file ends before ENDFONT") }
     line = @take_line()
     if line.has(0) {
@@ -64,10 +128,16 @@ fn Reader.next_line(edit self) -> [u8] fails Error {
   }
 }
 
-fn Reader.next_statement(edit self) -> ([u8], [u8]) fails Error { statement_on(@next_line()) }
+fn Reader.next_statement(edit self) -> ([u8], [u8]) fails Error {
+  claim if succeeds { @has_read(old self, result.0, result.1) }
+
+  statement_on(@next_line())
+}
 
 // Returns a line's keyword, and the rest of it.
 fn statement_on(line: [u8]) -> ([u8], [u8]) {
+  claim result.0 == keyword_of(line) and result.1 == arguments_of(line)
+
   end = line.find_where(byte => byte.is_space()) else line.size
   (line[..end], line[end..].trim())
 }
@@ -83,12 +153,23 @@ fn Reader.check_outside_glyph(self, keyword: [u8]) fails Error {
 
 // Reads what follows ENDFONT.
 fn Reader.read_trailer(edit self) fails Error {
+  claim if succeeds {
+    every code: u16 { not has_encoding(old @rest, code) }
+  }
+
   while not @rest.is_empty() {
+    invariant @has_passed_no_code(old self)
+
     if is_only_for_glyphs(statement_on(@take_line()).0) { @refuse("a glyph comes after ENDFONT") }
   }
 }
 
 fn Reader.numbers(self, arguments: [u8]) -> List<Int> fails Error {
+  claim if succeeds {
+    result.size == arguments.word_list().size
+      and every i, word in arguments.word_list() { parsed_int(word) == result[i] }
+  }
+
   arguments.words().map(word => word.to_int() else @refuse("expected whole numbers"))
 }
 
@@ -110,9 +191,13 @@ fn Reader.check_depth(self, arguments: [u8]) fails Error {
 }
 
 fn Reader.read_properties(edit self) -> List<Property> fails Error {
+  claim if succeeds { @has_passed_no_code(old self) }
+
   var properties = List<Property>()
   unread = @rest.size
   loop {
+    invariant @has_passed_no_code(old self)
+
     (name, value) = @next_statement()
     if unread - @rest.size > max_properties_size { @refuse("the properties take over 1 MiB") }
     if name == "ENDPROPERTIES" { return properties }
@@ -150,8 +235,21 @@ fn Reader.describe(self, name: Name, take properties: List<Property>) -> Descrip
 
 // Adds the glyph to `glyphs`, unless it has no code that the protocol can ask for.
 fn Reader.read_glyph(edit self, edit glyphs: Map<u16, Glyph>) fails Error {
+  claim if succeeds and has_end(@rest) { has_end(old @rest) }
+  claim if succeeds {
+    every code: u16 {
+      (glyphs.has(code) or has_encoding(@rest, code))
+        == ((old glyphs).has(code) or has_encoding(old @rest, code))
+    }
+  }
+
   var encoding: Int? = none, advance: Coordinate? = none, rect: Rect? = none, attributes: u16 = 0
   loop {
+    invariant if has_end(@rest) { has_end(old @rest) }
+    invariant every code: u16 {
+      has_encoding(old @rest, code) == (encoding == Int(code) or has_encoding(@rest, code))
+    }
+
     (keyword, arguments) = @next_statement()
     match keyword {
       // The end of one glyph has been lost, along with the start of another.
@@ -175,6 +273,10 @@ fn Reader.read_glyph(edit self, edit glyphs: Map<u16, Glyph>) fails Error {
 }
 
 fn Reader.encoding(self, arguments: [u8], taken: Map<u16, Glyph>) -> Int fails Error {
+  claim if succeeds {
+    ends_in(arguments, result) and not arguments.starts_with("\"")
+  }
+
   number = match @numbers(arguments) {
     [code] | [-1, code] => code
     else => @refuse("ENCODING needs a code")
@@ -208,8 +310,12 @@ fn Reader.attributes(self, arguments: [u8]) -> u16 fails Error {
 
 // Reads the rows that follow BITMAP, and the ENDCHAR after them.
 fn Reader.read_picture(edit self, rect: Rect) -> Picture fails Error {
+  claim if succeeds { @has_passed_no_code(old self) }
+
   var rows = List<u8>(), count = 0
   loop {
+    invariant @has_passed_no_code(old self)
+
     line = @next_line()
     if line == "ENDCHAR" { break }
     row = codec.from_hex(line) else @refuse("expected ENDCHAR, or pairs of hex digits")
