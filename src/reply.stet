@@ -3,13 +3,22 @@ import cursor { ByteOrder }
 import ./font { Font, Metrics, Name, Property }
 import ./request { Refusal, Resolution }
 import ./shelf { Change }
-import ./wire { Envelope, Writer, has_i16, has_u16, has_u32, word_size }
+import ./wire {
+  Envelope, Writer, has_code, has_i16, has_u16, has_u32, is_error, is_event, is_reply, word_size,
+}
 
 const vendor = "Bitmap Font Proofing Server"
 const release = 1
 
 // Accepts a new connection.
 pub fn welcome(order: ByteOrder) -> List<u8> {
+  // Success and version 2.0, with no alternates or authorization. The length counts from itself.
+  claim has_u16(result, 0, order, 0) and has_u16(result, 2, order, 2)
+  claim every at in [4, 6, 8, 10] { has_u16(result, at, order, 0) }
+  claim result.size % 4 == 0 and has_u32(result, 12, order, (result.size - 12) / 4)
+  claim has_u16(result, 16, order, 0xffff) and has_u32(result, 20, order, release)
+  claim has_u16(result, 18, order, vendor.size) and appears_at(result, vendor, 24)
+
   var out = Writer(order)
   out.put16(0)           // Success
   out.put16(2)           // The major version
@@ -39,6 +48,20 @@ table error_code(refusal: Refusal) -> u8 {
 }
 
 pub fn error(to: Envelope, refusal: Refusal, opcode: u8, timestamp: u32) -> List<u8> {
+  claim is_error(result, to) and result.size >= 16 and result[1] == error_code(refusal)
+  claim has_u32(result, 8, to.order, timestamp) and result[12] == opcode
+  claim match refusal {
+    :unknown_request | :no_such_name | :too_large => result.size == 16
+    :bad_format(value)
+      | :font_not_open(value)
+      | :bad_event_mask(value)
+      | :no_such_context(value)
+      | :bad_id_choice(value) => has_u32(result, 16, to.order, value)
+    :bad_resolution(resolution) => has_resolution(result, 14, to.order, resolution)
+    :bad_range(first, last) => has_code(result, 16, first) and has_code(result, 18, last)
+    :bad_length(words) => has_u32(result, 16, to.order, words)
+  }
+
   var body = Writer(to.order)
   body.put32(timestamp)
   body.put8(opcode)
@@ -63,12 +86,17 @@ pub fn error(to: Envelope, refusal: Refusal, opcode: u8, timestamp: u32) -> List
 }
 
 pub fn keep_alive(to: Envelope, timestamp: u32) -> List<u8> {
+  claim is_event(result, to) and result[1] == 0 and has_u32(result, 8, to.order, timestamp)
+
   var body = Writer(to.order)
   body.put32(timestamp)
   to.packet(:event, 0, body.bytes)
 }
 
 pub fn fonts_changed(to: Envelope, change: Change, timestamp: u32) -> List<u8> {
+  claim is_event(result, to) and result[1] == 2 and has_u32(result, 8, to.order, timestamp)
+  claim result.size == 16 and (result[12] != 0, result[13] != 0) == (change.added, change.removed)
+
   var body = Writer(to.order)
   body.put32(timestamp)
   body.put8(if change.added { 1 } else { 0 })
@@ -77,51 +105,114 @@ pub fn fonts_changed(to: Envelope, change: Change, timestamp: u32) -> List<u8> {
 }
 
 pub fn event_mask(to: Envelope, mask: u32) -> List<u8> {
+  claim is_reply(result, to) and has_u32(result, 8, to.order, mask)
+
   var body = Writer(to.order)
   body.put32(mask)
   to.packet(:reply, 0, body.bytes)
 }
 
-pub fn no_extensions(to: Envelope) -> List<u8> { to.packet(:reply, 0, []) }
+pub fn no_extensions(to: Envelope) -> List<u8> {
+  claim is_reply(result, to) and result.size == 8 and result[1] == 0
 
-pub fn extension_absent(to: Envelope) -> List<u8> { to.packet(:reply, 0, [0; 12]) }
+  to.packet(:reply, 0, [])
+}
+
+pub fn extension_absent(to: Envelope) -> List<u8> {
+  claim is_reply(result, to) and result.size == 20 and result[1] == 0
+  claim every at in 8..20 { result[at] == 0 }
+
+  to.packet(:reply, 0, [0; 12])
+}
 
 pub fn names(to: Envelope, found: [Name]) -> List<u8> {
+  claim is_reply(result, to)
+  claim has_u32(result, 8, to.order, 0) and has_u32(result, 12, to.order, found.size)
+  claim every i, name in found { has_name(result, 16 + size_of_names(found[..i]), name) }
+
   var body = Writer(to.order)
   body.put32(0)  // No more replies follow.
   body.put32(u32(found.size))
-  for name in found { put_name(edit body, name) }
+  for done, name in found {
+    invariant body.order == to.order and body.bytes.size == 8 + size_of_names(found[..done])
+    invariant has_u32(body.bytes, 0, to.order, 0) and has_u32(body.bytes, 4, to.order, found.size)
+    invariant every i in 0..done {
+      has_name(body.bytes, 8 + size_of_names(found[..i]), found[i])
+    }
+
+    put_name(edit body, name)
+  }
+
   to.packet(:reply, 0, body.bytes)
 }
 
 pub fn catalogue_in_use(to: Envelope, name: Name) -> List<u8> {
+  claim is_reply(result, to) and result[1] == 1 and has_name(result, 8, name)
+
   var body = Writer(to.order)
   put_name(edit body, name)
   to.packet(:reply, 1, body.bytes)
 }
 
 fn put_name(edit out: Writer, name: Name) {
+  claim out.extends(old out, 1 + name.size) and has_name(out.bytes, old out.bytes.size, name)
+
   out.put8(u8(name.size))
   out.put_bytes(name)
 }
 
+// How a client reads a STRNAME.
+spec fn has_name(bytes: [u8], at: Int, name: [u8]) -> Bool {
+  0 <= at < bytes.size and bytes[at] == name.size and appears_at(bytes, name, at + 1)
+}
+
+spec fn size_of_names(all: [Name]) -> Int { all.sum(name => 1 + name.size) }
+
 // Reports success, with no authorization protocol chosen.
-pub fn context_created(to: Envelope) -> List<u8> { to.packet(:reply, 0, [0; 4]) }
+pub fn context_created(to: Envelope) -> List<u8> {
+  claim is_reply(result, to) and result[1] == 0 and has_u16(result, 8, to.order, 0)
+
+  to.packet(:reply, 0, [0; 4])
+}
 
 pub fn resolutions(to: Envelope, all: [Resolution]) -> List<u8> {
+  claim is_reply(result, to) and result[1] == all.size
+  claim every i, resolution in all { has_resolution(result, 8 + 6 * i, to.order, resolution) }
+
   var body = Writer(to.order)
-  for resolution in all { put_resolution(edit body, resolution) }
+  for done, resolution in all {
+    invariant body.order == to.order and body.bytes.size == 6 * done
+    invariant every i in 0..done { has_resolution(body.bytes, 6 * i, to.order, all[i]) }
+
+    put_resolution(edit body, resolution)
+  }
+
   to.packet(:reply, u8(all.size), body.bytes)
 }
 
 fn put_resolution(edit out: Writer, resolution: Resolution) {
+  claim out.extends(old out, 6)
+  claim has_resolution(out.bytes, old out.bytes.size, out.order, resolution)
+
   out.put16(resolution.x)
   out.put16(resolution.y)
   out.put16(resolution.point_size)
 }
 
+// How a client reads a RESOLUTION.
+spec fn has_resolution(bytes: [u8], at: Int, order: ByteOrder, resolution: Resolution) -> Bool {
+  has_u16(bytes, at, order, resolution.x)
+    and has_u16(bytes, at + 2, order, resolution.y)
+    and has_u16(bytes, at + 4, order, resolution.point_size)
+}
+
 // Says that the font has no other id, and that the client may share it among its own users.
-pub fn font_opened(to: Envelope) -> List<u8> { to.packet(:reply, 0, [0, 0, 0, 0, 1]) }
+pub fn font_opened(to: Envelope) -> List<u8> {
+  claim is_reply(result, to) and result.size == 16 and result[1] == 0
+  claim has_u32(result, 8, to.order, 0) and result[12] == 1
+
+  to.packet(:reply, 0, [0, 0, 0, 0, 1])
+}
 
 pub fn font_info(to: Envelope, font: Font) -> List<u8> {
   var body = Writer(to.order)
@@ -138,7 +229,11 @@ pub fn listed_font(to: Envelope, font: Font, following: Size) -> List<u8> {
   to.packet(:reply, u8(font.description.name.size), body.bytes)
 }
 
-pub fn end_of_listing(to: Envelope) -> List<u8> { to.packet(:reply, 0, []) }
+pub fn end_of_listing(to: Envelope) -> List<u8> {
+  claim is_reply(result, to) and result.size == 8 and result[1] == 0
+
+  to.packet(:reply, 0, [])
+}
 
 const no_default_char: u16 = 0xffff
 
@@ -204,6 +299,7 @@ fn put_string(edit entries: Writer, edit strings: Writer, text: [u8]) {
 
 pub fn extents(to: Envelope, font: Font, codes: [u16]) -> List<u8> {
   // The nth entry is that of the nth code, and it's all zeros if the font lacks that character.
+  claim is_reply(result, to)
   claim result.size == 12 + 12 * codes.size and has_u32(result, 8, to.order, codes.size)
   claim every i, code in codes {
     has_metrics(result, 12 + 12 * i, to.order, font.metrics_at(code))

@@ -24,6 +24,23 @@ pub spec fn has_u32(bytes: [u8], at: Int, order: ByteOrder, number: Int) -> Bool
     and has_u16(bytes, low_at, order, number % 0x1_0000)
 }
 
+// A character's row comes first in either order.
+pub spec fn has_code(bytes: [u8], at: Int, code: Int) -> Bool { has_u16(bytes, at, :big, code) }
+
+// Whether `bytes` is one whole packet for `to`, which is exactly as long as it says.
+pub spec fn is_packet(bytes: [u8], to: Envelope, kind: Int) -> Bool {
+  bytes.size % 4 == 0
+    and has_u32(bytes, 4, to.order, bytes.size / 4)
+    and has_u16(bytes, 2, to.order, to.sequence)
+    and bytes[0] == kind
+}
+
+pub spec fn is_reply(bytes: [u8], to: Envelope) -> Bool { is_packet(bytes, to, 0) }
+
+pub spec fn is_error(bytes: [u8], to: Envelope) -> Bool { is_packet(bytes, to, 1) }
+
+pub spec fn is_event(bytes: [u8], to: Envelope) -> Bool { is_packet(bytes, to, 2) }
+
 // Whether this is `before` with `size` more bytes.
 pub spec fn Writer.extends(self, before: Writer, size: Int) -> Bool {
   @order == before.order
@@ -91,6 +108,7 @@ pub fn Envelope.packet(
 ) -> List<u8> {
   claim result.size % 4 == 0 and 0 <= result.size - 8 - body.size < 4
   claim has_u16(result, 2, @order, @sequence)
+  claim result[0] == kind.code and result[1] == detail
   claim has_u32(result, 4, @order, (result.size + following + 3) / 4)
   claim every i in 0..body.size { result[8 + i] == body[i] }
 
