@@ -215,6 +215,8 @@ pub fn font_opened(to: Envelope) -> List<u8> {
 }
 
 pub fn font_info(to: Envelope, font: Font) -> List<u8> {
+  claim is_reply(result, to) and has_font_info(result, 8, to.order, font)
+
   var body = Writer(to.order)
   put_font_info(edit body, font)
   to.packet(:reply, 0, body.bytes)
@@ -222,6 +224,11 @@ pub fn font_info(to: Envelope, font: Font) -> List<u8> {
 
 // One of a series of replies, which `end_of_listing` ends. `following` counts that one too.
 pub fn listed_font(to: Envelope, font: Font, following: Size) -> List<u8> {
+  spec name = font.description.name
+  claim is_reply(result, to) and has_u32(result, 8, to.order, following)
+  claim has_font_info(result, 12, to.order, font)
+  claim result[1] == name.size and appears_at(result, name, 12 + size_of_info(font))
+
   var body = Writer(to.order)
   body.put32(u32(following))
   put_font_info(edit body, font)
@@ -238,6 +245,9 @@ pub fn end_of_listing(to: Envelope) -> List<u8> {
 const no_default_char: u16 = 0xffff
 
 fn put_font_info(edit out: Writer, font: Font) {
+  claim out.extends(old out, size_of_info(font))
+  claim has_font_info(out.bytes, old out.bytes.size, out.order, font)
+
   var flags: u32 = 0
   if font.has_every_code() { flags |= 1 }
   if font.has_ink_inside() { flags |= 2 }
@@ -254,6 +264,29 @@ fn put_font_info(edit out: Writer, font: Font) {
   put_properties(edit out, font.description.properties)
 }
 
+// How a client reads an XFONTINFO.
+pub spec fn has_font_info(bytes: [u8], at: Int, order: ByteOrder, font: Font) -> Bool {
+  has_measurements(bytes, at, order, font)
+    and has_properties(bytes, at + 40, order, font.description.properties)
+}
+
+pub spec fn has_measurements(bytes: [u8], at: Int, order: ByteOrder, font: Font) -> Bool {
+  flags = (if font.has_every_code() { 1 } else { 0 })
+    + (if font.has_ink_inside() { 2 } else { 0 })
+    + (if font.may_overlap { 4 } else { 0 })
+  has_u32(bytes, at, order, flags)
+    and has_code(bytes, at + 4, font.codes.first)
+    and has_code(bytes, at + 6, font.codes.last)
+    and bytes.get(at + 8) == 0
+    and has_code(bytes, at + 10, font.description.default_char else 0xffff)
+    and has_metrics(bytes, at + 12, order, font.min_bounds)
+    and has_metrics(bytes, at + 24, order, font.max_bounds)
+    and has_i16(bytes, at + 36, order, font.ascent())
+    and has_i16(bytes, at + 38, order, font.descent())
+}
+
+spec fn size_of_info(font: Font) -> Int { 40 + size_of_properties(font.description.properties) }
+
 fn put_metrics(edit out: Writer, metrics: Metrics) {
   claim out.extends(old out, 12) and has_metrics(out.bytes, old out.bytes.size, out.order, metrics)
 
@@ -267,8 +300,21 @@ fn put_metrics(edit out: Writer, metrics: Metrics) {
 
 // Writes a table whose entries point into the strings that follow it.
 fn put_properties(edit out: Writer, properties: [Property]) {
+  claim out.extends(old out, size_of_properties(properties))
+  claim has_properties(out.bytes, old out.bytes.size, out.order, properties)
+
   var entries = Writer(out.order), strings = Writer(out.order)
-  for property in properties {
+  for done, property in properties {
+    invariant entries.order == out.order and entries.bytes.size == 20 * done
+    invariant strings.bytes.size == size_of_strings(properties[..done])
+    invariant every i in 0..done {
+      has_entry(entries.bytes, 20 * i, out.order, size_of_strings(properties[..i]), properties[i])
+    }
+
+    invariant every i in 0..done {
+      has_strings(strings.bytes, size_of_strings(properties[..i]), properties[i])
+    }
+
     put_string(edit entries, edit strings, property.name)
     match property.value {
       :string(text) => {
@@ -293,8 +339,69 @@ fn put_properties(edit out: Writer, properties: [Property]) {
 }
 
 fn put_string(edit entries: Writer, edit strings: Writer, text: [u8]) {
+  claim entries.extends(old entries, 8) and strings.extends(old strings, text.size)
+  claim has_place(
+    entries.bytes,
+    old entries.bytes.size,
+    entries.order,
+    old strings.bytes.size,
+    text.size,
+  )
+  claim appears_at(strings.bytes, text, old strings.bytes.size)
+
   put_place(edit entries, strings.bytes.size, text.size)
   strings.put_bytes(text)
+}
+
+// How a client reads a PROPINFO.
+spec fn has_properties(bytes: [u8], at: Int, order: ByteOrder, all: [Property]) -> Bool {
+  strings_at = at + 8 + 20 * all.size
+  has_u32(bytes, at, order, all.size)
+    and has_u32(bytes, at + 4, order, (size_of_strings(all) + 3) / 4 * 4)
+    and at + size_of_properties(all) <= bytes.size
+    and every i, property in all {
+      position = size_of_strings(all[..i])
+      has_entry(bytes, at + 8 + 20 * i, order, position, property)
+        and has_strings(bytes, strings_at + position, property)
+    }
+}
+
+// How a client reads a PROPOFFSET, whose strings start at `position`.
+spec fn has_entry(
+  bytes: [u8],
+  at: Int,
+  order: ByteOrder,
+  position: Int,
+  property: Property,
+) -> Bool {
+  has_place(bytes, at, order, position, property.name.size) and match property.value {
+    :string(text) => has_place(bytes, at + 8, order, position + property.name.size, text.size)
+      and bytes.get(at + 16) == 0
+    :number(number) => has_place(
+      bytes,
+      at + 8,
+      order,
+      if number < 0 { number + (1 << 32) } else { number },
+      0,
+    ) and bytes.get(at + 16) == 2
+  }
+}
+
+spec fn has_strings(bytes: [u8], at: Int, property: Property) -> Bool {
+  appears_at(bytes, property.name, at)
+    and appears_at(bytes, text_of(property), at + property.name.size)
+}
+
+spec fn text_of(property: Property) -> [u8] {
+  if property.value is :string(text) { text } else { [] }
+}
+
+spec fn size_of_strings(all: [Property]) -> Int {
+  all.sum(property => property.name.size + text_of(property).size)
+}
+
+spec fn size_of_properties(all: [Property]) -> Int {
+  8 + 20 * all.size + (size_of_strings(all) + 3) / 4 * 4
 }
 
 pub fn extents(to: Envelope, font: Font, codes: [u16]) -> List<u8> {
