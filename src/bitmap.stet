@@ -35,6 +35,9 @@ const known_bits: u32 = byte_order_bit | bit_order_bit | framing_bits | pad_bits
 
 // Reads a BITMAPFORMAT, and returns none if the protocol doesn't allow it.
 pub fn parse_format(word: u32) -> Format? {
+  claim (result is not none) == is_format_word(word)
+  claim if result is some(format) { format.is_named_by(word) }
+
   framing = try Framing.all.get(Int((word & framing_bits) >> 2))
   pad = Quantum.all[(word & pad_bits) >> 8]
   unit = Quantum.all[(word & unit_bits) >> 12]
@@ -47,6 +50,30 @@ pub fn parse_format(word: u32) -> Format? {
     pad,
     unit,
   }
+}
+
+// The protocol's table of a BITMAPFORMAT's bits, written apart from the masks above.
+pub spec fn is_format_word(word: Int) -> Bool {
+  0 <= word < 0x4000
+    and word / 4 % 4 != 3
+    and word / 0x10 % 16 == 0
+    and word / 0x400 % 4 == 0
+    and word / 0x1000 <= word / 0x100 % 4
+}
+
+pub spec fn Format.is_named_by(self, word: Int) -> Bool {
+  framing_code = match @framing {
+    :min => 0
+    :max_width => 1
+    :max => 2
+  }
+
+  is_format_word(word)
+    and (@byte_order is :big) == (word % 2 == 1)
+    and (@bit_order is :highest_first) == (word / 2 % 2 == 1)
+    and framing_code == word / 4 % 4
+    and @pad.bytes == 1 << (word / 0x100 % 4)
+    and @unit.bytes == 1 << (word / 0x1000)
 }
 
 // Whether the fields of `hint` that `mask` names could all be part of one format.

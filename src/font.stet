@@ -34,6 +34,8 @@ pub type Glyph {
   claim @metrics() != missing
 
 pub fn Glyph.new(take drawn: Picture, advance: Coordinate, attributes: u16) -> Glyph {
+  claim result.picture == drawn and result.advance == advance and result.attributes == attributes
+
   // The protocol has a blank glyph of no width say that it exists by equal bearings that aren't 0.
   blank = if advance == 0 { Rect { ..nowhere, left: 1, right: 1 } } else { nowhere }
   Glyph { ink: drawn.ink_rect() else blank, picture: drawn, advance, attributes }

@@ -1,10 +1,12 @@
 // Lays out what the server sends.
 import cursor { ByteOrder }
+import ./bitmap { Framing }
 import ./font { Font, Metrics, Name, Property }
 import ./request { Refusal, Resolution }
 import ./shelf { Change }
 import ./wire {
-  Envelope, Writer, has_code, has_i16, has_u16, has_u32, is_error, is_event, is_reply, word_size,
+  Envelope, Writer, has_code, has_i16, has_u16, has_u32, i16_at, is_error, is_event, is_reply,
+  word_size,
 }
 
 const vendor = "Bitmap Font Proofing Server"
@@ -270,7 +272,7 @@ pub spec fn has_font_info(bytes: [u8], at: Int, order: ByteOrder, font: Font) ->
     and has_properties(bytes, at + 40, order, font.description.properties)
 }
 
-pub spec fn has_measurements(bytes: [u8], at: Int, order: ByteOrder, font: Font) -> Bool {
+spec fn has_measurements(bytes: [u8], at: Int, order: ByteOrder, font: Font) -> Bool {
   flags = (if font.has_every_code() { 1 } else { 0 })
     + (if font.has_ink_inside() { 2 } else { 0 })
     + (if font.may_overlap { 4 } else { 0 })
@@ -434,6 +436,30 @@ pub spec fn has_metrics(bytes: [u8], at: Int, order: ByteOrder, metrics: Metrics
     and has_i16(bytes, at + 6, order, metrics.ascent)
     and has_i16(bytes, at + 8, order, metrics.descent)
     and has_u16(bytes, at + 10, order, metrics.attributes)
+}
+
+// A bitmap doesn't say where its edges are. A client works them out from a glyph's XCHARINFO, which
+// is at the start of `entry`, and from its font's XFONTINFO. It gets the frame that's drawn.
+pub proof fn client_finds_the_frame(
+  entry: [u8],
+  info: [u8],
+  order: ByteOrder,
+  font: Font,
+  code: u16,
+  framing: Framing,
+) {
+  require font.glyphs.has(code)
+  require has_metrics(entry, 0, order, font.metrics_at(code)), has_font_info(info, 0, order, font)
+
+  spec frame = font.frame(font.glyphs[code], framing)
+  spec least_left = i16_at(info, 12, order)
+  spec widest = max(i16_at(info, 26, order), i16_at(info, 28, order))   // right bearing or width
+  spec highest = max(i16_at(info, 30, order), i16_at(info, 36, order))  // a glyph's or the font's
+  spec deepest = max(i16_at(info, 32, order), i16_at(info, 38, order))
+  claim frame.left == if framing is :min { i16_at(entry, 0, order) } else { min(least_left, 0) }
+  claim frame.right == if framing is :min { i16_at(entry, 2, order) } else { widest }
+  claim -frame.top == if framing is :max { highest } else { i16_at(entry, 6, order) }
+  claim frame.bottom == if framing is :max { deepest } else { i16_at(entry, 8, order) }
 }
 
 // Starts a reply whose bitmaps have these sizes. They have to follow it with no gaps, and then be

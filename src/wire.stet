@@ -24,6 +24,16 @@ pub spec fn has_u32(bytes: [u8], at: Int, order: ByteOrder, number: Int) -> Bool
     and has_u16(bytes, low_at, order, number % 0x1_0000)
 }
 
+// The number that a client finds at a place, for when it has to work something out from it.
+pub spec fn u16_at(bytes: [u8], at: Int, order: ByteOrder) -> Int {
+  (first, second) = (Int(bytes.get(at) else 0), Int(bytes.get(at + 1) else 0))
+  if order is :big { 256 * first + second } else { first + 256 * second }
+}
+
+pub spec fn i16_at(bytes: [u8], at: Int, order: ByteOrder) -> Int {
+  (u16_at(bytes, at, order) + 0x8000) % 0x1_0000 - 0x8000
+}
+
 // A character's row comes first in either order.
 pub spec fn has_code(bytes: [u8], at: Int, code: Int) -> Bool { has_u16(bytes, at, :big, code) }
 
