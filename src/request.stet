@@ -1,8 +1,8 @@
 // Parses what a client sends.
 import cursor { ByteOrder, Cursor }
-import ./bitmap { Format }
+import ./bitmap { Format, is_format_word }
 import ./pattern { Pattern }
-import ./wire { word_size }
+import ./wire { has_code, has_u16, has_u32, u16_at, u32_at, word_size }
 
 pub const greeting_size = 8
 
@@ -12,6 +12,11 @@ pub data Greeting { order: ByteOrder, auth_size: Size }
 // Returns none if the client is speaking some other protocol. Its version is ignored, since the
 // server states its own and the client decides whether to go on.
 pub fn parse_greeting(bytes: [u8]) -> Greeting? {
+  claim (result is not none) == (bytes.size >= 8 and bytes[0] is 'B' | 'l')
+  claim if result is some(greeting) {
+    declares(bytes, greeting.order) and greeting.auth_size == 4 * u16_at(bytes, 6, greeting.order)
+  }
+
   order: ByteOrder = match try bytes.first() {
     'B' => :big
     'l' => :little
@@ -21,6 +26,11 @@ pub fn parse_greeting(bytes: [u8]) -> Greeting? {
   Greeting { order, auth_size: word_size * Int(try number_at(bytes, 6, order)) }
 }
 
+// Whether a client whose input starts with `bytes` has asked for this byte order.
+pub spec fn declares(bytes: [u8], order: ByteOrder) -> Bool {
+  bytes.first() is some(first) and first == if order is :big { 0x42 } else { 0x6c }
+}
+
 pub const header_size = 4
 
 // The start of a request. `words` is its whole length, and `detail` depends on the opcode.
@@ -28,6 +38,8 @@ pub data Header { opcode: u8, detail: u8, words: u16 }
 
 pub fn parse_header(bytes: [u8], order: ByteOrder) -> Header {
   require bytes.size == header_size
+  claim result.opcode == bytes[0] and result.detail == bytes[1]
+  claim has_u16(bytes, 2, order, result.words)
 
   words = number_at(bytes, 2, order) else panic("a header has four bytes")
   Header { opcode: bytes[0], detail: bytes[1], words }
@@ -86,6 +98,16 @@ pub type Refusal =
 
 // Fails unless `body` holds exactly the request's fields and their padding.
 pub fn parse(header: Header, body: [u8], order: ByteOrder) -> Request fails Refusal {
+  claim if succeeds { result.is_written_in(header, body, order) }
+
+  // No query that's well formed is refused.
+  claim if header.opcode == 16 { succeeds == (4 <= body.size < 8) }
+  claim if header.opcode is 17 | 18 { succeeds == ends_with_selection(header, body, 4, order) }
+  claim if header.opcode is 19 | 20 {
+    succeeds
+      == (is_format_word(u32_at(body, 4, order)) and ends_with_selection(header, body, 8, order))
+  }
+
   var fields = cursor.new(body)
   request = read_fields(header, edit fields, order) catch cursor.Error(_) {
     fail Refusal.bad_length(header.words)
@@ -93,6 +115,54 @@ pub fn parse(header: Header, body: [u8], order: ByteOrder) -> Request fails Refu
 
   if fields.remaining() >= word_size { fail Refusal.bad_length(header.words) }
   request
+}
+
+// How a client writes the requests about a font, apart from the name that it opens one by.
+pub spec fn Request.is_written_in(self, header: Header, body: [u8], order: ByteOrder) -> Bool {
+  match self {
+    :open_font(id, _) => header.opcode == 15 and has_u32(body, 0, order, id)
+    :query_info(id) => header.opcode == 16 and has_u32(body, 0, order, id)
+    :query_extents(id, chosen) => header.opcode is 17 | 18
+      and has_u32(body, 0, order, id)
+      and has_selection(header, body, 4, order, chosen)
+    :query_bitmaps(id, format, chosen) => header.opcode is 19 | 20
+      and has_u32(body, 0, order, id)
+      and format.is_named_by(u32_at(body, 4, order))
+      and has_selection(header, body, 8, order, chosen)
+    :close_font(id) => header.opcode == 21 and has_u32(body, 0, order, id)
+    else => header.opcode < 15
+  }
+}
+
+spec fn code_size(header: Header) -> Int {
+  if header.opcode is 18 | 20 { 2 } else { 1 }
+}
+
+spec fn has_selection(
+  header: Header,
+  body: [u8],
+  at: Int,
+  order: ByteOrder,
+  chosen: Selection,
+) -> Bool {
+  codes = match chosen {
+    :list(listed) | :ranges(listed) => listed
+  }
+
+  (chosen is :list(_)) == (header.detail == 0)
+    and has_u32(body, at, order, codes.size)
+    and every i, code in codes {
+      if code_size(header) == 2 {
+        has_code(body, at + 4 + 2 * i, code)
+      } else {
+        body.get(at + 4 + i) is some(byte) and byte == code
+      }
+    }
+}
+
+// Whether the body has, from `at`, just a count, that many codes and their padding.
+spec fn ends_with_selection(header: Header, body: [u8], at: Int, order: ByteOrder) -> Bool {
+  0 <= body.size - (at + 4 + u32_at(body, at, order) * code_size(header)) < 4
 }
 
 fn read_fields(header: Header, edit fields: Cursor, order: ByteOrder) -> Request {
@@ -173,9 +243,23 @@ fn read_selection(
   order: ByteOrder,
   is_wide: Bool,
 ) -> Selection {
+  spec start = old fields.rest
+  spec size = 4 + u32_at(start, 0, order) * code_size(header)
+  proved require is_wide == (code_size(header) == 2)
+  claim succeeds == (size <= start.size)
+  claim if succeeds {
+    has_selection(header, start, 0, order, result) and fields.rest == start[size..]
+  }
+
   count = Int(fields.u32(order))
   var codes = List<u16>()
-  for _ in 0..count {
+  for done in 0..count {
+    invariant codes.size == done and 4 + done * code_size(header) <= start.size
+    invariant fields.rest == start[4 + done * code_size(header)..]
+    invariant every i, code in codes {
+      if is_wide { has_code(start, 4 + 2 * i, code) } else { start[4 + i] == code }
+    }
+
     codes.push(if is_wide { fields.be16() } else { u16(fields.u8()) })
   }
 

@@ -34,6 +34,11 @@ pub spec fn i16_at(bytes: [u8], at: Int, order: ByteOrder) -> Int {
   (u16_at(bytes, at, order) + 0x8000) % 0x1_0000 - 0x8000
 }
 
+pub spec fn u32_at(bytes: [u8], at: Int, order: ByteOrder) -> Int {
+  (first, second) = (u16_at(bytes, at, order), u16_at(bytes, at + 2, order))
+  if order is :big { 0x1_0000 * first + second } else { first + 0x1_0000 * second }
+}
+
 // A character's row comes first in either order.
 pub spec fn has_code(bytes: [u8], at: Int, code: Int) -> Bool { has_u16(bytes, at, :big, code) }
 
