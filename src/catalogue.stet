@@ -19,6 +19,10 @@ pub fn Catalogue.of(fonts: Map<Text, Frozen<Font>>) -> Catalogue {
 
 // Returns the first `limit` fonts whose names match.
 pub fn Catalogue.find(self, wanted: Pattern, limit: Int) -> List<Frozen<Font>> {
+  spec matching = @entries.filter(entry => wanted.matches(entry.key))
+  claim result.size == min(matching.size, max(limit, 0))
+  claim every i, font in result { identical(font, matching[i].font) }
+
   var found = List<Frozen<Font>>()
   for entry in @entries {
     if found.size >= limit { break }
@@ -26,4 +30,8 @@ pub fn Catalogue.find(self, wanted: Pattern, limit: Int) -> List<Frozen<Font>> {
   }
 
   found
+}
+
+pub spec fn Catalogue.first_match(self, wanted: Pattern) -> Frozen<Font>? {
+  @entries.filter(entry => wanted.matches(entry.key)).first()?.font
 }

@@ -18,19 +18,38 @@ const default_resolution: Resolution = Resolution { x: 75, y: 75, point_size: 12
 
 pub type Session {
   pub readonly order: ByteOrder,
-  sequence: u16 = 0,
+  pub readonly sequence: u16 = 0,
   event_mask: u32 = 0,
-  fonts: Map<u32, Frozen<Font>> = Map(),  // Each is as it was when it was opened.
+  pub readonly fonts: Map<u32, Frozen<Font>> = Map(),  // Each is as it was when it was opened.
 
   // These two are only kept to be checked or reported, since no font is restricted or scaled.
   contexts: Set<u32> = Set(),
   resolutions: List<Resolution> = [default_resolution],
 }
+  // Nothing changes the byte order or an open font, and only a request can close one.
+  claim every method { @order == old @order }
+  claim every method except [answer] { @keeps_fonts_of(old self, closed: none) }
+  claim every method except [count_request] { @sequence == old @sequence }
 
-pub fn Session.new(order: ByteOrder) -> Session { Session { order } }
+// Whether each font that was open `before`, other than `closed`, is still open and just as it was.
+pub spec fn Session.keeps_fonts_of(self, before: Session, closed: u32?) -> Bool {
+  every id, font in before.fonts {
+    closed == id or (@fonts.get(id) is some(now) and identical(now, font))
+  }
+}
+
+pub fn Session.new(order: ByteOrder) -> Session {
+  claim result.order == order and result.sequence == 0 and result.fonts.is_empty()
+
+  Session { order }
+}
 
 // Every request is numbered, even one that's refused. The protocol sends only the low 16 bits.
-pub fn Session.count_request(edit self) { @sequence = @sequence +% 1 }
+pub fn Session.count_request(edit self) {
+  claim @sequence == (old @sequence + 1) % 0x1_0000
+
+  @sequence = @sequence +% 1
+}
 
 pub fn Session.envelope(self) -> Envelope { Envelope { order: @order, sequence: @sequence } }
 
@@ -44,6 +63,27 @@ pub type Answer =
   | bitmaps(head: List<u8>, Images)
 
 pub fn Session.answer(edit self, asked: Request, offered: Catalogue) -> Answer {
+  // A refused request changes nothing.
+  claim if fails { identical(self, old self) }
+
+  // An id keeps its font until it's closed, whatever is on offer by then.
+  claim @keeps_fonts_of(old self, closed: if asked is :close_font(id) { id } else { none })
+  claim if succeeds and asked is :close_font(id) { not @fonts.has(id) }
+
+  // It gets that font by opening the first on offer that matches, and in no other way.
+  claim every id, _ in @fonts {
+    (old @fonts).has(id) or (asked is :open_font(opened, _) and opened == id)
+  }
+
+  claim if asked is :open_font(id, wanted) {
+    spec is_free = 1 <= id < 1 << 29 and not (old @fonts).has(id) and old @fonts.size < 16_384
+    match offered.first_match(wanted) {
+      some(font) if is_free =>
+        succeeds and @fonts.get(id) is some(opened) and identical(opened, font)
+      else => fails
+    }
+  }
+
   to = @envelope()
   match asked {
     :no_op => :silence
