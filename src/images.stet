@@ -10,16 +10,20 @@ pub fn Images.size_of(self, code: u16) -> Size {
   @format.image_size(@font.frame(glyph, @format.framing))
 }
 
-pub fn Images.draw(self, code: u16) -> List<u8> {
-  // A missing character has no bitmap. Any other has its own glyph's, with all of the ink.
-  claim result.size == @size_of(code)
-  claim match @font.glyphs.get(code) {
-    none => result.is_empty()
+// A missing character has no bitmap. Any other has its own glyph's, with all of the ink.
+pub spec fn Images.is_bitmap_of(self, image: [u8], code: u16) -> Bool {
+  opaque
+  match @font.glyphs.get(code) {
+    none => image.is_empty()
     some(glyph) => {
       frame = @font.frame(glyph, @format.framing)
-      decodes_to(result, @format, frame, glyph.picture) and frame.encloses_ink_of(glyph.picture)
+      decodes_to(image, @format, frame, glyph.picture) and frame.encloses_ink_of(glyph.picture)
     }
   }
+}
+
+pub fn Images.draw(self, code: u16) -> List<u8> {
+  claim result.size == @size_of(code) and @is_bitmap_of(result, code)
 
   glyph = @font.glyphs.get(code) else return []
   @format.render(glyph.picture, @font.frame(glyph, @format.framing))
@@ -28,6 +32,15 @@ pub fn Images.draw(self, code: u16) -> List<u8> {
 pub fn Images.sizes(self) -> List<Size> {
   claim result.size == @codes.size
   claim every i, code in @codes { result[i] == @size_of(code) }
+  claim every i in 0..=@codes.size { result[..i].sum() == @size_of_first(i) }
 
   @codes.map(code => @size_of(code))
 }
+
+pub spec fn Images.size_of_first(self, count: Int) -> Int {
+  require 0 <= count <= @codes.size
+
+  @codes[..count].sum(code => @size_of(code))
+}
+
+pub spec fn Images.total_size(self) -> Int { @size_of_first(@codes.size) }

@@ -2,6 +2,7 @@
 import cursor { ByteOrder }
 import ./bitmap { Framing }
 import ./font { Font, Metrics, Name, Property }
+import ./images { Images }
 import ./request { Refusal, Resolution }
 import ./shelf { Change }
 import ./wire {
@@ -407,12 +408,7 @@ spec fn size_of_properties(all: [Property]) -> Int {
 }
 
 pub fn extents(to: Envelope, font: Font, codes: [u16]) -> List<u8> {
-  // The nth entry is that of the nth code, and it's all zeros if the font lacks that character.
-  claim is_reply(result, to)
-  claim result.size == 12 + 12 * codes.size and has_u32(result, 8, to.order, codes.size)
-  claim every i, code in codes {
-    has_metrics(result, 12 + 12 * i, to.order, font.metrics_at(code))
-  }
+  claim is_reply(result, to) and has_extents(result, to.order, font, codes)
 
   var body = Writer(to.order)
   body.put32(u32(codes.size))
@@ -426,6 +422,15 @@ pub fn extents(to: Envelope, font: Font, codes: [u16]) -> List<u8> {
   }
 
   to.packet(:reply, 0, body.bytes)
+}
+
+// The nth entry is that of the nth code, and it's all zeros if the font lacks that character.
+pub spec fn has_extents(bytes: [u8], order: ByteOrder, font: Font, codes: [u16]) -> Bool {
+  bytes.size == 12 + 12 * codes.size
+    and has_u32(bytes, 8, order, codes.size)
+    and every i, code in codes {
+      has_metrics(bytes, 12 + 12 * i, order, font.metrics_at(code))
+    }
 }
 
 // How a client reads an XCHARINFO.
@@ -469,6 +474,9 @@ pub fn bitmaps_head(to: Envelope, sizes: [Size]) -> List<u8> fails Refusal {
   claim succeeds == (sizes.sum() < 1 << 32)
   claim if succeeds {
     result.size == 20 + 8 * sizes.size
+      and result[0] == 0
+      and has_u16(result, 2, to.order, to.sequence)
+      and has_u32(result, 8, to.order, 0)
       and has_u32(result, 4, to.order, (result.size + sizes.sum() + 3) / 4)
       and has_u32(result, 12, to.order, sizes.size)
       and has_u32(result, 16, to.order, sizes.sum())
@@ -497,6 +505,20 @@ pub fn bitmaps_head(to: Envelope, sizes: [Size]) -> List<u8> fails Refusal {
   }
 
   to.packet(:reply, 0, body.bytes, following: total)
+}
+
+// Whether `head` starts a reply for `to` that has just the bitmaps of `wanted` to come.
+pub spec fn is_head_for(head: [u8], to: Envelope, wanted: Images) -> Bool {
+  head.size == 20 + 8 * wanted.codes.size
+    and head[0] == 0
+    and has_u16(head, 2, to.order, to.sequence)
+    and has_u32(head, 4, to.order, (head.size + wanted.total_size() + 3) / 4)
+    and has_u32(head, 8, to.order, 0)
+    and has_u32(head, 12, to.order, wanted.codes.size)
+    and has_u32(head, 16, to.order, wanted.total_size())
+    and every i, code in wanted.codes {
+      has_place(head, 20 + 8 * i, to.order, wanted.size_of_first(i), wanted.size_of(code))
+    }
 }
 
 fn put_place(edit out: Writer, position: Int, size: Int) {

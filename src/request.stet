@@ -82,6 +82,16 @@ pub type Request =
   | query_bitmaps(id: u32, Format, Selection)
   | close_font(id: u32)
 
+pub spec fn Request.has_reply(self) -> Bool {
+  self is not :no_op
+    | :set_catalogues(_)
+    | :set_event_mask(_, _)
+    | :free_context(_)
+    | :set_context(_)
+    | :set_resolutions(_)
+    | :close_font(_)
+}
+
 // The protocol's errors. Each holds the value that was wrong, if the client is told it.
 pub type Refusal =
   | unknown_request

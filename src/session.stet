@@ -4,10 +4,10 @@ import ./catalogue { Catalogue }
 import ./font { Font }
 import ./images { Images }
 import ./pattern { Pattern }
-import ./reply
+import ./reply { has_extents, has_font_info, is_head_for }
 import ./request { Refusal, Request, Resolution }
-import ./selection
-import ./wire { Envelope }
+import ./selection { codes_named, is_allowed }
+import ./wire { Envelope, is_reply }
 
 const max_ids = 16_384  // How many things of one kind a client may have open.
 
@@ -62,6 +62,14 @@ pub type Answer =
   | listing(List<Frozen<Font>>)
   | bitmaps(head: List<u8>, Images)
 
+pub spec fn Answer.is_for(self, to: Envelope) -> Bool {
+  match self {
+    :silence | :listing(_) => true
+    :packet(bytes) => is_reply(bytes, to)
+    :bitmaps(head, wanted) => is_head_for(head, to, wanted)
+  }
+}
+
 pub fn Session.answer(edit self, asked: Request, offered: Catalogue) -> Answer {
   // A refused request changes nothing.
   claim if fails { identical(self, old self) }
@@ -80,6 +88,43 @@ pub fn Session.answer(edit self, asked: Request, offered: Catalogue) -> Answer {
     match offered.first_match(wanted) {
       some(font) if is_free =>
         succeeds and @fonts.get(id) is some(opened) and identical(opened, font)
+      else => fails
+    }
+  }
+
+  // A request gets a reply just if the protocol gives it one, with its number.
+  claim if succeeds {
+    result.is_for(@envelope()) and (result is :silence) != asked.has_reply()
+  }
+
+  // A query is answered from the font that's open, for just the codes that it names.
+  claim if asked is :query_info(id) {
+    match @fonts.get(id) {
+      some(font) =>
+        succeeds and result is :packet(bytes) and has_font_info(bytes, 8, @order, font.value)
+      none => fails
+    }
+  }
+
+  claim if asked is :query_extents(id, chosen) {
+    match @fonts.get(id) {
+      some(font) if is_allowed(chosen, font.codes) => succeeds
+        and result is :packet(bytes)
+        and has_extents(bytes, @order, font.value, codes_named(chosen, font.codes))
+      else => fails
+    }
+  }
+
+  claim if asked is :query_bitmaps(id, format, chosen) {
+    match @fonts.get(id) {
+      some(font) if is_allowed(chosen, font.codes) => {
+        expected = Images { font, format, codes: codes_named(chosen, font.codes) }
+        if expected.total_size() >= 1 << 32 {
+          fails
+        } else {
+          succeeds and result is :bitmaps(_, wanted) and identical(wanted, expected)
+        }
+      }
       else => fails
     }
   }
