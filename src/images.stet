@@ -44,3 +44,16 @@ pub spec fn Images.size_of_first(self, count: Int) -> Int {
 }
 
 pub spec fn Images.total_size(self) -> Int { @size_of_first(@codes.size) }
+
+// Whether the first `count` bitmaps are in `bytes`, one after another from `at`.
+pub spec fn Images.are_in(self, bytes: [u8], at: Int, count: Int) -> Bool {
+  require 0 <= count <= @codes.size
+
+  every i in 0..count {
+    @is_at(bytes, at + @size_of_first(i), @size_of(@codes[i]), @codes[i])
+  }
+}
+
+pub spec fn Images.is_at(self, bytes: [u8], at: Int, size: Int, code: u16) -> Bool {
+  0 <= at <= at + size <= bytes.size and @is_bitmap_of(bytes[at..at + size], code)
+}

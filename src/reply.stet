@@ -7,7 +7,7 @@ import ./request { Refusal, Resolution }
 import ./shelf { Change }
 import ./wire {
   Envelope, Writer, has_code, has_i16, has_u16, has_u32, i16_at, is_error, is_event, is_reply,
-  word_size,
+  u32_at, word_size,
 }
 
 const vendor = "Bitmap Font Proofing Server"
@@ -519,6 +519,25 @@ pub spec fn is_head_for(head: [u8], to: Envelope, wanted: Images) -> Bool {
     and every i, code in wanted.codes {
       has_place(head, 20 + 8 * i, to.order, wanted.size_of_first(i), wanted.size_of(code))
     }
+}
+
+// How a client reads a whole reply of bitmaps. The bytes at its nth offset are the nth code's.
+pub spec fn has_bitmaps(bytes: [u8], order: ByteOrder, wanted: Images) -> Bool {
+  start = 20 + 8 * wanted.codes.size
+  has_u32(bytes, 8, order, 0)
+    and has_u32(bytes, 12, order, wanted.codes.size)
+    and 0 <= bytes.size - start - u32_at(bytes, 16, order) < 4
+    and every i, code in wanted.codes {
+      (position, size) = (u32_at(bytes, 20 + 8 * i, order), u32_at(bytes, 24 + 8 * i, order))
+      wanted.is_at(bytes, start + position, size, code)
+    }
+}
+
+pub proof fn offsets_lead_to_bitmaps(bytes: [u8], head: [u8], to: Envelope, wanted: Images) {
+  require is_head_for(head, to, wanted), head.is_prefix_of(bytes)
+  require wanted.are_in(bytes, head.size, wanted.codes.size)
+  require bytes.size == (head.size + wanted.total_size() + 3) / 4 * 4
+  claim is_reply(bytes, to) and has_bitmaps(bytes, to.order, wanted)
 }
 
 fn put_place(edit out: Writer, position: Int, size: Int) {
