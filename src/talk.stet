@@ -3,12 +3,13 @@ import net
 import tasks
 import server/listener { Connection }
 import ./images { Images }
-import ./reply { has_bitmaps, is_head_for }
+import ./reply { has_bitmaps, has_extents, has_font_info, is_head_for }
 import ./request { Header, Refusal }
+import ./selection { codes_named, is_allowed }
 import ./session { Answer, Session }
 import ./shelf { Edition, Fonts }
 import ./transcript { Transcript }
-import ./wire { Envelope, is_reply, word_size }
+import ./wire { Envelope, are_packets, has_u16, is_error, is_reply, word_size }
 
 const piece_size = 64 << 10
 
@@ -32,23 +33,110 @@ pub fn handle_connection(edit connection: Connection) {
   var client = Session(greeting.order), seen = Fonts.edition()
   loop {
     wait_for_request(edit connection, edit out, client, edit seen)
-    header = request.parse_header(connection.read_exact(request.header_size), client.order)
-    client.count_request()
+    if not take_request(edit connection, edit out, edit client) { return }
+  }
+}
 
-    // A request can't be shorter than its header, so there's no telling where the next one starts.
-    if header.words == 0 {
-      return out.send(edit connection, error(client, header, :bad_length(0)))
+// Reads one request and responds to it. Returns false if no other can follow it.
+fn take_request(edit connection: Connection, edit out: Transcript, edit client: Session) -> Bool {
+  // It reads just as much as the request says that it has, so the next one starts in its place.
+  spec start = old connection.consumed.size
+  claim if succeeds and result {
+    taken = connection.consumed[start..]
+    taken.size % 4 == 0
+      and has_u16(taken, 2, client.order, taken.size / 4)
+      and respond.calls.size == 1
+  }
+
+  claim before respond(now, _, _, header, body) {
+    taken = now.consumed[start..]
+    taken.size >= 4 and taken[..2] == [header.opcode, header.detail] and taken[4..] == body
+  }
+
+  // Every request is counted, and what's sent for it is one error, or else whole replies.
+  claim if succeeds {
+    bytes = out.since(old out)
+    client.sequence == (old client.sequence + 1) % 0x1_0000
+      and (is_error(bytes, client.envelope()) or are_packets(bytes, client.envelope(), 0))
+  }
+
+  header = request.parse_header(connection.read_exact(request.header_size), client.order)
+  client.count_request()
+
+  // A request can't be shorter than its header, so there's no telling where the next one starts.
+  if header.words == 0 {
+    out.send(edit connection, error(client, header, :bad_length(0)))
+    return false
+  }
+
+  body = connection.read_exact(word_size * Int(header.words) - request.header_size)
+  respond(edit connection, edit out, edit client, header, body)
+  true
+}
+
+fn respond(
+  edit connection: Connection,
+  edit out: Transcript,
+  edit client: Session,
+  header: Header,
+  body: [u8],
+) {
+  spec to = (old client).envelope()
+  claim client.envelope() == to and connection.consumed == old connection.consumed
+  claim if succeeds { out.continues(old out) }
+
+  // A request is refused by one error, which changes nothing. Otherwise it's owed its replies.
+  claim if succeeds {
+    bytes = out.since(old out)
+    (is_error(bytes, to) and identical(client, old client))
+      or (request.parse(header, body, to.order) returns asked
+        and are_packets(bytes, to, 0)
+        and bytes.is_empty() != asked.has_reply())
+  }
+
+  claim if succeeds and request.parse(header, body, to.order) returns asked {
+    answers_query(out.since(old out), asked, old client)
+      and client.keeps_fonts_of(
+        old client,
+        closed: if asked is :close_font(id) { id } else { none },
+      )
+  }
+
+  answer = client.answer(
+    request.parse(header, body, client.order),
+    Fonts.current().value,
+  ) catch refusal {
+    return out.send(edit connection, error(client, header, refusal))
+  }
+
+  send_answer(edit connection, edit out, client.envelope(), answer)
+}
+
+// Whether `bytes` is what `client` should be sent, if it asked about a font that it has open.
+spec fn answers_query(bytes: [u8], asked: request.Request, client: Session) -> Bool {
+  to = client.envelope()
+  match asked {
+    :query_info(id) => match client.fonts.get(id) {
+      some(font) => is_reply(bytes, to) and has_font_info(bytes, 8, to.order, font.value)
+      none => is_error(bytes, to)
     }
-
-    body = connection.read_exact(word_size * Int(header.words) - request.header_size)
-    answer = client.answer(
-      request.parse(header, body, client.order),
-      Fonts.current().value,
-    ) catch refusal {
-      :packet(error(client, header, refusal))
+    :query_extents(id, chosen) => match client.fonts.get(id) {
+      some(font) if is_allowed(chosen, font.codes) => is_reply(bytes, to)
+        and has_extents(bytes, to.order, font.value, codes_named(chosen, font.codes))
+      else => is_error(bytes, to)
     }
-
-    send_answer(edit connection, edit out, client.envelope(), answer)
+    :query_bitmaps(id, format, chosen) => match client.fonts.get(id) {
+      some(font) if is_allowed(chosen, font.codes) => {
+        wanted = Images { font, format, codes: codes_named(chosen, font.codes) }
+        if wanted.total_size() >= 1 << 32 {
+          is_error(bytes, to)
+        } else {
+          is_reply(bytes, to) and has_bitmaps(bytes, to.order, wanted)
+        }
+      }
+      else => is_error(bytes, to)
+    }
+    else => true
   }
 }
 
@@ -85,16 +173,31 @@ fn wait_for_request(
 }
 
 fn send_answer(edit connection: Connection, edit out: Transcript, to: Envelope, answer: Answer) {
-  proved require answer is not :bitmaps(_, _) or answer.is_for(to)
+  proved require answer.is_for(to)
+  claim connection.consumed == old connection.consumed
+  claim if succeeds {
+    bytes = out.since(old out)
+    out.continues(old out) and are_packets(bytes, to, 0) and match answer {
+      :silence => bytes.is_empty()
+      :packet(given) => bytes == given
+      :listing(_) => not bytes.is_empty()
+      :bitmaps(_, wanted) => is_reply(bytes, to) and has_bitmaps(bytes, to.order, wanted)
+    }
+  }
 
   match answer {
     :silence => {}
     :packet(bytes) => out.send(edit connection, bytes)
     :listing(fonts) => {
       for i, font in fonts {
-        out.send(edit connection, reply.listed_font(to, font.value, fonts.size - i))
+        invariant out.continues(old out) and are_packets(out.since(old out), to, 0)
+
+        listed = reply.listed_font(to, font.value, fonts.size - i)
+        proof wire.one_more_packet(out.since(old out), listed, to, 0)
+        out.send(edit connection, listed)
       }
 
+      proof wire.one_more_packet(out.since(old out), reply.end_of_listing(to), to, 0)
       out.send(edit connection, reply.end_of_listing(to))
     }
     :bitmaps(head, wanted) => send_bitmaps(edit connection, edit out, proof_only(to), head, wanted)
@@ -110,6 +213,7 @@ fn send_bitmaps(
   wanted: Images,
 ) {
   proved require is_head_for(head, to, wanted)
+  claim connection.consumed == old connection.consumed
   claim if succeeds {
     bytes = out.since(old out)
     out.continues(old out) and is_reply(bytes, to) and has_bitmaps(bytes, to.order, wanted)

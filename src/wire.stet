@@ -56,6 +56,25 @@ pub spec fn is_error(bytes: [u8], to: Envelope) -> Bool { is_packet(bytes, to, 1
 
 pub spec fn is_event(bytes: [u8], to: Envelope) -> Bool { is_packet(bytes, to, 2) }
 
+// Whether a client that cuts `bytes` up by the lengths in it gets whole packets of this kind for
+// `to`, with nothing left over.
+pub spec fn are_packets(bytes: [u8], to: Envelope, kind: Int) -> Bool {
+  if bytes.is_empty() { return true }
+  size = 4 * u32_at(bytes, 4, to.order)
+  8 <= size <= bytes.size
+    and is_packet(bytes[..size], to, kind)
+    and are_packets(bytes[size..], to, kind)
+}
+
+pub proof fn one_more_packet(earlier: [u8], packet: [u8], to: Envelope, kind: Int) {
+  require are_packets(earlier, to, kind), is_packet(packet, to, kind)
+  claim are_packets(earlier + packet, to, kind)
+
+  if not earlier.is_empty() {
+    one_more_packet(earlier[4 * u32_at(earlier, 4, to.order)..], packet, to, kind)
+  }
+}
+
 // Whether this is `before` with `size` more bytes.
 pub spec fn Writer.extends(self, before: Writer, size: Int) -> Bool {
   @order == before.order
