@@ -1,15 +1,16 @@
 // Handles one connection: it reads each request, and sends the session's answer.
+import cursor { ByteOrder }
 import net
 import tasks
 import server/listener { Connection }
 import ./images { Images }
 import ./reply { has_bitmaps, has_extents, has_font_info, is_head_for }
-import ./request { Header, Refusal }
+import ./request { Header, Refusal, Request, declares }
 import ./selection { codes_named, is_allowed }
 import ./session { Answer, Session }
 import ./shelf { Edition, Fonts }
 import ./transcript { Transcript }
-import ./wire { Envelope, are_packets, has_u16, is_error, is_reply, word_size }
+import ./wire { Envelope, Writer, are_packets, has_u16, is_error, is_reply, word_size }
 
 const piece_size = 64 << 10
 
@@ -24,17 +25,49 @@ pub const options: listener.Options = listener.Options {
 }
 
 pub fn handle_connection(edit connection: Connection) {
+  // The byte order is the one that the client's first byte asks for.
+  claim before converse(now, order) {
+    declares(now.consumed[old connection.consumed.size..], order)
+  }
+
+  // Nothing is sent but what's in its transcript.
+  claim never uses network except [
+    Transcript.send,
+    Connection.read_exact,
+    Connection.wait_for_input_or,
+  ]
+  claim never uses Transcript.send except [converse]
+
   connection.mark_idle()
   greeting = request.parse_greeting(connection.read_exact(request.greeting_size)) else return
   _ = connection.read_exact(greeting.auth_size)  // Anyone who can connect may read the fonts.
-  var out = Transcript()
-  out.send(edit connection, reply.welcome(greeting.order))
+  converse(edit connection, greeting.order)
+}
 
-  var client = Session(greeting.order), seen = Fonts.edition()
+fn converse(edit connection: Connection, order: ByteOrder) {
+  // Whatever is written for this client is in its order, even by code that's added later.
+  claim before Writer.new(used) { used == order }
+
+  // Its requests are numbered from 1, and it keeps one session and one transcript.
+  claim before take_request(_, _, client) {
+    client.order == order and client.sequence == take_request.calls.size % 0x1_0000
+  }
+
+  claim Session.new.calls.size <= 1 and Transcript.new.calls.size <= 1
+  claim never uses Transcript.send except [send_welcome, wait_for_request, take_request]
+
+  var out = Transcript()
+  send_welcome(edit connection, edit out, order)
+
+  var client = Session(order), seen = Fonts.edition()
   loop {
     wait_for_request(edit connection, edit out, client, edit seen)
     if not take_request(edit connection, edit out, edit client) { return }
   }
+}
+
+fn send_welcome(edit connection: Connection, edit out: Transcript, order: ByteOrder) {
+  out.send(edit connection, reply.welcome(order))
 }
 
 // Reads one request and responds to it. Returns false if no other can follow it.
@@ -113,7 +146,7 @@ fn respond(
 }
 
 // Whether `bytes` is what `client` should be sent, if it asked about a font that it has open.
-spec fn answers_query(bytes: [u8], asked: request.Request, client: Session) -> Bool {
+spec fn answers_query(bytes: [u8], asked: Request, client: Session) -> Bool {
   to = client.envelope()
   match asked {
     :query_info(id) => match client.fonts.get(id) {
@@ -148,13 +181,21 @@ fn wait_for_request(
   client: Session,
   edit seen: Edition,
 ) {
+  // It sends only whole events, which have the last request's number, and takes no input.
+  claim if succeeds { are_packets(out.since(old out), client.envelope(), 2) }
+  claim connection.consumed == old connection.consumed
+
   var deadline = Clock.monotonic() + quiet_time, was_asked = false
   loop {
+    invariant out.continues(old out) and are_packets(out.since(old out), client.envelope(), 2)
+
     latest = Fonts.edition()
     change = latest.change_since(seen)
     seen = latest
     if client.wants_font_events() and not change.is_nothing() {
-      out.send(edit connection, reply.fonts_changed(client.envelope(), change, timestamp()))
+      event = reply.fonts_changed(client.envelope(), change, timestamp())
+      proof wire.one_more_packet(out.since(old out), event, client.envelope(), 2)
+      out.send(edit connection, event)
     }
 
     connection.mark_idle()
@@ -164,7 +205,9 @@ fn wait_for_request(
       :condition_met => {}
       :timed_out if was_asked => fail listener.EndReason.idle
       :timed_out => {
-        out.send(edit connection, reply.keep_alive(client.envelope(), timestamp()))
+        event = reply.keep_alive(client.envelope(), timestamp())
+        proof wire.one_more_packet(out.since(old out), event, client.envelope(), 2)
+        out.send(edit connection, event)
         deadline = Clock.monotonic() + quiet_time
         was_asked = true
       }
