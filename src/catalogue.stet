@@ -12,9 +12,20 @@ pub type Catalogue { entries: List<Entry> = [] }
 
 // Takes the fonts by their `pattern.key_of`.
 pub fn Catalogue.of(fonts: Map<Text, Frozen<Font>>) -> Catalogue {
+  claim result.holds_just(fonts)
+
   var entries = fonts.map((key, font) => Entry { key, font })
   entries.sort_by(entry => entry.key[..])
   Catalogue { entries }
+}
+
+pub spec fn Catalogue.holds_just(self, fonts: Map<Text, Frozen<Font>>) -> Bool {
+  (every entry in @entries {
+    fonts.get(entry.key) is some(font) and identical(font, entry.font)
+  })
+    and every key, _ in fonts {
+      any entry in @entries { entry.key == key }
+    }
 }
 
 // Returns the first `limit` fonts whose names match.

@@ -24,6 +24,50 @@ pub type Folder {
   problems: Map<Text, Text> = Map(),
   served: Set<Int> = Set(),  // the numbers of the drafts on the shelf
   readings: Int = 0,
+  history: ProofOnly<List<Outcome>> = proof_only([]),               // of each reading
+  shelved: ProofOnly<Map<Text, Frozen<Font>>> = proof_only(Map()),  // the last fonts put there
+}
+  // A draft's number stands for its outcome, so the shelf can't be stale while `served` is right.
+  claim @history.size == @readings
+  claim every _, draft in @drafts { is_recorded(draft, @history) }
+  claim are_numbered(@shelved, @served, @history)
+  claim every method except [publish, watch] { identical(@shelved, old @shelved) }
+
+spec fn is_recorded(draft: Draft, history: [Outcome]) -> Bool {
+  1 <= draft.number <= history.size and identical(history[draft.number - 1], draft.outcome)
+}
+
+// Whether `fonts` are just the ones that the readings with these numbers gave.
+spec fn are_numbered(
+  fonts: Map<Text, Frozen<Font>>,
+  numbers: Set<Int>,
+  history: [Outcome],
+) -> Bool {
+  (every number in numbers {
+    1 <= number <= history.size
+      and history[number - 1] is :parsed(key, font)
+      and fonts.get(key) is some(found)
+      and identical(found, font)
+  })
+    and every key, font in fonts {
+      any number in numbers {
+        history.get(number - 1) is some(outcome) and outcome.is_font(key, font)
+      }
+    }
+}
+
+spec fn Outcome.is_font(self, key: Text, font: Frozen<Font>) -> Bool {
+  self is :parsed(own_key, own_font) and own_key == key and identical(own_font, font)
+}
+
+// Whether each of `fonts` is from a file that's whole, and each such file's name is among them.
+spec fn are_served_for(fonts: Map<Text, Frozen<Font>>, drafts: Map<Text, Draft>) -> Bool {
+  (every key, font in fonts {
+    any _, draft in drafts { draft.outcome.is_font(key, font) }
+  })
+    and every _, draft in drafts {
+      if draft.outcome is :parsed(key, _) { fonts.has(key) }
+    }
 }
 
 // Puts the fonts on the shelf, and fails if the folder can't be listed.
@@ -50,8 +94,26 @@ pub fn Folder.watch(edit self) {
 }
 
 fn Folder.scan(edit self, is_first: Bool) {
+  // No file, whatever is wrong with it, stops the others from being read.
+  claim if fails { io.list_names failed _ and identical(self, old self) }
+
+  // A file's draft is the one that it had, unless it has just been read or is unusable.
+  claim every name, draft in @drafts {
+    draft.outcome is :unusable(_)
+      or ((old @drafts).get(name) is some(earlier) and identical(earlier, draft))
+      or any Folder.read_draft(_, _, _) returned fresh { identical(fresh, draft) }
+  }
+
   var sightings = Map<Text, io.Stat>(), drafts = Map<Text, Draft>()
   for name in io.list_names(@path) {
+    invariant every _, draft in drafts { is_recorded(draft, @history) }
+    invariant identical(@drafts, old @drafts)
+    invariant every each, draft in drafts {
+      draft.outcome is :unusable(_)
+        or (@drafts.get(each) is some(earlier) and identical(earlier, draft))
+        or any Folder.read_draft(_, _, _) returned fresh { identical(fresh, draft) }
+    }
+
     if not is_font_file(name) { continue }
     _ = tasks.yield_now()
     file: Path = "{@path}/{name}"
@@ -82,18 +144,30 @@ fn is_font_file(name: Str) -> Bool {
 }
 
 fn Folder.read_draft(edit self, file: Path, stat: io.Stat) -> Draft {
+  claim is_recorded(result, @history) and (old @history).is_prefix_of(@history)
+  claim if result.outcome is :parsed(_, font) {
+    any io.read(from, _) returned bytes { from == file and identical(font.value, bdf.parse(bytes)) }
+  }
+
   if stat.kind is not :file { return @new_draft(stat, :unusable("it isn't a plain file")) }
   bytes = io.read(file, max_file_size) catch e { return @new_draft(none, :unusable(e.unquoted())) }
   @new_draft(stat, parse(bytes))
 }
 
 fn Folder.new_draft(edit self, stat: io.Stat?, take outcome: Outcome) -> Draft {
+  claim is_recorded(result, @history) and (old @history).is_prefix_of(@history)
+
   @readings += 1
+  @history = proof_only(@history + [outcome])
   Draft { number: @readings, stat, outcome }
 }
 
 // Clients are served while a large font is parsed, and a parse that panics costs only that font.
 fn parse(bytes: [u8]) -> Outcome {
+  claim if result is :parsed(key, font) {
+    identical(font.value, bdf.parse(bytes)) and key == pattern.key_of(font.description.name)
+  }
+
   parsed = tasks.isolated(() => cores.compute(() => Frozen.of(bdf.parse(bytes)))) catch e {
     return match e {
       bdf.Error(mistake) => :unusable(mistake.text())
@@ -108,8 +182,22 @@ fn parse(bytes: [u8]) -> Outcome {
 // Shelves the drafts that can be used, and logs each new reason why one can't. A file that has been
 // broken is withdrawn, so that nobody proofs the version before it by mistake.
 fn Folder.publish(edit self) {
+  // The shelf has each whole file's font, and no other. It's replaced unless it has those already.
+  claim are_served_for(@shelved, @drafts) and identical(@drafts, old @drafts)
+  claim every Fonts.replace(next, _) returned _ { next.holds_just(@shelved) }
+  claim Fonts.replace called or identical(@shelved, old @shelved)
+
   var fonts = Map<Text, Frozen<Font>>(), served = Set<Int>(), problems = Map<Text, Text>()
   for name, draft in @drafts {
+    invariant are_numbered(fonts, served, @history)
+    invariant every key, font in fonts {
+      any _, each in @drafts { each.outcome.is_font(key, font) }
+    }
+
+    invariant every other, each in @drafts {
+      _rest.has(other) or (if each.outcome is :parsed(key, _) { fonts.has(key) })
+    }
+
     match draft.outcome {
       :unusable(reason) => problems[name] = reason
       :parsed(key, _) if fonts.has(key) => problems[name] = "an earlier file has the same FONT name"
@@ -126,7 +214,11 @@ fn Folder.publish(edit self) {
   }
 
   change = Change { added: not @served.has_all(served), removed: not served.has_all(@served) }
-  if not change.is_nothing() { Fonts.replace(Frozen.of(Catalogue.of(fonts)), change) }
+  if not change.is_nothing() {
+    Fonts.replace(Frozen.of(Catalogue.of(fonts)), change)
+    @shelved = proof_only(fonts)
+  }
+
   @served = served
   @problems = problems
 }

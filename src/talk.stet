@@ -38,6 +38,9 @@ pub fn handle_connection(edit connection: Connection) {
   ]
   claim never uses Transcript.send except [converse]
 
+  // No client can change what the others are offered.
+  claim never uses Fonts.replace
+
   connection.mark_idle()
   greeting = request.parse_greeting(connection.read_exact(request.greeting_size)) else return
   _ = connection.read_exact(greeting.auth_size)  // Anyone who can connect may read the fonts.
