@@ -237,3 +237,31 @@ pub fn Client.bitmaps(self, id: Int, layout: Layout, chars: Chars) -> List<List<
     copy images[position..][..@number_at(body, 16 + 8 * i, 4)]
   })
 }
+
+// Returns the inked pixels of a bitmap, with y counted upward from the baseline. Its edges come
+// only from what the server has sent, which is its extents and its font's XFONTINFO.
+pub fn Client.ink_in(
+  self,
+  image: [u8],
+  layout: Layout,
+  own: Extents,
+  info: [u8],
+) -> List<(Int, Int)> {
+  (low, high) = (@extents_at(info, 12), @extents_at(info, 24))
+  var left = own[0], right = own[1], ascent = own[3], descent = own[4]
+  if layout.framing >= 1 { (left, right) = (min(low[0], 0), max(high[1], high[2])) }
+  if layout.framing == 2 {
+    ascent = max(high[3], i16.wrap(@number_at(info, 36, 2)))
+    descent = max(high[4], i16.wrap(@number_at(info, 38, 2)))
+  }
+
+  expect image.size == (ascent + descent) * (right - left).ceil_div(8 * layout.pad) * layout.pad
+  var pixels = List<(Int, Int)>()
+  for row, text in layout.decode(image, right - left) {
+    for column, pixel in text.bytes {
+      if pixel == '#' { pixels.push((left + column, ascent - 1 - row)) }
+    }
+  }
+
+  pixels
+}

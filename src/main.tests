@@ -5,6 +5,7 @@ import server/scenarios {
   Checkpoint, checkpoint, remove_file, run_command, send_sigterm, wait, write_bytes, write_file,
 }
 import ./client { Chars, Client, Extents, Layout, Packet, all_layouts, connect, plain }
+import ./drawing { Typeface }
 
 const sketch: [u8] = embed "../fonts/sketch.bdf"
 const sketch_name = "-Draft-Sketch-Medium-R-Normal--10-100-75-75-P-60-ISO8859-1"
@@ -277,6 +278,62 @@ test "every bitmap format decodes to the pictures that were drawn" with scenario
         expect layout.decode(images[at], expected[0].size) == expected
       }
     }
+  })
+}
+
+// Runs `scenario` for a client that has opened the font in `file`, with the id 1.
+fn with_font(file: Str, order: ByteOrder, scenario: fn(Client)) {
+  scenarios.run(
+    main,
+    settings: ["--listen", "127.0.0.1:8090", "--fonts", "fonts"],
+    files: [("fonts/only.bdf", file)],
+    () => {
+      client = connect("a", order)
+      client.open(1, "*")
+      scenario(client)
+    },
+  )
+}
+
+type LayoutChoice = Int where 0 <= it < 40
+
+test "a client sees any font as it was drawn, going only by what it's sent" (
+  face: Typeface,
+  order: ByteOrder,
+  choice: LayoutChoice,
+) with scenarios {
+  with_font(face.file("drawn"), order, client => {
+    info = client.ask(client.about(16, 1)).body
+    expect client.properties_in(info).0[0] == "WEIGHT={face.weight}"
+
+    drawings = face.by_code()
+    codes = drawings.keys().sorted()
+    chars = Chars { codes: [codes[0], codes[codes.size - 1]], is_wide: true }
+    extents = client.extents(1, chars)
+    for framing in 0..3 {
+      layout = all_layouts().filter(each => each.framing == framing)[choice]
+      images = client.bitmaps(1, layout, chars)
+      expect images.size == extents.size == codes[codes.size - 1] - codes[0] + 1
+      for i, image in images {
+        if drawings.get(codes[0] + i) is some(drawn) {
+          expect extents[i] != absent and extents[i][2] == drawn.advance
+          expect client.ink_in(image, layout, extents[i], info) == drawn.ink()
+        } else {
+          expect extents[i] == absent and image == []
+        }
+      }
+    }
+  })
+}
+
+test "a font's flags are sent, and its default character and ascent needn't be given"
+    with scenarios {
+  (advance, flags) = each((2, 1 | 2), (1, 1 | 4))
+  glyph = "STARTCHAR x\nENCODING 7\nDWIDTH {advance} 0\nBBX 2 1 0 3\nBITMAP\nC0\nENDCHAR"
+  with_font("STARTFONT 2.1\nFONT bar\n{glyph}\nENDFONT\n", each(ByteOrder.all), client => {
+    info = client.ask(client.about(16, 1)).body
+    expect info[..12] == concat([client.longs([flags]), [0, 7, 0, 7, 0, 0, 255, 255]])
+    expect info[36..40] == client.shorts([4, -3])
   })
 }
 
