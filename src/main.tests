@@ -2,7 +2,8 @@
 import cursor { ByteOrder }
 import tasks
 import server/scenarios {
-  Checkpoint, checkpoint, remove_file, run_command, send_sigterm, wait, write_bytes, write_file,
+  Checkpoint, checkpoint, main_host, remove_file, run_command, send_sigterm, wait, write_bytes,
+  write_file,
 }
 import ./client { Chars, Client, Extents, Layout, Packet, all_layouts, connect, plain }
 import ./drawing { Typeface }
@@ -79,6 +80,34 @@ test "a refused request is numbered, and doesn't spoil the next" with scenarios 
     expect client.refusal(client.request(2, 9, "short")) == (10, client.longs([3]))
     expect client.exchange(client.request(0)) == []
     expect client.ask(client.request(1)).sequence == 5
+  })
+}
+
+type Opcode = u8 where it <= 23
+type Word = Int where 0 <= it <= 3
+type Words = List<Word> where it.size <= 5
+type Attempts = List<(Opcode, Word, Words)> where it.size <= 12
+
+test "whatever is sent in one go, each answer is whole and has its own request's number" (
+  attempts: Attempts,
+  order: ByteOrder,
+) with scenarios {
+  with_server(() => {
+    client = connect("a", order)
+    client.open(1, "wide")
+    requests = attempts.flat_map(
+      ((opcode, detail, words)) => client.request(opcode, u8(detail), client.longs(words))
+    )
+    packets = client.exchange(requests + client.search(13, "wide"))
+    for i, (opcode, _, _) in attempts {
+      kinds = packets.filter(packet => packet.sequence == i + 2).map(packet => packet.kind)
+      is_silent = opcode is 0 | 4 | 6 | 9 | 10 | 11 | 21
+      expect kinds == [1] or kinds == if is_silent { [] } else { [0] }
+    }
+
+    last = packets.last() else panic("no reply")
+    expect packets.is_sorted_by(packet => packet.sequence)
+    expect last.sequence == attempts.size + 2 and client.names_in(last) == ["Wide"]
   })
 }
 
@@ -483,6 +512,108 @@ test "clients that open a font while it's being saved each get one whole version
 
     expect drawings[0] == letter_b and drawings[2] == ["##"]
     expect drawings[1] == letter_b or drawings[1] == ["##"]
+  })
+}
+
+// A font whose only glyph is a bar, so that its width tells one version from another.
+fn bar_font(name: Str, width: Int) -> Text {
+  glyph = "STARTCHAR x\nENCODING 66\nDWIDTH 9 0\nBBX {width} 1 0 0\nBITMAP\nFFFF\nENDCHAR"
+  "STARTFONT 2.1\nFONT {name}\n{glyph}\nENDFONT\n"
+}
+
+// With so few, steps often meet on the same one.
+type FileName = first | second | third
+type FontName = ant | bee
+
+type Step =
+  | save(FileName, FontName)
+  | save_half(FileName, FontName)
+  | remove(FileName)
+  | open(FontName)
+  | close_oldest
+
+type Steps = List<Step> where it.size <= 10
+
+test "the fonts on offer and those that are open agree with a plain model" (steps: Steps)
+    with scenarios {
+  with_font(bar_font("anchor", 1), :little, client => {
+    var whole = Map<FileName, (FontName, Int)>(), existing = Set<FileName>()
+    var widths_by_id: List<(Int, Int)> = [(1, 1)]
+    for i, step in steps {
+      fresh = i + 2  // as a width or an id
+      match step {
+        :save(file, font) | :save_half(file, font) => {
+          text = bar_font(font.name, fresh)
+          is_whole = step is :save(_, _)
+          write_file(
+            "fonts/{file.name}.bdf",
+            if is_whole { text[..] } else { text[..text.size - 8] },
+          )
+          existing.add(file)
+          if is_whole { whole[file] = (font, fresh) } else { _ = whole.swap_remove(file) }
+        }
+        :remove(file) => if existing.swap_remove(file) {
+          remove_file("fonts/{file.name}.bdf")
+          _ = whole.swap_remove(file)
+        }
+        :open(font) => {
+          saved = FileName.all.filter_map(file => whole.get(file))
+          if saved.first_where(each => each.0 == font) is some(found) {
+            client.open(fresh, font.name)
+            widths_by_id.push((fresh, found.1))
+          } else {
+            expect client.refusal(client.open_request(fresh, font.name)) == (7, [])
+          }
+        }
+        :close_oldest => if not widths_by_id.is_empty() {
+          expect client.exchange(client.about(21, widths_by_id.remove(0).0)) == []
+        }
+      }
+
+      wait(1500ms)
+      on_offer = FontName.all.filter(font => whole.any((_, saved) => saved.0 == font))
+      expect client.list_fonts("*")[1..] == on_offer.map(font => "{font.name}")
+      for (id, width) in widths_by_id { expect drawing_of_b(client, id) == ["#".repeat(width)] }
+    }
+  })
+}
+
+test "a font that has lost a STARTCHAR is withdrawn, and the log says where" with scenarios {
+  with_client(client => {
+    since = checkpoint()
+    write_file("fonts/sketch.bdf", sketch.replace("STARTCHAR B\n", each("", "STARTCHR B\n")))
+    wait(2s)
+    expect client.list_fonts("*") == ["Wide"]
+    expect since.was_logged("ENCODING has no STARTCHAR before it")
+  })
+}
+
+test "a file that can't be read costs only its own font, until it can be" with scenarios {
+  with_client(client => {
+    main_host().edit_disk(disk => disk.denied.push("fonts/sketch.bdf"))
+    write_file("fonts/a-folder.bdf/inside", "")
+    write_file("fonts/new.bdf", bar_font("new", 3))
+    wait(2s)
+    expect client.list_fonts("*") == ["new", "Wide"]
+
+    main_host().edit_disk(disk => disk.denied.clear())
+    wait(2s)
+    expect client.list_fonts("*") == [sketch_name, "new", "Wide"]
+  })
+}
+
+test "the fonts stay on offer while their folder can't be listed" with scenarios {
+  with_client(client => {
+    since = checkpoint()
+    main_host().edit_disk(disk => disk.denied.push("fonts"))
+    wait(5s)
+    expect client.list_fonts("*") == [sketch_name, "Wide"]
+    expect since.log_lines().count(line => line.contains("can't look for new drafts")) == 1
+
+    main_host().edit_disk(disk => disk.denied.clear())
+    remove_file("fonts/sketch.bdf")
+    wait(2s)
+    expect client.list_fonts("*") == ["Wide"]
   })
 }
 
