@@ -23,6 +23,8 @@ fn main() {
   check_largest_queries(port)
   check_largest_glyph(port)
   check_limit_on_open_fonts(port)
+  check_numbers_wrap(port)
+  check_oversized_file(port)
 
   ensure(long_at(stalled.receive(20), 16) == 2047 << 21, "the largest reply is under way")
 
@@ -50,6 +52,9 @@ fn save_fonts() {
   io.save("fonts/full.bdf", "{full}ENDFONT\n")
   huge = glyph(0, "4096 4096 -2048 -2048", "{"c1".repeat(512)}\n".repeat(4096))
   io.save("fonts/huge.bdf", "STARTFONT 2.1\nFONT huge\n{huge}ENDFONT\n")
+
+  small = "STARTFONT 2.1\nFONT oversized\n{glyph(0, "0 0 0 0", "")}ENDFONT\n"
+  io.save("fonts/a-oversized.bdf", small.pad_end((64 << 20) + 1))
 }
 
 fn glyph(code: Int, box: Str, rows: Str) -> Text {
@@ -123,6 +128,23 @@ fn check_limit_on_open_fonts(port: net.Port) {
 
   ensure(client.open(16_385, "full").starts_with(alloc_error), "one more is refused")
 }
+
+// The open is request 1, and the NoOps take the count to 65,534.
+fn check_numbers_wrap(port: net.Port) {
+  var client = connect(port, "full")
+  for _ in 2..=0xfffe { client.send(0, 0, []) }
+  for expected in [u16(0xffff), 0, 1] {
+    client.send(1, 0, [])
+    ensure(client.reply().be16(2) == expected, "a request's number wraps at 16 bits")
+  }
+}
+
+fn check_oversized_file(port: net.Port) {
+  var client = connect(port, "full")
+  ensure(client.open(2, "oversized").starts_with(name_error), "a file over 64 MiB isn't served")
+}
+
+const name_error: [u8; 2] = [1, 7]
 
 fn ensure(holds: Bool, what: Str) {
   if not holds { panic("expected that {what}") }
