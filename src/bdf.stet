@@ -245,7 +245,6 @@ fn Reader.read_glyph(edit self, edit glyphs: Map<u16, Glyph>) fails Error {
 
   var encoding: Int? = none, advance: Coordinate? = none, rect: Rect? = none, attributes: u16 = 0
   loop {
-    invariant if has_end(@rest) { has_end(old @rest) }
     invariant every code: u16 {
       has_encoding(old @rest, code) == (encoding == Int(code) or has_encoding(@rest, code))
     }
@@ -314,8 +313,6 @@ fn Reader.read_picture(edit self, rect: Rect) -> Picture fails Error {
 
   var rows = List<u8>(), count = 0
   loop {
-    invariant @has_passed_no_code(old self)
-
     line = @next_line()
     if line == "ENDCHAR" { break }
     row = codec.from_hex(line) else @refuse("expected ENDCHAR, or pairs of hex digits")

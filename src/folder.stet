@@ -107,7 +107,6 @@ fn Folder.scan(edit self, is_first: Bool) {
   var sightings = Map<Text, io.Stat>(), drafts = Map<Text, Draft>()
   for name in io.list_names(@path) {
     invariant every _, draft in drafts { is_recorded(draft, @history) }
-    invariant identical(@drafts, old @drafts)
     invariant every each, draft in drafts {
       draft.outcome is :unusable(_)
         or (@drafts.get(each) is some(earlier) and identical(earlier, draft))

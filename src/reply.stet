@@ -138,7 +138,6 @@ pub fn names(to: Envelope, found: [Name]) -> List<u8> {
   body.put32(u32(found.size))
   for done, name in found {
     invariant body.order == to.order and body.bytes.size == 8 + size_of_names(found[..done])
-    invariant has_u32(body.bytes, 0, to.order, 0) and has_u32(body.bytes, 4, to.order, found.size)
     invariant every i in 0..done {
       has_name(body.bytes, 8 + size_of_names(found[..i]), found[i])
     }

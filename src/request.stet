@@ -265,10 +265,6 @@ fn read_selection(
   var codes = List<u16>()
   for done in 0..count {
     invariant codes.size == done and 4 + done * code_size(header) <= start.size
-    invariant fields.rest == start[4 + done * code_size(header)..]
-    invariant every i, code in codes {
-      if is_wide { has_code(start, 4 + 2 * i, code) } else { start[4 + i] == code }
-    }
 
     codes.push(if is_wide { fields.be16() } else { u16(fields.u8()) })
   }

@@ -97,7 +97,6 @@ fn expand(ranges: [CodeRange]) -> List<u16> fails Refusal {
 
   var codes = List<u16>()
   for done, range in ranges {
-    invariant codes.size == total_size(ranges[..done])
     invariant codes == codes_in(ranges[..done])
 
     codes.append(List.filled_by(range.size(), step => u16(range.first + step)))

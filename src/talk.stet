@@ -196,9 +196,7 @@ fn wait_for_request(
     change = latest.change_since(seen)
     seen = latest
     if client.wants_font_events() and not change.is_nothing() {
-      event = reply.fonts_changed(client.envelope(), change, timestamp())
-      proof wire.one_more_packet(out.since(old out), event, client.envelope(), 2)
-      out.send(edit connection, event)
+      out.send(edit connection, reply.fonts_changed(client.envelope(), change, timestamp()))
     }
 
     connection.mark_idle()
@@ -236,8 +234,6 @@ fn send_answer(edit connection: Connection, edit out: Transcript, to: Envelope, 
     :packet(bytes) => out.send(edit connection, bytes)
     :listing(fonts) => {
       for i, font in fonts {
-        invariant out.continues(old out) and are_packets(out.since(old out), to, 0)
-
         listed = reply.listed_font(to, font.value, fonts.size - i)
         proof wire.one_more_packet(out.since(old out), listed, to, 0)
         out.send(edit connection, listed)
@@ -272,6 +268,8 @@ fn send_bitmaps(
 
     invariant out.continues(old out) and sent == out.since(old out).size
     invariant start.is_prefix_of(so_far) and so_far.size == start.size + wanted.size_of_first(done)
+
+    // What's been sent and what's waiting have each bitmap so far, wherever the pieces were cut.
     invariant wanted.are_in(so_far, start.size, done)
 
     if piece.size >= piece_size {
