@@ -89,6 +89,13 @@ fn take_request(edit connection: Connection, edit out: Transcript, edit client: 
     taken.size >= 4 and taken[..2] == [header.opcode, header.detail] and taken[4..] == body
   }
 
+  // What `respond` sends is all that's sent for it, and no font changes on the way there.
+  claim before respond(_, now, asker, _, _) {
+    now.sent == old out.sent and identical(asker.fonts, old client.fonts)
+  }
+
+  claim every respond(_, left, _, _, _) returned _ { left.sent == out.sent }
+
   // Every request is counted, and what's sent for it is one error, or else whole replies.
   claim if succeeds {
     bytes = out.since(old out)
