@@ -5,6 +5,7 @@ The protocol's document wasn't at hand. Layouts follow X.Org's `FSproto.h`, and 
 
 - **Is a 16-bit range a run of codes or a block of rows and columns?** The document compares codes as plain numbers, while X.Org's `xfs` takes a block. Here it's a run, so 0x01FE to 0x0201 is four characters. A font with codes in several rows reports all 256 columns, which makes the two readings agree on the whole font, on whole rows and within one row.
 - **May a range reach outside the font's first and last code?** The document calls that a Range error, and so does this server, though `xfs` is more forgiving. A plain list of characters may name any code.
+- **Should a wrong `CHARS` count make a file broken?** It doesn't, so that a designer can add or delete a glyph by hand. But then a file that has lost a whole glyph is served, and so is one that has lost the lines from one place in a glyph to the same place in a later one, which gives the first glyph's code the later one's rows.
 
 ## Rules that must always hold
 1. Every number that I'm sent is in the byte order that I declared, whoever else is connected.
