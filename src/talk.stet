@@ -246,7 +246,6 @@ fn send_answer(edit connection: Connection, edit out: Transcript, to: Envelope, 
         out.send(edit connection, listed)
       }
 
-      proof wire.one_more_packet(out.since(old out), reply.end_of_listing(to), to, 0)
       out.send(edit connection, reply.end_of_listing(to))
     }
     :bitmaps(head, wanted) => send_bitmaps(edit connection, edit out, proof_only(to), head, wanted)
