@@ -102,6 +102,7 @@ expect problem_with("40\n", "") == "line 15: BBX says 2 rows, but there are 1"
 expect problem_with("40\n", "4g\n") == "line 15: expected ENDCHAR, or pairs of hex digits"
 expect problem_with("rough", "x".repeat(1 << 20)) == "line 5: the properties take over 1 MiB"
 expect problem_with("ASCENT 5", "ASCENT 2147483648").ends_with("has to fit in 32 bits")
+expect problem_with("ASCENT 5", "ASCENT 5000").starts_with("line 6: 5000 is more than 2048 pixels")
 expect problem_with("DWIDTH 4 0\n", "") == "line 12: the glyph has no DWIDTH"
 expect problem_with("BBX 3 2 -1 1\n", "") == "line 12: the glyph has no BBX"
 expect problem_with("BITMAP\n", "") == "line 15: the glyph has no BITMAP"
