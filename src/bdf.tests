@@ -143,6 +143,19 @@ test "a slip in one line never costs a glyph, or changes one" {
   }
 }
 
+test "a value that's mistyped is blamed on its own line" {
+  typo = each("x", "8000", "-8000", "99999999999")
+  for at, line in sketch_lines() {
+    words = line.words().map(word => "{word}")
+    for place in 1..words.size {
+      var lines = sketch_lines(), mistyped = copy words
+      mistyped[place] = typo
+      lines[at] = "{mistyped.join(" ")}\n"
+      _ = parse(lines.join("")) catch e { expect e.line_number == at + 1 }
+    }
+  }
+}
+
 test "whichever lines are lost, a file is only read if every glyph that's left is whole" {
   lines = sketch_lines()
   from = each(0..lines.size)
