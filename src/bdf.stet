@@ -16,6 +16,14 @@ Error is Shown {
 // `rest` is what's unread, and `line_number` is that of the last line that was read.
 type Reader { rest: [u8], line_number: Int = 0 }
 
+// The lines from STARTPROPERTIES to ENDPROPERTIES, and the measurements among them.
+type Properties {
+  all: List<Property> = [],
+  ascent: Coordinate? = none,
+  descent: Coordinate? = none,
+  default_char: u16? = none,
+}
+
 pub fn parse(file: [u8]) -> Font fails Error {
   // No glyph is lost or made up, wherever in the file its ENCODING line is.
   claim if succeeds {
@@ -28,7 +36,7 @@ pub fn parse(file: [u8]) -> Font fails Error {
   var reader = Reader { rest: file }
   if reader.next_statement().0 != "STARTFONT" { reader.refuse("this isn't a BDF font") }
 
-  var name: Name? = none, properties = List<Property>(), glyphs = Map<u16, Glyph>()
+  var name: Name? = none, properties = Properties {}, glyphs = Map<u16, Glyph>()
   loop {
     invariant if has_end(reader.rest) { has_end(file) }
     invariant every code: u16 {
@@ -49,7 +57,7 @@ pub fn parse(file: [u8]) -> Font fails Error {
   }
 
   reader.read_trailer()
-  description = reader.describe(name else reader.refuse("the font has no FONT line"), properties)
+  description = describe(name else reader.refuse("the font has no FONT line"), properties)
   Font.of(description, glyphs) else reader.refuse("no glyph has a code from 0 to 65535")
 }
 
@@ -190,10 +198,10 @@ fn Reader.check_depth(self, arguments: [u8]) fails Error {
   }
 }
 
-fn Reader.read_properties(edit self) -> List<Property> fails Error {
+fn Reader.read_properties(edit self) -> Properties fails Error {
   claim if succeeds { @has_passed_no_code(old self) }
 
-  var properties = List<Property>()
+  var properties = Properties {}
   unread = @rest.size
   loop {
     invariant @has_passed_no_code(old self)
@@ -202,8 +210,21 @@ fn Reader.read_properties(edit self) -> List<Property> fails Error {
     if unread - @rest.size > max_properties_size { @refuse("the properties take over 1 MiB") }
     if name == "ENDPROPERTIES" { return properties }
     if name == "ENCODING" and not value.starts_with("\"") { @check_outside_glyph(name) }
-    properties.push(Property { name, value: @property_value(value) })
+    @add_property(edit properties, Property { name, value: @property_value(value) })
   }
+}
+
+fn Reader.add_property(self, edit properties: Properties, take property: Property) fails Error {
+  if property.value is :number(number) {
+    match property.name[..] {
+      "FONT_ASCENT" => properties.ascent = @coordinate(number)
+      "FONT_DESCENT" => properties.descent = @coordinate(number)
+      "DEFAULT_CHAR" => properties.default_char = u16.of(number)
+      else => {}
+    }
+  }
+
+  properties.all.push(property)
 }
 
 fn Reader.property_value(self, text: [u8]) -> Value fails Error {
@@ -215,22 +236,13 @@ fn Reader.property_value(self, text: [u8]) -> Value fails Error {
   :number(i32.of(number) else @refuse("a property's number has to fit in 32 bits"))
 }
 
-fn Reader.describe(self, name: Name, take properties: List<Property>) -> Description fails Error {
-  var description = Description { name }
-  for property in properties {
-    :number(number) = property.value else continue
-    match property.name[..] {
-      "FONT_ASCENT" => description.ascent = @coordinate(number)
-      "FONT_DESCENT" => description.descent = @coordinate(number)
-      "DEFAULT_CHAR" => description.default_char = u16.of(number)
-      else => {}
-    }
-  }
+fn describe(name: Name, given: Properties) -> Description {
+  Properties { all, ascent, descent, default_char } = given
 
   // Clients look here for the name of a font that they opened by a pattern.
-  properties.retain(property => property.name != "FONT")
+  var properties = all.filter(property => property.name != "FONT")
   properties.push(Property { name: concat(["FONT"]), value: :string(name) })
-  Description { ..description, properties }
+  Description { name, ascent, descent, default_char, properties }
 }
 
 // Adds the glyph to `glyphs`, unless it has no code that the protocol can ask for.
