@@ -59,6 +59,10 @@ test "properties are kept, with the font's name among them" {
   expect parse(sketch).description.default_char == 32
 }
 
+test "a property called COMMENTS isn't a comment" {
+  expect parse(small.replace("NOTICE", "COMMENTS")).description.properties[0].name == "COMMENTS"
+}
+
 test "line endings, comments and extra padding make no difference" {
   (before, after) = each(("\n", "\r\n"), ("\n", "\n\nCOMMENT hm\n"), ("a0", "A0ff"), ("a0", "bf"))
   expect drawing(glyph_of(small.replace(before, after), 65)) == ["#.#", ".#."]
