@@ -63,6 +63,21 @@ test "a property called COMMENTS isn't a comment" {
   expect parse(small.replace("NOTICE", "COMMENTS")).description.properties[0].name == "COMMENTS"
 }
 
+const keywords: List<Text> = [
+  "STARTFONT", "COMMENT", "FONT", "SIZE", "STARTPROPERTIES", "ENDPROPERTIES", "CHARS", "STARTCHAR",
+  "ENCODING", "DWIDTH", "BBX", "ATTRIBUTES", "BITMAP", "ENDCHAR", "ENDFONT",
+]
+
+test "a property is kept as it's written, however like a keyword its name and value are" {
+  keyword = each(keywords)
+  for name in ["{keyword}S", "{keyword}2", "{keyword}_BY", "{keyword}ed", "_{keyword}"] {
+    file = small.replace("NOTICE", "{name} \"{keyword} 1\"\nNOTICE")
+    expect parse(file).description.properties
+      == [Property { name: concat([name]), value: :string(concat([keyword, " 1"])) }]
+        + parse(small).description.properties
+  }
+}
+
 test "line endings, comments and extra padding make no difference" {
   (before, after) = each(("\n", "\r\n"), ("\n", "\n\nCOMMENT hm\n"), ("a0", "A0ff"), ("a0", "bf"))
   expect drawing(glyph_of(small.replace(before, after), 65)) == ["#.#", ".#."]
