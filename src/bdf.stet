@@ -132,8 +132,15 @@ fn Reader.next_line(edit self) -> [u8] fails Error {
       @refuse("there are zero bytes here, so part of the file wasn't saved")
     }
 
-    if not line.is_empty() and not line.starts_with("COMMENT") { return line }
+    if not line.is_empty() and not is_comment(line) { return line }
   }
+}
+
+// COMMENT-- starts a comment, but COMMENTS and COMMENT_BY could be the names of properties.
+fn is_comment(line: [u8]) -> Bool {
+  line.starts_with("COMMENT")
+    and not (line.get("COMMENT".size) is some(next)
+      and (next.is_letter() or next.is_digit() or next == '_'))
 }
 
 fn Reader.next_statement(edit self) -> ([u8], [u8]) fails Error {

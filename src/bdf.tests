@@ -144,6 +144,7 @@ expect problem_with("ENDFONT", "ENDFONT\n\nSTARTCHAR B") == "line 19: a glyph co
 expect problem_with("SIZE", "\0\0\0\0").starts_with("line 3: there are zero bytes")
 
 // These do no harm.
+expect problem_with("\n", "\nCOMMENT\nCOMMENT----\n") == "none"
 expect problem_with("ENDFONT", "ENDFONT\nCOMMENT done\n\u{1a}") == "none"
 expect problem_with("SIZE", "DWIDTH 4 0\nSIZE") == "none"
 expect problem_with("NOTICE", "ENCODING") == "none"
