@@ -140,6 +140,15 @@ expect problem_with("BITMAP", "ENCODING 66\nBITMAP") == "line 13: the glyph has 
 expect problem_with("BITMAP", "DWIDTH 5 0\nBITMAP") == "line 13: the glyph has a second DWIDTH"
 expect problem_with("BITMAP", "BBX 3 2 0 0\nBITMAP") == "line 13: the glyph has a second BBX"
 expect problem_with("ENDFONT", "STARTFONT 2.1\nENDFONT") == "line 17: a second font starts here"
+expect problem_with("BITMAP", "STARTFONT 2.1\nBITMAP") == "line 13: a second font starts here"
+expect problem_with("SIZE", "FONT other\nSIZE") == "line 3: the font has a second FONT line"
+
+expect problem_with("STARTCHAR", "STARTPROPERTIES 1\nWEIGHT 10\nENDPROPERTIES\nSTARTCHAR")
+  == "line 8: the font has a second STARTPROPERTIES"
+
+expect problem_with("BITMAP", "ENDPROPERTIES\nBITMAP")
+  == "line 13: ENDPROPERTIES has no STARTPROPERTIES before it"
+
 expect problem_with("ENDFONT", "ENDFONT\n\nSTARTCHAR B") == "line 19: a glyph comes after ENDFONT"
 expect problem_with("SIZE", "\0\0\0\0").starts_with("line 3: there are zero bytes")
 
