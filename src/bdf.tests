@@ -172,6 +172,26 @@ test "a slip in one line never costs a glyph, or changes one" {
   }
 }
 
+// Whether it's a line that a font or a glyph has only one of.
+fn is_single(line: Str) -> Bool {
+  line.trim().cut(' ').0 is "STARTFONT" | "FONT" | "STARTPROPERTIES" | "ENDPROPERTIES" | "STARTCHAR"
+    | "ENCODING" | "BBX" | "BITMAP" | "ENDCHAR"
+}
+
+test "lines that are pasted in again are refused, if there can be only one of any of them" {
+  lines = small.lines().map(line => "{line}\n")
+  from = each(0..lines.size - 1)
+  for to in from + 1..lines.size {
+    pasted = lines[from..to]
+    if not pasted.any(line => is_single(line)) { continue }
+    for at in 0..lines.size {
+      expect parse(
+        [lines[..at].join(""), pasted.join(""), lines[at..].join("")].join("")
+      ) fails Error { .. }
+    }
+  }
+}
+
 test "a value that's mistyped is blamed on its own line" {
   typo = each("x", "8000", "-8000", "99999999999")
   for at, line in sketch_lines() {
