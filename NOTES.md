@@ -23,7 +23,7 @@ The protocol's document wasn't at hand. Layouts follow X.Org's `FSproto.h`, and 
 - If the folder can't be listed, the server doesn't start. If that happens later, it keeps the fonts that it has.
 - If two files have the same `FONT` name, ignoring case, the one whose file name sorts first is served.
 - A file is broken if it's cut short, has no glyph with a code, has two glyphs with one code, has gray pixels, or has `*` or `?` in its font's name. The counts after `CHARS` and `STARTPROPERTIES` aren't checked.
-- It's broken too if a glyph's lines have no `STARTCHAR` or come after `ENDFONT`, if a glyph has two of `ENCODING`, `DWIDTH` or `BBX`, if `ENDPROPERTIES` has no start, or if a second `STARTFONT` or a zero byte comes before `ENDFONT`. A keyword that the server doesn't know is skipped.
+- It's broken too if a glyph's lines have no `STARTCHAR` or come after `ENDFONT`, if a glyph has two of `ENCODING`, `DWIDTH` or `BBX`, if `ENDPROPERTIES` has no start, if `FONT` or `STARTPROPERTIES` is repeated or is inside a glyph, or if a second `STARTFONT` or a zero byte comes before `ENDFONT`. A keyword that the server doesn't know is skipped.
 - A glyph with no code, or one over 65535, is left out.
 - A file may have 64 MiB, its properties 1 MiB, and its font's name 255 bytes. A glyph may reach 2048 pixels from its origin.
 

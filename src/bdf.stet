@@ -36,7 +36,7 @@ pub fn parse(file: [u8]) -> Font fails Error {
   var reader = Reader { rest: file }
   if reader.next_statement().0 != "STARTFONT" { reader.refuse("this isn't a BDF font") }
 
-  var name: Name? = none, properties = Properties {}, glyphs = Map<u16, Glyph>()
+  var name: Name? = none, properties: Properties? = none, glyphs = Map<u16, Glyph>()
   loop {
     invariant if has_end(reader.rest) { has_end(file) }
     invariant every code: u16 {
@@ -45,19 +45,22 @@ pub fn parse(file: [u8]) -> Font fails Error {
 
     (keyword, arguments) = reader.next_statement()
     match keyword {
+      "FONT" if name is not none => reader.refuse("the font has a second FONT line")
       "FONT" => name = reader.font_name(arguments)
       "SIZE" => reader.check_depth(arguments)
-      "STARTPROPERTIES" => properties = reader.read_properties()
+      "STARTPROPERTIES" if properties is none => properties = reader.read_properties()
       "STARTCHAR" => reader.read_glyph(edit glyphs)
       "ENDFONT" => break
-      "STARTFONT" => reader.refuse("a second font starts here")
-      "ENDPROPERTIES" => reader.refuse("ENDPROPERTIES has no STARTPROPERTIES before it")
-      else => reader.check_outside_glyph(keyword)
+      else => {
+        reader.check_not_header(keyword)
+        reader.check_outside_glyph(keyword)
+      }
     }
   }
 
   reader.read_trailer()
-  description = describe(name else reader.refuse("the font has no FONT line"), properties)
+  known_name = name else reader.refuse("the font has no FONT line")
+  description = describe(known_name, properties else Properties {})
   Font.of(description, glyphs) else reader.refuse("no glyph has a code from 0 to 65535")
 }
 
@@ -166,6 +169,16 @@ fn Reader.check_outside_glyph(self, keyword: [u8]) fails Error {
   if is_only_for_glyphs(keyword) { @refuse("{keyword.utf8_lossy()} has no STARTCHAR before it") }
 }
 
+// These have one place in a file. Call this for a line that's anywhere else.
+fn Reader.check_not_header(self, keyword: [u8]) fails Error {
+  match keyword {
+    "STARTFONT" => @refuse("a second font starts here")
+    "STARTPROPERTIES" => @refuse("the font has a second STARTPROPERTIES")
+    "ENDPROPERTIES" => @refuse("ENDPROPERTIES has no STARTPROPERTIES before it")
+    else => {}
+  }
+}
+
 // Reads what follows ENDFONT.
 fn Reader.read_trailer(edit self) fails Error {
   claim if succeeds {
@@ -216,6 +229,7 @@ fn Reader.read_properties(edit self) -> Properties fails Error {
     (name, value) = @next_statement()
     if unread - @rest.size > max_properties_size { @refuse("the properties take over 1 MiB") }
     if name == "ENDPROPERTIES" { return properties }
+    @check_not_header(name)
     if name == "ENCODING" and not value.starts_with("\"") { @check_outside_glyph(name) }
     @add_property(edit properties, Property { name, value: @property_value(value) })
   }
@@ -280,7 +294,8 @@ fn Reader.read_glyph(edit self, edit glyphs: Map<u16, Glyph>) fails Error {
       "ATTRIBUTES" => attributes = @attributes(arguments)
       "BITMAP" => break
       "STARTCHAR" | "ENDCHAR" | "ENDFONT" => @refuse("the glyph has no BITMAP")
-      else => {}
+      "FONT" | "STARTPROPERTIES" => @refuse("{keyword.utf8_lossy()} can't be inside a glyph")
+      else => @check_not_header(keyword)
     }
   }
 
