@@ -37,14 +37,14 @@ All 22 core requests are answered, with all 120 bitmap formats, and the KeepAliv
 - Catalogues other than `all`, alternate servers, extensions, and version 1 of the protocol.
 - The "busy" answer. A full server just closes a new connection.
 
-NOTES.md has the limits, and two places where the protocol can be read either way.
+NOTES.md has the limits and the open questions, including two places where the protocol can be read either way.
 
 ## What's proved
 The numbers are those of the rules in NOTES.md. The proofs are about the bytes that are handed to Stet's listener, on a connection that doesn't fail partway. They don't rule out a panic, or running out of time or memory.
 
 1. **Every number is in the byte order that the client's first byte declared.** That covers the welcome, errors, events, lists, resolutions, font information, properties, extents and offsets. Each kind of packet is proved to have its fields in their places. Apart from the queries in 2 and 3, which kind is sent, and what goes in it, are only tested.
-2. **Every format decodes to the glyph's picture.** Just the protocol's 120 format words are accepted, and each bit means what the protocol says. A bitmap has exactly the glyph's pixels, with no ink cut off, inside the edges that a client works out from the extents and font information that it's sent. Reading a glyph's pixels and measurements from its file, working out the font's flags, and that the extents and bounds are no looser than they need be, are only tested.
-3. **A missing character shifts nothing.** This is proved from a query's bytes to its reply's, however many pieces that's sent in. The nth extents are the nth code's, and are all zeros exactly when the font lacks it. The bytes at the nth offset are the nth code's bitmap, which is empty if it's missing. A well-formed query about an open font is answered, unless its range or size is over a limit in NOTES.md.
+2. **Every format decodes to the glyph's picture.** Just the protocol's 120 format words are accepted, and each bit means what the protocol says. A bitmap has exactly the pixels in the glyph's `BBX`, with none of that ink cut off, inside the edges that a client works out from the extents and font information that it's sent. Reading a glyph's pixels and measurements from its file, working out the font's flags, and that the extents and bounds are no looser than they need be, are only tested.
+3. **A missing character shifts nothing.** This is proved from a query's bytes to its reply's, however many pieces that's sent in. The nth extents are the nth code's, and are all zeros exactly when the font lacks it. The bytes at the nth offset are the nth code's bitmap, which is empty if it's missing. A well-formed query about an open font is answered, unless a range runs backward or reaches outside the first and last code that the font reports, or the query is over a size limit in NOTES.md.
 4. **Each packet is exactly as long as it says, and has its request's number.** A request is read to just the length that it states. It gets one error, which changes nothing in the session but the count, or else whole replies if the protocol gives it any. Events come only between requests. Which error it gets, and how many replies a listing has, are only tested.
 5. **An open font never changes.** An id keeps the font that it was opened with until that client closes it, and its information, extents and bitmaps all come from that font. Matching a pattern to a name is only tested.
 6. **Only a file that was read without an error is served.** Such a file has an `ENDFONT` line, and its font has exactly the codes up to 65535 that its `ENCODING` lines give. After a scan, the shelf is given a font for the name of each draft that was read whole, and no other. No file can make a scan fail, and no client can replace the shelf's fonts. The other ways for a file to be broken, noticing that a file is new or has changed, which of two files keeps a name, and that clients are offered what the shelf was last given, are only tested.
@@ -52,7 +52,7 @@ The numbers are those of the rules in NOTES.md. The proofs are about the bytes t
 ## What's only tested
 Besides what's named above:
 - Generated fonts are saved as BDF and served, and a client that shares no code with the server has to see them as they were drawn.
-- The sample is read with slips in each line, with each run of lines lost, and with holes of zeros.
+- The sample is read with slips in each line, with each run of lines lost, and with holes of zeros. A mistyped value has to be blamed on its own line. A smaller font is read with each run of lines pasted in again, and with properties that resemble keywords.
 - Generated saves, half-saves, removals, opens and closes are compared with a plain model. Other tests make a file or the folder unreadable.
 - Generated requests are sent in one go, and several clients ask at once.
 - test/run.stet runs the built server at its limits, beside a client that has stopped reading. That one client doesn't hold up another is tested only there.
