@@ -1,10 +1,6 @@
 # Notes
 
 ## Open questions
-The protocol's document wasn't at hand. Layouts follow X.Org's `FSproto.h`, and the rest is from memory of the document.
-
-- **Is a 16-bit range a run of codes or a block of rows and columns?** The document compares codes as plain numbers, while X.Org's `xfs` takes a block. Here it's a run, so 0x01FE to 0x0201 is four characters. A font with codes in several rows reports all 256 columns, which makes the two readings agree on the whole font, on whole rows and within one row.
-- **May a range reach outside the font's first and last code?** The document calls that a Range error, and so does this server, though `xfs` is more forgiving. So asking for `a` to `z` from the sample, whose last glyph is `j`, is refused. A plain list of characters may name any code.
 - **Should a wrong `CHARS` count make a file broken?** It doesn't, so that a designer can add or delete a glyph by hand. But then a file that has lost a whole glyph is served, and so is one that has lost the lines from one place in a glyph to the same place in a later one, which gives the first glyph's code the later one's rows.
 - **Should ink outside a glyph's `BBX` make a file broken?** It's cut off with no warning, as FreeType does, so the proof matches the installed font. But a designer who widens a row by hand and forgets `BBX` doesn't see what they drew. Refusing it would also catch a gray font that doesn't say so on its `SIZE` line, but would turn away files with stray bits in their padding.
 - **When a file breaks, should a copy with the same `FONT` name take its place?** It does, since a broken file mustn't take other fonts away. But if sketch_old.bdf is kept beside sketch.bdf, a slip in sketch.bdf has clients proofing the old draft, and only the log says so. The alternative is to serve neither while two files share a name.
@@ -20,7 +16,8 @@ The protocol's document wasn't at hand. Layouts follow X.Org's `FSproto.h`, and 
 ## Other rules
 **Files**
 - Only `.bdf` files directly in the folder are read. Names that start with a dot are skipped, and a link has to stay inside the folder.
-- A changed file is read once it has stayed the same for half a second. A change that keeps both its size and its time isn't seen. If a save writes over a file without emptying it, and stalls, a mix of both drafts may be served until it's done.
+- A changed file is read once it has stayed the same for half a second.
+- Two limits are accepted. A change that keeps both a file's size and its time isn't seen. And if a save writes over a file without emptying it, and stalls, a mix of both drafts may be served until it's done, despite rule 6.
 - A file that becomes broken is withdrawn, so that nobody proofs the version before it by mistake.
 - If the folder can't be listed, the server doesn't start. If that happens later, it keeps the fonts that it has.
 - If two files have the same `FONT` name, ignoring case, the one whose file name sorts first is served.
@@ -31,6 +28,8 @@ The protocol's document wasn't at hand. Layouts follow X.Org's `FSproto.h`, and 
 - A file may have 64 MiB, its properties 1 MiB, and its font's name 255 bytes. A glyph may reach 2048 pixels from its origin.
 
 **Answers**
+- A 16-bit range is a run of codes, and not a block of rows and columns as in X.Org's `xfs`, so 0x01FE to 0x0201 is four characters. A font with codes in several rows reports all 256 columns, which makes the two readings agree on the whole font, on whole rows and within one row.
+- A range that reaches outside the font's first and last code gets a Range error, so `a` to `z` is refused for the sample, whose last glyph is `j`. A plain list of characters may name any code.
 - Fonts are listed in the order of their lower-case names, and a pattern opens the first that it matches.
 - Extents are those of the ink, without any blank margin that `BBX` has. A blank glyph of no width has both bearings at 1, so that it doesn't look missing.
 - The default character is reported, as 0xFFFF if there's none, but is never sent in a missing one's place.

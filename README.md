@@ -37,7 +37,7 @@ All 22 core requests are answered, with all 120 bitmap formats, and the KeepAliv
 - Catalogues other than `all`, alternate servers, extensions, and version 1 of the protocol.
 - The "busy" answer. A full server just closes a new connection.
 
-NOTES.md has the limits and the open questions, including two places where the protocol can be read either way.
+The protocol's document wasn't at hand. Layouts follow X.Org's `FSproto.h`, and the rest is from memory of the document. NOTES.md has the limits, and the rules for ranges, where the protocol can be read either way.
 
 ## What's proved
 The numbers are those of the rules in NOTES.md. The proofs are about the bytes that are handed to Stet's listener, on a connection that doesn't fail partway. They don't rule out a panic, or running out of time or memory.
