@@ -8,6 +8,7 @@ const small = """
   NOTICE "a ""rough"" draft"
   FONT_ASCENT 5
   ENDPROPERTIES
+  CHARS 1
   STARTCHAR A
   ENCODING 65
   DWIDTH 4 0
@@ -106,50 +107,50 @@ test "two glyphs can't share a code" {
 }
 
 expect problem_with("STARTFONT", "hello") == "line 1: this isn't a BDF font"
-expect problem_with("FONT small\n", "") == "line 16: the font has no FONT line"
+expect problem_with("FONT small\n", "") == "line 17: the font has no FONT line"
 expect problem_with("small", "sm*") == "line 2: a font's name can't have * or ?"
 expect problem_with("small", "x".repeat(256)) == "line 2: a font's name needs 1 to 255 bytes"
 expect problem_with("75 75", "75 75 4").starts_with("line 3: only fonts with one bit")
 expect problem_with("ASCENT 5", "ASCENT five").starts_with("line 6: a property needs")
-expect problem_with("ENCODING 65\n", "") == "line 12: the glyph has no ENCODING"
-expect problem_with("ENCODING 65", "ENCODING -1") == "line 17: no glyph has a code from 0 to 65535"
-expect problem_with("DWIDTH 4 0", "DWIDTH 4 4") == "line 10: DWIDTH needs a width, and then 0"
-expect problem_with("3 2 -1 1", "-3 2 -1 1").starts_with("line 11: a glyph's width and height")
-expect problem_with("3 2 -1 1", "3 2 2046 1").starts_with("line 11: 2049 is more than 2048 pixels")
-expect problem_with("3 2 -1 1", "9 2 -1 1") == "line 14: the row is narrower than BBX says"
-expect problem_with("40\n", "") == "line 15: BBX says 2 rows, but there are 1"
-expect problem_with("40\n", "4g\n") == "line 15: expected ENDCHAR, or pairs of hex digits"
+expect problem_with("ENCODING 65\n", "") == "line 13: the glyph has no ENCODING"
+expect problem_with("ENCODING 65", "ENCODING -1") == "line 18: no glyph has a code from 0 to 65535"
+expect problem_with("DWIDTH 4 0", "DWIDTH 4 4") == "line 11: DWIDTH needs a width, and then 0"
+expect problem_with("3 2 -1 1", "-3 2 -1 1").starts_with("line 12: a glyph's width and height")
+expect problem_with("3 2 -1 1", "3 2 2046 1").starts_with("line 12: 2049 is more than 2048 pixels")
+expect problem_with("3 2 -1 1", "9 2 -1 1") == "line 15: the row is narrower than BBX says"
+expect problem_with("40\n", "") == "line 16: BBX says 2 rows, but there are 1"
+expect problem_with("40\n", "4g\n") == "line 16: expected ENDCHAR, or pairs of hex digits"
 expect problem_with("rough", "x".repeat(1 << 20)) == "line 5: the properties take over 1 MiB"
 expect problem_with("ASCENT 5", "ASCENT 2147483648").ends_with("has to fit in 32 bits")
 expect problem_with("ASCENT 5", "ASCENT 5000").starts_with("line 6: 5000 is more than 2048 pixels")
-expect problem_with("DWIDTH 4 0\n", "") == "line 12: the glyph has no DWIDTH"
-expect problem_with("BBX 3 2 -1 1\n", "") == "line 12: the glyph has no BBX"
-expect problem_with("BITMAP\n", "") == "line 15: the glyph has no BITMAP"
+expect problem_with("DWIDTH 4 0\n", "") == "line 13: the glyph has no DWIDTH"
+expect problem_with("BBX 3 2 -1 1\n", "") == "line 13: the glyph has no BBX"
+expect problem_with("BITMAP\n", "") == "line 16: the glyph has no BITMAP"
 
 // Each of these could be read as a font, but not as the one that was drawn.
-expect problem_with("STARTCHAR A\n", "") == "line 8: ENCODING has no STARTCHAR before it"
-expect problem_with("STARTCHAR", "STARTCHR") == "line 9: ENCODING has no STARTCHAR before it"
+expect problem_with("STARTCHAR A\n", "") == "line 9: ENCODING has no STARTCHAR before it"
+expect problem_with("STARTCHAR", "STARTCHR") == "line 10: ENCODING has no STARTCHAR before it"
 
-expect problem_with("ENDPROPERTIES\nSTARTCHAR A\n", "")
+expect problem_with("ENDPROPERTIES\nCHARS 1\nSTARTCHAR A\n", "")
   == "line 7: ENCODING has no STARTCHAR before it"
 
 expect problem_with("STARTPROPERTIES 2\n", "")
   == "line 6: ENDPROPERTIES has no STARTPROPERTIES before it"
 
-expect problem_with("BITMAP", "ENCODING 66\nBITMAP") == "line 13: the glyph has a second ENCODING"
-expect problem_with("BITMAP", "DWIDTH 5 0\nBITMAP") == "line 13: the glyph has a second DWIDTH"
-expect problem_with("BITMAP", "BBX 3 2 0 0\nBITMAP") == "line 13: the glyph has a second BBX"
-expect problem_with("ENDFONT", "STARTFONT 2.1\nENDFONT") == "line 17: a second font starts here"
-expect problem_with("BITMAP", "STARTFONT 2.1\nBITMAP") == "line 13: a second font starts here"
+expect problem_with("BITMAP", "ENCODING 66\nBITMAP") == "line 14: the glyph has a second ENCODING"
+expect problem_with("BITMAP", "DWIDTH 5 0\nBITMAP") == "line 14: the glyph has a second DWIDTH"
+expect problem_with("BITMAP", "BBX 3 2 0 0\nBITMAP") == "line 14: the glyph has a second BBX"
+expect problem_with("ENDFONT", "STARTFONT 2.1\nENDFONT") == "line 18: a second font starts here"
+expect problem_with("BITMAP", "STARTFONT 2.1\nBITMAP") == "line 14: a second font starts here"
 expect problem_with("SIZE", "FONT other\nSIZE") == "line 3: the font has a second FONT line"
 
 expect problem_with("STARTCHAR", "STARTPROPERTIES 1\nWEIGHT 10\nENDPROPERTIES\nSTARTCHAR")
-  == "line 8: the font has a second STARTPROPERTIES"
+  == "line 9: the font has a second STARTPROPERTIES"
 
 expect problem_with("BITMAP", "ENDPROPERTIES\nBITMAP")
-  == "line 13: ENDPROPERTIES has no STARTPROPERTIES before it"
+  == "line 14: ENDPROPERTIES has no STARTPROPERTIES before it"
 
-expect problem_with("ENDFONT", "ENDFONT\n\nSTARTCHAR B") == "line 19: a glyph comes after ENDFONT"
+expect problem_with("ENDFONT", "ENDFONT\n\nSTARTCHAR B") == "line 20: a glyph comes after ENDFONT"
 expect problem_with("SIZE", "\0\0\0\0").starts_with("line 3: there are zero bytes")
 
 // These do no harm.

@@ -60,7 +60,7 @@ pub fn Typeface.file(self, name: Str) -> Text {
   var text = "STARTFONT 2.1\nFONT {name}\nSTARTPROPERTIES 3\nWEIGHT {@weight}\n"
   if @ascent is some(ascent) { text.add("FONT_ASCENT {ascent}\n") }
   if @descent is some(descent) { text.add("FONT_DESCENT {descent}\n") }
-  text.add("ENDPROPERTIES\n")
+  text.add("ENDPROPERTIES\nCHARS {@by_code().size}\n")
   for code, drawn in @by_code() {
     text.add("STARTCHAR c{code}\nENCODING {code}\nDWIDTH {drawn.advance} 0\n")
     text.add("BBX {drawn.width} {drawn.height} {drawn.x} {drawn.y}\n")

@@ -359,7 +359,7 @@ test "a font's flags are sent, and its default character and ascent needn't be g
     with scenarios {
   (advance, flags) = each((2, 1 | 2), (1, 1 | 4))
   glyph = "STARTCHAR x\nENCODING 7\nDWIDTH {advance} 0\nBBX 2 1 0 3\nBITMAP\nC0\nENDCHAR"
-  with_font("STARTFONT 2.1\nFONT bar\n{glyph}\nENDFONT\n", each(ByteOrder.all), client => {
+  with_font("STARTFONT 2.1\nFONT bar\nCHARS 1\n{glyph}\nENDFONT\n", each(ByteOrder.all), client => {
     info = client.ask(client.about(16, 1)).body
     expect info[..12] == concat([client.longs([flags]), [0, 7, 0, 7, 0, 0, 255, 255]])
     expect info[36..40] == client.shorts([4, -3])
@@ -518,7 +518,7 @@ test "clients that open a font while it's being saved each get one whole version
 // A font whose only glyph is a bar, so that its width tells one version from another.
 fn bar_font(name: Str, width: Int) -> Text {
   glyph = "STARTCHAR x\nENCODING 66\nDWIDTH 9 0\nBBX {width} 1 0 0\nBITMAP\nFFFF\nENDCHAR"
-  "STARTFONT 2.1\nFONT {name}\n{glyph}\nENDFONT\n"
+  "STARTFONT 2.1\nFONT {name}\nCHARS 1\n{glyph}\nENDFONT\n"
 }
 
 // With so few, steps often meet on the same one.

@@ -42,19 +42,23 @@ fn is_drawn(code: Int) -> Bool { code % 7 != 3 }
 // The middle row of each glyph in "full" spells its code. "huge" has one glyph of the largest size.
 fn save_fonts() {
   io.make_folders("fonts")
-  var full = "STARTFONT 2.1\nFONT full\n"
+  var full = List<Text>()
   for code in 0..=0xffff {
     if is_drawn(code) {
-      full.add(glyph(code, "16 3 0 0", "ffff\n{code.hex(4)}\nffff\n"))
+      full.push(glyph(code, "16 3 0 0", "ffff\n{code.hex(4)}\nffff\n"))
     }
   }
 
-  io.save("fonts/full.bdf", "{full}ENDFONT\n")
+  io.save("fonts/full.bdf", font_file("full", full))
   huge = glyph(0, "4096 4096 -2048 -2048", "{"c1".repeat(512)}\n".repeat(4096))
-  io.save("fonts/huge.bdf", "STARTFONT 2.1\nFONT huge\n{huge}ENDFONT\n")
+  io.save("fonts/huge.bdf", font_file("huge", [huge]))
 
-  small = "STARTFONT 2.1\nFONT oversized\n{glyph(0, "0 0 0 0", "")}ENDFONT\n"
+  small = font_file("oversized", [glyph(0, "0 0 0 0", "")])
   io.save("fonts/a-oversized.bdf", small.pad_end((64 << 20) + 1))
+}
+
+fn font_file(name: Str, glyphs: [Text]) -> Text {
+  "STARTFONT 2.1\nFONT {name}\nCHARS {glyphs.size}\n{glyphs.join("")}ENDFONT\n"
 }
 
 fn glyph(code: Int, box: Str, rows: Str) -> Text {
