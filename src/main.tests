@@ -669,3 +669,38 @@ test "a client that stalls partway through a request is disconnected" with scena
     expect write_bytes(client.name, [], 1s).is_closed()
   })
 }
+
+// Runs `scenario` for a client of a folder that has only the sample.
+fn with_sample(scenario: fn(Client)) {
+  scenarios.run(
+    main,
+    settings: ["--listen", "127.0.0.1:8090", "--fonts", "fonts"],
+    files: [("fonts/sketch.bdf", sketch)],
+    () => scenario(connect("a", :big)),
+  )
+}
+
+// Saves a file in the folder, and returns what the server logs in the next two seconds.
+fn save(name: Str, contents: [u8]) -> List<Text> {
+  since = checkpoint()
+  write_file("fonts/{name}", contents)
+  wait(2s)
+  since.log_lines()
+}
+
+// The sample, with `text` in place of its lines from `first` to `last`.
+fn sample_with(first: Int, last: Int, text: Str) -> Text {
+  lines = sketch.utf8_lossy().lines().map(line => "{line}\n")
+  "{lines[..first - 1].join("")}{text}{lines[last..].join("")}"
+}
+
+test "a font that has lost a glyph is withdrawn, and the log has both counts" with scenarios {
+  (first, last) = each((39, 52), (34, 47))
+  with_sample(client => {
+    logged = save("sketch.bdf", sample_with(first, last, ""))
+    expect client.list_fonts("*") == []
+    expect client.refusal(client.open_request(1, "*")) == (7, [])
+    expect logged.size == 1 and logged[0].contains("not serving sketch.bdf")
+    expect logged[0].contains("line 12: CHARS says 6, but the file has 5")
+  })
+}
