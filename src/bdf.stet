@@ -33,6 +33,11 @@ pub fn parse(file: [u8]) -> Font fails Error {
   // A file that stops before its ENDFONT is refused.
   claim if succeeds { has_end(file) }
 
+  // So is one that doesn't say once how many glyphs it has, or has fewer. Each has an ENCODING.
+  claim if succeeds {
+    count_lines(file, "CHARS") == 1 and 0 <= declared_glyphs(file) <= count_lines(file, "ENCODING")
+  }
+
   var reader = Reader { rest: file }
   if reader.next_statement().0 != "STARTFONT" { reader.refuse("this isn't a BDF font") }
 
@@ -64,7 +69,7 @@ pub fn parse(file: [u8]) -> Font fails Error {
   Font.of(description, glyphs) else reader.refuse("no glyph has a code from 0 to 65535")
 }
 
-// These two look at each line by itself, and know nothing of how a file is arranged.
+// These four look at each line by itself, and know nothing of how a file is arranged.
 spec fn has_encoding(text: [u8], code: Int) -> Bool {
   if text.is_empty() { return false }
   (line, after) = text.cut('\n')
@@ -78,15 +83,37 @@ spec fn has_end(text: [u8]) -> Bool {
   keyword_of(line.trim()) == "ENDFONT" or has_end(after else [])
 }
 
+spec fn count_lines(text: [u8], keyword: [u8]) -> Int {
+  if text.is_empty() { return 0 }
+  (line, after) = text.cut('\n')
+  Int(is_statement(keyword, keyword_of(line.trim()), arguments_of(line.trim())))
+    + count_lines(after else [], keyword)
+}
+
+spec fn declared_glyphs(text: [u8]) -> Int {
+  if text.is_empty() { return 0 }
+  (line, after) = text.cut('\n')
+  declared_by(keyword_of(line.trim()), arguments_of(line.trim())) + declared_glyphs(after else [])
+}
+
 spec fn keyword_of(line: [u8]) -> [u8] {
   line[..line.find_where(byte => byte.is_space()) else line.size]
 }
 
 spec fn arguments_of(line: [u8]) -> [u8] { line[keyword_of(line).size..].trim() }
 
-// The code is the last number, since it may follow a -1. With a quoted string, it's a property.
+// With a quoted string, a line is a property that happens to have the keyword's name.
+spec fn is_statement(wanted: [u8], keyword: [u8], arguments: [u8]) -> Bool {
+  keyword == wanted and not arguments.starts_with("\"")
+}
+
+// The code is the last number, since it may follow a -1.
 spec fn gives_code(keyword: [u8], arguments: [u8], code: Int) -> Bool {
-  keyword == "ENCODING" and not arguments.starts_with("\"") and ends_in(arguments, code)
+  is_statement("ENCODING", keyword, arguments) and ends_in(arguments, code)
+}
+
+spec fn declared_by(keyword: [u8], arguments: [u8]) -> Int {
+  if is_statement("CHARS", keyword, arguments) { parsed_int(arguments) else -1 } else { 0 }
 }
 
 spec fn ends_in(arguments: [u8], number: Int) -> Bool {

@@ -206,12 +206,14 @@ test "a value that's mistyped is blamed on its own line" {
   }
 }
 
-test "whichever lines are lost, a file is only read if every glyph that's left is whole" {
+test "whichever lines are lost, a file is only read if it still has every glyph as it was drawn" {
+  whole = parse(sketch)
   lines = sketch_lines()
   from = each(0..lines.size)
   for to in from..lines.size {
     left = lines[..from] + lines[to..]
     damaged = parse(left.join("")) catch _ { continue }
+    expect damaged.glyphs == whole.glyphs
     for keyword in ["STARTCHAR", "ENCODING", "DWIDTH", "BBX", "BITMAP", "ENDCHAR"] {
       expect left.count(line => line.starts_with(keyword)) == damaged.glyphs.size
     }
