@@ -48,6 +48,7 @@ The numbers are those of the rules in NOTES.md. The proofs are about the bytes t
 4. **Each packet is exactly as long as it says, and has its request's number.** A request is read to just the length that it states. It gets one error, which changes nothing in the session but the count, or else whole replies if the protocol gives it any. Events come only between requests. Which error it gets, and how many replies a listing has, are only tested.
 5. **An open font never changes.** An id keeps the font that it was opened with until that client closes it, and its information, extents and bitmaps all come from that font. Matching a pattern to a name is only tested.
 6. **Only a file that was read without an error is served.** Such a file has an `ENDFONT` line, and its font has exactly the codes up to 65535 that its `ENCODING` lines give. After a scan, the shelf is given a font for the name of each draft that was read whole, and no other. No file can make a scan fail, and no client can replace the shelf's fonts. The other ways for a file to be broken, noticing that a file is new or has changed, which of two files keeps a name, and that clients are offered what the shelf was last given, are only tested.
+7. **A file with fewer glyphs than it declares is never read as a font.** One that's read has exactly one `CHARS` line, whose number is from 0 up to its count of `ENCODING` lines. That a file with enough glyphs is accepted, and what the log says, are only tested.
 
 ## What's only tested
 Besides what's named above:

@@ -1,6 +1,6 @@
 // Reads a font in Adobe's Glyph Bitmap Distribution Format, which font editors export. Keywords
-// that the protocol has no use for are skipped, and so are the counts that a designer's edit would
-// spoil. But a line that's out of place is never skipped, since a glyph could be lost with it.
+// that the protocol has no use for are skipped, and so is the count of properties. But a line
+// that's out of place is never skipped, since a glyph could be lost with it.
 import codec
 import ./font { Description, Font, Glyph, Name, Property, Value }
 import ./picture { Coordinate, Picture, Rect, max_reach }
@@ -24,6 +24,9 @@ type Properties {
   default_char: u16? = none,
 }
 
+// The CHARS line.
+type Declaration { glyph_count: Int, line_number: Int } where glyph_count >= 0
+
 pub fn parse(file: [u8]) -> Font fails Error {
   // No glyph is lost or made up, wherever in the file its ENCODING line is.
   claim if succeeds {
@@ -42,11 +45,14 @@ pub fn parse(file: [u8]) -> Font fails Error {
   if reader.next_statement().0 != "STARTFONT" { reader.refuse("this isn't a BDF font") }
 
   var name: Name? = none, properties: Properties? = none, glyphs = Map<u16, Glyph>()
+  var declaration: Declaration? = none, glyph_count = 0  // That includes any that are left out.
   loop {
     invariant if has_end(reader.rest) { has_end(file) }
     invariant every code: u16 {
       has_encoding(file, code) == (glyphs.has(code) or has_encoding(reader.rest, code))
     }
+
+    invariant has_counted(file, reader.rest, glyph_count, declaration?.glyph_count)
 
     (keyword, arguments) = reader.next_statement()
     match keyword {
@@ -54,7 +60,12 @@ pub fn parse(file: [u8]) -> Font fails Error {
       "FONT" => name = reader.font_name(arguments)
       "SIZE" => reader.check_depth(arguments)
       "STARTPROPERTIES" if properties is none => properties = reader.read_properties()
-      "STARTCHAR" => reader.read_glyph(edit glyphs)
+      "CHARS" if declaration is not none => reader.refuse("the font has a second CHARS line")
+      "CHARS" => declaration = reader.declaration(arguments)
+      "STARTCHAR" => {
+        reader.read_glyph(edit glyphs)
+        glyph_count += 1
+      }
       "ENDFONT" => break
       else => {
         reader.check_not_header(keyword)
@@ -65,6 +76,7 @@ pub fn parse(file: [u8]) -> Font fails Error {
 
   reader.read_trailer()
   known_name = name else reader.refuse("the font has no FONT line")
+  check_count(declaration else reader.refuse("the font has no CHARS line"), glyph_count)
   description = describe(known_name, properties else Properties {})
   Font.of(description, glyphs) else reader.refuse("no glyph has a code from 0 to 65535")
 }
@@ -93,7 +105,8 @@ spec fn count_lines(text: [u8], keyword: [u8]) -> Int {
 spec fn declared_glyphs(text: [u8]) -> Int {
   if text.is_empty() { return 0 }
   (line, after) = text.cut('\n')
-  declared_by(keyword_of(line.trim()), arguments_of(line.trim())) + declared_glyphs(after else [])
+  (declared_by(keyword_of(line.trim()), arguments_of(line.trim())) else 0)
+    + declared_glyphs(after else [])
 }
 
 spec fn keyword_of(line: [u8]) -> [u8] {
@@ -112,25 +125,37 @@ spec fn gives_code(keyword: [u8], arguments: [u8], code: Int) -> Bool {
   is_statement("ENCODING", keyword, arguments) and ends_in(arguments, code)
 }
 
-spec fn declared_by(keyword: [u8], arguments: [u8]) -> Int {
-  if is_statement("CHARS", keyword, arguments) { parsed_int(arguments) else -1 } else { 0 }
+spec fn declared_by(keyword: [u8], arguments: [u8]) -> Int? {
+  if is_statement("CHARS", keyword, arguments) { parsed_int(arguments) else -1 } else { none }
 }
 
 spec fn ends_in(arguments: [u8], number: Int) -> Bool {
   arguments.word_list().last() is some(word) and parsed_int(word) == number
 }
 
-// Whether `keyword` and `arguments` were the only statement that was read since `before`.
-spec fn Reader.has_read(self, before: Reader, keyword: [u8], arguments: [u8]) -> Bool {
-  has_end(before.rest) == (keyword == "ENDFONT" or has_end(@rest)) and every code: u16 {
-    has_encoding(before.rest, code)
-      == (gives_code(keyword, arguments, code) or has_encoding(@rest, code))
-  }
+// Whether the lines of `text` before `rest` have this many glyphs, and only this CHARS line, if
+// any.
+spec fn has_counted(text: [u8], rest: [u8], glyphs: Int, declared: Int?) -> Bool {
+  count_lines(text, "ENCODING") == glyphs + count_lines(rest, "ENCODING")
+    and count_lines(text, "CHARS") == Int(declared is not none) + count_lines(rest, "CHARS")
+    and declared_glyphs(text) == (declared else 0) + declared_glyphs(rest)
 }
 
-// Whether nothing that was read since `before` gave a code.
+// Whether `keyword` and `arguments` were the only statement that was read since `before`.
+spec fn Reader.has_read(self, before: Reader, keyword: [u8], arguments: [u8]) -> Bool {
+  glyphs = Int(is_statement("ENCODING", keyword, arguments))
+  has_counted(before.rest, @rest, glyphs, declared_by(keyword, arguments))
+    and has_end(before.rest) == (keyword == "ENDFONT" or has_end(@rest))
+    and every code: u16 {
+      has_encoding(before.rest, code)
+        == (gives_code(keyword, arguments, code) or has_encoding(@rest, code))
+    }
+}
+
+// Whether nothing that was read since `before` gave a code or a count.
 spec fn Reader.has_passed_no_code(self, before: Reader) -> Bool {
   (has_end(before.rest) or not has_end(@rest))
+    and has_counted(before.rest, @rest, 0, none)
     and every code: u16 { has_encoding(before.rest, code) == has_encoding(@rest, code) }
 }
 
@@ -212,10 +237,14 @@ fn Reader.read_trailer(edit self) fails Error {
     every code: u16 { not has_encoding(old @rest, code) }
   }
 
+  claim if succeeds { has_counted(old @rest, [], 0, none) }
+
   while not @rest.is_empty() {
     invariant @has_passed_no_code(old self)
 
-    if is_only_for_glyphs(statement_on(@take_line()).0) { @refuse("a glyph comes after ENDFONT") }
+    keyword = statement_on(@take_line()).0
+    if is_only_for_glyphs(keyword) { @refuse("a glyph comes after ENDFONT") }
+    if keyword == "CHARS" { @refuse("CHARS comes after ENDFONT") }
   }
 }
 
@@ -238,6 +267,22 @@ fn Reader.font_name(self, name: [u8]) -> Name fails Error {
   Name.of(copy name) else @refuse("a font's name needs 1 to 255 bytes")
 }
 
+fn Reader.declaration(self, arguments: [u8]) -> Declaration fails Error {
+  if arguments.to_int() is some(glyph_count) and glyph_count >= 0 {
+    return Declaration { glyph_count, line_number: @line_number }
+  }
+
+  @refuse("CHARS needs a whole number from 0 up")
+}
+
+// More glyphs than were declared are fine, so that it's easy to add one by hand.
+fn check_count(declared: Declaration, glyph_count: Int) fails Error {
+  if glyph_count < declared.glyph_count {
+    problem = "CHARS says {declared.glyph_count}, but the file has {glyph_count.with_noun("glyph", "glyphs")}"
+    fail Error { line_number: declared.line_number, problem }
+  }
+}
+
 // A fourth number is the bits in each pixel. Gray pixels would be misread as stripes.
 fn Reader.check_depth(self, arguments: [u8]) fails Error {
   if arguments.words().get(3) is some(depth) and depth != "1" {
@@ -258,6 +303,10 @@ fn Reader.read_properties(edit self) -> Properties fails Error {
     if name == "ENDPROPERTIES" { return properties }
     @check_not_header(name)
     if name == "ENCODING" and not value.starts_with("\"") { @check_outside_glyph(name) }
+    if name == "CHARS" and not value.starts_with("\"") {
+      @refuse("CHARS can't be among the properties")
+    }
+
     @add_property(edit properties, Property { name, value: @property_value(value) })
   }
 }
@@ -296,6 +345,7 @@ fn describe(name: Name, given: Properties) -> Description {
 // Adds the glyph to `glyphs`, unless it has no code that the protocol can ask for.
 fn Reader.read_glyph(edit self, edit glyphs: Map<u16, Glyph>) fails Error {
   claim if succeeds and has_end(@rest) { has_end(old @rest) }
+  claim if succeeds { has_counted(old @rest, @rest, 1, none) }
   claim if succeeds {
     every code: u16 {
       (glyphs.has(code) or has_encoding(@rest, code))
@@ -309,6 +359,8 @@ fn Reader.read_glyph(edit self, edit glyphs: Map<u16, Glyph>) fails Error {
       has_encoding(old @rest, code) == (encoding == Int(code) or has_encoding(@rest, code))
     }
 
+    invariant has_counted(old @rest, @rest, Int(encoding is not none), none)
+
     (keyword, arguments) = @next_statement()
     match keyword {
       // The end of one glyph has been lost, along with the start of another.
@@ -321,7 +373,8 @@ fn Reader.read_glyph(edit self, edit glyphs: Map<u16, Glyph>) fails Error {
       "ATTRIBUTES" => attributes = @attributes(arguments)
       "BITMAP" => break
       "STARTCHAR" | "ENDCHAR" | "ENDFONT" => @refuse("the glyph has no BITMAP")
-      "FONT" | "STARTPROPERTIES" => @refuse("{keyword.utf8_lossy()} can't be inside a glyph")
+      "FONT" | "STARTPROPERTIES" | "CHARS" =>
+        @refuse("{keyword.utf8_lossy()} can't be inside a glyph")
       else => @check_not_header(keyword)
     }
   }

@@ -35,11 +35,13 @@ fn glyph_of(file: [u8], code: u16) -> Glyph {
   parse(file).glyphs.get(code) else panic("there's no glyph {code}")
 }
 
-// Returns why `small` is refused after an edit.
-fn problem_with(before: Str, after: Str) -> Text {
-  _ = parse(small.replace(before, after)) catch e { return e.text() }
+fn refusal_of(file: [u8]) -> Text {
+  _ = parse(file) catch e { return e.text() }
   "none"
 }
+
+// Returns why `small` is refused after an edit.
+fn problem_with(before: Str, after: Str) -> Text { refusal_of(small.replace(before, after)) }
 
 test "a glyph's pixels and measurements are read" {
   glyph = glyph_of(small, 65)
@@ -153,11 +155,37 @@ expect problem_with("BITMAP", "ENDPROPERTIES\nBITMAP")
 expect problem_with("ENDFONT", "ENDFONT\n\nSTARTCHAR B") == "line 20: a glyph comes after ENDFONT"
 expect problem_with("SIZE", "\0\0\0\0").starts_with("line 3: there are zero bytes")
 
+expect problem_with("CHARS 1\n", "") == "line 17: the font has no CHARS line"
+expect problem_with("CHARS 1", "CHARS 2") == "line 8: CHARS says 2, but the file has 1 glyph"
+expect problem_with("CHARS 1", "CHARS 1\nCHARS 1") == "line 9: the font has a second CHARS line"
+expect problem_with("NOTICE", "CHARS 1\nNOTICE") == "line 5: CHARS can't be among the properties"
+expect problem_with("BITMAP", "CHARS 1\nBITMAP") == "line 14: CHARS can't be inside a glyph"
+expect problem_with("ENDFONT", "ENDFONT\nCHARS 1") == "line 19: CHARS comes after ENDFONT"
+
+test "CHARS needs a whole number from 0 up" {
+  expect problem_with("CHARS 1", "CHARS {each("six", "-1", "", "1.0", "1 1", "\"1\"")}")
+    == "line 8: CHARS needs a whole number from 0 up"
+}
+
+test "a file is read just if it has at least as many glyphs as CHARS says, with a code or not" {
+  extra = "STARTCHAR x\nENCODING {each(-1, 65_536)}\nDWIDTH 0 0\nBBX 0 0 0 0\nBITMAP\nENDCHAR\n"
+  (declared, extras) = (each(0..10), each(0..3))
+  file = sketch.replace("CHARS 6\n", "CHARS {declared}\n{extra.repeat(extras)}")
+  if declared <= 6 + extras {
+    expect parse(file).glyphs == parse(sketch).glyphs
+  } else {
+    problem = "CHARS says {declared}, but the file has {6 + extras} glyphs"
+    expect refusal_of(file) == "line 12: {problem}"
+  }
+}
+
 // These do no harm.
 expect problem_with("\n", "\nCOMMENT\nCOMMENT----\n") == "none"
 expect problem_with("ENDFONT", "ENDFONT\nCOMMENT done\n\u{1a}") == "none"
 expect problem_with("SIZE", "DWIDTH 4 0\nSIZE") == "none"
 expect problem_with("NOTICE", "ENCODING") == "none"
+expect problem_with("NOTICE", "CHARS") == "none"
+expect problem_with("STARTPROPERTIES 2", "STARTPROPERTIES 9") == "none"
 
 fn sketch_lines() -> List<Text> { sketch.utf8_lossy().lines().map(line => "{line}\n") }
 
@@ -175,8 +203,8 @@ test "a slip in one line never costs a glyph, or changes one" {
 
 // Whether it's a line that a font or a glyph has only one of.
 fn is_single(line: Str) -> Bool {
-  line.trim().cut(' ').0 is "STARTFONT" | "FONT" | "STARTPROPERTIES" | "ENDPROPERTIES" | "STARTCHAR"
-    | "ENCODING" | "BBX" | "BITMAP" | "ENDCHAR"
+  line.trim().cut(' ').0 is "STARTFONT" | "FONT" | "STARTPROPERTIES" | "ENDPROPERTIES" | "CHARS"
+    | "STARTCHAR" | "ENCODING" | "BBX" | "BITMAP" | "ENDCHAR"
 }
 
 test "lines that are pasted in again are refused, if there can be only one of any of them" {

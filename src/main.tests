@@ -704,3 +704,20 @@ test "a font that has lost a glyph is withdrawn, and the log has both counts" wi
     expect logged[0].contains("line 12: CHARS says 6, but the file has 5")
   })
 }
+
+// Returns the rows of a character in the font that's open as 1, in hex.
+fn rows_of(client: Client, code: Int) -> Text {
+  image = client.bitmaps(1, plain, Chars { codes: [code, code] })[0]
+  image.map(byte => Int(byte).hex(2).upper_ascii()).join(" ")
+}
+
+test "a glyph can be removed along with its count, or added without it" with scenarios {
+  (file, rows_of_b) =
+    each((sample_with(34, 47, ""), ""), (sketch.utf8_lossy(), "F0 88 88 F0 88 88 F0"))
+  with_sample(client => {
+    _ = save("sketch.bdf", file.replace("CHARS 6", "CHARS 5"))
+    client.open(1, "*")
+    expect rows_of(client, 'B') == rows_of_b
+    expect rows_of(client, 'D') == "F0 88 88 88 88 88 F0"
+  })
+}
