@@ -721,3 +721,50 @@ test "a glyph can be removed along with its count, or added without it" with sce
     expect rows_of(client, 'D') == "F0 88 88 88 88 88 F0"
   })
 }
+
+const rows_of_a = "20 50 88 88 F8 88 88"
+
+// An older draft of the sample, whose A has no bar.
+fn backup(name: Str) -> Text { sample_with(30, 30, "88\n").replace(sketch_name, name) }
+
+test "neither a draft nor its backup is served, until just one is whole and has the name"
+    with scenarios {
+  with_sample(client => {
+    _ = save("other.bdf", bar_font("other", 3))
+    client.open(1, sketch_name)
+    expect client.exchange(client.about(6, 2)) == []
+
+    twin = backup(sketch_name.upper_ascii())
+    logged = save("sketch copy.bdf", twin)
+    expect font_changes(client) == [(0, 1)]
+    expect client.list_fonts("*") == ["other"]
+    client.open(2, "*")
+    expect drawing_of_b(client, 2) == ["###"]
+    expect client.refusal(client.open_request(3, "*sketch*")) == (7, [])
+    expect rows_of(client, 'A') == rows_of_a
+    expect logged.size == 2
+    expect logged[0].contains(`not serving "sketch copy.bdf": "sketch.bdf has the same FONT name"`)
+    expect logged[1].contains(`not serving sketch.bdf: "sketch copy.bdf has the same FONT name"`)
+
+    match each(0..3) {
+      0 => remove_file("fonts/sketch copy.bdf")
+      1 => write_file("fonts/sketch copy.bdf", backup("old"))
+      else => write_file("fonts/sketch copy.bdf", twin.replace("ENDFONT\n", ""))
+    }
+
+    wait(2s)
+    expect font_changes(client) == [(1, 0)]
+    expect client.list_fonts("*sketch*") == [sketch_name]
+    expect client.exchange(client.about(21, 1)) == []
+    client.open(1, "*sketch*")
+    expect rows_of(client, 'A') == rows_of_a
+  })
+}
+
+// Returns whether fonts were added and removed, for each FontChangeNotify that has arrived.
+fn font_changes(client: Client) -> List<(u8, u8)> {
+  client.exchange([]).map(event => {
+    expect (event.kind, event.detail) == (2, 2)
+    (event.body[4], event.body[5])
+  })
+}
