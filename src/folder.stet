@@ -60,13 +60,23 @@ spec fn Outcome.is_font(self, key: Text, font: Frozen<Font>) -> Bool {
   self is :parsed(own_key, own_font) and own_key == key and identical(own_font, font)
 }
 
-// Whether each of `fonts` is from a file that's whole, and each such file's name is among them.
+spec fn Outcome.has_key(self, key: Text) -> Bool { self is :parsed(own_key, _) and own_key == key }
+
+// Whether no whole file other than `name` has this key.
+spec fn is_alone(name: Text, key: Text, drafts: Map<Text, Draft>) -> Bool {
+  every other, draft in drafts { other == name or not draft.outcome.has_key(key) }
+}
+
+// Whether each of `fonts` is from the only whole file that has its name, and each such file's name
+// is among them.
 spec fn are_served_for(fonts: Map<Text, Frozen<Font>>, drafts: Map<Text, Draft>) -> Bool {
   (every key, font in fonts {
-    any _, draft in drafts { draft.outcome.is_font(key, font) }
+    any name, draft in drafts {
+      draft.outcome.is_font(key, font) and is_alone(name, key, drafts)
+    }
   })
-    and every _, draft in drafts {
-      if draft.outcome is :parsed(key, _) { fonts.has(key) }
+    and every name, draft in drafts {
+      if draft.outcome is :parsed(key, _) and is_alone(name, key, drafts) { fonts.has(key) }
     }
 }
 
@@ -181,7 +191,7 @@ fn parse(bytes: [u8]) -> Outcome {
 // Shelves the drafts that can be used, and logs each new reason why one can't. A file that has been
 // broken is withdrawn, so that nobody proofs the version before it by mistake.
 fn Folder.publish(edit self) {
-  // The shelf has each whole file's font, and no other. It's replaced unless it has those already.
+  // The shelf has just the fonts that should be served. It's replaced unless it has those already.
   claim are_served_for(@shelved, @drafts) and identical(@drafts, old @drafts)
   claim every Fonts.replace(next, _) returned _ { next.holds_just(@shelved) }
   claim Fonts.replace called or identical(@shelved, old @shelved)

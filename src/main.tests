@@ -557,8 +557,7 @@ test "the fonts on offer and those that are open agree with a plain model" (step
           _ = whole.swap_remove(file)
         }
         :open(font) => {
-          saved = FileName.all.filter_map(file => whole.get(file))
-          if saved.first_where(each => each.0 == font) is some(found) {
+          if whole.values().filter(saved => saved.0 == font) is [found] {
             client.open(fresh, font.name)
             widths_by_id.push((fresh, found.1))
           } else {
@@ -571,7 +570,7 @@ test "the fonts on offer and those that are open agree with a plain model" (step
       }
 
       wait(1500ms)
-      on_offer = FontName.all.filter(font => whole.any((_, saved) => saved.0 == font))
+      on_offer = FontName.all.filter(font => whole.count((_, saved) => saved.0 == font) == 1)
       expect client.list_fonts("*")[1..] == on_offer.map(font => "{font.name}")
       for (id, width) in widths_by_id { expect drawing_of_b(client, id) == ["#".repeat(width)] }
     }
