@@ -2,7 +2,6 @@
 
 ## Open questions
 - **Should ink outside a glyph's `BBX` make a file broken?** It's cut off with no warning, as FreeType does, so the proof matches the installed font. But a designer who widens a row by hand and forgets `BBX` doesn't see what they drew. Refusing it would also catch a gray font that doesn't say so on its `SIZE` line, but would turn away files with stray bits in their padding.
-- **When a file breaks, should a copy with the same `FONT` name take its place?** It does, since a broken file mustn't take other fonts away. But if sketch_old.bdf is kept beside sketch.bdf, a slip in sketch.bdf has clients proofing the old draft, and only the log says so. The alternative is to serve neither while two files share a name.
 
 ## Rules that must always hold
 1. Every number that I'm sent is in the byte order that I declared, whoever else is connected.
@@ -12,6 +11,7 @@
 5. A font that I have open never changes under me, so its measurements and bitmaps belong together.
 6. A broken or half-saved file is never served, and neither it nor another client takes the other fonts from me.
 7. A file with fewer glyphs than it declares is never served.
+8. A font that I open comes from the only whole file that has its name.
 
 ## Other rules
 **Files**
@@ -20,7 +20,8 @@
 - Two limits are accepted. A change that keeps both a file's size and its time isn't seen. And if a save writes over a file without emptying it, and stalls, a mix of both drafts may be served until it's done, despite rule 6.
 - A file that becomes broken is withdrawn, so that nobody proofs the version before it by mistake.
 - If the folder can't be listed, the server doesn't start. If that happens later, it keeps the fonts that it has.
-- If two files have the same `FONT` name, ignoring case, the one whose file name sorts first is served.
+- While two or more whole files have the same `FONT` name, ignoring case, none of them is listed or opened, and the log gives each one's file name with another's. Once just one has the name, it's served again. Clients hear of both changes as of any font that goes or comes.
+- A file that's broken, or can't be read, shares a name with nothing.
 - A file is broken if it's cut short, has no glyph with a code, has two glyphs with one code, has gray pixels by its `SIZE` line, or has `*` or `?` in its font's name.
 - A file needs exactly one `CHARS` line, with a whole number from 0 up, outside its properties and glyphs and before `ENDFONT`. If it has fewer glyphs than that, counting those that are left out, it's broken, and the log has that line and both numbers. More glyphs are fine. The count after `STARTPROPERTIES` isn't checked.
 - It's broken too if a glyph's lines have no `STARTCHAR` or come after `ENDFONT`, if a glyph has two of `ENCODING`, `DWIDTH` or `BBX`, if `ENDPROPERTIES` has no start, if `FONT` or `STARTPROPERTIES` is repeated or is inside a glyph, or if a second `STARTFONT` or a zero byte comes before `ENDFONT`. A keyword that the server doesn't know is skipped.

@@ -7,6 +7,8 @@ A TCP server that gives draft bitmap fonts to proofing clients by the X Font Ser
 
 It serves each `.bdf` file in the folder (BDF is the text format that font editors export), under the name on its `FONT` line. fonts/sketch.bdf is a sample. Save a file, and clients that open the font get the new draft about a second later. If a file is broken, the log says why and on which line.
 
+**Keep backups outside the folder.** A copy has the same `FONT` name as its draft, and the server can't know which you mean, so it serves neither while both are whole. Worse, if a slip then breaks the draft, the copy is the only whole file with that name, and people proof the old drawing.
+
 There's no sign-in, so anyone who can reach the port can read the fonts. Listen on another address to let other machines in.
 
 This draws the sample's B, C and D. It has no C yet.
@@ -47,8 +49,9 @@ The numbers are those of the rules in NOTES.md. The proofs are about the bytes t
 3. **A missing character shifts nothing.** This is proved from a query's bytes to its reply's, however many pieces that's sent in. The nth extents are the nth code's, and are all zeros exactly when the font lacks it. The bytes at the nth offset are the nth code's bitmap, which is empty if it's missing. A well-formed query about an open font is answered, unless a range runs backward or reaches outside the first and last code that the font reports, or the query is over a size limit in NOTES.md.
 4. **Each packet is exactly as long as it says, and has its request's number.** A request is read to just the length that it states. It gets one error, which changes nothing in the session but the count, or else whole replies if the protocol gives it any. Events come only between requests. Which error it gets, and how many replies a listing has, are only tested.
 5. **An open font never changes.** An id keeps the font that it was opened with until that client closes it, and its information, extents and bitmaps all come from that font. Matching a pattern to a name is only tested.
-6. **Only a file that was read without an error is served.** Such a file has an `ENDFONT` line, and its font has exactly the codes up to 65535 that its `ENCODING` lines give. After a scan, the shelf is given a font for the name of each draft that was read whole, and no other. No file can make a scan fail, and no client can replace the shelf's fonts. The other ways for a file to be broken, noticing that a file is new or has changed, which of two files keeps a name, and that clients are offered what the shelf was last given, are only tested.
+6. **Only a file that was read without an error is served.** Such a file has an `ENDFONT` line, and its font has exactly the codes up to 65535 that its `ENCODING` lines give. No file can make a scan fail, and no client can replace the shelf's fonts. The other ways for a file to be broken, and noticing that a file is new or has changed, are only tested.
 7. **A file with fewer glyphs than it declares is never read as a font.** One that's read has exactly one `CHARS` line, whose number is from 0 up to its count of `ENCODING` lines. That a file with enough glyphs is accepted, and what the log says, are only tested.
+8. **A name that two whole files share isn't served.** After a scan, the shelf is given the font of each draft that was read whole and is the only such draft with its name, and no other. That names are compared without case, what the log says, and that clients are offered what the shelf was last given, are only tested.
 
 ## What's only tested
 Besides what's named above:

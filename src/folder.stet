@@ -188,28 +188,72 @@ fn parse(bytes: [u8]) -> Outcome {
   :parsed(pattern.key_of(font.description.name), font)
 }
 
+// Pairs each whole file that shares its font's name with another that has it.
+fn find_namesakes(drafts: Map<Text, Draft>) -> Map<Text, Text> {
+  claim every name, draft in drafts {
+    if draft.outcome is :parsed(key, _) { result.has(name) == not is_alone(name, key, drafts) }
+  }
+
+  var first_files = Map<Text, Text>(), namesakes = Map<Text, Text>()
+  for name, draft in drafts {
+    invariant every key, first in first_files {
+      not _rest.has(first) and drafts.get(first) is some(each) and each.outcome.has_key(key)
+    }
+
+    invariant every file, other in namesakes {
+      file != other
+        and drafts.get(file)?.outcome is some(:parsed(key, _))
+        and drafts.get(other) is some(each)
+        and each.outcome.has_key(key)
+    }
+
+    invariant every file, each in drafts {
+      if not _rest.has(file) and each.outcome is :parsed(key, _) {
+        first_files.get(key) is some(first)
+          and (first == file or (namesakes.has(file) and namesakes.has(first)))
+      }
+    }
+
+    :parsed(key, _) = draft.outcome else continue
+    if first_files.get(key) is some(first) {
+      namesakes[name] = first
+      namesakes[first] = name
+    } else {
+      first_files[key] = name
+    }
+  }
+
+  namesakes
+}
+
 // Shelves the drafts that can be used, and logs each new reason why one can't. A file that has been
-// broken is withdrawn, so that nobody proofs the version before it by mistake.
+// broken is withdrawn, so that nobody proofs the version before it by mistake. So are files that
+// share a name, since any of them could be a backup.
 fn Folder.publish(edit self) {
   // The shelf has just the fonts that should be served. It's replaced unless it has those already.
   claim are_served_for(@shelved, @drafts) and identical(@drafts, old @drafts)
   claim every Fonts.replace(next, _) returned _ { next.holds_just(@shelved) }
   claim Fonts.replace called or identical(@shelved, old @shelved)
 
+  namesakes = find_namesakes(@drafts)
   var fonts = Map<Text, Frozen<Font>>(), served = Set<Int>(), problems = Map<Text, Text>()
   for name, draft in @drafts {
     invariant are_numbered(fonts, served, @history)
     invariant every key, font in fonts {
-      any _, each in @drafts { each.outcome.is_font(key, font) }
+      any other, each in @drafts {
+        not _rest.has(other) and each.outcome.is_font(key, font) and is_alone(other, key, @drafts)
+      }
     }
 
     invariant every other, each in @drafts {
-      _rest.has(other) or (if each.outcome is :parsed(key, _) { fonts.has(key) })
+      _rest.has(other)
+        or (if each.outcome is :parsed(key, _) and is_alone(other, key, @drafts) { fonts.has(key) })
     }
 
     match draft.outcome {
       :unusable(reason) => problems[name] = reason
-      :parsed(key, _) if fonts.has(key) => problems[name] = "an earlier file has the same FONT name"
+      :parsed(_, _) if namesakes.get(name) is some(other) =>
+        problems[name] = "{other} has the same FONT name"
       :parsed(key, font) => {
         fonts[key] = font
         served.add(draft.number)

@@ -26,7 +26,6 @@ fn with_server(scenario: fn()) {
       ("fonts/broken.bdf", "STARTFONT 2.1\nFONT broken\n"),
       ("fonts/notes.txt", "not a font"),
       ("fonts/sketch.bdf", sketch),
-      ("fonts/twin.bdf", sketch.replace(sketch_name, "WIDE")),
     ],
     scenario,
   )
@@ -149,9 +148,8 @@ test "fonts are listed by pattern, in the order of their names" with scenarios {
 test "the log says why a font file isn't served" with scenarios {
   with_server(() => {
     problems = Checkpoint {}.log_lines().filter(line => line.contains("not serving"))
-    expect problems.size == 2
+    expect problems.size == 1
     expect problems[0].contains("broken.bdf") and problems[0].contains("line 2: the file ends")
-    expect problems[1].contains("twin.bdf") and problems[1].contains("the same FONT name")
   })
 }
 
@@ -492,12 +490,34 @@ test "a half-saved file is withdrawn until it's whole, and logged once" with sce
   })
 }
 
-test "a name passes to the next file that has it" with scenarios {
-  with_client(client => {
-    remove_file("fonts/a-wide.bdf")
-    wait(2s)
-    expect client.list_fonts("wide") == ["WIDE"]
-  })
+test "files that share a name at the start are each logged once, and the last one left is served"
+    with scenarios {
+  scenarios.run(
+    main,
+    settings: ["--listen", "127.0.0.1:8090", "--fonts", "fonts"],
+    files: [
+      ("fonts/a.bdf", bar_font("wide", 1)),
+      ("fonts/b.bdf", bar_font("Wide", 2)),
+      ("fonts/c.bdf", bar_font("WIDE", 3)),
+    ],
+    () => {
+      client = connect("a", :big)
+      wait(5s)
+      problems = Checkpoint {}.log_lines().filter(line => line.contains("serving"))
+      expect problems.size == 3
+      for i, (file, other) in [("a", "c"), ("b", "a"), ("c", "a")] {
+        expect problems[i].contains("not serving {file}.bdf: \"{other}.bdf has the same FONT name")
+      }
+
+      for file in ["a", "b"] {
+        expect client.list_fonts("*") == []
+        remove_file("fonts/{file}.bdf")
+        wait(2s)
+      }
+
+      expect client.list_fonts("wide") == ["WIDE"]
+    },
+  )
 }
 
 test "clients that open a font while it's being saved each get one whole version" with scenarios {
