@@ -780,6 +780,18 @@ test "neither a draft nor its backup is served, until just one is whole and has 
   })
 }
 
+test "a backup isn't served for a moment when its draft is renamed" with scenarios {
+  with_sample(client => {
+    _ = save("sketch_old.bdf", backup(sketch_name))
+    expect client.exchange(client.about(6, 2)) == []
+
+    remove_file("fonts/sketch.bdf")
+    _ = save("sketch_new.bdf", sketch)
+    expect font_changes(client) == []
+    expect client.list_fonts("*") == []
+  })
+}
+
 // Returns whether fonts were added and removed, for each FontChangeNotify that has arrived.
 fn font_changes(client: Client) -> List<(u8, u8)> {
   client.exchange([]).map(event => {
