@@ -549,10 +549,18 @@ type Step =
   | save(FileName, FontName)
   | save_half(FileName, FontName)
   | remove(FileName)
+  | rename(FileName, FileName)
   | open(FontName)
   | close_oldest
 
 type Steps = List<Step> where it.size <= 10
+
+// Takes the font's name and width in each whole file.
+fn names_on_offer(whole: Map<FileName, (FontName, Int)>) -> List<Text> {
+  FontName.all
+    .filter(font => whole.count((_, saved) => saved.0 == font) == 1)
+    .map(font => "{font.name}")
+}
 
 test "the fonts on offer and those that are open agree with a plain model" (steps: Steps)
     with scenarios {
@@ -561,6 +569,7 @@ test "the fonts on offer and those that are open agree with a plain model" (step
     var widths_by_id: List<(Int, Int)> = [(1, 1)]
     for i, step in steps {
       fresh = i + 2  // as a width or an id
+      offered_before = names_on_offer(whole)
       match step {
         :save(file, font) | :save_half(file, font) => {
           text = bar_font(font.name, fresh)
@@ -576,6 +585,13 @@ test "the fonts on offer and those that are open agree with a plain model" (step
           remove_file("fonts/{file.name}.bdf")
           _ = whole.swap_remove(file)
         }
+        :rename(from, to) => if whole.swap_remove(from) is some(saved) {
+          existing.swap_remove(from)
+          remove_file("fonts/{from.name}.bdf")
+          write_file("fonts/{to.name}.bdf", bar_font(saved.0.name, saved.1))
+          existing.add(to)
+          whole[to] = saved
+        }
         :open(font) => {
           if whole.values().filter(saved => saved.0 == font) is [found] {
             client.open(fresh, font.name)
@@ -589,9 +605,15 @@ test "the fonts on offer and those that are open agree with a plain model" (step
         }
       }
 
-      wait(1500ms)
-      on_offer = FontName.all.filter(font => whole.count((_, saved) => saved.0 == font) == 1)
-      expect client.list_fonts("*")[1..] == on_offer.map(font => "{font.name}")
+      // The server may lag, but never offers a name that the folder didn't, before or after.
+      on_offer = names_on_offer(whole)
+      for _ in 0..4 {
+        expect client.list_fonts("*")[1..]
+          .all(name => offered_before.has(name) or on_offer.has(name))
+        wait(275ms)  // A listing takes another 100ms.
+      }
+
+      expect client.list_fonts("*")[1..] == on_offer
       for (id, width) in widths_by_id { expect drawing_of_b(client, id) == ["#".repeat(width)] }
     }
   })
