@@ -21,6 +21,7 @@
 - A file that becomes broken is withdrawn, so that nobody proofs the version before it by mistake.
 - If the folder can't be listed, the server doesn't start. If that happens later, it keeps the fonts that it has.
 - While two or more whole files have the same `FONT` name, ignoring case, none of them is listed or opened, and the log gives each one's file name with another's. Once just one has the name, it's served again. Clients hear of both changes as of any font that goes or comes.
+- A new copy only counts once it's read, up to a second after it's saved. But if one file goes as another appears, that may be a rename, so a shared name stays withdrawn until the next scan.
 - A file that's broken, or can't be read, shares a name with nothing.
 - A file is broken if it's cut short, has no glyph with a code, has two glyphs with one code, has gray pixels by its `SIZE` line, or has `*` or `?` in its font's name.
 - A file needs exactly one `CHARS` line, with a whole number from 0 up, outside its properties and glyphs and before `ENDFONT`. If it has fewer glyphs than that, counting those that are left out, it's broken, and the log has that line and both numbers. More glyphs are fine. The count after `STARTPROPERTIES` isn't checked.

@@ -51,13 +51,13 @@ The numbers are those of the rules in NOTES.md. The proofs are about the bytes t
 5. **An open font never changes.** An id keeps the font that it was opened with until that client closes it, and its information, extents and bitmaps all come from that font. Matching a pattern to a name is only tested.
 6. **Only a file that was read without an error is served.** Such a file has an `ENDFONT` line, and its font has exactly the codes up to 65535 that its `ENCODING` lines give. No file can make a scan fail, and no client can replace the shelf's fonts. The other ways for a file to be broken, and noticing that a file is new or has changed, are only tested.
 7. **A file with fewer glyphs than it declares is never read as a font.** One that's read has exactly one `CHARS` line, whose number is from 0 up to its count of `ENCODING` lines. That a file with enough glyphs is accepted, and what the log says, are only tested.
-8. **A name that two whole files share isn't served.** After a scan, the shelf is given the font of each draft that was read whole and is the only such draft with its name, and no other. That names are compared without case, what the log says, and that clients are offered what the shelf was last given, are only tested.
+8. **A name that two whole files share isn't served.** After a scan, each font on the shelf is from the only draft with its name that was read whole. Each such draft is there, unless its name was shared and a file may just have been renamed. Noticing a rename, that names are compared without case, what the log says, and that clients are offered what the shelf was last given, are only tested.
 
 ## What's only tested
 Besides what's named above:
 - Generated fonts are saved as BDF and served, and a client that shares no code with the server has to see them as they were drawn.
 - The sample is read with slips in each line, with each run of lines lost, and with holes of zeros. A mistyped value has to be blamed on its own line. A smaller font is read with each run of lines pasted in again, and with properties that resemble keywords.
-- Generated saves, half-saves, removals, opens and closes are compared with a plain model. Other tests make a file or the folder unreadable.
+- Generated saves, half-saves, removals, renames, opens and closes are compared with a plain model. Other tests make a file or the folder unreadable.
 - Generated requests are sent in one go, and several clients ask at once.
 - test/run.stet runs the built server at its limits, beside a client that has stopped reading. That one client doesn't hold up another is tested only there.
 

@@ -22,7 +22,9 @@ pub type Folder {
   sightings: Map<Text, io.Stat> = Map(),
   drafts: Map<Text, Draft> = Map(),
   problems: Map<Text, Text> = Map(),
-  served: Set<Int> = Set(),  // the numbers of the drafts on the shelf
+  served: Set<Int> = Set(),        // the numbers of the drafts on the shelf
+  shared_keys: Set<Text> = Set(),  // of the names that aren't served because files share them
+  may_be_renaming: Bool = false,   // whether one file has just gone, and another is yet to be read
   readings: Int = 0,
   history: ProofOnly<List<Outcome>> = proof_only([]),               // of each reading
   shelved: ProofOnly<Map<Text, Frozen<Font>>> = proof_only(Map()),  // the last fonts put there
@@ -67,16 +69,28 @@ spec fn is_alone(name: Text, key: Text, drafts: Map<Text, Draft>) -> Bool {
   every other, draft in drafts { other == name or not draft.outcome.has_key(key) }
 }
 
+spec fn is_shared(key: Text, drafts: Map<Text, Draft>) -> Bool {
+  any name, draft in drafts {
+    draft.outcome.has_key(key) and not is_alone(name, key, drafts)
+  }
+}
+
 // Whether each of `fonts` is from the only whole file that has its name, and each such file's name
-// is among them.
-spec fn are_served_for(fonts: Map<Text, Frozen<Font>>, drafts: Map<Text, Draft>) -> Bool {
+// is among them unless it's `held`.
+spec fn are_served_for(
+  fonts: Map<Text, Frozen<Font>>,
+  drafts: Map<Text, Draft>,
+  held: Set<Text>,
+) -> Bool {
   (every key, font in fonts {
     any name, draft in drafts {
       draft.outcome.is_font(key, font) and is_alone(name, key, drafts)
     }
   })
     and every name, draft in drafts {
-      if draft.outcome is :parsed(key, _) and is_alone(name, key, drafts) { fonts.has(key) }
+      if draft.outcome is :parsed(key, _) and is_alone(name, key, drafts) {
+        fonts.has(key) or held.has(key)
+      }
     }
 }
 
@@ -143,6 +157,8 @@ fn Folder.scan(edit self, is_first: Bool) {
     }
   }
 
+  @may_be_renaming = @sightings.any((name, _) => not sightings.has(name))
+    and sightings.any((name, stat) => @sightings.get(name) != stat)
   @sightings = sightings
   @drafts = drafts
 }
@@ -231,14 +247,26 @@ fn find_namesakes(drafts: Map<Text, Draft>) -> Map<Text, Text> {
 // share a name, since any of them could be a backup.
 fn Folder.publish(edit self) {
   // The shelf has just the fonts that should be served. It's replaced unless it has those already.
-  claim are_served_for(@shelved, @drafts) and identical(@drafts, old @drafts)
+  claim are_served_for(@shelved, @drafts, @shared_keys) and identical(@drafts, old @drafts)
   claim every Fonts.replace(next, _) returned _ { next.holds_just(@shelved) }
   claim Fonts.replace called or identical(@shelved, old @shelved)
 
+  // A name is only held back while files share it, or while one of those may have been renamed.
+  claim every key in @shared_keys {
+    is_shared(key, @drafts) or (old @may_be_renaming and (old @shared_keys).has(key))
+  }
+
+  // A renamed file isn't read until the next scan, and mustn't leave its name to a backup
+  // meanwhile.
+  var shared_keys = if @may_be_renaming { copy @shared_keys } else { Set<Text>() }
   namesakes = find_namesakes(@drafts)
   var fonts = Map<Text, Frozen<Font>>(), served = Set<Int>(), problems = Map<Text, Text>()
   for name, draft in @drafts {
     invariant are_numbered(fonts, served, @history)
+    invariant every key in shared_keys {
+      is_shared(key, @drafts) or (@may_be_renaming and @shared_keys.has(key))
+    }
+
     invariant every key, font in fonts {
       any other, each in @drafts {
         not _rest.has(other) and each.outcome.is_font(key, font) and is_alone(other, key, @drafts)
@@ -247,13 +275,18 @@ fn Folder.publish(edit self) {
 
     invariant every other, each in @drafts {
       _rest.has(other)
-        or (if each.outcome is :parsed(key, _) and is_alone(other, key, @drafts) { fonts.has(key) })
+        or (if each.outcome is :parsed(key, _) and is_alone(other, key, @drafts) {
+          fonts.has(key) or shared_keys.has(key)
+        })
     }
 
     match draft.outcome {
       :unusable(reason) => problems[name] = reason
-      :parsed(_, _) if namesakes.get(name) is some(other) =>
+      :parsed(key, _) if namesakes.get(name) is some(other) => {
         problems[name] = "{other} has the same FONT name"
+        shared_keys.add(key)
+      }
+      :parsed(key, _) if shared_keys.has(key) => {}
       :parsed(key, font) => {
         fonts[key] = font
         served.add(draft.number)
@@ -273,5 +306,6 @@ fn Folder.publish(edit self) {
   }
 
   @served = served
+  @shared_keys = shared_keys
   @problems = problems
 }

@@ -814,6 +814,35 @@ test "a backup isn't served for a moment when its draft is renamed" with scenari
   })
 }
 
+test "a name stays withdrawn while its files are renamed at scan after scan" with scenarios {
+  with_sample(client => {
+    _ = save("0.bdf", sketch)
+    _ = save("1.bdf", backup(sketch_name))
+    remove_file("fonts/sketch.bdf")
+    expect client.exchange(client.about(6, 2)) == []
+    for i in 0..6 {
+      remove_file("fonts/{i}.bdf")
+      write_file("fonts/{i + 2}.bdf", sketch)
+      wait(500ms)
+    }
+
+    expect font_changes(client) == []
+  })
+}
+
+test "a file that never settles doesn't keep a name from being served again" with scenarios {
+  with_sample(client => {
+    _ = save("sketch_old.bdf", backup(sketch_name))
+    remove_file("fonts/sketch_old.bdf")
+    for size in 0..10 {
+      write_file("fonts/slow.bdf", sketch[..size])
+      wait(200ms)
+    }
+
+    expect client.list_fonts("*") == [sketch_name]
+  })
+}
+
 // Returns whether fonts were added and removed, for each FontChangeNotify that has arrived.
 fn font_changes(client: Client) -> List<(u8, u8)> {
   client.exchange([]).map(event => {
