@@ -850,3 +850,19 @@ fn font_changes(client: Client) -> List<(u8, u8)> {
     (event.body[4], event.body[5])
   })
 }
+
+test "ink outside a BBX is cut off, with one warning that has its first line" with scenarios {
+  row = each("FC", "F880")
+  with_sample(client => {
+    since = checkpoint()
+    _ = save("sketch.bdf", sample_with(41, 41, "8C\n").replace("\nF8\n", "\n{row}\n"))
+    _ = save("other.bdf", bar_font("other", 16))
+    client.open(1, sketch_name)
+    expect rows_of(client, 'A') == rows_of_a
+
+    warnings = warnings_in(since.log_lines())
+    expect warnings.size == 1 and warnings[0].contains("sketch.bdf, line 30:")
+  })
+}
+
+fn warnings_in(logged: [Text]) -> List<Text> { logged.filter(line => line.contains("warning")) }
