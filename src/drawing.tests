@@ -3,7 +3,7 @@
 
 type Small = Int where -12 <= it <= 12
 type Height = Int where 0 <= it <= 3
-type Width = Int where 0 <= it <= 70  // Enough to need a second unit of the largest size.
+pub type Width = Int where 0 <= it <= 70  // Enough to need a second unit of the largest size.
 type Slot = Int where 0 <= it < 8
 
 // The box's lower left corner is at `x` and `y`, and `seed` decides its pixels.
@@ -56,14 +56,15 @@ fn Drawing.hex_row(self, row: Int) -> Text {
   bytes.map(byte => byte.hex(2)).join("")
 }
 
-pub fn Typeface.file(self, name: Str) -> Text {
+// No BBX is wider than `max_box`, even if its rows are.
+pub fn Typeface.file(self, name: Str, max_box: Width = 70) -> Text {
   var text = "STARTFONT 2.1\nFONT {name}\nSTARTPROPERTIES 3\nWEIGHT {@weight}\n"
   if @ascent is some(ascent) { text.add("FONT_ASCENT {ascent}\n") }
   if @descent is some(descent) { text.add("FONT_DESCENT {descent}\n") }
   text.add("ENDPROPERTIES\nCHARS {@by_code().size}\n")
   for code, drawn in @by_code() {
     text.add("STARTCHAR c{code}\nENCODING {code}\nDWIDTH {drawn.advance} 0\n")
-    text.add("BBX {drawn.width} {drawn.height} {drawn.x} {drawn.y}\n")
+    text.add("BBX {min(drawn.width, max_box)} {drawn.height} {drawn.x} {drawn.y}\n")
     text.add("ATTRIBUTES {drawn.attributes.hex(4)}\nBITMAP\n")
     for row in 0..drawn.height { text.add("{drawn.hex_row(row)}\n") }
     text.add("ENDCHAR\n")

@@ -6,7 +6,7 @@ import server/scenarios {
   write_file,
 }
 import ./client { Chars, Client, Extents, Layout, Packet, all_layouts, connect, plain }
-import ./drawing { Typeface }
+import ./drawing { Typeface, Width }
 
 const sketch: [u8] = embed "../fonts/sketch.bdf"
 const sketch_name = "-Draft-Sketch-Medium-R-Normal--10-100-75-75-P-60-ISO8859-1"
@@ -866,3 +866,33 @@ test "ink outside a BBX is cut off, with one warning that has its first line" wi
 }
 
 fn warnings_in(logged: [Text]) -> List<Text> { logged.filter(line => line.contains("warning")) }
+
+test "each pixel that's drawn is either served or warned of, and nothing else is" (
+  face: Typeface,
+  max_box: Width,
+) with scenarios {
+  file = face.file("drawn", max_box)
+  with_font(file, :big, client => {
+    info = client.ask(client.about(16, 1)).body
+    var lines_cut = List<Int>()
+    for code, drawn in face.by_code() {
+      chars = Chars { codes: [code, code], is_wide: true }
+      served =
+        client.ink_in(client.bitmaps(1, plain, chars)[0], plain, client.extents(1, chars)[0], info)
+      expect served == drawn.ink().filter(((x, _)) => x - drawn.x < max_box)
+
+      // The top row is the sixth line after STARTCHAR.
+      start = 1 + (file.lines().find("STARTCHAR c{code}") else panic("no STARTCHAR"))
+      for (x, y) in drawn.ink() {
+        if not served.has((x, y)) { lines_cut.push(start + 6 + (drawn.y + drawn.height - 1 - y)) }
+      }
+    }
+
+    warnings = warnings_in(Checkpoint {}.log_lines())
+    if lines_cut.min() is some(first) {
+      expect warnings.size == 1 and warnings[0].contains("only.bdf, line {first}:")
+    } else {
+      expect warnings == []
+    }
+  })
+}
