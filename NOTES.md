@@ -1,7 +1,7 @@
 # Notes
 
 ## Open questions
-- **Should ink outside a glyph's `BBX` make a file broken?** It's cut off with no warning, as FreeType does, so the proof matches the installed font. But a designer who widens a row by hand and forgets `BBX` doesn't see what they drew. Refusing it would also catch a gray font that doesn't say so on its `SIZE` line, but would turn away files with stray bits in their padding.
+None.
 
 ## Rules that must always hold
 1. Every number that I'm sent is in the byte order that I declared, whoever else is connected.
@@ -27,6 +27,7 @@
 - A file needs exactly one `CHARS` line, with a whole number from 0 up, outside its properties and glyphs and before `ENDFONT`. If it has fewer glyphs than that, counting those that are left out, it's broken, and the log has that line and both numbers. More glyphs are fine. The count after `STARTPROPERTIES` isn't checked.
 - It's broken too if a glyph's lines have no `STARTCHAR` or come after `ENDFONT`, if a glyph has two of `ENCODING`, `DWIDTH` or `BBX`, if `ENDPROPERTIES` has no start, if `FONT` or `STARTPROPERTIES` is repeated or is inside a glyph, or if a second `STARTFONT` or a zero byte comes before `ENDFONT`. A keyword that the server doesn't know is skipped.
 - Each glyph needs its own `DWIDTH`, even if the font has one. A file can't start with a byte order mark.
+- Ink outside a glyph's `BBX` is cut off, as it is in an installed font. Each time such a file is read whole, even if it shares its name, the log has one warning with the file's name and the first line that has such ink, in any glyph. Padding of zeros gets none.
 - A glyph with no code, or one over 65535, is left out.
 - A file may have 64 MiB, its properties 1 MiB, and its font's name 255 bytes. A glyph may reach 2048 pixels from its origin.
 

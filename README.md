@@ -5,7 +5,7 @@ A TCP server that gives draft bitmap fonts to proofing clients by the X Font Ser
     stet build
     tmp/main --listen 127.0.0.1:7100 --fonts fonts
 
-It serves each `.bdf` file in the folder (BDF is the text format that font editors export), under the name on its `FONT` line. fonts/sketch.bdf is a sample. Save a file, and clients that open the font get the new draft about a second later. If a file is broken, the log says why and on which line.
+It serves each `.bdf` file in the folder (BDF is the text format that font editors export), under the name on its `FONT` line. fonts/sketch.bdf is a sample. Save a file, and clients that open the font get the new draft about a second later. If a file is broken, the log says why and on which line. It also warns if ink is cut off for being outside a glyph's `BBX`.
 
 **Keep backups outside the folder.** A copy has the same `FONT` name as its draft, and the server can't know which you mean, so it serves neither while both are whole. Worse, if a slip then breaks the draft, the copy is the only whole file with that name, and people proof the old drawing.
 
@@ -55,7 +55,7 @@ The numbers are those of the rules in NOTES.md. The proofs are about the bytes t
 
 ## What's only tested
 Besides what's named above:
-- Generated fonts are saved as BDF and served, and a client that shares no code with the server has to see them as they were drawn.
+- Generated fonts are saved as BDF and served, and a client that shares no code with the server has to see them as they were drawn. With their boxes narrowed, the log has to warn of the first line that loses ink, and of nothing else.
 - The sample is read with slips in each line, with each run of lines lost, and with holes of zeros. A mistyped value has to be blamed on its own line. A smaller font is read with each run of lines pasted in again, and with properties that resemble keywords.
 - Generated saves, half-saves, removals, renames, opens and closes are compared with a plain model. Other tests make a file or the folder unreadable.
 - Generated requests are sent in one go, and several clients ask at once.

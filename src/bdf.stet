@@ -3,7 +3,7 @@
 // that's out of place is never skipped, since a glyph could be lost with it.
 import codec
 import ./font { Description, Font, Glyph, Name, Property, Value }
-import ./picture { Coordinate, Picture, Rect, max_reach }
+import ./picture { Coordinate, Picture, Rect, Span, max_reach }
 
 const max_properties_size = 1 << 20  // They all go in one reply.
 
@@ -13,8 +13,11 @@ Error is Shown {
   fn text(self) -> Text { "line {@line_number}: {@problem}" }
 }
 
+// `first_cut_line` is the first line with ink outside its glyph's BBX. The font lacks such ink.
+pub data Parsed { font: Font, first_cut_line: Int? }
+
 // `rest` is what's unread, and `line_number` is that of the last line that was read.
-type Reader { rest: [u8], line_number: Int = 0 }
+type Reader { rest: [u8], line_number: Int = 0, first_cut_line: Int? = none }
 
 // The lines from STARTPROPERTIES to ENDPROPERTIES, and the measurements among them.
 type Properties {
@@ -27,10 +30,10 @@ type Properties {
 // The CHARS line.
 type Declaration { glyph_count: Int, line_number: Int } where glyph_count >= 0
 
-pub fn parse(file: [u8]) -> Font fails Error {
+pub fn parse(file: [u8]) -> Parsed fails Error {
   // No glyph is lost or made up, wherever in the file its ENCODING line is.
   claim if succeeds {
-    every code: u16 { result.glyphs.has(code) == has_encoding(file, code) }
+    every code: u16 { result.font.glyphs.has(code) == has_encoding(file, code) }
   }
 
   // A file that stops before its ENDFONT is refused.
@@ -78,7 +81,8 @@ pub fn parse(file: [u8]) -> Font fails Error {
   known_name = name else reader.refuse("the font has no FONT line")
   check_count(declaration else reader.refuse("the font has no CHARS line"), glyph_count)
   description = describe(known_name, properties else Properties {})
-  Font.of(description, glyphs) else reader.refuse("no glyph has a code from 0 to 65535")
+  drawn = Font.of(description, glyphs) else reader.refuse("no glyph has a code from 0 to 65535")
+  Parsed { font: drawn, first_cut_line: reader.first_cut_line }
 }
 
 // These four look at each line by itself, and know nothing of how a file is arranged.
@@ -431,6 +435,10 @@ fn Reader.read_picture(edit self, rect: Rect) -> Picture fails Error {
     if line == "ENDCHAR" { break }
     row = codec.from_hex(line) else @refuse("expected ENDCHAR, or pairs of hex digits")
     if row.size < rect.row_size() { @refuse("the row is narrower than BBX says") }
+    if @first_cut_line is none and has_ink_beyond(row, rect.width()) {
+      @first_cut_line = @line_number
+    }
+
     rows.extend(row[..rect.row_size()])
     count += 1
   }
@@ -441,4 +449,10 @@ fn Reader.read_picture(edit self, rect: Rect) -> Picture fails Error {
   }
 
   Picture { rect, rows }
+}
+
+// Whether a row has ink to the right of its first `width` pixels.
+fn has_ink_beyond(row: [u8], width: Span) -> Bool {
+  edge = row.get(width / 8) else return false
+  (edge & (0xff >> (width % 8))) != 0 or row[width / 8 + 1..].any(byte => byte != 0)
 }

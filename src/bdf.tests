@@ -32,7 +32,7 @@ fn drawing(glyph: Glyph) -> List<Text> {
 }
 
 fn glyph_of(file: [u8], code: u16) -> Glyph {
-  parse(file).glyphs.get(code) else panic("there's no glyph {code}")
+  parse(file).font.glyphs.get(code) else panic("there's no glyph {code}")
 }
 
 fn refusal_of(file: [u8]) -> Text {
@@ -52,18 +52,19 @@ test "a glyph's pixels and measurements are read" {
 }
 
 test "properties are kept, with the font's name among them" {
-  read_font = parse(small)
+  read_font = parse(small).font
   expect read_font.description.properties == [
     Property { name: concat(["NOTICE"]), value: :string(concat(["a \"rough\" draft"])) },
     Property { name: concat(["FONT_ASCENT"]), value: :number(5) },
     Property { name: concat(["FONT"]), value: :string(concat(["small"])) },
   ]
   expect (read_font.ascent(), read_font.descent()) == (5, -1)
-  expect parse(sketch).description.default_char == 32
+  expect parse(sketch).font.description.default_char == 32
 }
 
 test "a property called COMMENTS isn't a comment" {
-  expect parse(small.replace("NOTICE", "COMMENTS")).description.properties[0].name == "COMMENTS"
+  expect parse(small.replace("NOTICE", "COMMENTS")).font.description.properties[0].name
+    == "COMMENTS"
 }
 
 const keywords: List<Text> = [
@@ -75,15 +76,24 @@ test "a property is kept as it's written, however like a keyword its name and va
   keyword = each(keywords)
   for name in ["{keyword}S", "{keyword}2", "{keyword}_BY", "{keyword}ed", "_{keyword}"] {
     file = small.replace("NOTICE", "{name} \"{keyword} 1\"\nNOTICE")
-    expect parse(file).description.properties
+    expect parse(file).font.description.properties
       == [Property { name: concat([name]), value: :string(concat([keyword, " 1"])) }]
-        + parse(small).description.properties
+        + parse(small).font.description.properties
   }
 }
 
 test "line endings, comments and extra padding make no difference" {
   (before, after) = each(("\n", "\r\n"), ("\n", "\n\nCOMMENT hm\n"), ("a0", "A0ff"), ("a0", "bf"))
   expect drawing(glyph_of(small.replace(before, after), 65)) == ["#.#", ".#."]
+}
+
+expect parse(sketch).first_cut_line is none
+expect parse(sketch.replace("\nF8\n", "\nF800\n")).first_cut_line is none
+expect parse(sketch.replace("\nF8\n", "\nF80001\n")).first_cut_line == 30
+
+test "ink outside a BBX is noticed in a glyph that's left out" {
+  file = sketch.replace("\nF8\n", "\nFC\n").replace("ENCODING 65", "ENCODING -1")
+  expect parse(file).first_cut_line == 30
 }
 
 test "blank margins aren't part of a glyph's extents" {
@@ -93,8 +103,8 @@ test "blank margins aren't part of a glyph's extents" {
 
 test "a glyph that the protocol can't ask for is left out" {
   edited = sketch.replace("ENCODING 66", each("ENCODING -1", "ENCODING 65602"))
-  expect parse(edited).glyphs.keys() == [32, 65, 68, 87, 106]
-  expect parse(small.replace("ENCODING 65", "ENCODING -1 200")).glyphs.keys() == [200]
+  expect parse(edited).font.glyphs.keys() == [32, 65, 68, 87, 106]
+  expect parse(small.replace("ENCODING 65", "ENCODING -1 200")).font.glyphs.keys() == [200]
 }
 
 test "a file that's cut short anywhere is refused" {
@@ -172,7 +182,7 @@ test "a file is read just if it has at least as many glyphs as CHARS says, with 
   (declared, extras) = (each(0..10), each(0..3))
   file = sketch.replace("CHARS 6\n", "CHARS {declared}\n{extra.repeat(extras)}")
   if declared <= 6 + extras {
-    expect parse(file).glyphs == parse(sketch).glyphs
+    expect parse(file).font.glyphs == parse(sketch).font.glyphs
   } else {
     problem = "CHARS says {declared}, but the file has {6 + extras} glyphs"
     expect refusal_of(file) == "line 12: {problem}"
@@ -190,12 +200,12 @@ expect problem_with("STARTPROPERTIES 2", "STARTPROPERTIES 9") == "none"
 fn sketch_lines() -> List<Text> { sketch.utf8_lossy().lines().map(line => "{line}\n") }
 
 test "a slip in one line never costs a glyph, or changes one" {
-  whole = parse(sketch)
+  whole = parse(sketch).font
   for at, line in sketch_lines() {
     for slip in ["", "X{line}", line[1..], line.lower_ascii(), "COMMENT {line}", line + line] {
       var lines = sketch_lines()
       lines[at] = slip
-      damaged = parse(lines.join("")) catch _ { continue }
+      damaged = parse(lines.join("")).font catch _ { continue }
       expect damaged.glyphs == whole.glyphs
     }
   }
@@ -235,12 +245,12 @@ test "a value that's mistyped is blamed on its own line" {
 }
 
 test "whichever lines are lost, a file is only read if it still has every glyph as it was drawn" {
-  whole = parse(sketch)
+  whole = parse(sketch).font
   lines = sketch_lines()
   from = each(0..lines.size)
   for to in from..lines.size {
     left = lines[..from] + lines[to..]
-    damaged = parse(left.join("")) catch _ { continue }
+    damaged = parse(left.join("")).font catch _ { continue }
     expect damaged.glyphs == whole.glyphs
     for keyword in ["STARTCHAR", "ENCODING", "DWIDTH", "BBX", "BITMAP", "ENDCHAR"] {
       expect left.count(line => line.starts_with(keyword)) == damaged.glyphs.size

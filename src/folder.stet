@@ -125,7 +125,7 @@ fn Folder.scan(edit self, is_first: Bool) {
   claim every name, draft in @drafts {
     draft.outcome is :unusable(_)
       or ((old @drafts).get(name) is some(earlier) and identical(earlier, draft))
-      or any Folder.read_draft(_, _, _) returned fresh { identical(fresh, draft) }
+      or any Folder.read_draft(_, _, _, _) returned fresh { identical(fresh, draft) }
   }
 
   var sightings = Map<Text, io.Stat>(), drafts = Map<Text, Draft>()
@@ -134,7 +134,7 @@ fn Folder.scan(edit self, is_first: Bool) {
     invariant every each, draft in drafts {
       draft.outcome is :unusable(_)
         or (@drafts.get(each) is some(earlier) and identical(earlier, draft))
-        or any Folder.read_draft(_, _, _) returned fresh { identical(fresh, draft) }
+        or any Folder.read_draft(_, _, _, _) returned fresh { identical(fresh, draft) }
     }
 
     if not is_font_file(name) { continue }
@@ -151,7 +151,7 @@ fn Folder.scan(edit self, is_first: Bool) {
     // A file that changed since the last scan may still be being written, so it waits for the next.
     is_settled = is_first or @sightings.get(name) == stat
     if is_settled and @drafts.get(name)?.stat != stat {
-      drafts[name] = @read_draft(file, stat)
+      drafts[name] = @read_draft(name, file, stat)
     } else if @drafts.get(name) is some(earlier) {
       drafts[name] = earlier
     }
@@ -168,15 +168,17 @@ fn is_font_file(name: Str) -> Bool {
   name.lower_ascii().ends_with(".bdf") and not name.starts_with(".")
 }
 
-fn Folder.read_draft(edit self, file: Path, stat: io.Stat) -> Draft {
+fn Folder.read_draft(edit self, name: Str, file: Path, stat: io.Stat) -> Draft {
   claim is_recorded(result, @history) and (old @history).is_prefix_of(@history)
   claim if result.outcome is :parsed(_, font) {
-    any io.read(from, _) returned bytes { from == file and identical(font.value, bdf.parse(bytes)) }
+    any io.read(from, _) returned bytes {
+      from == file and identical(font.value, bdf.parse(bytes).font)
+    }
   }
 
   if stat.kind is not :file { return @new_draft(stat, :unusable("it isn't a plain file")) }
   bytes = io.read(file, max_file_size) catch e { return @new_draft(none, :unusable(e.unquoted())) }
-  @new_draft(stat, parse(bytes))
+  @new_draft(stat, parse(name, bytes))
 }
 
 fn Folder.new_draft(edit self, stat: io.Stat?, take outcome: Outcome) -> Draft {
@@ -188,20 +190,24 @@ fn Folder.new_draft(edit self, stat: io.Stat?, take outcome: Outcome) -> Draft {
 }
 
 // Clients are served while a large font is parsed, and a parse that panics costs only that font.
-fn parse(bytes: [u8]) -> Outcome {
+fn parse(name: Str, bytes: [u8]) -> Outcome {
   claim if result is :parsed(key, font) {
-    identical(font.value, bdf.parse(bytes)) and key == pattern.key_of(font.description.name)
+    identical(font.value, bdf.parse(bytes).font) and key == pattern.key_of(font.description.name)
   }
 
-  parsed = tasks.isolated(() => cores.compute(() => Frozen.of(bdf.parse(bytes)))) catch e {
+  parsed = tasks.isolated(() => cores.compute(() => bdf.parse(bytes))) catch e {
     return match e {
       bdf.Error(mistake) => :unusable(mistake.text())
       tasks.StopReport(_) => :unusable("the server ran out of memory or failed while reading it")
     }
   }
 
-  font = parsed else return :unusable("the server is stopping")
-  :parsed(pattern.key_of(font.description.name), font)
+  bdf.Parsed { font, first_cut_line } = take parsed else return :unusable("the server is stopping")
+  if first_cut_line is some(line) {
+    Log.line("warning: {name}, line {line}: ink outside the glyph's BBX is cut off")
+  }
+
+  :parsed(pattern.key_of(font.description.name), Frozen.of(font))
 }
 
 // Pairs each whole file that shares its font's name with another that has it.

@@ -865,6 +865,17 @@ test "ink outside a BBX is cut off, with one warning that has its first line" wi
   })
 }
 
+test "each save of a whole file is warned of, whether or not it's served" with scenarios {
+  with_sample(_ => {
+    cut = sample_with(30, 30, "FC\n")
+    expect warnings_in(save("sketch.bdf", cut)).size == 1
+    expect warnings_in(save("sketch.bdf", "{cut}\n")).size == 1
+    expect warnings_in(save("twin.bdf", cut)).size == 1
+    expect warnings_in(save("sketch.bdf", cut.replace("CHARS 6", "CHARS 7"))) == []
+    expect warnings_in(save("sketch.bdf", sample_with(30, 30, "F800\n"))) == []
+  })
+}
+
 fn warnings_in(logged: [Text]) -> List<Text> { logged.filter(line => line.contains("warning")) }
 
 test "each pixel that's drawn is either served or warned of, and nothing else is" (
