@@ -907,3 +907,15 @@ test "each pixel that's drawn is either served or warned of, and nothing else is
     }
   })
 }
+
+test "a font with two bits for each pixel is withdrawn, and the log says where" with scenarios {
+  line = each(6, 11)  // in the header, or among the properties
+  with_sample(client => {
+    logged = save("sketch.bdf", sample_with(line, line - 1, "BITS_PER_PIXEL 2\n"))
+    expect client.list_fonts("*") == []
+    expect logged.size == 1 and logged[0].contains("line {line}: only fonts with one bit")
+
+    _ = save("sketch.bdf", sample_with(line, line - 1, "BITS_PER_PIXEL 1\n"))
+    expect client.list_fonts("*") == [sketch_name]
+  })
+}
