@@ -266,3 +266,19 @@ test "a file with a hole in it is refused" {
     expect parse(holed) fails Error { .. }
   }
 }
+
+test "a font is read just if every depth that it gives is 1, wherever in its header they are" {
+  depth = each("1", "0", "2", "4", "8", "10", "-1", "", "gray", "1 2", "\"2\"")
+  var lines = sketch_lines()
+  lines[3] = each("SIZE 10 75 75\n", "SIZE 10 75 75 1\n", "BITS_PER_PIXEL 1\n")
+  for at in 1..=12 {
+    file = "{lines[..at].join("")}BITS_PER_PIXEL {depth}\n{lines[at..].join("")}"
+    if depth == "1" {
+      expect parse(file).font.glyphs == parse(sketch).font.glyphs
+      expect refusal_of(file.replace("STARTFONT 2.1", "STARTFONT 2.1\nSIZE 10 75 75 2"))
+        .starts_with("line 2:")
+    } else {
+      expect refusal_of(file).starts_with("line {at + 1}:")
+    }
+  }
+}
