@@ -56,7 +56,7 @@ The numbers are those of the rules in NOTES.md. The proofs are about the bytes t
 ## What's only tested
 Besides what's named above:
 - Generated fonts are saved as BDF and served, and a client that shares no code with the server has to see them as they were drawn. With their boxes narrowed, the log has to warn of the first line that loses ink, and of nothing else.
-- The sample is read with slips in each line, with each run of lines lost, and with holes of zeros. A mistyped value has to be blamed on its own line. A smaller font is read with each run of lines pasted in again, and with properties that resemble keywords.
+- The sample is read with slips in each line, with each run of lines lost, with holes of zeros, and with each depth of pixel on each line of its header. A mistyped value has to be blamed on its own line. A smaller font is read with each run of lines pasted in again, and with properties that resemble keywords.
 - Generated saves, half-saves, removals, renames, opens and closes are compared with a plain model. Other tests make a file or the folder unreadable.
 - Generated requests are sent in one go, and several clients ask at once.
 - test/run.stet runs the built server at its limits, beside a client that has stopped reading. That one client doesn't hold up another is tested only there.

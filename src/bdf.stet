@@ -61,7 +61,8 @@ pub fn parse(file: [u8]) -> Parsed fails Error {
     match keyword {
       "FONT" if name is not none => reader.refuse("the font has a second FONT line")
       "FONT" => name = reader.font_name(arguments)
-      "SIZE" => reader.check_depth(arguments)
+      "SIZE" => if arguments.words().get(3) is some(depth) { reader.check_depth(depth) }
+      "BITS_PER_PIXEL" => reader.check_depth(arguments)
       "STARTPROPERTIES" if properties is none => properties = reader.read_properties()
       "CHARS" if declaration is not none => reader.refuse("the font has a second CHARS line")
       "CHARS" => declaration = reader.declaration(arguments)
@@ -287,9 +288,9 @@ fn check_count(declared: Declaration, glyph_count: Int) fails Error {
   }
 }
 
-// A fourth number is the bits in each pixel. Gray pixels would be misread as stripes.
-fn Reader.check_depth(self, arguments: [u8]) fails Error {
-  if arguments.words().get(3) is some(depth) and depth != "1" {
+// `depth` is the number of bits in each pixel. Gray pixels would be misread as stripes.
+fn Reader.check_depth(self, depth: [u8]) fails Error {
+  if depth.to_int() != 1 {
     @refuse("only fonts with one bit for each pixel can be served")
   }
 }
@@ -311,6 +312,7 @@ fn Reader.read_properties(edit self) -> Properties fails Error {
       @refuse("CHARS can't be among the properties")
     }
 
+    if name == "BITS_PER_PIXEL" { @check_depth(value) }
     @add_property(edit properties, Property { name, value: @property_value(value) })
   }
 }
