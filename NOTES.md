@@ -25,7 +25,7 @@ None.
 - A file that's broken, or can't be read, shares a name with nothing.
 - A file is broken if it's cut short, has no glyph with a code, has two glyphs with one code, or has `*` or `?` in its font's name.
 - A gray font is broken. That's one whose `SIZE` has a fourth number other than 1, or that has `BITS_PER_PIXEL` with any value but the number 1, as a property or as a line of its header.
-- A file needs exactly one `CHARS` line, with a whole number from 0 up, outside its properties and glyphs and before `ENDFONT`. If it has fewer glyphs than that, counting those that are left out, it's broken, and the log has that line and both numbers. More glyphs are fine. The count after `STARTPROPERTIES` isn't checked.
+- A file needs exactly one `CHARS` line, with a whole number from 0 up, outside its properties and glyphs and before `ENDFONT`. If it has fewer glyphs than that, counting those that are left out, it's broken, and the log has that line and both numbers. More glyphs are fine. A property named `CHARS` or `ENCODING` is only a property if its value is a quoted string. The count after `STARTPROPERTIES` isn't checked.
 - It's broken too if a glyph's lines have no `STARTCHAR` or come after `ENDFONT`, if a glyph has two of `ENCODING`, `DWIDTH` or `BBX`, if `ENDPROPERTIES` has no start, if `FONT` or `STARTPROPERTIES` is repeated or is inside a glyph, or if a second `STARTFONT` or a zero byte comes before `ENDFONT`. A keyword that the server doesn't know is skipped.
 - Each glyph needs its own `DWIDTH`, even if the font has one. A file can't start with a byte order mark.
 - Ink outside a glyph's `BBX` is cut off, as it is in an installed font. Each time such a file is read whole, even if it shares its name, the log has one warning with the file's name and the first line that has such ink, in any glyph. Padding of zeros gets none.

@@ -51,7 +51,7 @@ The numbers are those of the rules in NOTES.md. The proofs are about the bytes t
 5. **An open font never changes.** An id keeps the font that it was opened with until that client closes it, and its information, extents and bitmaps all come from that font. Matching a pattern to a name is only tested.
 6. **Only a file that was read without an error is served.** Such a file has an `ENDFONT` line, and its font has exactly the codes up to 65535 that its `ENCODING` lines give. No file can make a scan fail, and no client can replace the shelf's fonts. The other ways for a file to be broken, and noticing that a file is new or has changed, are only tested.
 7. **A file with fewer glyphs than it declares is never read as a font.** One that's read has exactly one `CHARS` line, whose number is from 0 up to its count of `ENCODING` lines. That a file with enough glyphs is accepted, and what the log says, are only tested.
-8. **A name that two whole files share isn't served.** After a scan, each font on the shelf is from the only draft with its name that was read whole. Each such draft is there, unless its name was shared and a file may just have been renamed. Noticing a rename, that names are compared without case, what the log says, and that clients are offered what the shelf was last given, are only tested.
+8. **A name that two whole files share isn't served.** After a scan, each font on the shelf is from the only draft with its name that was read whole. Each such draft is there, unless its name was shared and a file may just have been renamed. That every file gets read, that a rename is noticed, that names are compared without case, what the log says, and that clients are offered what the shelf was last given, are only tested.
 
 ## What's only tested
 Besides what's named above:
