@@ -8,18 +8,32 @@ None.
 2. Whatever bit order, byte order, padding, unit and rectangle I ask for, I decode the picture that the designer drew.
 3. A missing character keeps its place in the answer, so no other character lands on the wrong code.
 4. Each reply is exactly as long as it says and carries its request's number, and a refused request doesn't spoil the next.
-5. A font that I have open never changes under me, so its measurements and bitmaps belong together.
-6. A broken or half-saved file is never served, and neither it nor another client takes the other fonts from me.
+5. A font that I have open never changes, whatever I choose next and whatever happens to its folder, so its measurements and bitmaps belong together.
+6. A broken or half-saved file is never served, and neither it nor another client takes the other fonts from me. The one exception is a font in a later one of my catalogues whose file has exactly the broken file's name.
 7. A file with fewer glyphs than it declares is never served.
-8. A font that I open comes from the only whole file that has its name.
+8. Each font that I list or open comes from the only whole file with its name in the first of my chosen catalogues that has one.
+9. No catalogue that I haven't chosen, and no other client's choice, changes the fonts that I'm offered.
 
 ## Other rules
+**Catalogues**
+- Each folder directly inside the fonts folder is a catalogue, even if it's empty, and the files beside them are the catalogue `top`. They come and go with no restart. Deeper folders, and names that start with a dot, are ignored.
+- A folder is skipped, and logged once, if its name has anything but ASCII letters, digits, spaces, `.`, `_` and `-`, or is, ignoring case, `top`, `all` or another folder's.
+- A subfolder that can't be listed is logged once, keeps any fonts that it has, and holds up neither the others nor the start.
+- ListCatalogues gives `all`, `top` and the folders' names as spelled, which are matched, ordered and limited as font names are.
+- SetCatalogues chooses an ordered list for one connection, ignoring case. `all` stands for `top` and then every folder, present or future, in listing order. A catalogue that comes twice keeps its first place. An unknown name gets a Name error, and changes nothing.
+- A new connection, or an empty list, chooses `top`. GetCatalogues then gives `top`, and otherwise the list as it was sent. A chosen catalogue that disappears stays chosen, and is empty until it's back.
+- The chosen catalogues' fonts make one list, with each name once. A `FONT` name belongs to the first that has a whole file with it. The client gets no font of that name if two whole files there share it, or if an earlier chosen catalogue has a file with exactly that file's name which is broken, unreadable or not yet read.
+- A changed file counts as what it last was until it's read again, so only a new file is "not yet read". A link that leads nowhere is an unreadable file, and a folder is never a file.
+- If one file goes as another appears, that may be a rename, so the catalogue keeps its `FONT` names from later ones until the next scan.
+- CatalogueChangeNotify says that catalogues were added, deleted or both. FontChangeNotify tells a client only of changes to the fonts that it can open, and never of its own SetCatalogues.
+
 **Files**
-- Only `.bdf` files directly in the folder are read. Names that start with a dot are skipped, and a link has to stay inside the folder.
+- These rules hold within each catalogue, so different catalogues may share a `FONT` name. The log names a folder's file as `round1/sketch.bdf`.
+- Only `.bdf` files are read. Names that start with a dot are skipped, and a link has to stay inside the fonts folder.
 - A changed file is read once it has stayed the same for half a second.
 - Two limits are accepted. A change that keeps both a file's size and its time isn't seen. And if a save writes over a file without emptying it, and stalls, a mix of both drafts may be served until it's done, despite rule 6.
 - A file that becomes broken is withdrawn, so that nobody proofs the version before it by mistake.
-- If the folder can't be listed, the server doesn't start. If that happens later, it keeps the fonts that it has.
+- If the fonts folder can't be listed, the server doesn't start. If that happens later, it keeps the catalogues and fonts that it has.
 - While two or more whole files have the same `FONT` name, ignoring case, none of them is listed or opened, and the log gives each one's file name with another's. Once just one has the name, it's served again. Clients hear of both changes as of any font that goes or comes.
 - A new copy only counts once it's read, up to a second after it's saved. But if one file goes as another appears, that may be a rename, so a shared name stays withdrawn until the next scan.
 - A file that's broken, or can't be read, shares a name with nothing.
