@@ -3,7 +3,7 @@ import cores
 import io
 import tasks
 import ./bdf
-import ./catalogue { Catalogue }
+import ./offer { Offer }
 import ./font { Font }
 import ./pattern
 import ./shelf { Change, Fonts }
@@ -307,7 +307,7 @@ fn Folder.publish(edit self) {
 
   change = Change { added: not @served.has_all(served), removed: not served.has_all(@served) }
   if not change.is_nothing() {
-    Fonts.replace(Frozen.of(Catalogue.of(fonts)), change)
+    Fonts.replace(Frozen.of(Offer.of(fonts)), change)
     @shelved = proof_only(fonts)
   }
 

@@ -1,6 +1,6 @@
 // What one client has set up, and how its requests are answered. Nothing here waits.
 import cursor { ByteOrder }
-import ./catalogue { Catalogue }
+import ./offer { Offer }
 import ./font { Font }
 import ./images { Images }
 import ./pattern { Pattern }
@@ -70,7 +70,7 @@ pub spec fn Answer.is_for(self, to: Envelope) -> Bool {
   }
 }
 
-pub fn Session.answer(edit self, asked: Request, offered: Catalogue) -> Answer {
+pub fn Session.answer(edit self, asked: Request, offered: Offer) -> Answer {
   // A refused request changes nothing.
   claim if fails { identical(self, old self) }
 
@@ -135,15 +135,14 @@ pub fn Session.answer(edit self, asked: Request, offered: Catalogue) -> Answer {
     :list_extensions => :packet(reply.no_extensions(to))
     :query_extension => :packet(reply.extension_absent(to))
     :list_catalogues(search) => {
-      is_found =
-        search.max_names > 0 and search.pattern.matches(pattern.key_of(catalogue.only_name))
-      :packet(reply.names(to, if is_found { [catalogue.only_name] } else { [] }))
+      is_found = search.max_names > 0 and search.pattern.matches(pattern.key_of(offer.only_name))
+      :packet(reply.names(to, if is_found { [offer.only_name] } else { [] }))
     }
     :set_catalogues(names) => {
-      if names.any(name => name.lower_ascii() != catalogue.only_name) { fail Refusal.no_such_name }
+      if names.any(name => name.lower_ascii() != offer.only_name) { fail Refusal.no_such_name }
       :silence
     }
-    :get_catalogues => :packet(reply.catalogue_in_use(to, catalogue.only_name))
+    :get_catalogues => :packet(reply.catalogue_in_use(to, offer.only_name))
     :set_event_mask(extension, mask) => {
       if extension != 0 { fail Refusal.unknown_request }
       if (mask & ~(catalogue_events | font_events)) != 0 { fail Refusal.bad_event_mask(mask) }
@@ -199,7 +198,7 @@ pub fn Session.answer(edit self, asked: Request, offered: Catalogue) -> Answer {
   }
 }
 
-fn Session.open_font(edit self, id: u32, wanted: Pattern, offered: Catalogue) {
+fn Session.open_font(edit self, id: u32, wanted: Pattern, offered: Offer) {
   check_new_id(id, is_taken: @fonts.has(id), count: @fonts.size)
   @fonts[id] = offered.find(wanted, 1).first() else fail Refusal.no_such_name
 }

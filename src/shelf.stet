@@ -1,6 +1,6 @@
-// The catalogue that all connections share. It's only ever replaced whole.
+// The offer that all connections share. It's only ever replaced whole.
 import tasks
-import ./catalogue { Catalogue }
+import ./offer { Offer }
 
 pub shared port Fonts = Shelf { current, edition, replace }
 
@@ -19,16 +19,16 @@ pub fn Edition.change_since(self, earlier: Edition) -> Change {
   Change { added: @additions != earlier.additions, removed: @removals != earlier.removals }
 }
 
-pub type Shelf { catalogue: Frozen<Catalogue>, history: Edition = Edition {} }
+pub type Shelf { offer: Frozen<Offer>, history: Edition = Edition {} }
 
-pub fn Shelf.new() -> Shelf { Shelf { catalogue: Frozen.of(Catalogue.of(Map())) } }
+pub fn Shelf.new() -> Shelf { Shelf { offer: Frozen.of(Offer.of(Map())) } }
 
-pub fn Shelf.current(self) -> Frozen<Catalogue> { @catalogue }
+pub fn Shelf.current(self) -> Frozen<Offer> { @offer }
 
 pub fn Shelf.edition(self) -> Edition { @history }
 
-pub fn Shelf.replace(edit self, take next: Frozen<Catalogue>, change: Change) {
-  @catalogue = next
+pub fn Shelf.replace(edit self, take next: Frozen<Offer>, change: Change) {
+  @offer = next
   if change.added { @history.additions += 1 }
   if change.removed { @history.removals += 1 }
   replaced.wake_all()

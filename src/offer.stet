@@ -8,18 +8,18 @@ pub const only_name: Name = concat(["all"])
 pub data Entry { key: Text, font: Frozen<Font> }
 
 // The entries are sorted by key, and no two have the same one.
-pub type Catalogue { entries: List<Entry> = [] }
+pub type Offer { entries: List<Entry> = [] }
 
 // Takes the fonts by their `pattern.key_of`.
-pub fn Catalogue.of(fonts: Map<Text, Frozen<Font>>) -> Catalogue {
+pub fn Offer.of(fonts: Map<Text, Frozen<Font>>) -> Offer {
   claim result.holds_just(fonts)
 
   var entries = fonts.map((key, font) => Entry { key, font })
   entries.sort_by(entry => entry.key[..])
-  Catalogue { entries }
+  Offer { entries }
 }
 
-pub spec fn Catalogue.holds_just(self, fonts: Map<Text, Frozen<Font>>) -> Bool {
+pub spec fn Offer.holds_just(self, fonts: Map<Text, Frozen<Font>>) -> Bool {
   (every entry in @entries {
     fonts.get(entry.key) is some(font) and identical(font, entry.font)
   })
@@ -29,7 +29,7 @@ pub spec fn Catalogue.holds_just(self, fonts: Map<Text, Frozen<Font>>) -> Bool {
 }
 
 // Returns the first `limit` fonts whose names match.
-pub fn Catalogue.find(self, wanted: Pattern, limit: Int) -> List<Frozen<Font>> {
+pub fn Offer.find(self, wanted: Pattern, limit: Int) -> List<Frozen<Font>> {
   spec matching = @entries.filter(entry => wanted.matches(entry.key))
   claim result.size == min(matching.size, max(limit, 0))
   claim every i, font in result { identical(font, matching[i].font) }
@@ -43,6 +43,6 @@ pub fn Catalogue.find(self, wanted: Pattern, limit: Int) -> List<Frozen<Font>> {
   found
 }
 
-pub spec fn Catalogue.first_match(self, wanted: Pattern) -> Frozen<Font>? {
+pub spec fn Offer.first_match(self, wanted: Pattern) -> Frozen<Font>? {
   @entries.filter(entry => wanted.matches(entry.key)).first()?.font
 }
