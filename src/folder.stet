@@ -3,10 +3,9 @@ import cores
 import io
 import tasks
 import ./bdf
-import ./offer { Offer }
-import ./font { Font }
+import ./offer { Entry, Offer }
 import ./pattern
-import ./shelf { Change, Fonts }
+import ./shelf { Fonts }
 
 const max_file_size = 64 << 20  // That's 1 KiB for each code that the protocol has.
 const scan_interval = 500ms
@@ -14,7 +13,7 @@ const scan_interval = 500ms
 // What came of reading a file. `number` is different for each reading. Without a `stat`, the file
 // couldn't be read, and is tried again at each scan.
 data Draft { number: Int, stat: io.Stat?, outcome: Outcome }
-type Outcome = parsed(key: Text, Frozen<Font>) | unusable(reason: Text)
+type Outcome = parsed(Frozen<Entry>) | unusable(reason: Text)
 
 // The Maps are by file name, and are as the last scan left them.
 pub type Folder {
@@ -26,8 +25,8 @@ pub type Folder {
   shared_keys: Set<Text> = Set(),  // of the names that aren't served because files share them
   may_be_renaming: Bool = false,   // whether one file has just gone, and another is yet to be read
   readings: Int = 0,
-  history: ProofOnly<List<Outcome>> = proof_only([]),               // of each reading
-  shelved: ProofOnly<Map<Text, Frozen<Font>>> = proof_only(Map()),  // the last fonts put there
+  history: ProofOnly<List<Outcome>> = proof_only([]),                // of each reading
+  shelved: ProofOnly<Map<Text, Frozen<Entry>>> = proof_only(Map()),  // the last fonts put there
 }
   // A draft's number stands for its outcome, so the shelf can't be stale while `served` is right.
   claim @history.size == @readings
@@ -41,28 +40,28 @@ spec fn is_recorded(draft: Draft, history: [Outcome]) -> Bool {
 
 // Whether `fonts` are just the ones that the readings with these numbers gave.
 spec fn are_numbered(
-  fonts: Map<Text, Frozen<Font>>,
+  fonts: Map<Text, Frozen<Entry>>,
   numbers: Set<Int>,
   history: [Outcome],
 ) -> Bool {
   (every number in numbers {
     1 <= number <= history.size
-      and history[number - 1] is :parsed(key, font)
-      and fonts.get(key) is some(found)
-      and identical(found, font)
+      and history[number - 1] is :parsed(entry)
+      and fonts.get(entry.key) is some(found)
+      and identical(found, entry)
   })
-    and every key, font in fonts {
+    and every key, entry in fonts {
       any number in numbers {
-        history.get(number - 1) is some(outcome) and outcome.is_font(key, font)
+        history.get(number - 1) is some(outcome) and outcome.is_font(key, entry)
       }
     }
 }
 
-spec fn Outcome.is_font(self, key: Text, font: Frozen<Font>) -> Bool {
-  self is :parsed(own_key, own_font) and own_key == key and identical(own_font, font)
+spec fn Outcome.is_font(self, key: Text, entry: Frozen<Entry>) -> Bool {
+  self is :parsed(own) and own.key == key and identical(own, entry)
 }
 
-spec fn Outcome.has_key(self, key: Text) -> Bool { self is :parsed(own_key, _) and own_key == key }
+spec fn Outcome.has_key(self, key: Text) -> Bool { self is :parsed(own) and own.key == key }
 
 // Whether no whole file other than `name` has this key.
 spec fn is_alone(name: Text, key: Text, drafts: Map<Text, Draft>) -> Bool {
@@ -78,18 +77,18 @@ spec fn is_shared(key: Text, drafts: Map<Text, Draft>) -> Bool {
 // Whether each of `fonts` is from the only whole file that has its name, and each such file's name
 // is among them unless it's `held`.
 spec fn are_served_for(
-  fonts: Map<Text, Frozen<Font>>,
+  fonts: Map<Text, Frozen<Entry>>,
   drafts: Map<Text, Draft>,
   held: Set<Text>,
 ) -> Bool {
-  (every key, font in fonts {
+  (every key, entry in fonts {
     any name, draft in drafts {
-      draft.outcome.is_font(key, font) and is_alone(name, key, drafts)
+      draft.outcome.is_font(key, entry) and is_alone(name, key, drafts)
     }
   })
     and every name, draft in drafts {
-      if draft.outcome is :parsed(key, _) and is_alone(name, key, drafts) {
-        fonts.has(key) or held.has(key)
+      if draft.outcome is :parsed(entry) and is_alone(name, entry.key, drafts) {
+        fonts.has(entry.key) or held.has(entry.key)
       }
     }
 }
@@ -170,15 +169,15 @@ fn is_font_file(name: Str) -> Bool {
 
 fn Folder.read_draft(edit self, name: Str, file: Path, stat: io.Stat) -> Draft {
   claim is_recorded(result, @history) and (old @history).is_prefix_of(@history)
-  claim if result.outcome is :parsed(_, font) {
+  claim if result.outcome is :parsed(entry) {
     any io.read(from, _) returned bytes {
-      from == file and identical(font.value, bdf.parse(bytes).font)
+      from == file and identical(entry.font.value, bdf.parse(bytes).font)
     }
   }
 
   if stat.kind is not :file { return @new_draft(stat, :unusable("it isn't a plain file")) }
   bytes = io.read(file, max_file_size) catch e { return @new_draft(none, :unusable(e.unquoted())) }
-  @new_draft(stat, parse(name, bytes))
+  @new_draft(stat, parse(name, stat, bytes))
 }
 
 fn Folder.new_draft(edit self, stat: io.Stat?, take outcome: Outcome) -> Draft {
@@ -190,9 +189,10 @@ fn Folder.new_draft(edit self, stat: io.Stat?, take outcome: Outcome) -> Draft {
 }
 
 // Clients are served while a large font is parsed, and a parse that panics costs only that font.
-fn parse(name: Str, bytes: [u8]) -> Outcome {
-  claim if result is :parsed(key, font) {
-    identical(font.value, bdf.parse(bytes).font) and key == pattern.key_of(font.description.name)
+fn parse(name: Str, stat: io.Stat, bytes: [u8]) -> Outcome {
+  claim if result is :parsed(entry) {
+    identical(entry.font.value, bdf.parse(bytes).font)
+      and entry.key == pattern.key_of(entry.font.description.name)
   }
 
   parsed = tasks.isolated(() => cores.compute(() => bdf.parse(bytes))) catch e {
@@ -207,13 +207,14 @@ fn parse(name: Str, bytes: [u8]) -> Outcome {
     Log.line("warning: {name}, line {line}: ink outside the glyph's BBX is cut off")
   }
 
-  :parsed(pattern.key_of(font.description.name), Frozen.of(font))
+  key = pattern.key_of(font.description.name)
+  :parsed(Frozen.of(Entry { key, stat, font: Frozen.of(font) }))
 }
 
 // Pairs each whole file that shares its font's name with another that has it.
 fn find_namesakes(drafts: Map<Text, Draft>) -> Map<Text, Text> {
   claim every name, draft in drafts {
-    if draft.outcome is :parsed(key, _) { result.has(name) == not is_alone(name, key, drafts) }
+    if draft.outcome is :parsed(entry) { result.has(name) == not is_alone(name, entry.key, drafts) }
   }
 
   var first_files = Map<Text, Text>(), namesakes = Map<Text, Text>()
@@ -224,24 +225,24 @@ fn find_namesakes(drafts: Map<Text, Draft>) -> Map<Text, Text> {
 
     invariant every file, other in namesakes {
       file != other
-        and drafts.get(file)?.outcome is some(:parsed(key, _))
+        and drafts.get(file)?.outcome is some(:parsed(entry))
         and drafts.get(other) is some(each)
-        and each.outcome.has_key(key)
+        and each.outcome.has_key(entry.key)
     }
 
     invariant every file, each in drafts {
-      if not _rest.has(file) and each.outcome is :parsed(key, _) {
-        first_files.get(key) is some(first)
+      if not _rest.has(file) and each.outcome is :parsed(entry) {
+        first_files.get(entry.key) is some(first)
           and (first == file or (namesakes.has(file) and namesakes.has(first)))
       }
     }
 
-    :parsed(key, _) = draft.outcome else continue
-    if first_files.get(key) is some(first) {
+    :parsed(entry) = draft.outcome else continue
+    if first_files.get(entry.key) is some(first) {
       namesakes[name] = first
       namesakes[first] = name
     } else {
-      first_files[key] = name
+      first_files[entry.key] = name
     }
   }
 
@@ -254,7 +255,7 @@ fn find_namesakes(drafts: Map<Text, Draft>) -> Map<Text, Text> {
 fn Folder.publish(edit self) {
   // The shelf has just the fonts that should be served. It's replaced unless it has those already.
   claim are_served_for(@shelved, @drafts, @shared_keys) and identical(@drafts, old @drafts)
-  claim every Fonts.replace(next, _) returned _ { next.holds_just(@shelved) }
+  claim every Fonts.replace(next) returned _ { next.holds_just(@shelved) }
   claim Fonts.replace called or identical(@shelved, old @shelved)
 
   // A name is only held back while files share it, or while one of those may have been renamed.
@@ -266,35 +267,35 @@ fn Folder.publish(edit self) {
   // meanwhile.
   var shared_keys = if @may_be_renaming { copy @shared_keys } else { Set<Text>() }
   namesakes = find_namesakes(@drafts)
-  var fonts = Map<Text, Frozen<Font>>(), served = Set<Int>(), problems = Map<Text, Text>()
+  var fonts = Map<Text, Frozen<Entry>>(), served = Set<Int>(), problems = Map<Text, Text>()
   for name, draft in @drafts {
     invariant are_numbered(fonts, served, @history)
     invariant every key in shared_keys {
       is_shared(key, @drafts) or (@may_be_renaming and @shared_keys.has(key))
     }
 
-    invariant every key, font in fonts {
+    invariant every key, entry in fonts {
       any other, each in @drafts {
-        not _rest.has(other) and each.outcome.is_font(key, font) and is_alone(other, key, @drafts)
+        not _rest.has(other) and each.outcome.is_font(key, entry) and is_alone(other, key, @drafts)
       }
     }
 
     invariant every other, each in @drafts {
       _rest.has(other)
-        or (if each.outcome is :parsed(key, _) and is_alone(other, key, @drafts) {
-          fonts.has(key) or shared_keys.has(key)
+        or (if each.outcome is :parsed(entry) and is_alone(other, entry.key, @drafts) {
+          fonts.has(entry.key) or shared_keys.has(entry.key)
         })
     }
 
     match draft.outcome {
       :unusable(reason) => problems[name] = reason
-      :parsed(key, _) if namesakes.get(name) is some(other) => {
+      :parsed(entry) if namesakes.get(name) is some(other) => {
         problems[name] = "{other} has the same FONT name"
-        shared_keys.add(key)
+        shared_keys.add(entry.key)
       }
-      :parsed(key, _) if shared_keys.has(key) => {}
-      :parsed(key, font) => {
-        fonts[key] = font
+      :parsed(entry) if shared_keys.has(entry.key) => {}
+      :parsed(entry) => {
+        fonts[entry.key] = entry
         served.add(draft.number)
         if not @served.has(draft.number) { Log.line("serving {name}") }
       }
@@ -305,9 +306,8 @@ fn Folder.publish(edit self) {
     if @problems.get(name) != reason { Log.line("not serving {name}: {reason}") }
   }
 
-  change = Change { added: not @served.has_all(served), removed: not served.has_all(@served) }
-  if not change.is_nothing() {
-    Fonts.replace(Frozen.of(Offer.of(fonts)), change)
+  if served != @served {
+    Fonts.replace(Frozen.of(Offer.of(fonts)))
     @shelved = proof_only(fonts)
   }
 

@@ -679,6 +679,20 @@ test "a client that asks is told when fonts are added, redrawn or removed" with 
   })
 }
 
+test "a client is told of a font that came while its request was arriving, after the reply"
+    with scenarios {
+  with_client(client => {
+    request = client.search(13, "new")
+    expect client.exchange(client.about(6, 2) + request[..6]) == []
+    write_file("fonts/new.bdf", bar_font("new", 3))
+    wait(2s)
+
+    [listing, event] = client.exchange(request[6..]) else panic("not a reply and an event")
+    expect client.names_in(listing) == ["new"]
+    expect (event.kind, event.detail) == (2, 2) and event.body[4..6] == [1, 0]
+  })
+}
+
 test "an event mask is refused for an unknown event or extension" with scenarios {
   with_client(client => {
     expect client.refusal(client.about(6, 4)) == (4, client.longs([4]))

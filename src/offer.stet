@@ -1,31 +1,44 @@
 // The fonts that are on offer at one moment.
+import io
 import ./font { Font, Name }
 import ./pattern { Pattern }
 
 // The protocol lets a server group its fonts in catalogues, and requires one that has them all.
 pub const only_name: Name = concat(["all"])
 
-pub data Entry { key: Text, font: Frozen<Font> }
+// A whole file's font. `key` is its name's `pattern.key_of`, and `stat` tells it from other drafts.
+pub data Entry { key: Text, stat: io.Stat, font: Frozen<Font> }
 
 // The entries are sorted by key, and no two have the same one.
-pub type Offer { entries: List<Entry> = [] }
+pub type Offer { entries: List<Frozen<Entry>> = [] }
 
-// Takes the fonts by their `pattern.key_of`.
-pub fn Offer.of(fonts: Map<Text, Frozen<Font>>) -> Offer {
+// Takes the fonts by their keys.
+pub fn Offer.of(fonts: Map<Text, Frozen<Entry>>) -> Offer {
   claim result.holds_just(fonts)
 
-  var entries = fonts.map((key, font) => Entry { key, font })
+  var entries = fonts.values()
   entries.sort_by(entry => entry.key[..])
   Offer { entries }
 }
 
-pub spec fn Offer.holds_just(self, fonts: Map<Text, Frozen<Font>>) -> Bool {
+pub spec fn Offer.holds_just(self, fonts: Map<Text, Frozen<Entry>>) -> Bool {
   (every entry in @entries {
-    fonts.get(entry.key) is some(font) and identical(font, entry.font)
+    fonts.get(entry.key) is some(given) and identical(given, entry)
   })
     and every key, _ in fonts {
       any entry in @entries { entry.key == key }
     }
+}
+
+// Whether this has each of `other`'s fonts, in the same draft. Both are in the same order.
+pub fn Offer.has_all(self, other: Offer) -> Bool {
+  var found = 0
+  for entry in @entries {
+    next = other.entries.get(found) else break
+    if next.stat == entry.stat and next.key == entry.key { found += 1 }
+  }
+
+  found == other.entries.size
 }
 
 // Returns the first `limit` fonts whose names match.

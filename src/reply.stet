@@ -3,8 +3,8 @@ import cursor { ByteOrder }
 import ./bitmap { Framing }
 import ./font { Font, Metrics, Name, Property }
 import ./images { Images }
+import ./news { Change }
 import ./request { Refusal, Resolution }
-import ./shelf { Change }
 import ./wire {
   Envelope, Writer, has_code, has_i16, has_u16, has_u32, i16_at, is_error, is_event, is_reply,
   u32_at, word_size,

@@ -4,11 +4,13 @@ import net
 import tasks
 import server/listener { Connection }
 import ./images { Images }
+import ./news { News }
+import ./offer { Offer }
 import ./reply { has_bitmaps, has_extents, has_font_info, is_head_for }
 import ./request { Header, Refusal, Request, declares }
 import ./selection { codes_named, is_allowed }
 import ./session { Answer, Session }
-import ./shelf { Edition, Fonts }
+import ./shelf { Fonts }
 import ./transcript { Transcript }
 import ./wire { Envelope, Writer, are_packets, has_u16, is_error, is_reply, word_size }
 
@@ -52,7 +54,7 @@ fn converse(edit connection: Connection, order: ByteOrder) {
   claim before Writer.new(used) { used == order }
 
   // Its requests are numbered from 1, and it keeps one session and one transcript.
-  claim before take_request(_, _, client) {
+  claim before take_request(_, _, client, _) {
     client.order == order and client.sequence == take_request.calls.size % 0x1_0000
   }
 
@@ -62,10 +64,10 @@ fn converse(edit connection: Connection, order: ByteOrder) {
   var out = Transcript()
   send_welcome(edit connection, edit out, order)
 
-  var client = Session(order), seen = Fonts.edition()
+  var client = Session(order), changes = News()
   loop {
-    wait_for_request(edit connection, edit out, client, edit seen)
-    if not take_request(edit connection, edit out, edit client) { return }
+    wait_for_request(edit connection, edit out, client, edit changes)
+    if not take_request(edit connection, edit out, edit client, edit changes) { return }
   }
 }
 
@@ -74,7 +76,12 @@ fn send_welcome(edit connection: Connection, edit out: Transcript, order: ByteOr
 }
 
 // Reads one request and responds to it. Returns false if no other can follow it.
-fn take_request(edit connection: Connection, edit out: Transcript, edit client: Session) -> Bool {
+fn take_request(
+  edit connection: Connection,
+  edit out: Transcript,
+  edit client: Session,
+  edit changes: News,
+) -> Bool {
   // It reads just as much as the request says that it has, so the next one starts in its place.
   spec start = old connection.consumed.size
   claim if succeeds and result {
@@ -84,17 +91,17 @@ fn take_request(edit connection: Connection, edit out: Transcript, edit client: 
       and respond.calls.size == 1
   }
 
-  claim before respond(now, _, _, header, body) {
+  claim before respond(now, _, _, header, body, _) {
     taken = now.consumed[start..]
     taken.size >= 4 and taken[..2] == [header.opcode, header.detail] and taken[4..] == body
   }
 
   // What `respond` sends is all that's sent for it, and no font changes on the way there.
-  claim before respond(_, now, asker, _, _) {
+  claim before respond(_, now, asker, _, _, _) {
     now.sent == old out.sent and identical(asker.fonts, old client.fonts)
   }
 
-  claim every respond(_, left, _, _, _) returned _ { left.sent == out.sent }
+  claim every respond(_, left, _, _, _, _) returned _ { left.sent == out.sent }
 
   // Every request is counted, and what's sent for it is one error, or else whole replies.
   claim if succeeds {
@@ -113,7 +120,10 @@ fn take_request(edit connection: Connection, edit out: Transcript, edit client: 
   }
 
   body = connection.read_exact(word_size * Int(header.words) - request.header_size)
-  respond(edit connection, edit out, edit client, header, body)
+
+  // The shelf may have changed while the request arrived. Later news starts from this answer.
+  changes.catch_up(client)
+  respond(edit connection, edit out, edit client, header, body, changes.seen.value)
   true
 }
 
@@ -123,6 +133,7 @@ fn respond(
   edit client: Session,
   header: Header,
   body: [u8],
+  offered: Offer,
 ) {
   spec to = (old client).envelope()
   claim client.envelope() == to and connection.consumed == old connection.consumed
@@ -145,10 +156,7 @@ fn respond(
       )
   }
 
-  answer = client.answer(
-    request.parse(header, body, client.order),
-    Fonts.current().value,
-  ) catch refusal {
+  answer = client.answer(request.parse(header, body, client.order), offered) catch refusal {
     return out.send(edit connection, error(client, header, refusal))
   }
 
@@ -184,12 +192,11 @@ spec fn answers_query(bytes: [u8], asked: Request, client: Session) -> Bool {
 }
 
 // Sends events until a request starts to arrive. They're only sent here, so none splits a reply.
-// `seen` is the last edition that the client has been told of, or didn't want to hear about.
 fn wait_for_request(
   edit connection: Connection,
   edit out: Transcript,
   client: Session,
-  edit seen: Edition,
+  edit changes: News,
 ) {
   // It sends only whole events, which have the last request's number, and takes no input.
   claim if succeeds { are_packets(out.since(old out), client.envelope(), 2) }
@@ -199,15 +206,15 @@ fn wait_for_request(
   loop {
     invariant out.continues(old out) and are_packets(out.since(old out), client.envelope(), 2)
 
-    latest = Fonts.edition()
-    change = latest.change_since(seen)
-    seen = latest
+    changes.catch_up(client)
+    change = changes.take_font_change()
     if client.wants_font_events() and not change.is_nothing() {
       out.send(edit connection, reply.fonts_changed(client.envelope(), change, timestamp()))
     }
 
     connection.mark_idle()
     time_left = deadline - Clock.monotonic()
+    latest = changes.edition
     match connection.wait_for_input_or(shelf.replaced, time_left, () => Fonts.edition() != latest) {
       :input => return
       :condition_met => {}

@@ -1,0 +1,32 @@
+// What has changed for one client. Each connection compares the shelf with what it last saw there,
+// so nothing piles up for a slow one.
+import ./offer { Offer }
+import ./session { Session }
+import ./shelf { Fonts }
+
+// Something that's replaced counts as both.
+pub data Change { added: Bool = false, removed: Bool = false }
+
+pub fn Change.is_nothing(self) -> Bool { not @added and not @removed }
+
+pub type News {
+  pub readonly edition: Int,
+  pub readonly seen: Frozen<Offer>,
+  fonts: Change = Change {},  // what the client has yet to be told
+}
+
+pub fn News.new() -> News { News { edition: Fonts.edition(), seen: Fonts.current() } }
+
+// Looks at the shelf, and notes the changes that `client` wants to hear about.
+pub fn News.catch_up(edit self, client: Session) {
+  if Fonts.edition() == @edition { return }
+  @edition = Fonts.edition()
+  earlier = replace(edit @seen, Fonts.current())
+
+  if client.wants_font_events() {
+    if not earlier.has_all(@seen.value) { @fonts.added = true }
+    if not @seen.has_all(earlier.value) { @fonts.removed = true }
+  }
+}
+
+pub fn News.take_font_change(edit self) -> Change { replace(edit @fonts, Change {}) }
