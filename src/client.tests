@@ -103,6 +103,10 @@ pub fn Client.list_fonts(self, pattern: [u8], max_names: Int = 1000) -> List<Tex
   @names_in(@ask(@search(13, pattern, max_names)))
 }
 
+pub fn Client.list_catalogues(self, pattern: [u8], max_names: Int = 1000) -> List<Text> {
+  @names_in(@ask(@search(3, pattern, max_names)))
+}
+
 pub fn Client.open_request(self, id: Int, pattern: [u8], mask: Int = 0, hint: Int = 0) -> List<u8> {
   @request(15, 0, concat([@longs([id, mask, hint]), [u8(pattern.size)], pattern]))
 }

@@ -1,14 +1,14 @@
-// Keeps the shelf in step with the folder of font files.
+// Keeps a catalogue in step with its folder of font files.
 import cores
 import io
 import tasks
 import ./bdf
+import ./catalogue { Catalogue }
+import ./font { Name }
 import ./offer { Entry, Offer }
 import ./pattern
-import ./shelf { Fonts }
 
 const max_file_size = 64 << 20  // That's 1 KiB for each code that the protocol has.
-const scan_interval = 500ms
 
 // What came of reading a file. `number` is different for each reading. Without a `stat`, the file
 // couldn't be read, and is tried again at each scan.
@@ -18,21 +18,24 @@ type Outcome = parsed(Frozen<Entry>) | unusable(reason: Text)
 // The Maps are by file name, and are as the last scan left them.
 pub type Folder {
   path: Path,
+  pub readonly prefix: Text,  // what the log puts before a file's name
+  pub readonly catalogue: Frozen<Catalogue>,
   sightings: Map<Text, io.Stat> = Map(),
   drafts: Map<Text, Draft> = Map(),
   problems: Map<Text, Text> = Map(),
-  served: Set<Int> = Set(),        // the numbers of the drafts on the shelf
+  served: Set<Int> = Set(),        // the numbers of the drafts in the catalogue
   shared_keys: Set<Text> = Set(),  // of the names that aren't served because files share them
   may_be_renaming: Bool = false,   // whether one file has just gone, and another is yet to be read
   readings: Int = 0,
   history: ProofOnly<List<Outcome>> = proof_only([]),                // of each reading
   shelved: ProofOnly<Map<Text, Frozen<Entry>>> = proof_only(Map()),  // the last fonts put there
 }
-  // A draft's number stands for its outcome, so the shelf can't be stale while `served` is right.
+  // A draft's number stands for its outcome, so the catalogue isn't stale while `served` is right.
   claim @history.size == @readings
   claim every _, draft in @drafts { is_recorded(draft, @history) }
   claim are_numbered(@shelved, @served, @history)
-  claim every method except [publish, watch] { identical(@shelved, old @shelved) }
+  claim @catalogue.fonts.holds_just(@shelved)
+  claim every method except [publish] { identical(@catalogue, old @catalogue) }
 
 spec fn is_recorded(draft: Draft, history: [Outcome]) -> Bool {
   1 <= draft.number <= history.size and identical(history[draft.number - 1], draft.outcome)
@@ -93,30 +96,12 @@ spec fn are_served_for(
     }
 }
 
-// Puts the fonts on the shelf, and fails if the folder can't be listed.
-pub fn load(path: Path) -> Folder {
-  var folder = Folder { path }
-  folder.scan(is_first: true)
-  folder.publish()
-  folder
+pub fn Folder.new(take path: Path, take name: Name, take prefix: Text) -> Folder {
+  Folder { path, prefix, catalogue: Frozen.of(Catalogue.empty(name)) }
 }
 
-// Runs until it's canceled. While the folder can't be listed, the shelf stays as it is.
-pub fn Folder.watch(edit self) {
-  var is_failing = false
-  while tasks.sleep(scan_interval) is :woke {
-    @scan(is_first: false) catch e {
-      if not is_failing and not tasks.is_canceled() { Log.line("can't look for new drafts: {e}") }
-      is_failing = true
-      continue
-    }
-
-    is_failing = false
-    if not tasks.is_canceled() { @publish() }
-  }
-}
-
-fn Folder.scan(edit self, is_first: Bool) {
+// Reads the font files that have changed. Returns the other names, which may be those of folders.
+pub fn Folder.scan(edit self, is_first: Bool) -> List<Text> {
   // No file, whatever is wrong with it, stops the others from being read.
   claim if fails { io.list_names failed _ and identical(self, old self) }
 
@@ -127,7 +112,7 @@ fn Folder.scan(edit self, is_first: Bool) {
       or any Folder.read_draft(_, _, _, _) returned fresh { identical(fresh, draft) }
   }
 
-  var sightings = Map<Text, io.Stat>(), drafts = Map<Text, Draft>()
+  var sightings = Map<Text, io.Stat>(), drafts = Map<Text, Draft>(), others = List<Text>()
   for name in io.list_names(@path) {
     invariant every _, draft in drafts { is_recorded(draft, @history) }
     invariant every each, draft in drafts {
@@ -136,7 +121,13 @@ fn Folder.scan(edit self, is_first: Bool) {
         or any Folder.read_draft(_, _, _, _) returned fresh { identical(fresh, draft) }
     }
 
-    if not is_font_file(name) { continue }
+    // Editors and file systems keep their own files under names that start with a dot.
+    if name.starts_with(".") { continue }
+    if not name.lower_ascii().ends_with(".bdf") {
+      others.push(name)
+      continue
+    }
+
     _ = tasks.yield_now()
     file: Path = "{@path}/{name}"
     found = io.stat(file) catch e {
@@ -145,6 +136,11 @@ fn Folder.scan(edit self, is_first: Bool) {
     }
 
     stat = found else continue
+    if stat.kind is :folder {
+      others.push(name)
+      continue
+    }
+
     sightings[name] = stat
 
     // A file that changed since the last scan may still be being written, so it waits for the next.
@@ -160,12 +156,10 @@ fn Folder.scan(edit self, is_first: Bool) {
     and sightings.any((name, stat) => @sightings.get(name) != stat)
   @sightings = sightings
   @drafts = drafts
+  others
 }
 
-// Editors and file systems keep their own files under names that start with a dot.
-fn is_font_file(name: Str) -> Bool {
-  name.lower_ascii().ends_with(".bdf") and not name.starts_with(".")
-}
+fn Folder.label(self, name: Str) -> Text { "{@prefix}{name}" }
 
 fn Folder.read_draft(edit self, name: Str, file: Path, stat: io.Stat) -> Draft {
   claim is_recorded(result, @history) and (old @history).is_prefix_of(@history)
@@ -177,7 +171,7 @@ fn Folder.read_draft(edit self, name: Str, file: Path, stat: io.Stat) -> Draft {
 
   if stat.kind is not :file { return @new_draft(stat, :unusable("it isn't a plain file")) }
   bytes = io.read(file, max_file_size) catch e { return @new_draft(none, :unusable(e.unquoted())) }
-  @new_draft(stat, parse(name, stat, bytes))
+  @new_draft(stat, parse(@label(name), stat, bytes))
 }
 
 fn Folder.new_draft(edit self, stat: io.Stat?, take outcome: Outcome) -> Draft {
@@ -189,7 +183,7 @@ fn Folder.new_draft(edit self, stat: io.Stat?, take outcome: Outcome) -> Draft {
 }
 
 // Clients are served while a large font is parsed, and a parse that panics costs only that font.
-fn parse(name: Str, stat: io.Stat, bytes: [u8]) -> Outcome {
+fn parse(label: Str, stat: io.Stat, bytes: [u8]) -> Outcome {
   claim if result is :parsed(entry) {
     identical(entry.font.value, bdf.parse(bytes).font)
       and entry.key == pattern.key_of(entry.font.description.name)
@@ -204,7 +198,7 @@ fn parse(name: Str, stat: io.Stat, bytes: [u8]) -> Outcome {
 
   bdf.Parsed { font, first_cut_line } = take parsed else return :unusable("the server is stopping")
   if first_cut_line is some(line) {
-    Log.line("warning: {name}, line {line}: ink outside the glyph's BBX is cut off")
+    Log.line("warning: {label}, line {line}: ink outside the glyph's BBX is cut off")
   }
 
   key = pattern.key_of(font.description.name)
@@ -249,14 +243,13 @@ fn find_namesakes(drafts: Map<Text, Draft>) -> Map<Text, Text> {
   namesakes
 }
 
-// Shelves the drafts that can be used, and logs each new reason why one can't. A file that has been
-// broken is withdrawn, so that nobody proofs the version before it by mistake. So are files that
-// share a name, since any of them could be a backup.
-fn Folder.publish(edit self) {
-  // The shelf has just the fonts that should be served. It's replaced unless it has those already.
+// Puts the drafts that can be used in the catalogue, and logs each new reason why one can't. A file
+// that has been broken is withdrawn, so that nobody proofs the version before it by mistake. So are
+// files that share a name, since any of them could be a backup. Returns whether anything changed.
+pub fn Folder.publish(edit self) -> Bool {
+  // The catalogue has just the fonts that should be served.
   claim are_served_for(@shelved, @drafts, @shared_keys) and identical(@drafts, old @drafts)
-  claim every Fonts.replace(next) returned _ { next.holds_just(@shelved) }
-  claim Fonts.replace called or identical(@shelved, old @shelved)
+  claim result or identical(@catalogue, old @catalogue)
 
   // A name is only held back while files share it, or while one of those may have been renamed.
   claim every key in @shared_keys {
@@ -290,28 +283,31 @@ fn Folder.publish(edit self) {
     match draft.outcome {
       :unusable(reason) => problems[name] = reason
       :parsed(entry) if namesakes.get(name) is some(other) => {
-        problems[name] = "{other} has the same FONT name"
+        problems[name] = "{@label(other)} has the same FONT name"
         shared_keys.add(entry.key)
       }
       :parsed(entry) if shared_keys.has(entry.key) => {}
       :parsed(entry) => {
         fonts[entry.key] = entry
         served.add(draft.number)
-        if not @served.has(draft.number) { Log.line("serving {name}") }
+        if not @served.has(draft.number) { Log.line("serving {@label(name)}") }
       }
     }
   }
 
   for name, reason in problems {
-    if @problems.get(name) != reason { Log.line("not serving {name}: {reason}") }
+    if @problems.get(name) != reason { Log.line("not serving {@label(name)}: {reason}") }
   }
 
-  if served != @served {
-    Fonts.replace(Frozen.of(Offer.of(fonts)))
+  has_changed = served != @served
+  if has_changed {
+    offered = Frozen.of(Offer.of(fonts))
+    @catalogue = Frozen.of(Catalogue { name: copy @catalogue.name, fonts: offered })
     @shelved = proof_only(fonts)
   }
 
   @served = served
   @shared_keys = shared_keys
   @problems = problems
+  has_changed
 }

@@ -6,13 +6,13 @@ import cli
 import net
 import tasks
 import server/listener
-import ./folder
 import ./shelf { Fonts, Shelf }
 import ./talk
+import ./tree
 
 data Options {
   listen: net.Address,  // where clients connect, usually on port 7100
-  fonts: cli.File,      // the folder of .bdf files
+  fonts: cli.File,      // the folder of .bdf files, and of folders of them
 }
 
 Options is cli.Cli { fonts as "--fonts" }
@@ -21,7 +21,7 @@ Options is cli.Cli { fonts as "--fonts" }
 fn main() {
   Options { listen: address, fonts } = cli.read<Options>("fontproof")
   with Fonts = Shelf() {
-    drafts = folder.load(fonts.path())
+    drafts = tree.load(fonts.path())
     has_listened = listener.serve(
       address.host,
       address.port,

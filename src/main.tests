@@ -1,5 +1,6 @@
 // These tests run the real main on a simulated network, disk and clock.
 import cursor { ByteOrder }
+import io
 import tasks
 import server/scenarios {
   Checkpoint, checkpoint, main_host, remove_file, run_command, send_sigterm, wait, write_bytes,
@@ -931,5 +932,86 @@ test "a font with two bits for each pixel is withdrawn, and the log says where" 
 
     _ = save("sketch.bdf", sample_with(line, line - 1, "BITS_PER_PIXEL 1\n"))
     expect client.list_fonts("*") == [sketch_name]
+  })
+}
+
+const bold_name = "-Draft-Sketch-Bold-R-Normal--10-100-75-75-P-60-ISO8859-1"
+
+// Runs `scenario` for a client of a folder that has the sample, an earlier round of it that also
+// has a bold font, and an empty folder.
+fn with_rounds(scenario: fn(Client)) {
+  order = each(ByteOrder.all)
+  scenarios.run(
+    main,
+    settings: ["--listen", "127.0.0.1:8090", "--fonts", "fonts"],
+    files: [
+      ("fonts/sketch.bdf", sketch),
+      ("fonts/round1/sketch.bdf", backup(sketch_name)),
+      ("fonts/round1/bold.bdf", sketch.replace(sketch_name, bold_name)),
+    ],
+    () => {
+      make_folder("Try")
+      wait(1s)
+      scenario(connect("a", order))
+    },
+  )
+}
+
+fn make_folder(name: Str) {
+  main_host().run_function(() => io.make_folders("fonts/{name}") catch e { panic("{e}") })
+}
+
+fn move(from: Path, to: Path) {
+  main_host().run_function(() => io.rename(from, to) catch e { panic("{e}") })
+}
+
+test "catalogues are listed by pattern, in the order of their names" with scenarios {
+  with_rounds(client => {
+    expect client.list_catalogues("*") == ["all", "round1", "top", "Try"]
+    expect client.list_catalogues("*", 2) == ["all", "round1"]
+    expect client.list_catalogues("T*") == ["top", "Try"]
+    expect client.list_catalogues("A??", 0xffff_ffff) == ["all"]
+    expect client.list_catalogues("b*") == []
+    expect client.list_catalogues("*", 0) == []
+    expect client.list_fonts("*") == [sketch_name]
+  })
+}
+
+test "a folder whose name won't do is skipped, and logged once" with scenarios {
+  with_rounds(client => {
+    since = checkpoint()
+    for i, name in ["ALL", "Top", "a+b", "é", "try", ".git", "round1/deep", "round1/deep.bdf"] {
+      write_file("fonts/{name}/new.bdf", bar_font("new{i}", 3))
+    }
+
+    wait(5s)
+    expect client.list_catalogues("*") == ["all", "round1", "top"]
+    logged = since.log_lines().map(line => line.replace("\"", ""))
+    expect logged.size == 6
+    for (name, reason) in [
+      ("ALL", "the names all and top are reserved"),
+      ("Top", "the names all and top are reserved"),
+      ("a+b", "a catalogue's name may have only"),
+      ("é", "a catalogue's name may have only"),
+      ("try", "another folder has the same name"),
+      ("Try", "another folder has the same name"),
+    ] {
+      expect logged.any(line => line.contains("skipping {name}: {reason}"))
+    }
+
+    move("fonts/try", "fonts/a-1_b c.bdf")
+    move("fonts/round1", "fonts/Round1")
+    wait(2s)
+    expect client.list_catalogues("*") == ["a-1_b c.bdf", "all", "Round1", "top", "Try"]
+  })
+}
+
+test "the log names a folder's files by their folder" with scenarios {
+  with_rounds(_ => {
+    expect Checkpoint {}.was_logged("serving round1/bold.bdf")
+    logged = save("round1/copy.bdf", sample_with(30, 30, "FC\n"))
+    expect logged.size == 3 and logged[0].contains("warning: round1/copy.bdf, line 30")
+    expect logged[1].contains(`not serving round1/copy.bdf: "round1/sketch.bdf has the same`)
+    expect logged[2].contains(`not serving round1/sketch.bdf: "round1/copy.bdf has the same`)
   })
 }

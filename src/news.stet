@@ -1,6 +1,6 @@
 // What has changed for one client. Each connection compares the shelf with what it last saw there,
 // so nothing piles up for a slow one.
-import ./offer { Offer }
+import ./library { Library }
 import ./session { Session }
 import ./shelf { Fonts }
 
@@ -11,7 +11,7 @@ pub fn Change.is_nothing(self) -> Bool { not @added and not @removed }
 
 pub type News {
   pub readonly edition: Int,
-  pub readonly seen: Frozen<Offer>,
+  pub readonly seen: Frozen<Library>,
   fonts: Change = Change {},  // what the client has yet to be told
 }
 
@@ -24,8 +24,9 @@ pub fn News.catch_up(edit self, client: Session) {
   earlier = replace(edit @seen, Fonts.current())
 
   if client.wants_font_events() {
-    if not earlier.has_all(@seen.value) { @fonts.added = true }
-    if not @seen.has_all(earlier.value) { @fonts.removed = true }
+    (before, after) = (client.offer_in(earlier.value), client.offer_in(@seen.value))
+    if not before.has_all(after.value) { @fonts.added = true }
+    if not after.has_all(before.value) { @fonts.removed = true }
   }
 }
 

@@ -1,10 +1,7 @@
 // The fonts that are on offer at one moment.
 import io
-import ./font { Font, Name }
+import ./font { Font }
 import ./pattern { Pattern }
-
-// The protocol lets a server group its fonts in catalogues, and requires one that has them all.
-pub const only_name: Name = concat(["all"])
 
 // A whole file's font. `key` is its name's `pattern.key_of`, and `stat` tells it from other drafts.
 pub data Entry { key: Text, stat: io.Stat, font: Frozen<Font> }

@@ -1,5 +1,6 @@
 // What one client has set up, and how its requests are answered. Nothing here waits.
 import cursor { ByteOrder }
+import ./library { Library }
 import ./offer { Offer }
 import ./font { Font }
 import ./images { Images }
@@ -55,6 +56,11 @@ pub fn Session.envelope(self) -> Envelope { Envelope { order: @order, sequence: 
 
 pub fn Session.wants_font_events(self) -> Bool { (@event_mask & font_events) != 0 }
 
+// Returns the fonts that this client can list and open.
+pub fn Session.offer_in(self, shelved: Library) -> Frozen<Offer> {
+  shelved.catalogues[library.top].fonts
+}
+
 // An answer that could be large is laid out piece by piece as it's sent.
 pub type Answer =
   | silence
@@ -70,7 +76,7 @@ pub spec fn Answer.is_for(self, to: Envelope) -> Bool {
   }
 }
 
-pub fn Session.answer(edit self, asked: Request, offered: Offer) -> Answer {
+pub fn Session.answer(edit self, asked: Request, shelved: Library) -> Answer {
   // A refused request changes nothing.
   claim if fails { identical(self, old self) }
 
@@ -85,7 +91,7 @@ pub fn Session.answer(edit self, asked: Request, offered: Offer) -> Answer {
 
   claim if asked is :open_font(id, wanted) {
     spec is_free = 1 <= id < 1 << 29 and not (old @fonts).has(id) and old @fonts.size < 16_384
-    match offered.first_match(wanted) {
+    match (old self).offer_in(shelved).first_match(wanted) {
       some(font) if is_free =>
         succeeds and @fonts.get(id) is some(opened) and identical(opened, font)
       else => fails
@@ -134,15 +140,13 @@ pub fn Session.answer(edit self, asked: Request, offered: Offer) -> Answer {
     :no_op => :silence
     :list_extensions => :packet(reply.no_extensions(to))
     :query_extension => :packet(reply.extension_absent(to))
-    :list_catalogues(search) => {
-      is_found = search.max_names > 0 and search.pattern.matches(pattern.key_of(offer.only_name))
-      :packet(reply.names(to, if is_found { [offer.only_name] } else { [] }))
-    }
+    :list_catalogues(search) =>
+      :packet(reply.names(to, shelved.find(search.pattern, search.max_names)))
     :set_catalogues(names) => {
-      if names.any(name => name.lower_ascii() != offer.only_name) { fail Refusal.no_such_name }
+      if names.any(name => name.lower_ascii() != library.all.bytes) { fail Refusal.no_such_name }
       :silence
     }
-    :get_catalogues => :packet(reply.catalogue_in_use(to, offer.only_name))
+    :get_catalogues => :packet(reply.catalogue_in_use(to, concat([library.all])))
     :set_event_mask(extension, mask) => {
       if extension != 0 { fail Refusal.unknown_request }
       if (mask & ~(catalogue_events | font_events)) != 0 { fail Refusal.bad_event_mask(mask) }
@@ -173,12 +177,13 @@ pub fn Session.answer(edit self, asked: Request, offered: Offer) -> Answer {
     }
     :get_resolutions => :packet(reply.resolutions(to, @resolutions))
     :list_fonts(search) => {
-      found = offered.find(search.pattern, search.max_names)
+      found = @offer_in(shelved).find(search.pattern, search.max_names)
       :packet(reply.names(to, found.map(each => each.description.name)))
     }
-    :list_fonts_with_info(search) => :listing(offered.find(search.pattern, search.max_names))
+    :list_fonts_with_info(search) =>
+      :listing(@offer_in(shelved).find(search.pattern, search.max_names))
     :open_font(id, wanted) => {
-      @open_font(id, wanted, offered)
+      @open_font(id, wanted, @offer_in(shelved).value)
       :packet(reply.font_opened(to))
     }
     :query_info(id) => :packet(reply.font_info(to, @font(id).value))

@@ -1,21 +1,21 @@
-// The offer that all connections share. It's only ever replaced whole.
+// The library that all connections share. It's only ever replaced whole.
 import tasks
-import ./offer { Offer }
+import ./library { Library }
 
 pub shared port Fonts = Shelf { current, edition, replace }
 
 pub const replaced: tasks.Notify = tasks.Notify.new()
 
-pub type Shelf { offer: Frozen<Offer>, replacements: Int = 0 }
+pub type Shelf { library: Frozen<Library>, replacements: Int = 0 }
 
-pub fn Shelf.new() -> Shelf { Shelf { offer: Frozen.of(Offer.of(Map())) } }
+pub fn Shelf.new() -> Shelf { Shelf { library: Frozen.of(Library.of(Map())) } }
 
-pub fn Shelf.current(self) -> Frozen<Offer> { @offer }
+pub fn Shelf.current(self) -> Frozen<Library> { @library }
 
 pub fn Shelf.edition(self) -> Int { @replacements }
 
-pub fn Shelf.replace(edit self, take next: Frozen<Offer>) {
-  @offer = next
+pub fn Shelf.replace(edit self, take next: Frozen<Library>) {
+  @library = next
   @replacements += 1
   replaced.wake_all()
 }

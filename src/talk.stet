@@ -4,8 +4,8 @@ import net
 import tasks
 import server/listener { Connection }
 import ./images { Images }
+import ./library { Library }
 import ./news { News }
-import ./offer { Offer }
 import ./reply { has_bitmaps, has_extents, has_font_info, is_head_for }
 import ./request { Header, Refusal, Request, declares }
 import ./selection { codes_named, is_allowed }
@@ -133,7 +133,7 @@ fn respond(
   edit client: Session,
   header: Header,
   body: [u8],
-  offered: Offer,
+  shelved: Library,
 ) {
   spec to = (old client).envelope()
   claim client.envelope() == to and connection.consumed == old connection.consumed
@@ -156,7 +156,7 @@ fn respond(
       )
   }
 
-  answer = client.answer(request.parse(header, body, client.order), offered) catch refusal {
+  answer = client.answer(request.parse(header, body, client.order), shelved) catch refusal {
     return out.send(edit connection, error(client, header, refusal))
   }
 

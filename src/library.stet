@@ -1,0 +1,28 @@
+// All the catalogues at one moment.
+import ./catalogue { Catalogue }
+import ./font { Name }
+import ./pattern { Pattern }
+
+// These two are their own keys.
+pub const all = "all"  // The protocol requires a catalogue that has all the others' fonts.
+pub const top = "top"  // The files that are directly in the fonts folder.
+
+// The Maps are by `pattern.key_of` a catalogue's name.
+pub type Library {
+  pub readonly catalogues: Map<Text, Frozen<Catalogue>>,
+  names: Map<Text, Name>,  // as they're listed
+}
+
+pub fn Library.of(take catalogues: Map<Text, Frozen<Catalogue>>) -> Library {
+  var names: List<(Text, Name)> = catalogues.map((key, each) => (key, each.name))
+  names.push((all, concat([all])))
+  names.sort()
+  Library { catalogues, names: Map.of_pairs(names) }
+}
+
+// Returns the first `limit` names of catalogues that match.
+pub fn Library.find(self, wanted: Pattern, limit: Size) -> List<Name> {
+  var found = @names.filter((key, _) => wanted.matches(key)).values()
+  found.truncate(limit)
+  found
+}
