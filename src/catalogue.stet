@@ -1,9 +1,29 @@
-// The fonts of one folder at one moment.
+// The fonts of one folder at one moment, and which of them a client gets from several.
 import ./font { Name }
-import ./offer { Offer }
+import ./offer { Entry, Offer }
 
-pub data Catalogue { name: Name, fonts: Frozen<Offer> }
+pub data Catalogue {
+  name: Name,
+  fonts: Frozen<Offer>,
+  owned_keys: Set<Text> = Set(),  // of the names that its whole files have, even if they share one
+}
 
 pub fn Catalogue.empty(take name: Name) -> Catalogue {
   Catalogue { name, fonts: Frozen.of(Offer.of(Map())) }
+}
+
+// A name belongs to the first of `chosen` that owns it, even if that has no font to give for it.
+pub fn merge(chosen: [Frozen<Catalogue>]) -> Frozen<Offer> {
+  if chosen is [only] { return only.fonts }
+
+  var fonts = Map<Text, Frozen<Entry>>(), owned_keys = Set<Text>()
+  for each in chosen {
+    for entry in each.fonts.entries {
+      if not owned_keys.has(entry.key) { fonts[entry.key] = entry }
+    }
+
+    owned_keys.add_all(each.owned_keys)
+  }
+
+  Frozen.of(Offer.of(fonts))
 }

@@ -88,14 +88,18 @@ pub fn Client.search(self, opcode: u8, pattern: [u8], max_names: Int = 1000) -> 
 
 pub fn Client.names_in(self, reply: Packet) -> List<Text> {
   expect @number_at(reply.body, 0, 4) == 0
-  var names = List<Text>(), at = 8
-  for _ in 0..@number_at(reply.body, 4, 4) {
-    end = at + 1 + reply.body[at]
-    names.push(Text.from_latin1(reply.body[at + 1..end]))
+  read_names(reply.body[8..], @number_at(reply.body, 4, 4))
+}
+
+fn read_names(bytes: [u8], count: Int) -> List<Text> {
+  var names = List<Text>(), at = 0
+  for _ in 0..count {
+    end = at + 1 + bytes[at]
+    names.push(Text.from_latin1(bytes[at + 1..end]))
     at = end
   }
 
-  expect reply.body.size == at.round_up(4)
+  expect bytes.size == at.round_up(4)
   names
 }
 
@@ -105,6 +109,18 @@ pub fn Client.list_fonts(self, pattern: [u8], max_names: Int = 1000) -> List<Tex
 
 pub fn Client.list_catalogues(self, pattern: [u8], max_names: Int = 1000) -> List<Text> {
   @names_in(@ask(@search(3, pattern, max_names)))
+}
+
+pub fn Client.choose_request(self, names: [Str]) -> List<u8> {
+  @request(4, u8(names.size), names.flat_map(name => concat([[u8(name.size)], name])))
+}
+
+// Sets the catalogues, which has to bring no error and no event.
+pub fn Client.choose(self, names: [Str]) { expect @exchange(@choose_request(names)) == [] }
+
+pub fn Client.chosen(self) -> List<Text> {
+  reply = @ask(@request(5))
+  read_names(reply.body, reply.detail)
 }
 
 pub fn Client.open_request(self, id: Int, pattern: [u8], mask: Int = 0, hint: Int = 0) -> List<u8> {

@@ -243,6 +243,15 @@ fn find_namesakes(drafts: Map<Text, Draft>) -> Map<Text, Text> {
   namesakes
 }
 
+fn Folder.owned_keys(self) -> Set<Text> {
+  var keys = Set<Text>()
+  for _, draft in @drafts {
+    if draft.outcome is :parsed(entry) { keys.add(entry.key) }
+  }
+
+  keys
+}
+
 // Puts the drafts that can be used in the catalogue, and logs each new reason why one can't. A file
 // that has been broken is withdrawn, so that nobody proofs the version before it by mistake. So are
 // files that share a name, since any of them could be a backup. Returns whether anything changed.
@@ -299,10 +308,11 @@ pub fn Folder.publish(edit self) -> Bool {
     if @problems.get(name) != reason { Log.line("not serving {@label(name)}: {reason}") }
   }
 
-  has_changed = served != @served
+  owned_keys = @owned_keys()
+  has_changed = served != @served or owned_keys != @catalogue.owned_keys
   if has_changed {
     offered = Frozen.of(Offer.of(fonts))
-    @catalogue = Frozen.of(Catalogue { name: copy @catalogue.name, fonts: offered })
+    @catalogue = Frozen.of(Catalogue { name: copy @catalogue.name, fonts: offered, owned_keys })
     @shelved = proof_only(fonts)
   }
 

@@ -26,3 +26,10 @@ pub fn Library.find(self, wanted: Pattern, limit: Size) -> List<Name> {
   found.truncate(limit)
   found
 }
+
+// Returns what `all` stands for, which is `top` and then the folders as they're listed.
+pub fn Library.keys_of_all(self) -> List<Text> {
+  var keys: List<Text> = [top]
+  keys.append(@names.keys().filter(key => key != all and key != top))
+  keys
+}

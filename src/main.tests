@@ -1,5 +1,6 @@
 // These tests run the real main on a simulated network, disk and clock.
 import cursor { ByteOrder }
+import file_details
 import io
 import tasks
 import server/scenarios {
@@ -411,15 +412,16 @@ test "clients that ask at once each get their own byte order, font and format" w
   })
 }
 
-test "the only catalogue is all" with scenarios {
+test "with no folders, the catalogues are all and top" with scenarios {
   with_client(client => {
+    expect client.list_catalogues("*") == ["all", "top"]
     expect client.names_in(client.ask(client.search(3, "A*"))) == ["all"]
     expect client.names_in(client.ask(client.search(3, "b*"))) == []
     expect client.names_in(client.ask(client.search(3, "*", 0))) == []
     expect client.exchange(client.request(4, 1, concat([[3], "ALL"])) + client.request(4)) == []
     expect client.refusal(client.request(4, 2, concat([[3], "all", [4], "misc"]))) == (7, [])
     expect client.ask(client.request(5))
-      == Packet { kind: 0, detail: 1, sequence: 7, body: concat([[3], "all"]) }
+      == Packet { kind: 0, detail: 1, sequence: 8, body: concat([[3], "top"]) }
   })
 }
 
@@ -761,9 +763,9 @@ test "a font that has lost a glyph is withdrawn, and the log has both counts" wi
   })
 }
 
-// Returns the rows of a character in the font that's open as 1, in hex.
-fn rows_of(client: Client, code: Int) -> Text {
-  image = client.bitmaps(1, plain, Chars { codes: [code, code] })[0]
+// Returns the rows of a character in an open font, in hex.
+fn rows_of(client: Client, code: Int, id: Int = 1) -> Text {
+  image = client.bitmaps(id, plain, Chars { codes: [code, code] })[0]
   image.map(byte => Int(byte).hex(2).upper_ascii()).join(" ")
 }
 
@@ -973,7 +975,6 @@ test "catalogues are listed by pattern, in the order of their names" with scenar
     expect client.list_catalogues("A??", 0xffff_ffff) == ["all"]
     expect client.list_catalogues("b*") == []
     expect client.list_catalogues("*", 0) == []
-    expect client.list_fonts("*") == [sketch_name]
   })
 }
 
@@ -987,6 +988,8 @@ test "a folder whose name won't do is skipped, and logged once" with scenarios {
     wait(5s)
     expect client.list_catalogues("*") == ["all", "round1", "top"]
     logged = since.log_lines().map(line => line.replace("\"", ""))
+    client.choose(["all"])
+    expect client.list_fonts("*") == [bold_name, sketch_name]
     expect logged.size == 6
     for (name, reason) in [
       ("ALL", "the names all and top are reserved"),
@@ -1013,5 +1016,130 @@ test "the log names a folder's files by their folder" with scenarios {
     expect logged.size == 3 and logged[0].contains("warning: round1/copy.bdf, line 30")
     expect logged[1].contains(`not serving round1/copy.bdf: "round1/sketch.bdf has the same`)
     expect logged[2].contains(`not serving round1/sketch.bdf: "round1/copy.bdf has the same`)
+  })
+}
+
+const old_rows_of_a = "20 50 88 88 88 88 88"
+
+// Returns the A that the client gets if it opens the medium font now.
+fn current_a(client: Client) -> Text {
+  client.open(99, "*medium*")
+  rows = rows_of(client, 'A', 99)
+  expect client.exchange(client.about(21, 99)) == []
+  rows
+}
+
+fn connect_to_catalogues(name: Str, catalogues: [Str]) -> Client {
+  client = connect(name, :big)
+  client.choose(catalogues)
+  client
+}
+
+test "a new connection has chosen top" with scenarios {
+  with_rounds(client => {
+    expect client.chosen() == ["top"]
+    expect client.list_fonts("*") == [sketch_name] and current_a(client) == rows_of_a
+  })
+}
+
+test "a client's choice changes neither another's fonts nor those that it has open" with scenarios {
+  with_rounds(client => {
+    client.choose(["ROUND1"])
+    expect client.list_fonts("*") == [bold_name, sketch_name]
+    expect current_a(client) == old_rows_of_a
+    expect current_a(connect("b", :big)) == rows_of_a
+
+    for unknown in ["nope", "", "round*"] {
+      expect client.refusal(client.choose_request(["top", unknown])) == (7, [])
+      expect client.chosen() == ["ROUND1"]
+    }
+
+    client.open(1, sketch_name)
+    client.choose([])
+    client.open(2, sketch_name)
+    expect client.chosen() == ["top"]
+    expect rows_of(client, 'A', 1) == old_rows_of_a and rows_of(client, 'A', 2) == rows_of_a
+  })
+}
+
+test "each name is listed once, and belongs to the first chosen catalogue that has it"
+    with scenarios {
+  with_rounds(client => {
+    for (choice, rows) in [
+      ("top round1", rows_of_a),
+      ("all", rows_of_a),
+      ("round1 all", old_rows_of_a),
+      ("try Round1 top round1", old_rows_of_a),
+    ] {
+      client.choose(choice.words().list())
+      expect client.chosen().join(" ") == choice
+      expect client.list_fonts("*") == [bold_name, sketch_name]
+      expect client.list_fonts("*", 1) == [bold_name]
+      expect client.exchange(client.search(14, "*")).map(listed => Int(listed.detail))
+        == [bold_name.size, sketch_name.size, 0]
+      expect current_a(client) == rows
+    }
+
+    client.choose(["Try"])
+    expect client.list_fonts("*") == []
+    expect client.refusal(client.open_request(1, "*")) == (7, [])
+  })
+}
+
+test "a chosen catalogue that goes is empty until it's back" with scenarios {
+  with_rounds(client => {
+    client.choose(["round1"])
+    client.open(1, sketch_name)
+    move("fonts/round1", "round1")
+    wait(2s)
+    expect client.list_fonts("*") == [] and client.chosen() == ["round1"]
+    expect rows_of(client, 'A') == old_rows_of_a
+
+    other = connect("b", :big)
+    expect other.refusal(other.choose_request(["round1"])) == (7, [])
+
+    move("round1", "fonts/round1")
+    wait(2s)
+    expect client.list_fonts("*") == [bold_name, sketch_name]
+  })
+}
+
+fn set_mode(path: Path, mode: Int) {
+  main_host().run_function(() => file_details.chmod(path, mode) catch e { panic("{e}") })
+}
+
+test "a subfolder that can't be listed keeps its fonts, and doesn't hold up the others"
+    with scenarios {
+  is_visible = each(true, false)
+  with_rounds(client => {
+    since = checkpoint()
+    if is_visible {
+      set_mode("fonts/round1", 0)
+    } else {
+      main_host().edit_disk(disk => disk.denied.push("fonts/round1"))
+    }
+
+    _ = save("Try/new.bdf", bar_font("new", 3))
+    client.choose(["round1", "try"])
+    expect client.list_fonts("*") == [bold_name, sketch_name, "new"]
+    expect since.log_lines().count(line => line.contains("round1")) == 1
+    expect since.was_logged("can't look for new drafts in round1/")
+
+    main_host().edit_disk(disk => disk.denied.clear())
+    set_mode("fonts/round1", 0x1ed)
+    remove_file("fonts/round1/bold.bdf")
+    wait(2s)
+    expect client.list_fonts("*") == [sketch_name, "new"]
+  })
+}
+
+test "the server starts although a subfolder can't be listed" with scenarios {
+  files: List<(Str, [u8])> = [("fonts/a/sketch.bdf", sketch), ("fonts/b/wide.bdf", wide)]
+  scenarios.run(main, autostart: false, files: files, () => {
+    set_mode("fonts/a", 0)
+    scenarios.start(["--listen", "127.0.0.1:8090", "--fonts", "fonts"])
+    client = connect_to_catalogues("a", ["a", "b"])
+    expect client.list_fonts("*") == ["Wide"]
+    expect Checkpoint {}.was_logged("can't look for new drafts in a/")
   })
 }

@@ -24,7 +24,7 @@ pub fn News.catch_up(edit self, client: Session) {
   earlier = replace(edit @seen, Fonts.current())
 
   if client.wants_font_events() {
-    (before, after) = (client.offer_in(earlier.value), client.offer_in(@seen.value))
+    (before, after) = (client.choice.offer_in(earlier.value), client.choice.offer_in(@seen.value))
     if not before.has_all(after.value) { @fonts.added = true }
     if not after.has_all(before.value) { @fonts.removed = true }
   }

@@ -7,7 +7,7 @@ import ./pattern { Pattern }
 pub data Entry { key: Text, stat: io.Stat, font: Frozen<Font> }
 
 // The entries are sorted by key, and no two have the same one.
-pub type Offer { entries: List<Frozen<Entry>> = [] }
+pub type Offer { pub readonly entries: List<Frozen<Entry>> = [] }
 
 // Takes the fonts by their keys.
 pub fn Offer.of(fonts: Map<Text, Frozen<Entry>>) -> Offer {

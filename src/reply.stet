@@ -148,12 +148,19 @@ pub fn names(to: Envelope, found: [Name]) -> List<u8> {
   to.packet(:reply, 0, body.bytes)
 }
 
-pub fn catalogue_in_use(to: Envelope, name: Name) -> List<u8> {
-  claim is_reply(result, to) and result[1] == 1 and has_name(result, 8, name)
+pub fn catalogues_in_use(to: Envelope, chosen: [Name]) -> List<u8> {
+  claim is_reply(result, to) and result[1] == chosen.size
+  claim every i, name in chosen { has_name(result, 8 + size_of_names(chosen[..i]), name) }
 
   var body = Writer(to.order)
-  put_name(edit body, name)
-  to.packet(:reply, 1, body.bytes)
+  for done, name in chosen {
+    invariant body.order == to.order and body.bytes.size == size_of_names(chosen[..done])
+    invariant every i in 0..done { has_name(body.bytes, size_of_names(chosen[..i]), chosen[i]) }
+
+    put_name(edit body, name)
+  }
+
+  to.packet(:reply, u8(chosen.size), body.bytes)
 }
 
 fn put_name(edit out: Writer, name: Name) {

@@ -2,6 +2,7 @@
 import cursor { ByteOrder }
 import ./library { Library }
 import ./offer { Offer }
+import ./choice { Choice }
 import ./font { Font }
 import ./images { Images }
 import ./pattern { Pattern }
@@ -21,6 +22,7 @@ pub type Session {
   pub readonly order: ByteOrder,
   pub readonly sequence: u16 = 0,
   event_mask: u32 = 0,
+  pub readonly choice: Choice = Choice(),
   pub readonly fonts: Map<u32, Frozen<Font>> = Map(),  // Each is as it was when it was opened.
 
   // These two are only kept to be checked or reported, since no font is restricted or scaled.
@@ -56,11 +58,6 @@ pub fn Session.envelope(self) -> Envelope { Envelope { order: @order, sequence: 
 
 pub fn Session.wants_font_events(self) -> Bool { (@event_mask & font_events) != 0 }
 
-// Returns the fonts that this client can list and open.
-pub fn Session.offer_in(self, shelved: Library) -> Frozen<Offer> {
-  shelved.catalogues[library.top].fonts
-}
-
 // An answer that could be large is laid out piece by piece as it's sent.
 pub type Answer =
   | silence
@@ -91,7 +88,7 @@ pub fn Session.answer(edit self, asked: Request, shelved: Library) -> Answer {
 
   claim if asked is :open_font(id, wanted) {
     spec is_free = 1 <= id < 1 << 29 and not (old @fonts).has(id) and old @fonts.size < 16_384
-    match (old self).offer_in(shelved).first_match(wanted) {
+    match (old @choice).offer_in(shelved).first_match(wanted) {
       some(font) if is_free =>
         succeeds and @fonts.get(id) is some(opened) and identical(opened, font)
       else => fails
@@ -143,10 +140,10 @@ pub fn Session.answer(edit self, asked: Request, shelved: Library) -> Answer {
     :list_catalogues(search) =>
       :packet(reply.names(to, shelved.find(search.pattern, search.max_names)))
     :set_catalogues(names) => {
-      if names.any(name => name.lower_ascii() != library.all.bytes) { fail Refusal.no_such_name }
+      @choice = Choice.of(names, shelved) else fail Refusal.no_such_name
       :silence
     }
-    :get_catalogues => :packet(reply.catalogue_in_use(to, concat([library.all])))
+    :get_catalogues => :packet(reply.catalogues_in_use(to, @choice.names))
     :set_event_mask(extension, mask) => {
       if extension != 0 { fail Refusal.unknown_request }
       if (mask & ~(catalogue_events | font_events)) != 0 { fail Refusal.bad_event_mask(mask) }
@@ -177,13 +174,13 @@ pub fn Session.answer(edit self, asked: Request, shelved: Library) -> Answer {
     }
     :get_resolutions => :packet(reply.resolutions(to, @resolutions))
     :list_fonts(search) => {
-      found = @offer_in(shelved).find(search.pattern, search.max_names)
+      found = @choice.offer_in(shelved).find(search.pattern, search.max_names)
       :packet(reply.names(to, found.map(each => each.description.name)))
     }
     :list_fonts_with_info(search) =>
-      :listing(@offer_in(shelved).find(search.pattern, search.max_names))
+      :listing(@choice.offer_in(shelved).find(search.pattern, search.max_names))
     :open_font(id, wanted) => {
-      @open_font(id, wanted, @offer_in(shelved).value)
+      @open_font(id, wanted, @choice.offer_in(shelved).value)
       :packet(reply.font_opened(to))
     }
     :query_info(id) => :packet(reply.font_info(to, @font(id).value))
