@@ -20,6 +20,7 @@ pub type Folder {
   path: Path,
   pub readonly prefix: Text,  // what the log puts before a file's name
   pub readonly catalogue: Frozen<Catalogue>,
+  file_names: List<Text> = [],  // of all the font files, even a link that leads nowhere
   sightings: Map<Text, io.Stat> = Map(),
   drafts: Map<Text, Draft> = Map(),
   problems: Map<Text, Text> = Map(),
@@ -112,7 +113,8 @@ pub fn Folder.scan(edit self, is_first: Bool) -> List<Text> {
       or any Folder.read_draft(_, _, _, _) returned fresh { identical(fresh, draft) }
   }
 
-  var sightings = Map<Text, io.Stat>(), drafts = Map<Text, Draft>(), others = List<Text>()
+  var sightings = Map<Text, io.Stat>(), drafts = Map<Text, Draft>()
+  var file_names = List<Text>(), others = List<Text>()
   for name in io.list_names(@path) {
     invariant every _, draft in drafts { is_recorded(draft, @history) }
     invariant every each, draft in drafts {
@@ -132,15 +134,16 @@ pub fn Folder.scan(edit self, is_first: Bool) -> List<Text> {
     file: Path = "{@path}/{name}"
     found = io.stat(file) catch e {
       drafts[name] = @new_draft(none, :unusable(e.unquoted()))
-      continue
+      none
     }
 
-    stat = found else continue
-    if stat.kind is :folder {
+    if found?.kind is some(:folder) {
       others.push(name)
       continue
     }
 
+    file_names.push(name)
+    stat = found else continue
     sightings[name] = stat
 
     // A file that changed since the last scan may still be being written, so it waits for the next.
@@ -154,6 +157,7 @@ pub fn Folder.scan(edit self, is_first: Bool) -> List<Text> {
 
   @may_be_renaming = @sightings.any((name, _) => not sightings.has(name))
     and sightings.any((name, stat) => @sightings.get(name) != stat)
+  @file_names = file_names
   @sightings = sightings
   @drafts = drafts
   others
@@ -171,7 +175,7 @@ fn Folder.read_draft(edit self, name: Str, file: Path, stat: io.Stat) -> Draft {
 
   if stat.kind is not :file { return @new_draft(stat, :unusable("it isn't a plain file")) }
   bytes = io.read(file, max_file_size) catch e { return @new_draft(none, :unusable(e.unquoted())) }
-  @new_draft(stat, parse(@label(name), stat, bytes))
+  @new_draft(stat, parse(name, @label(name), stat, bytes))
 }
 
 fn Folder.new_draft(edit self, stat: io.Stat?, take outcome: Outcome) -> Draft {
@@ -183,7 +187,7 @@ fn Folder.new_draft(edit self, stat: io.Stat?, take outcome: Outcome) -> Draft {
 }
 
 // Clients are served while a large font is parsed, and a parse that panics costs only that font.
-fn parse(label: Str, stat: io.Stat, bytes: [u8]) -> Outcome {
+fn parse(name: Str, label: Str, stat: io.Stat, bytes: [u8]) -> Outcome {
   claim if result is :parsed(entry) {
     identical(entry.font.value, bdf.parse(bytes).font)
       and entry.key == pattern.key_of(entry.font.description.name)
@@ -202,7 +206,7 @@ fn parse(label: Str, stat: io.Stat, bytes: [u8]) -> Outcome {
   }
 
   key = pattern.key_of(font.description.name)
-  :parsed(Frozen.of(Entry { key, stat, font: Frozen.of(font) }))
+  :parsed(Frozen.of(Entry { key, file_name: name, stat, font: Frozen.of(font) }))
 }
 
 // Pairs each whole file that shares its font's name with another that has it.
@@ -243,8 +247,14 @@ fn find_namesakes(drafts: Map<Text, Draft>) -> Map<Text, Text> {
   namesakes
 }
 
+fn Folder.unusable_files(self) -> Set<Text> {
+  Set.of(@file_names.filter(name => @drafts.get(name)?.outcome is not some(:parsed(_))))
+}
+
+// A renamed file isn't read until the next scan, and mustn't leave its name to an older round
+// meanwhile.
 fn Folder.owned_keys(self) -> Set<Text> {
-  var keys = Set<Text>()
+  var keys = if @may_be_renaming { copy @catalogue.owned_keys } else { Set<Text>() }
   for _, draft in @drafts {
     if draft.outcome is :parsed(entry) { keys.add(entry.key) }
   }
@@ -308,11 +318,19 @@ pub fn Folder.publish(edit self) -> Bool {
     if @problems.get(name) != reason { Log.line("not serving {@label(name)}: {reason}") }
   }
 
-  owned_keys = @owned_keys()
-  has_changed = served != @served or owned_keys != @catalogue.owned_keys
+  (owned_keys, unusable_files) = (@owned_keys(), @unusable_files())
+  has_changed = served != @served
+    or owned_keys != @catalogue.owned_keys
+    or unusable_files != @catalogue.unusable_files
   if has_changed {
     offered = Frozen.of(Offer.of(fonts))
-    @catalogue = Frozen.of(Catalogue { name: copy @catalogue.name, fonts: offered, owned_keys })
+    @catalogue = Frozen.of(Catalogue {
+      name: copy @catalogue.name,
+      fonts: offered,
+      owned_keys,
+      unusable_files,
+    })
+
     @shelved = proof_only(fonts)
   }
 

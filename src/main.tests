@@ -1143,3 +1143,81 @@ test "the server starts although a subfolder can't be listed" with scenarios {
     expect Checkpoint {}.was_logged("can't look for new drafts in a/")
   })
 }
+
+test "a slip doesn't bring up an older round, but removing the draft does" with scenarios {
+  slip = each(0..5)
+  with_rounds(client => {
+    client.choose(["top", "round1"])
+    match slip {
+      0 => write_file("fonts/sketch.bdf", "")
+      1 => write_file("fonts/sketch.bdf", sketch.replace("ENDFONT\n", ""))
+      2 => write_file("fonts/copy.bdf", sketch)
+      3 => main_host().edit_disk(disk => disk.denied.push("fonts/sketch.bdf"))
+      else => {
+        remove_file("fonts/sketch.bdf")
+        make_link("fonts/sketch.bdf", to: "nowhere")
+      }
+    }
+
+    wait(2s)
+    expect client.list_fonts("*") == [bold_name]
+    expect client.refusal(client.open_request(1, "*medium*")) == (7, [])
+    expect current_a(connect_to_catalogues("b", ["round1"])) == old_rows_of_a
+    expect current_a(connect_to_catalogues("c", ["round1", "top"])) == old_rows_of_a
+
+    main_host().edit_disk(disk => disk.denied.clear())
+    move("fonts/sketch.bdf", "sketch.bdf")
+    if slip == 2 { remove_file("fonts/copy.bdf") }
+    wait(2s)
+    expect current_a(client) == old_rows_of_a
+  })
+}
+
+fn make_link(at: Path, to: Path) {
+  main_host().run_function(() => file_details.make_symlink(to, at) catch e { panic("{e}") })
+}
+
+test "a broken file hides only a file with exactly its name, and a folder hides nothing"
+    with scenarios {
+  with_rounds(client => {
+    client.choose(["top", "round1"])
+    for name in ["Bold.bdf", "other.bdf", "bold.bdf/bold.bdf", "Try/bold.bdf"] {
+      _ = save(name, sketch.replace(sketch_name, bold_name).replace("ENDFONT\n", ""))
+      expect client.list_fonts("*") == [bold_name, sketch_name]
+    }
+
+    // The name doesn't pass to a third catalogue either.
+    _ = save("round0/heavy.bdf", backup(bold_name))
+    client.choose(["Try", "round1", "round0"])
+    expect client.list_fonts("*") == [sketch_name]
+  })
+}
+
+test "a new file hides its namesake until it's read" with scenarios {
+  with_rounds(client => {
+    client.choose(["top", "round1"])
+    for spaces in 0..10 {
+      write_file("fonts/bold.bdf", bar_font("new", 3) + " ".repeat(spaces))
+      wait(200ms)
+    }
+
+    expect client.list_fonts("*") == [sketch_name]
+    wait(2s)
+    expect client.list_fonts("*") == [bold_name, sketch_name, "new"]
+  })
+}
+
+test "an older round isn't offered for a moment when the draft is renamed or moved" with scenarios {
+  destination = each("sketch2.bdf", "Try/sketch.bdf")
+  with_rounds(client => {
+    client.choose(["top", "Try", "round1"])
+    move("fonts/sketch.bdf", Path.inside("fonts", destination) else panic("not a path"))
+    for id in 1..=8 {
+      if client.exchange(client.open_request(id, "*medium*"))[0].kind == 0 {
+        expect rows_of(client, 'A', id) == rows_of_a
+      }
+    }
+
+    expect current_a(client) == rows_of_a
+  })
+}

@@ -4,7 +4,7 @@ import ./font { Font }
 import ./pattern { Pattern }
 
 // A whole file's font. `key` is its name's `pattern.key_of`, and `stat` tells it from other drafts.
-pub data Entry { key: Text, stat: io.Stat, font: Frozen<Font> }
+pub data Entry { key: Text, file_name: Text, stat: io.Stat, font: Frozen<Font> }
 
 // The entries are sorted by key, and no two have the same one.
 pub type Offer { pub readonly entries: List<Frozen<Entry>> = [] }
