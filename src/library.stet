@@ -33,3 +33,8 @@ pub fn Library.keys_of_all(self) -> List<Text> {
   keys.append(@names.keys().filter(key => key != all and key != top))
   keys
 }
+
+// Whether this lists each of `other`'s catalogues, with the same spelling.
+pub fn Library.has_all_names(self, other: Library) -> Bool {
+  other.names.all((key, name) => @names.get(key) == name)
+}

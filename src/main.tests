@@ -1221,3 +1221,76 @@ test "an older round isn't offered for a moment when the draft is renamed or mov
     expect current_a(client) == rows_of_a
   })
 }
+
+// Describes each event that has arrived, as in "fonts added deleted".
+fn events(client: Client) -> List<Text> {
+  client.exchange([]).map(event => {
+    expect event.kind == 2 and event.detail is 1 | 2 and event.body.size == 8
+    var text = if event.detail == 1 { "catalogues" } else { "fonts" }
+    if event.body[4] == 1 { text.add(" added") }
+    if event.body[5] == 1 { text.add(" deleted") }
+    text
+  })
+}
+
+test "clients are told of every catalogue, but only of the fonts that they can open"
+    with scenarios {
+  with_rounds(first => {
+    clients = [first, connect("b", :big), connect("c", :little)]
+    for client in clients { expect client.exchange(client.about(6, 3)) == [] }
+    clients[0].choose(["top"])
+    clients[1].choose(["round1"])
+    clients[2].choose(["top", "round1"])
+
+    _ = save("round1/sketch.bdf", redrawn)
+    expect clients.map(client => events(client)) == [[], ["fonts added deleted"], []]
+
+    remove_file("fonts/round1/bold.bdf")
+    wait(2s)
+    expect clients.map(client => events(client)) == [[], ["fonts deleted"], ["fonts deleted"]]
+
+    make_folder("round2")
+    wait(2s)
+    for client in clients { expect events(client) == ["catalogues added"] }
+
+    move("fonts/round1", "fonts/round3")
+    wait(2s)
+    renamed = "catalogues added deleted"
+    expect clients.map(client => events(client))
+      == [[renamed], [renamed, "fonts deleted"], [renamed]]
+  })
+}
+
+test "a client is sent only the kind of event that it asked for" with scenarios {
+  (mask, expected) = each((1, "catalogues deleted"), (2, "fonts deleted"))
+  with_rounds(client => {
+    client.choose(["all"])
+    expect client.exchange(client.about(6, mask)) == []
+    move("fonts/round1", "round1")
+    wait(2s)
+    expect events(client) == [expected]
+  })
+}
+
+test "a catalogue that's respelled, or that a namesake knocks out, is a change" with scenarios {
+  with_rounds(client => {
+    expect client.exchange(client.about(6, 3)) == []
+    move("fonts/Try", "fonts/TRY")
+    wait(2s)
+    expect events(client) == ["catalogues added deleted"]
+
+    make_folder("try")
+    wait(2s)
+    expect events(client) == ["catalogues deleted"]
+  })
+}
+
+test "a change that comes while a client is choosing is judged by its old choice" with scenarios {
+  (file, expected) = each(("sketch.bdf", 1), ("round1/sketch.bdf", 0))
+  with_rounds(client => {
+    request = client.choose_request(["round1"])
+    expect client.exchange(client.about(6, 3) + request[..6]) == []
+    _ = save(file, redrawn)
+    expect client.exchange(request[6..]).size == expected
+  })
+}

@@ -96,15 +96,23 @@ pub fn keep_alive(to: Envelope, timestamp: u32) -> List<u8> {
   to.packet(:event, 0, body.bytes)
 }
 
-pub fn fonts_changed(to: Envelope, change: Change, timestamp: u32) -> List<u8> {
-  claim is_event(result, to) and result[1] == 2 and has_u32(result, 8, to.order, timestamp)
+// What a client can ask to be told about, with its bit in the event mask and its event's code.
+pub table Topic | mask: u32 | code: u8 {
+  catalogues    | 1         | 1
+  fonts         | 2         | 2
+}
+
+// A CatalogueChangeNotify or a FontChangeNotify.
+pub fn changed(to: Envelope, topic: Topic, change: Change, timestamp: u32) -> List<u8> {
+  claim is_event(result, to) and has_u32(result, 8, to.order, timestamp)
+  claim result[1] == if topic is :fonts { 2 } else { 1 }
   claim result.size == 16 and (result[12] != 0, result[13] != 0) == (change.added, change.removed)
 
   var body = Writer(to.order)
   body.put32(timestamp)
   body.put8(if change.added { 1 } else { 0 })
   body.put8(if change.removed { 1 } else { 0 })
-  to.packet(:event, 2, body.bytes)
+  to.packet(:event, topic.code, body.bytes)
 }
 
 pub fn event_mask(to: Envelope, mask: u32) -> List<u8> {

@@ -6,15 +6,12 @@ import ./choice { Choice }
 import ./font { Font }
 import ./images { Images }
 import ./pattern { Pattern }
-import ./reply { has_extents, has_font_info, is_head_for }
+import ./reply { Topic, has_extents, has_font_info, is_head_for }
 import ./request { Refusal, Request, Resolution }
 import ./selection { codes_named, is_allowed }
 import ./wire { Envelope, is_reply }
 
 const max_ids = 16_384  // How many things of one kind a client may have open.
-
-const catalogue_events: u32 = 1  // There never are any, since the catalogues are fixed.
-const font_events: u32 = 2
 
 const default_resolution: Resolution = Resolution { x: 75, y: 75, point_size: 120 }
 
@@ -56,7 +53,7 @@ pub fn Session.count_request(edit self) {
 
 pub fn Session.envelope(self) -> Envelope { Envelope { order: @order, sequence: @sequence } }
 
-pub fn Session.wants_font_events(self) -> Bool { (@event_mask & font_events) != 0 }
+pub fn Session.wants_events(self, topic: Topic) -> Bool { (@event_mask & topic.mask) != 0 }
 
 // An answer that could be large is laid out piece by piece as it's sent.
 pub type Answer =
@@ -146,7 +143,10 @@ pub fn Session.answer(edit self, asked: Request, shelved: Library) -> Answer {
     :get_catalogues => :packet(reply.catalogues_in_use(to, @choice.names))
     :set_event_mask(extension, mask) => {
       if extension != 0 { fail Refusal.unknown_request }
-      if (mask & ~(catalogue_events | font_events)) != 0 { fail Refusal.bad_event_mask(mask) }
+      if (mask & ~(Topic.catalogues.mask | Topic.fonts.mask)) != 0 {
+        fail Refusal.bad_event_mask(mask)
+      }
+
       @event_mask = mask
       :silence
     }

@@ -6,7 +6,7 @@ import server/listener { Connection }
 import ./images { Images }
 import ./library { Library }
 import ./news { News }
-import ./reply { has_bitmaps, has_extents, has_font_info, is_head_for }
+import ./reply { Topic, has_bitmaps, has_extents, has_font_info, is_head_for }
 import ./request { Header, Refusal, Request, declares }
 import ./selection { codes_named, is_allowed }
 import ./session { Answer, Session }
@@ -207,9 +207,15 @@ fn wait_for_request(
     invariant out.continues(old out) and are_packets(out.since(old out), client.envelope(), 2)
 
     changes.catch_up(client)
-    change = changes.take_font_change()
-    if client.wants_font_events() and not change.is_nothing() {
-      out.send(edit connection, reply.fonts_changed(client.envelope(), change, timestamp()))
+    for topic in Topic.all {
+      invariant out.continues(old out) and are_packets(out.since(old out), client.envelope(), 2)
+
+      change = changes.take_change(topic)
+      if client.wants_events(topic) and not change.is_nothing() {
+        event = reply.changed(client.envelope(), topic, change, timestamp())
+        proof wire.one_more_packet(out.since(old out), event, client.envelope(), 2)
+        out.send(edit connection, event)
+      }
     }
 
     connection.mark_idle()
