@@ -9,6 +9,7 @@ import server/scenarios {
 }
 import ./client { Chars, Client, Extents, Layout, Packet, all_layouts, connect, plain }
 import ./drawing { Typeface, Width }
+import ./rounds { Face, File, Picks, Place }
 
 const sketch: [u8] = embed "../fonts/sketch.bdf"
 const sketch_name = "-Draft-Sketch-Medium-R-Normal--10-100-75-75-P-60-ISO8859-1"
@@ -1292,5 +1293,109 @@ test "a change that comes while a client is choosing is judged by its old choice
     expect client.exchange(client.about(6, 3) + request[..6]) == []
     _ = save(file, redrawn)
     expect client.exchange(request[6..]).size == expected
+  })
+}
+
+type Viewer = Int where 0 <= it < 2
+
+type RoundStep =
+  | save(File, Face?)  // A file with no face is broken.
+  | remove(File)
+  | move_out_or_back(Place)
+  | choose(Viewer, Picks)
+
+type RoundSteps = List<RoundStep> where it.size <= 8
+
+test "each client's fonts and events agree with a plain model of the catalogues" (
+  start: [Face?; 6],
+  first_picks: [Picks; 2],
+  steps: RoundSteps,
+) with scenarios {
+  with_font(bar_font("anchor", 1), :big, first => {
+    remove_file("fonts/only.bdf")
+    var disk = rounds.Disk { folders: Set.of([Place.early, Place.late]), files: Map() }
+    for i, face in start {
+      file = File { place: Place.all[i / 2], stem: rounds.Stem.all[i % 2] }
+      take_step(edit disk, :save(file, face), 1 + i)
+    }
+
+    wait(1500ms)
+    clients = [first, connect("b", :little)]
+    var picks = first_picks
+    for at, client in clients {
+      client.choose(titles_of(picks[at]))
+      expect client.exchange(client.about(6, 3)) == []
+    }
+
+    for i, step in steps {
+      before = copy disk
+      take_step(edit disk, step, 7 + i)
+      if step is :choose(at, wanted) {
+        if wanted.all(pick => disk.has(pick else :top)) {
+          clients[at].choose(titles_of(wanted))
+          picks[at] = wanted
+        } else {
+          expect clients[at].refusal(clients[at].choose_request(titles_of(wanted))) == (7, [])
+        }
+      }
+
+      wait(1500ms)
+      midway = before.on_the_way_to(disk)
+      for at, client in clients {
+        expect events(client) == before.events(midway, picks[at]) + midway.events(disk, picks[at])
+        expect widths_on_offer(client) == disk.offer(picks[at]).map((face, n) => "{face.name} {n}")
+      }
+    }
+
+    expect drawing_of_b(first, 1) == ["#"]
+  })
+}
+
+fn titles_of(picks: Picks) -> List<Str> { picks.map(pick => pick?.title else "all") }
+
+// Changes the model's disk and the server's alike. A folder that's been moved out can still change.
+fn take_step(edit disk: rounds.Disk, step: RoundStep, width: Int) {
+  match step {
+    :save(file, face) => {
+      write_file(path_of(file, disk), if face is some(it) { bar_font(it.name, width) } else { "" })
+      disk.files[file] = if face is some(it) { :whole(it, width) } else { :broken }
+    }
+    :remove(file) => if disk.files.swap_remove(file) is not none {
+      remove_file(path_of(file, disk))
+    }
+    :move_out_or_back(:top) | :choose(_, _) => {}
+    :move_out_or_back(place) => if disk.folders.swap_remove(place) {
+      move("fonts/{place.title}", "./{place.title}")
+    } else {
+      move("./{place.title}", "fonts/{place.title}")
+      disk.folders.add(place)
+    }
+  }
+}
+
+fn path_of(file: File, disk: rounds.Disk) -> Text {
+  if file.place is :top { return "fonts/{file.stem.name}.bdf" }
+  "{if disk.has(file.place) { "fonts/" } else { "" }}{file.place.title}/{file.stem.name}.bdf"
+}
+
+// Opens each font that's listed, and returns its name and its bar's width.
+fn widths_on_offer(client: Client) -> List<Text> {
+  client.list_fonts("*").map(name => {
+    client.open(99, name)
+    width = client.extents(99, Chars { codes: [66, 66] })[0][1]
+    expect client.exchange(client.about(21, 99)) == []
+    "{name} {width}"
+  })
+}
+
+test "clients that choose at once each get their own round" with scenarios {
+  with_rounds(_ => {
+    drawings = simulate(only: [], () => tasks.map_index(4, i => {
+      client = connect("client-{i}", ByteOrder.all[i / 2])
+      client.choose([if i % 2 == 0 { "round1" } else { "all" }])
+      current_a(client)
+    }))
+
+    expect drawings == [old_rows_of_a, rows_of_a, old_rows_of_a, rows_of_a]
   })
 }
