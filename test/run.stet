@@ -1,9 +1,10 @@
 // Runs the built server on real sockets and files, for what a simulation can't show: a font with
-// every code, the largest glyph, the largest requests and many clients.
+// every code, the largest glyph, the largest requests, many catalogues and many clients.
 import exec
 import io
 import net
 import settings
+import tasks
 import unix
 
 fn main() {
@@ -25,6 +26,7 @@ fn main() {
   check_limit_on_open_fonts(port)
   check_numbers_wrap(port)
   check_oversized_file(port)
+  check_many_catalogues(port)
 
   ensure(long_at(stalled.receive(20), 16) == 2047 << 21, "the largest reply is under way")
 
@@ -150,6 +152,52 @@ fn check_oversized_file(port: net.Port) {
 
 const name_error: [u8; 2] = [1, 7]
 
+fn check_many_catalogues(port: net.Port) {
+  var client = connect(port, "full")
+  client.send(4, 1, concat([[3], "all"]))
+  for round in 0..100 {
+    io.make_folders("fonts/round{round}", durable: false)
+    for i in 0..20 {
+      io.save("fonts/round{round}/{i}.bdf", bar_font("small{i}", round + 1), durable: false)
+    }
+  }
+
+  // The last of them to be read has the widest bar.
+  var last = connect(port, "full")
+  wait_until(30s, "the catalogues are found", () => last.count_names(3) == 102)
+  last.send(4, 1, concat([[7], "round99"]))
+  wait_until(30s, "the catalogues are read", () => last.count_names(13) == 20)
+  ensure(last.width_of("small19") == 100, "a round has its own fonts")
+  ensure(client.count_names(13) == 22, "each name is listed once")
+  ensure(client.width_of("small19") == 1, "a name belongs to the first catalogue")
+
+  io.save("fonts/small.bdf", bar_font("small19", 200), durable: false)
+  wait_until(2s, "a new font arrives in two seconds", () => client.width_of("small19") == 200)
+  io.save("fonts/small.bdf", bar_font("small19", 201), durable: false)
+  wait_until(2s, "a save arrives in two seconds", () => client.width_of("small19") == 201)
+
+  // This is the longest choice.
+  names = List
+    .filled_by(255, i => "ROUND{99 - i % 100}")
+    .flat_map(name => concat([[u8(name.size)], name]))
+  client.send(4, 255, names)
+  client.send(5, 0, [])
+  ensure(client.reply()[8..].starts_with(names), "a choice comes back as it was sent")
+  ensure(client.width_of("small19") == 100, "a choice keeps its order")
+}
+
+fn bar_font(name: Str, width: Int) -> Text {
+  font_file(name, [glyph(0, "1 1 {width - 1} 0", "80\n")])
+}
+
+fn wait_until<E>(limit: Duration, what: Str, is_done: fn() -> Bool fails E) {
+  deadline = Clock.monotonic() + limit
+  while not is_done() {
+    ensure(Clock.monotonic() < deadline, what)
+    _ = tasks.sleep(20ms)
+  }
+}
+
 fn ensure(holds: Bool, what: Str) {
   if not holds { panic("expected that {what}") }
 }
@@ -170,6 +218,21 @@ fn connect(port: net.Port, font: Str) -> Client {
 fn Client.open(edit self, id: Int, font: Str) -> List<u8> {
   @send(15, 0, concat([longs([id, 0, 0]), [u8(font.size)], font]))
   @reply()
+}
+
+// Lists all the catalogues or all the fonts.
+fn Client.count_names(edit self, opcode: u8) -> Int {
+  @send(opcode, 0, concat([longs([1000]), [0, 1, 0, 0], "*"]))
+  long_at(@reply(), 12)
+}
+
+// Returns the largest right bearing in the font that it gets for this name now.
+fn Client.width_of(edit self, font: Str) -> Int {
+  ensure(@open(2, font)[0] == 0, "the font opens")
+  @send(16, 0, longs([2]))
+  info = @reply()
+  @send(21, 0, longs([2]))
+  Int(info.be16(34) else panic("the reply is too short"))
 }
 
 fn Client.send(self, opcode: u8, detail: u8, body: [u8]) {
