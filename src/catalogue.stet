@@ -16,10 +16,33 @@ pub fn Catalogue.empty(take name: Name) -> Catalogue {
 // A name belongs to the first of `chosen` that owns it, even if that has no font to give for it.
 // And a file that can't be used hides its namesakes in later catalogues, which may be older rounds.
 pub fn merge(chosen: [Frozen<Catalogue>]) -> Frozen<Offer> {
+  // Each font is from a catalogue that no earlier one stands in the way of, and none is left out.
+  claim every entry in result.entries { is_offered(entry, chosen) }
+  claim every at, each in chosen {
+    every entry in each.fonts.entries {
+      is_hidden(entry, chosen[..at]) or any found in result.entries { found.key == entry.key }
+    }
+  }
+
   if chosen is [only] { return only.fonts }
 
   var fonts = Map<Text, Frozen<Entry>>(), owned_keys = Set<Text>(), unusable_files = Set<Text>()
-  for each in chosen {
+  for done, each in chosen {
+    invariant every key: Text {
+      owned_keys.has(key) == any earlier in chosen[..done] { earlier.owned_keys.has(key) }
+    }
+
+    invariant every name: Text {
+      unusable_files.has(name) == any earlier in chosen[..done] { earlier.unusable_files.has(name) }
+    }
+
+    invariant every key, entry in fonts { entry.key == key and is_offered(entry, chosen) }
+    invariant every at in 0..done {
+      every entry in chosen[at].fonts.entries {
+        is_hidden(entry, chosen[..at]) or fonts.has(entry.key)
+      }
+    }
+
     for entry in each.fonts.entries {
       if owned_keys.has(entry.key) or unusable_files.has(entry.file_name) { continue }
       fonts[entry.key] = entry
@@ -30,4 +53,16 @@ pub fn merge(chosen: [Frozen<Catalogue>]) -> Frozen<Offer> {
   }
 
   Frozen.of(Offer.of(fonts))
+}
+
+spec fn is_hidden(entry: Frozen<Entry>, earlier: [Frozen<Catalogue>]) -> Bool {
+  any each in earlier {
+    each.owned_keys.has(entry.key) or each.unusable_files.has(entry.file_name)
+  }
+}
+
+spec fn is_offered(entry: Frozen<Entry>, chosen: [Frozen<Catalogue>]) -> Bool {
+  any at, each in chosen {
+    not is_hidden(entry, chosen[..at]) and any own in each.fonts.entries { identical(own, entry) }
+  }
 }

@@ -16,6 +16,18 @@ pub fn Choice.new() -> Choice {
 
 // Returns none if a name isn't a catalogue's.
 pub fn Choice.of(sent: [List<u8>], shelved: Library) -> Choice? {
+  // The keys are just those of the names that were sent, or else `top`.
+  claim if result is some(choice) {
+    every key: Text {
+      choice.keys.has(key)
+        == if sent.is_empty() {
+          key == "top"
+        } else {
+          any name in sent { pattern.key_of(name) == key }
+        }
+    }
+  }
+
   if sent.is_empty() { return Choice() }
 
   var names = List<Name>(), keys = List<Text>()
@@ -36,7 +48,37 @@ pub fn Choice.offer_in(self, shelved: Library) -> Frozen<Offer> {
 
 // One that has gone is left out. One that `all` repeats has nothing to add the second time.
 fn Choice.catalogues_in(self, shelved: Library) -> List<Frozen<Catalogue>> {
-  @keys
-    .flat_map(key => if key == library.all { shelved.keys_of_all() } else { [key] })
-    .filter_map(key => shelved.catalogues.get(key))
+  @keys_in(shelved).filter_map(key => shelved.catalogues.get(key))
+}
+
+fn Choice.keys_in(self, shelved: Library) -> List<Text> {
+  at = @keys.find(library.all) else return @keys
+  @keys[..at] + shelved.keys_of_all() + @keys[at + 1..]
+}
+
+// However two libraries differ in the catalogues that a client hasn't chosen, it gets the same
+// fonts.
+pub proof fn others_change_nothing(choice: Choice, one: Library, another: Library) {
+  require not choice.keys.has("all")
+  require every key in choice.keys {
+    identical(one.catalogues.get(key), another.catalogues.get(key))
+  }
+
+  claim identical(choice.offer_in(one), choice.offer_in(another))
+
+  prove choice.keys_in(one) == choice.keys and choice.keys_in(another) == choice.keys
+
+  same_lookups(choice.keys, one.catalogues, another.catalogues)
+  prove identical(choice.catalogues_in(one), choice.catalogues_in(another))
+}
+
+proof fn same_lookups(
+  keys: [Text],
+  one: Map<Text, Frozen<Catalogue>>,
+  another: Map<Text, Frozen<Catalogue>>,
+) {
+  require every key in keys { identical(one.get(key), another.get(key)) }
+  claim identical(keys.filter_map(key => one.get(key)), keys.filter_map(key => another.get(key)))
+
+  if not keys.is_empty() { same_lookups(keys[..keys.size - 1], one, another) }
 }

@@ -36,6 +36,7 @@ pub type Folder {
   claim every _, draft in @drafts { is_recorded(draft, @history) }
   claim are_numbered(@shelved, @served, @history)
   claim @catalogue.fonts.holds_just(@shelved)
+  claim every name, draft in @drafts { draft.outcome.is_from(name) }
   claim every method except [publish] { identical(@catalogue, old @catalogue) }
 
 spec fn is_recorded(draft: Draft, history: [Outcome]) -> Bool {
@@ -61,15 +62,33 @@ spec fn are_numbered(
     }
 }
 
+proof fn numbers_decide_fonts(
+  one: Map<Text, Frozen<Entry>>,
+  another: Map<Text, Frozen<Entry>>,
+  numbers: Set<Int>,
+  history: [Outcome],
+) {
+  require are_numbered(one, numbers, history), are_numbered(another, numbers, history)
+  claim every key: Text { identical(one.get(key), another.get(key)) }
+}
+
 spec fn Outcome.is_font(self, key: Text, entry: Frozen<Entry>) -> Bool {
   self is :parsed(own) and own.key == key and identical(own, entry)
 }
 
 spec fn Outcome.has_key(self, key: Text) -> Bool { self is :parsed(own) and own.key == key }
 
+spec fn Outcome.is_from(self, name: Str) -> Bool {
+  if self is :parsed(own) { own.file_name == name }
+}
+
 // Whether no whole file other than `name` has this key.
 spec fn is_alone(name: Text, key: Text, drafts: Map<Text, Draft>) -> Bool {
   every other, draft in drafts { other == name or not draft.outcome.has_key(key) }
+}
+
+spec fn has_whole_file(key: Text, drafts: Map<Text, Draft>) -> Bool {
+  any _, draft in drafts { draft.outcome.has_key(key) }
 }
 
 spec fn is_shared(key: Text, drafts: Map<Text, Draft>) -> Bool {
@@ -116,7 +135,10 @@ pub fn Folder.scan(edit self, is_first: Bool) -> List<Text> {
   var sightings = Map<Text, io.Stat>(), drafts = Map<Text, Draft>()
   var file_names = List<Text>(), others = List<Text>()
   for name in io.list_names(@path) {
-    invariant every _, draft in drafts { is_recorded(draft, @history) }
+    invariant every each, draft in drafts {
+      is_recorded(draft, @history) and draft.outcome.is_from(each)
+    }
+
     invariant every each, draft in drafts {
       draft.outcome is :unusable(_)
         or (@drafts.get(each) is some(earlier) and identical(earlier, draft))
@@ -167,6 +189,7 @@ fn Folder.label(self, name: Str) -> Text { "{@prefix}{name}" }
 
 fn Folder.read_draft(edit self, name: Str, file: Path, stat: io.Stat) -> Draft {
   claim is_recorded(result, @history) and (old @history).is_prefix_of(@history)
+  claim result.outcome.is_from(name)
   claim if result.outcome is :parsed(entry) {
     any io.read(from, _) returned bytes {
       from == file and identical(entry.font.value, bdf.parse(bytes).font)
@@ -191,6 +214,7 @@ fn parse(name: Str, label: Str, stat: io.Stat, bytes: [u8]) -> Outcome {
   claim if result is :parsed(entry) {
     identical(entry.font.value, bdf.parse(bytes).font)
       and entry.key == pattern.key_of(entry.font.description.name)
+      and entry.file_name == name
   }
 
   parsed = tasks.isolated(() => cores.compute(() => bdf.parse(bytes))) catch e {
@@ -254,6 +278,11 @@ fn Folder.unusable_files(self) -> Set<Text> {
 // A renamed file isn't read until the next scan, and mustn't leave its name to an older round
 // meanwhile.
 fn Folder.owned_keys(self) -> Set<Text> {
+  claim every key: Text {
+    result.has(key)
+      == (has_whole_file(key, @drafts) or (@may_be_renaming and @catalogue.owned_keys.has(key)))
+  }
+
   var keys = if @may_be_renaming { copy @catalogue.owned_keys } else { Set<Text>() }
   for _, draft in @drafts {
     if draft.outcome is :parsed(entry) { keys.add(entry.key) }
@@ -269,6 +298,19 @@ pub fn Folder.publish(edit self) -> Bool {
   // The catalogue has just the fonts that should be served.
   claim are_served_for(@shelved, @drafts, @shared_keys) and identical(@drafts, old @drafts)
   claim result or identical(@catalogue, old @catalogue)
+
+  // It keeps the names of its whole files from later catalogues, and others only during a rename.
+  claim every key: Text {
+    @catalogue.owned_keys.has(key)
+      == (has_whole_file(key, @drafts)
+        or (old @may_be_renaming and (old @catalogue).owned_keys.has(key)))
+  }
+
+  // It hides their files by the names of just those of its own that weren't read whole.
+  claim every name: Text {
+    @catalogue.unusable_files.has(name)
+      == (@file_names.has(name) and @drafts.get(name)?.outcome is not some(:parsed(_)))
+  }
 
   // A name is only held back while files share it, or while one of those may have been renamed.
   claim every key in @shared_keys {
@@ -312,6 +354,11 @@ pub fn Folder.publish(edit self) -> Bool {
         if not @served.has(draft.number) { Log.line("serving {@label(name)}") }
       }
     }
+  }
+
+  prove are_served_for(fonts, @drafts, shared_keys)
+  prove if served == @served { are_served_for(@shelved, @drafts, shared_keys) } by {
+    numbers_decide_fonts(fonts, @shelved, served, @history)
   }
 
   for name, reason in problems {

@@ -14,6 +14,8 @@ pub type Library {
 }
 
 pub fn Library.of(take catalogues: Map<Text, Frozen<Catalogue>>) -> Library {
+  claim identical(result.catalogues, old catalogues)
+
   var names: List<(Text, Name)> = catalogues.map((key, each) => (key, each.name))
   names.push((all, concat([all])))
   names.sort()

@@ -11,6 +11,7 @@ pub type Offer { pub readonly entries: List<Frozen<Entry>> = [] }
 
 // Takes the fonts by their keys.
 pub fn Offer.of(fonts: Map<Text, Frozen<Entry>>) -> Offer {
+  proved require every key, entry in fonts { entry.key == key }
   claim result.holds_just(fonts)
 
   var entries = fonts.values()

@@ -29,6 +29,7 @@ pub type Session {
   // Nothing changes the byte order or an open font, and only a request can close one.
   claim every method { @order == old @order }
   claim every method except [answer] { @keeps_fonts_of(old self, closed: none) }
+  claim every method except [answer] { identical(@choice, old @choice) }
   claim every method except [count_request] { @sequence == old @sequence }
 
 // Whether each font that was open `before`, other than `closed`, is still open and just as it was.
@@ -89,6 +90,24 @@ pub fn Session.answer(edit self, asked: Request, shelved: Library) -> Answer {
       some(font) if is_free =>
         succeeds and @fonts.get(id) is some(opened) and identical(opened, font)
       else => fails
+    }
+  }
+
+  // Only this client's own SetCatalogues changes its choice, and listings follow that choice.
+  claim match asked {
+    :set_catalogues(names) => match Choice.of(names, shelved) {
+      some(wanted) => succeeds and identical(@choice, wanted)
+      none => fails
+    }
+    else => identical(@choice, old @choice)
+  }
+
+  claim if asked is :list_fonts(search) | :list_fonts_with_info(search) {
+    found = @choice.offer_in(shelved).find(search.pattern, search.max_names)
+    succeeds and match result {
+      :listing(fonts) => identical(fonts, found)
+      :packet(bytes) => bytes == reply.names(@envelope(), found.map(each => each.description.name))
+      else => false
     }
   }
 

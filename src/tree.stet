@@ -12,10 +12,19 @@ const scan_interval = 500ms
 
 pub type Tree {
   path: Path,
-  folders: Map<Text, Folder>,        // by their catalogues' keys, including `top`
+  folders: Map<Text, Folder>,  // by their catalogues' keys, including `top`
   skipped: Map<Text, Text> = Map(),  // why each name isn't a catalogue, as the log has said
-  unlisted: Set<Text> = Set(),       // the keys of the subfolders that can't be listed
-  is_stale: Bool = true,             // whether the shelf has yet to be given the catalogues
+  unlisted: Set<Text> = Set(),  // the keys of the subfolders that can't be listed
+  is_stale: Bool = true,  // whether the shelf has yet to be given the catalogues
+  shelved: ProofOnly<Map<Text, Frozen<Catalogue>>> = proof_only(Map()),  // the last ones put there
+}
+  claim @is_stale or are_kept_by(@shelved, @folders)
+  claim every method except [publish, watch] { identical(@shelved, old @shelved) }
+
+spec fn are_kept_by(catalogues: Map<Text, Frozen<Catalogue>>, folders: Map<Text, Folder>) -> Bool {
+  (every key, _ in catalogues { folders.has(key) }) and every key, each in folders {
+    catalogues.get(key) is some(found) and identical(found, each.catalogue)
+  }
 }
 
 // Puts the fonts on the shelf, and fails if the fonts folder can't be listed.
@@ -43,6 +52,9 @@ pub fn Tree.watch(edit self) {
 }
 
 fn Tree.scan(edit self, is_first: Bool) {
+  // No subfolder, whatever is wrong with it, stops the others from being read.
+  claim if fails { Folder.scan.calls.size == 1 }
+
   others = @folders[library.top].scan(is_first)
   @keep_subfolders(@find_subfolders(others))
 
@@ -128,12 +140,21 @@ fn Tree.keep_subfolders(edit self, names: Set<Text>) {
 
 // All the catalogues change at once, so a file that's moved between two is never in neither.
 fn Tree.publish(edit self) {
+  // The shelf has just the folders' catalogues. It's replaced unless it has those already.
+  claim are_kept_by(@shelved, @folders)
+  claim every Fonts.replace(next) returned _ { identical(next.catalogues, @shelved) }
+  claim Fonts.replace called or identical(@shelved, old @shelved)
+
   var catalogues = Map<Text, Frozen<Catalogue>>()
   for key, edit each in @folders {
     if each.publish() { @is_stale = true }
     catalogues[key] = each.catalogue
   }
 
-  if @is_stale { Fonts.replace(Frozen.of(Library.of(catalogues))) }
+  if @is_stale {
+    @shelved = proof_only(catalogues)
+    Fonts.replace(Frozen.of(Library.of(catalogues)))
+  }
+
   @is_stale = false
 }
