@@ -66,10 +66,7 @@ pub proof fn others_change_nothing(choice: Choice, one: Library, another: Librar
 
   claim identical(choice.offer_in(one), choice.offer_in(another))
 
-  prove choice.keys_in(one) == choice.keys and choice.keys_in(another) == choice.keys
-
   same_lookups(choice.keys, one.catalogues, another.catalogues)
-  prove identical(choice.catalogues_in(one), choice.catalogues_in(another))
 }
 
 proof fn same_lookups(

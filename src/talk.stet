@@ -208,8 +208,6 @@ fn wait_for_request(
 
     changes.catch_up(client)
     for topic in Topic.all {
-      invariant out.continues(old out) and are_packets(out.since(old out), client.envelope(), 2)
-
       change = changes.take_change(topic)
       if client.wants_events(topic) and not change.is_nothing() {
         event = reply.changed(client.envelope(), topic, change, timestamp())
