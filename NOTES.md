@@ -18,6 +18,7 @@ None.
 **Catalogues**
 - Each folder directly inside the fonts folder is a catalogue, even if it's empty, and the files beside them are the catalogue `top`. They come and go with no restart. Deeper folders, and names that start with a dot, are ignored.
 - A folder is skipped, and logged once, if its name has anything but ASCII letters, digits, spaces, `.`, `_` and `-`, or is, ignoring case, `top`, `all` or another folder's.
+- A link to a folder inside the fonts folder is a catalogue too. One that leads outside, or can't be followed, is skipped and logged once. A renamed folder, even if only its case changes, is one catalogue deleted and another added.
 - A subfolder that can't be listed is logged once, keeps any fonts that it has, and holds up neither the others nor the start.
 - ListCatalogues gives `all`, `top` and the folders' names as spelled, which are matched, ordered and limited as font names are.
 - SetCatalogues chooses an ordered list for one connection, ignoring case. `all` stands for `top` and then every folder, present or future, in listing order. A catalogue that comes twice keeps its first place. An unknown name gets a Name error, and changes nothing.
@@ -29,7 +30,7 @@ None.
 
 **Files**
 - These rules hold within each catalogue, so different catalogues may share a `FONT` name. The log names a folder's file as `round1/sketch.bdf`.
-- Only `.bdf` files are read. Names that start with a dot are skipped, and a link has to stay inside the fonts folder.
+- Only `.bdf` files are read. Names that start with a dot are skipped, and a link has to stay inside the folder that it's in. So one round can't link to another's file.
 - A changed file is read once it has stayed the same for half a second.
 - Two limits are accepted. A change that keeps both a file's size and its time isn't seen. And if a save writes over a file without emptying it, and stalls, a mix of both drafts may be served until it's done, despite rule 6.
 - A file that becomes broken is withdrawn, so that nobody proofs the version before it by mistake.

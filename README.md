@@ -7,9 +7,22 @@ A TCP server that gives draft bitmap fonts to proofing clients by the X Font Ser
 
 It serves each `.bdf` file in the folder (BDF is the text format that font editors export), under the name on its `FONT` line. fonts/sketch.bdf is a sample. Save a file, and clients that open the font get the new draft about a second later. If a file is broken, the log says why and on which line. It also warns if ink is cut off for being outside a glyph's `BBX`.
 
-**Keep backups outside the folder.** A copy has the same `FONT` name as its draft, and the server can't know which you mean, so it serves neither while both are whole. Worse, if a slip then breaks the draft, the copy is the only whole file with that name, and people proof the old drawing.
+## Rounds
+Each folder directly inside the fonts folder is a *catalogue*, and the files beside them are the catalogue `top`. To keep a round, copy its files to a new folder, and go on drawing. Their `FONT` names can stay the same.
 
-There's no sign-in, so anyone who can reach the port can read the fonts. Listen on another address to let other machines in.
+    mkdir fonts/round1
+    cp fonts/*.bdf fonts/round1/
+
+A folder's name may have ASCII letters, digits, spaces, `.`, `_` and `-`. Ignoring case, it can't be `top`, `all` or another folder's. The log says if one is skipped.
+
+A client gets `top` until it chooses a list of catalogues with SetCatalogues, as the example below shows. An X server does that for a font path such as `tcp/HOST:7100/round1`, or `tcp/HOST:7100/top+round1`. Each `FONT` name comes from the first on the list that has a whole file with it, and `all` stands for `top` and then every folder in the order of their names.
+
+A slip doesn't bring up an older round. If `sketch.bdf` is broken, unreadable or not yet read, a client on `top`, `round1` gets nothing from `round1/sketch.bdf`. **That goes by the exact file name alone,** since a broken file has no `FONT` name to go by. If the older round's file is `sketch-v1.bdf` or `Sketch.bdf`, the client gets the old drawing, so keep a font's file name the same in every round. It also gets the old drawing if you remove `sketch.bdf`.
+
+**Don't keep a backup beside its draft.** Put it in a catalogue of its own, which only clients that choose it or `all` will see. Or put it where nobody will: in a folder whose name starts with a dot, such as `fonts/.backups`, in a deeper one, such as `fonts/round1/old`, or outside the fonts folder. A copy in the same catalogue has the same `FONT` name as its draft, and the server can't know which you mean, so it serves neither while both are whole. Worse, if a slip then breaks the draft, the copy is the only whole file with that name, and people proof the old drawing.
+
+## Connecting
+There's no sign-in, so anyone who can reach the port can read the fonts in every catalogue. Listen on another address to let other machines in.
 
 This draws the sample's B, C and D. It has no C yet.
 
@@ -26,6 +39,8 @@ def ask(request):
 server.write(b"B\0\0\2\0\0\0\0")  # big-endian, version 2.0
 server.flush()
 server.read(4 * struct.unpack(">12xI", server.read(16))[0] - 4)
+# To stay on round one, send SetCatalogues, which has no reply:
+# server.write(struct.pack(">BBH8p", 4, 1, 3, b"round1"))
 ask(struct.pack(">BxH3I12p", 15, 7, 1, 0, 0, b"*-sketch-*"))  # OpenBitmapFont
 reply = ask(struct.pack(">BBH3I2s2x", 19, 1, 5, 1, 3, 2, b"BD"))  # QueryXBitmaps8
 for letter, (at, size) in zip("BCD", struct.iter_unpack(">II", reply[12:36])):
@@ -33,10 +48,10 @@ for letter, (at, size) in zip("BCD", struct.iter_unpack(">II", reply[12:36])):
 ```
 
 ## The protocol
-All 22 core requests are answered, with all 120 bitmap formats, and the KeepAlive and FontChangeNotify events are sent. These are left out:
+All 22 core requests are answered, with all 120 bitmap formats, and the KeepAlive, CatalogueChangeNotify and FontChangeNotify events are sent. These are left out:
 - Authorization. Credentials are ignored, and every access context is granted.
 - Scaled fonts, aliases, and right-to-left or vertical fonts. Resolutions are remembered, but change nothing.
-- Catalogues other than `all`, alternate servers, extensions, and version 1 of the protocol.
+- Alternate servers, extensions, and version 1 of the protocol.
 - The "busy" answer. A full server just closes a new connection.
 
 The protocol's document wasn't at hand. Layouts follow X.Org's `FSproto.h`, and the rest is from memory of the document. NOTES.md has the limits, and the rules for ranges, where the protocol can be read either way.
@@ -48,17 +63,18 @@ The numbers are those of the rules in NOTES.md. The proofs are about the bytes t
 2. **Every format decodes to the glyph's picture.** Just the protocol's 120 format words are accepted, and each bit means what the protocol says. A bitmap has exactly the pixels in the glyph's `BBX`, with none of that ink cut off, inside the edges that a client works out from the extents and font information that it's sent. Reading a glyph's pixels and measurements from its file, working out the font's flags, and that the extents and bounds are no looser than they need be, are only tested.
 3. **A missing character shifts nothing.** This is proved from a query's bytes to its reply's, however many pieces that's sent in. The nth extents are the nth code's, and are all zeros exactly when the font lacks it. The bytes at the nth offset are the nth code's bitmap, which is empty if it's missing. A well-formed query about an open font is answered, unless a range runs backward or reaches outside the first and last code that the font reports, or the query is over a size limit in NOTES.md.
 4. **Each packet is exactly as long as it says, and has its request's number.** A request is read to just the length that it states. It gets one error, which changes nothing in the session but the count, or else whole replies if the protocol gives it any. Events come only between requests. Which error it gets, and how many replies a listing has, are only tested.
-5. **An open font never changes.** An id keeps the font that it was opened with until that client closes it, and its information, extents and bitmaps all come from that font. Matching a pattern to a name is only tested.
-6. **Only a file that was read without an error is served.** Such a file has an `ENDFONT` line, and its font has exactly the codes up to 65535 that its `ENCODING` lines give. No file can make a scan fail, and no client can replace the shelf's fonts. The other ways for a file to be broken, and noticing that a file is new or has changed, are only tested.
+5. **An open font never changes.** An id keeps the font that it was opened with until that client closes it, whatever it chooses next and whatever is on the shelf by then, and its information, extents and bitmaps all come from that font. Matching a pattern to a name is only tested.
+6. **Only a file that was read without an error is served.** Such a file has an `ENDFONT` line, and its font has exactly the codes up to 65535 that its `ENCODING` lines give. No file or subfolder can make a scan fail, and no client can replace the shelf's fonts. The other ways for a file to be broken, and noticing that a file is new or has changed, are only tested.
 7. **A file with fewer glyphs than it declares is never read as a font.** One that's read has exactly one `CHARS` line, whose number is from 0 up to its count of `ENCODING` lines. That a file with enough glyphs is accepted, and what the log says, are only tested.
-8. **A name that two whole files share isn't served.** After a scan, each font on the shelf is from the only draft with its name that was read whole. Each such draft is there, unless its name was shared and a file may just have been renamed. That every file gets read, that a rename is noticed, that names are compared without case, what the log says, and that clients are offered what the shelf was last given, are only tested.
+8. **A font comes from the only whole file with its name in the first chosen catalogue that has one.** After a scan, the shelf has each folder's catalogue. Each font in one is from the folder's only draft with its name that was read whole, and each such draft is there, unless its name was shared and a file may just have been renamed. Of a list of catalogues, a font is offered only if no earlier one has a whole file with its name, may just have renamed one, or has a file with its file's name that wasn't read whole. If none does, its name is offered. Opening and both listings use that offer. Putting a client's catalogues in order, what `all` stands for, the order of a listing and that it has each name once are only tested. So are finding every folder and file, noticing a rename, comparing names without case, what the log says, and that clients are offered what the shelf was last given.
+9. **Catalogues that a client hasn't chosen don't change its fonts.** Unless it has chosen `all`, it gets the same fonts from any two shelves that agree on the catalogues that it named. Only its own SetCatalogues changes its choice. That one folder's files don't affect another's catalogue, which names are refused, and which events a client is sent, are only tested.
 
 ## What's only tested
 Besides what's named above:
 - Generated fonts are saved as BDF and served, and a client that shares no code with the server has to see them as they were drawn. With their boxes narrowed, the log has to warn of the first line that loses ink, and of nothing else.
 - The sample is read with slips in each line, with each run of lines lost, with holes of zeros, and with each depth of pixel on each line of its header. A mistyped value has to be blamed on its own line. A smaller font is read with each run of lines pasted in again, and with properties that resemble keywords.
-- Generated saves, half-saves, removals, renames, opens and closes are compared with a plain model. Other tests make a file or the folder unreadable.
+- Generated saves, half-saves, removals, renames, opens and closes are compared with a plain model. So are two clients' fonts and events, while they choose catalogues and files and folders come and go. Other tests make a file or a folder unreadable.
 - Generated requests are sent in one go, and several clients ask at once.
-- test/run.stet runs the built server at its limits, beside a client that has stopped reading. That one client doesn't hold up another is tested only there.
+- test/run.stet runs the built server at its limits, and with 100 catalogues, beside a client that has stopped reading. That one client doesn't hold up another is tested only there.
 
 No real X server or `fslsfonts` was at hand, so the server has only been tried with clients that were written for these tests. The claims and those clients follow the same reading of the protocol.

@@ -138,7 +138,7 @@ fn Tree.keep_subfolders(edit self, names: Set<Text>) {
   }
 }
 
-// All the catalogues change at once, so a file that's moved between two is never in neither.
+// The catalogues change together, so that a file moved between two doesn't uncover a third's.
 fn Tree.publish(edit self) {
   // The shelf has just the folders' catalogues. It's replaced unless it has those already.
   claim are_kept_by(@shelved, @folders)
