@@ -1,7 +1,7 @@
 # Notes
 
 ## Open questions
-None.
+- Should a short name reach a round that its `FONT` name can't? If `sketch.bdf` is renamed to `final.bdf`, a client on `top`, `round1` gets a Name error for `sketch`. Rule 8 forbids `round1/sketch.bdf`, since `top` has its `FONT` name, and rule 11 forbids `final.bdf`.
 
 ## Rules that must always hold
 1. Every number that I'm sent is in the byte order that I declared, whoever else is connected.
@@ -13,6 +13,8 @@ None.
 7. A file with fewer glyphs than it declares is never served.
 8. Each font that I list or open comes from the only whole file with its name in the first of my chosen catalogues that has one.
 9. No catalogue that I haven't chosen, and no other client's choice, changes the fonts that I'm offered.
+10. A name or pattern that matches a font on offer opens that font, whatever short names there are.
+11. A font that I open by a short name comes from a file with that short name.
 
 ## Other rules
 **Catalogues**
@@ -27,6 +29,12 @@ None.
 - A changed file counts as what it last was until it's read again, so only a new file is "not yet read". A link that leads nowhere is an unreadable file, and a folder is never a file.
 - If one file goes as another appears, that may be a rename, so the catalogue keeps its `FONT` names from later ones until the next scan.
 - CatalogueChangeNotify says that catalogues were added, deleted or both. FontChangeNotify tells a client only of changes to the fonts that it can open, and never of its own SetCatalogues.
+
+**Short names**
+- A file's short name is its name without the final `.bdf`, in any case, if that has only ASCII letters, digits, spaces, `.`, `_` and `-`. Only OpenBitmapFont tries it, ignoring case, and only if no font on offer matches. A `FONT` name that's withdrawn matches nothing.
+- A short name belongs to the first chosen catalogue that has a whole file with it. It gets a Name error if two whole files there have it, as `a.bdf` and `a.BDF` do, or if the client isn't offered that very file's font. It never passes to a later catalogue instead.
+- A file that's broken, unreadable or not yet read has no short name. By rule 6, it hides only a later file with exactly its name, so a broken `Sketch.bdf` leaves `sketch` to `round1/sketch.bdf`.
+- If one file goes as another appears, the catalogue keeps its short names from later ones until the next scan, and one that two files shared stays refused.
 
 **Files**
 - These rules hold within each catalogue, so different catalogues may share a `FONT` name. The log names a folder's file as `round1/sketch.bdf`.
