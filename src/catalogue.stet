@@ -1,12 +1,14 @@
 // The fonts of one folder at one moment, and which of them a client gets from several.
 import ./font { Name }
 import ./offer { Entry, Offer }
+import ./short_name { ShortNames }
 
 pub data Catalogue {
   name: Name,
   fonts: Frozen<Offer>,
   owned_keys: Set<Text> = Set(),  // of the names that its whole files have, even if they share one
   unusable_files: Set<Text> = Set(),  // those that are broken, unreadable or not yet read
+  short_names: ShortNames = ShortNames {},
 }
 
 pub fn Catalogue.empty(take name: Name) -> Catalogue {
@@ -53,6 +55,20 @@ pub fn merge(chosen: [Frozen<Catalogue>]) -> Frozen<Offer> {
   }
 
   Frozen.of(Offer.of(fonts))
+}
+
+// A short name belongs to the first of `chosen` that owns it, even if that has no font to give for
+// it. It's only another way to a font that `merge` offers, so it can't bring up an older round.
+pub fn find_by_short_name(chosen: [Frozen<Catalogue>], key: Str) -> Frozen<Entry>? {
+  at = try chosen.find_where(each => each.short_names.owned.has(key))
+  if chosen[at].short_names.shared.has(key) { return none }
+
+  entry = try chosen[at].fonts.entries.first_where(own => short_name.key_of(own.file_name) == key)
+  if chosen[..at].any(earlier => earlier.hides(entry.value)) { none } else { entry }
+}
+
+fn Catalogue.hides(self, later: Entry) -> Bool {
+  @owned_keys.has(later.key) or @unusable_files.has(later.file_name)
 }
 
 spec fn is_hidden(entry: Frozen<Entry>, earlier: [Frozen<Catalogue>]) -> Bool {

@@ -1,9 +1,9 @@
 // The catalogues that one client has chosen, in order.
 import ./catalogue { Catalogue }
-import ./font { Name }
+import ./font { Font, Name }
 import ./library { Library }
 import ./offer { Offer }
-import ./pattern
+import ./pattern { Pattern }
 
 pub type Choice {
   pub readonly names: List<Name>,  // as they were sent
@@ -44,6 +44,18 @@ pub fn Choice.of(sent: [List<u8>], shelved: Library) -> Choice? {
 // Returns the fonts that the client can list and open.
 pub fn Choice.offer_in(self, shelved: Library) -> Frozen<Offer> {
   catalogue.merge(@catalogues_in(shelved))
+}
+
+// Returns the first font on offer that `name` matches, or else the one that has it as a short name.
+// No short name has a `*` or a `?`.
+pub fn Choice.font_named(self, name: [u8], shelved: Library) -> Frozen<Font>? {
+  // No short name takes the place of a font that matches.
+  claim if @offer_in(shelved).first_match(Pattern(name)) is some(first) {
+    result is some(font) and identical(font, first)
+  }
+
+  if @offer_in(shelved).find(Pattern(name), 1) is [font] { return font }
+  catalogue.find_by_short_name(@catalogues_in(shelved), pattern.key_of(name))?.font
 }
 
 // One that has gone is left out. One that `all` repeats has nothing to add the second time.

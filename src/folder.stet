@@ -7,6 +7,7 @@ import ./catalogue { Catalogue }
 import ./font { Name }
 import ./offer { Entry, Offer }
 import ./pattern
+import ./short_name { ShortNames }
 
 const max_file_size = 64 << 20  // That's 1 KiB for each code that the protocol has.
 
@@ -291,6 +292,15 @@ fn Folder.owned_keys(self) -> Set<Text> {
   keys
 }
 
+fn Folder.short_names(self) -> ShortNames {
+  var names = ShortNames {}
+  for name, draft in @drafts {
+    if draft.outcome is :parsed(_) { names.add(name) }
+  }
+
+  names
+}
+
 // Puts the drafts that can be used in the catalogue, and logs each new reason why one can't. A file
 // that has been broken is withdrawn, so that nobody proofs the version before it by mistake. So are
 // files that share a name, since any of them could be a backup. Returns whether anything changed.
@@ -365,10 +375,11 @@ pub fn Folder.publish(edit self) -> Bool {
     if @problems.get(name) != reason { Log.line("not serving {@label(name)}: {reason}") }
   }
 
-  (owned_keys, unusable_files) = (@owned_keys(), @unusable_files())
+  (owned_keys, unusable_files, short_names) = (@owned_keys(), @unusable_files(), @short_names())
   has_changed = served != @served
     or owned_keys != @catalogue.owned_keys
     or unusable_files != @catalogue.unusable_files
+    or short_names != @catalogue.short_names
   if has_changed {
     offered = Frozen.of(Offer.of(fonts))
     @catalogue = Frozen.of(Catalogue {
@@ -376,6 +387,7 @@ pub fn Folder.publish(edit self) -> Bool {
       fonts: offered,
       owned_keys,
       unusable_files,
+      short_names,
     })
 
     @shelved = proof_only(fonts)

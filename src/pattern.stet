@@ -9,6 +9,11 @@ fn lower(byte: u8) -> u8 {
   if byte is 'A'..='Z' | 0xc0..=0xd6 | 0xd8..=0xde { byte + 32 } else { byte }
 }
 
+// Whether a folder's or a file's name is one that clients may ask for.
+pub fn is_plain(name: Str) -> Bool {
+  name.bytes.all(byte => byte.is_letter() or byte.is_digit() or " ._-".has(byte))
+}
+
 pub type Pattern { wildcard: Text, min_size: Size }
 
 pub fn Pattern.new(source: [u8]) -> Pattern {

@@ -76,7 +76,7 @@ pub type Request =
   | get_resolutions
   | list_fonts(Search)
   | list_fonts_with_info(Search)
-  | open_font(id: u32, pattern: Pattern)
+  | open_font(id: u32, name: List<u8>)
   | query_info(id: u32)
   | query_extents(id: u32, Selection)
   | query_bitmaps(id: u32, Format, Selection)
@@ -236,9 +236,9 @@ fn read_open_font(edit fields: Cursor, order: ByteOrder) -> Request {
   id = fields.u32(order)
   mask = fields.u32(order)
   hint = fields.u32(order)
-  pattern = Pattern(read_name(edit fields))
+  name = read_name(edit fields)
   if not bitmap.is_valid_hint(hint, mask) { fail Refusal.bad_format(hint) }
-  :open_font(id, pattern)
+  :open_font(id, name)
 }
 
 fn read_name(edit fields: Cursor) -> List<u8> {

@@ -1,11 +1,9 @@
 // What one client has set up, and how its requests are answered. Nothing here waits.
 import cursor { ByteOrder }
 import ./library { Library }
-import ./offer { Offer }
 import ./choice { Choice }
 import ./font { Font }
 import ./images { Images }
-import ./pattern { Pattern }
 import ./reply { Topic, has_extents, has_font_info, is_head_for }
 import ./request { Refusal, Request, Resolution }
 import ./selection { codes_named, is_allowed }
@@ -79,14 +77,14 @@ pub fn Session.answer(edit self, asked: Request, shelved: Library) -> Answer {
   claim @keeps_fonts_of(old self, closed: if asked is :close_font(id) { id } else { none })
   claim if succeeds and asked is :close_font(id) { not @fonts.has(id) }
 
-  // It gets that font by opening the first on offer that matches, and in no other way.
+  // It gets that font by opening the one that its name leads to, and in no other way.
   claim every id, _ in @fonts {
     (old @fonts).has(id) or (asked is :open_font(opened, _) and opened == id)
   }
 
-  claim if asked is :open_font(id, wanted) {
+  claim if asked is :open_font(id, name) {
     spec is_free = 1 <= id < 1 << 29 and not (old @fonts).has(id) and old @fonts.size < 16_384
-    match (old @choice).offer_in(shelved).first_match(wanted) {
+    match (old @choice).font_named(name, shelved) {
       some(font) if is_free =>
         succeeds and @fonts.get(id) is some(opened) and identical(opened, font)
       else => fails
@@ -198,8 +196,8 @@ pub fn Session.answer(edit self, asked: Request, shelved: Library) -> Answer {
     }
     :list_fonts_with_info(search) =>
       :listing(@choice.offer_in(shelved).find(search.pattern, search.max_names))
-    :open_font(id, wanted) => {
-      @open_font(id, wanted, @choice.offer_in(shelved).value)
+    :open_font(id, name) => {
+      @open_font(id, name, shelved)
       :packet(reply.font_opened(to))
     }
     :query_info(id) => :packet(reply.font_info(to, @font(id).value))
@@ -219,9 +217,9 @@ pub fn Session.answer(edit self, asked: Request, shelved: Library) -> Answer {
   }
 }
 
-fn Session.open_font(edit self, id: u32, wanted: Pattern, offered: Offer) {
+fn Session.open_font(edit self, id: u32, name: [u8], shelved: Library) {
   check_new_id(id, is_taken: @fonts.has(id), count: @fonts.size)
-  @fonts[id] = offered.find(wanted, 1).first() else fail Refusal.no_such_name
+  @fonts[id] = @choice.font_named(name, shelved) else fail Refusal.no_such_name
 }
 
 fn Session.font(self, id: u32) -> Frozen<Font> {

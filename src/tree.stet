@@ -108,7 +108,7 @@ fn Tree.find_subfolders(edit self, names: [Text]) -> Set<Text> {
 
 // Says why a folder can't be a catalogue. `count` is how many have its name, ignoring case.
 fn fault_of(name: Str, count: Int) -> Str? {
-  if not name.bytes.all(byte => byte.is_letter() or byte.is_digit() or " ._-".has(byte)) {
+  if not pattern.is_plain(name) {
     "a catalogue's name may have only ASCII letters, digits, spaces, dots, _ and -"
   } else if Name.of(copy name.bytes) is none {
     "the protocol allows a name only 255 bytes"
