@@ -292,10 +292,16 @@ fn Folder.owned_keys(self) -> Set<Text> {
   keys
 }
 
+// A renamed file may keep its short name, and mustn't leave it to another file until it's read.
 fn Folder.short_names(self) -> ShortNames {
   var names = ShortNames {}
   for name, draft in @drafts {
     if draft.outcome is :parsed(_) { names.add(name) }
+  }
+
+  if @may_be_renaming {
+    names.owned.add_all(@catalogue.short_names.owned)
+    names.shared.add_all(@catalogue.short_names.shared)
   }
 
   names

@@ -1553,3 +1553,21 @@ test "a broken file takes no short name from a file that's spelled another way" 
     expect opened_by(client, "sketch") == "Medium" and opened_by(client, "bold") == "Bold"
   })
 }
+
+test "a short name doesn't open another file for a moment when its own is respelled"
+    with scenarios {
+  has_twin = each(false, true)
+  with_rounds(client => {
+    client.choose(["top", "round1"])
+    _ = save("round1/sketch.bdf", weight("Light"))
+    if has_twin { _ = save("SKETCH.bdf", weight("Wide")) }
+
+    move("fonts/sketch.bdf", "fonts/Sketch.bdf")
+    settled = if has_twin { "Name error" } else { "Medium" }
+    for _ in 0..12 {
+      expect [settled, "Name error"].has(opened_by(client, "sketch"))
+    }
+
+    expect opened_by(client, "sketch") == settled
+  })
+}
