@@ -1344,6 +1344,7 @@ test "each client's fonts and events agree with a plain model of the catalogues"
       for at, client in clients {
         expect events(client) == before.events(midway, picks[at]) + midway.events(disk, picks[at])
         expect widths_on_offer(client) == disk.offer(picks[at]).map((face, n) => "{face.name} {n}")
+        expect_short_names(client, disk, picks[at])
       }
     }
 
@@ -1374,17 +1375,51 @@ fn take_step(edit disk: rounds.Disk, step: RoundStep, width: Int) {
 }
 
 fn path_of(file: File, disk: rounds.Disk) -> Text {
-  if file.place is :top { return "fonts/{file.stem.name}.bdf" }
-  "{if disk.has(file.place) { "fonts/" } else { "" }}{file.place.title}/{file.stem.name}.bdf"
+  if file.place is :top { return "fonts/{file.stem.file_name}" }
+  "{if disk.has(file.place) { "fonts/" } else { "" }}{file.place.title}/{file.stem.file_name}"
 }
 
 // Opens each font that's listed, and returns its name and its bar's width.
 fn widths_on_offer(client: Client) -> List<Text> {
-  client.list_fonts("*").map(name => {
-    client.open(99, name)
-    width = client.extents(99, Chars { codes: [66, 66] })[0][1]
-    expect client.exchange(client.about(21, 99)) == []
-    "{name} {width}"
+  client.list_fonts("*").map(name => "{name} {width_of(client, name) else panic("a Name error")}")
+}
+
+// Returns the width of the bar in the font that `name` opens now, or none for a Name error.
+fn width_of(client: Client, name: Str) -> Int? {
+  [answer] = client.exchange(client.open_request(99, name)) else panic("not one answer")
+  if (answer.kind, answer.detail) == (1, 7) { return none }
+
+  expect answer.kind == 0 and answer.body == [0, 0, 0, 0, 1, 0, 0, 0]
+  width = client.extents(99, Chars { codes: [66, 66] })[0][1]
+  expect client.exchange(client.about(21, 99)) == []
+  width
+}
+
+fn expect_short_names(client: Client, disk: rounds.Disk, picks: Picks) {
+  for name in ["one", "two"] { expect width_of(client, name) == disk.open(picks, name) }
+}
+
+// Each of the nine files is missing, broken or whole.
+test "short names agree with the plain model, in each order of the catalogues" (
+  files: [(Bool, Face?); 9],
+) with scenarios {
+  with_font(bar_font("anchor", 1), :big, client => {
+    remove_file("fonts/only.bdf")
+    var disk = rounds.Disk { folders: Set.of([Place.early, Place.late]), files: Map() }
+    for place in disk.folders { make_folder(place.title) }
+    for i, (exists, face) in files {
+      file = File { place: Place.all[i / 3], stem: rounds.Stem.all[i % 3] }
+      if exists { take_step(edit disk, :save(file, face), 1 + i) }
+    }
+
+    wait(1500ms)
+    for first in Place.all {
+      for second in Place.all {
+        picks: Picks = [first, second, none]
+        client.choose(titles_of(picks))
+        expect_short_names(client, disk, picks)
+      }
+    }
   })
 }
 

@@ -8,7 +8,12 @@ pub table Place | title: Str {
   late          | "Late"
 }
 
-pub type Stem = one | two
+pub table Stem | file_name: Str | short_name: Str {
+  one          | "one.bdf"      | "one"
+  two          | "two.bdf"      | "two"
+  twin         | "One.BDF"      | "one"
+}
+
 pub type Face = ant | bee
 pub data File { place: Place, stem: Stem }
 
@@ -22,8 +27,7 @@ pub type Picks = List<Place?> where it.size <= 3
 
 pub fn Disk.has(self, place: Place) -> Bool { place is :top or @folders.has(place) }
 
-// Returns the width of each font that a client can open.
-pub fn Disk.offer(self, picks: Picks) -> Map<Face, Int> {
+fn Disk.places(self, picks: Picks) -> List<Place> {
   var places = List<Place>()
   for pick in picks {
     for place in Place.all {
@@ -32,7 +36,12 @@ pub fn Disk.offer(self, picks: Picks) -> Map<Face, Int> {
   }
 
   if picks.is_empty() { places.push(:top) }
+  places
+}
 
+// Returns the width of each font that a client can open.
+pub fn Disk.offer(self, picks: Picks) -> Map<Face, Int> {
+  places = @places(picks)
   var offer = Map<Face, Int>()
   for face in Face.all {
     at = places.find_where(place => not @whole_files(place, face).is_empty()) else continue
@@ -43,6 +52,20 @@ pub fn Disk.offer(self, picks: Picks) -> Map<Face, Int> {
   }
 
   offer
+}
+
+// Returns the width of the font that a short name opens.
+pub fn Disk.open(self, picks: Picks, short_name: Str) -> Int? {
+  for place in @places(picks) {
+    files = Face.all.flat_map(face => @whole_files(place, face))
+    match files.filter(((stem, _)) => stem.short_name == short_name) {
+      [] => {}
+      [(_, width)] if @offer(picks).values().has(width) => return width
+      else => return none
+    }
+  }
+
+  none
 }
 
 fn Disk.whole_files(self, place: Place, face: Face) -> List<(Stem, Int)> {
