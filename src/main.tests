@@ -1598,11 +1598,25 @@ test "a short name doesn't open another file for a moment when its own is respel
     if has_twin { _ = save("SKETCH.bdf", weight("Wide")) }
 
     move("fonts/sketch.bdf", "fonts/Sketch.bdf")
-    settled = if has_twin { "Name error" } else { "Medium" }
-    for _ in 0..12 {
-      expect [settled, "Name error"].has(opened_by(client, "sketch"))
+    for id in 1..=8 {
+      if client.exchange(client.open_request(id, "sketch"))[0].kind == 0 {
+        expect not has_twin and font_property(client, id) == sketch_name
+      }
     }
 
-    expect opened_by(client, "sketch") == settled
+    wait(2s)
+    expect opened_by(client, "sketch") == if has_twin { "Name error" } else { "Medium" }
+  })
+}
+
+test "a short name goes with its file, even if no font changes" with scenarios {
+  with_rounds(client => {
+    client.choose(["top", "round1"])
+    for name in ["copy.bdf", "bold.bdf"] { _ = save(name, sketch) }
+    expect opened_by(client, "bold") == "Name error"
+
+    remove_file("fonts/bold.bdf")
+    wait(2s)
+    expect opened_by(client, "bold") == "Bold"
   })
 }
