@@ -1620,3 +1620,15 @@ test "a short name goes with its file, even if no font changes" with scenarios {
     expect opened_by(client, "bold") == "Bold"
   })
 }
+
+test "clients that ask for one short name at once each get their own round" with scenarios {
+  with_rounds(_ => {
+    fonts = simulate(only: [], () => tasks.map_index(4, i => {
+      client = connect("client-{i}", ByteOrder.all[i / 2])
+      client.choose([if i % 2 == 0 { "round1" } else { "all" }])
+      opened_by(client, "sketch")
+    }))
+
+    expect fonts == ["old Medium", "Medium", "old Medium", "Medium"]
+  })
+}

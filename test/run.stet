@@ -27,6 +27,7 @@ fn main() {
   check_numbers_wrap(port)
   check_oversized_file(port)
   check_many_catalogues(port)
+  check_short_names(port)
 
   ensure(long_at(stalled.receive(20), 16) == 2047 << 21, "the largest reply is under way")
 
@@ -184,6 +185,22 @@ fn check_many_catalogues(port: net.Port) {
   client.send(5, 0, [])
   ensure(client.reply()[8..].starts_with(names), "a choice comes back as it was sent")
   ensure(client.width_of("small19") == 100, "a choice keeps its order")
+}
+
+// This uses the catalogues that `check_many_catalogues` left.
+fn check_short_names(port: net.Port) {
+  var client = connect(port, "full")
+  client.send(4, 1, concat([[3], "all"]))
+  ensure(client.width_of("18") == 1, "a short name belongs to the first catalogue")
+  ensure(client.open(2, "19").starts_with(name_error), "a replaced round isn't opened")
+
+  // With its ending, this is the longest name that a file can have.
+  longest = "x".repeat(251)
+  io.save("fonts/round99/.new", bar_font("long", 7), durable: false)
+  io.rename("fonts/round99/.new", "fonts/round99/{longest}.bdf")
+  wait_until(30s, "the file is read", () => client.count_names(13) == 23)
+  ensure(client.width_of(longest.upper_ascii()) == 7, "the longest short name opens")
+  ensure(client.open(2, "x".repeat(255)).starts_with(name_error), "a longer name doesn't")
 }
 
 fn bar_font(name: Str, width: Int) -> Text {
