@@ -60,6 +60,27 @@ pub fn merge(chosen: [Frozen<Catalogue>]) -> Frozen<Offer> {
 // A short name belongs to the first of `chosen` that owns it, even if that has no font to give for
 // it. It's only another way to a font that `merge` offers, so it can't bring up an older round.
 pub fn find_by_short_name(chosen: [Frozen<Catalogue>], key: Str) -> Frozen<Entry>? {
+  // The font is from a file with that short name, which no earlier catalogue's font stands before.
+  claim if result is some(entry) {
+    entry.file_name.lower_ascii() == key + ".bdf" and is_offered(entry, chosen)
+  }
+
+  // The first catalogue that has the short name decides, and refuses it only for these reasons.
+  claim result is none or any each in chosen { each.short_names.owned.has(key) }
+  claim every at, each in chosen {
+    if is_first_with(key, chosen, at) {
+      match result {
+        some(entry) => not each.short_names.shared.has(key)
+          and any own in each.fonts.entries { identical(own, entry) }
+        none => each.short_names.shared.has(key)
+          or (every own in each.fonts.entries { short_name.key_of(own.file_name) != key })
+          or any own in each.fonts.entries {
+            short_name.key_of(own.file_name) == key and is_hidden(own, chosen[..at])
+          }
+      }
+    }
+  }
+
   at = try chosen.find_where(each => each.short_names.owned.has(key))
   if chosen[at].short_names.shared.has(key) { return none }
 
@@ -71,13 +92,19 @@ fn Catalogue.hides(self, later: Entry) -> Bool {
   @owned_keys.has(later.key) or @unusable_files.has(later.file_name)
 }
 
+spec fn is_first_with(key: Str, chosen: [Frozen<Catalogue>], at: Int) -> Bool {
+  0 <= at < chosen.size
+    and chosen[at].short_names.owned.has(key)
+    and every earlier in chosen[..at] { not earlier.short_names.owned.has(key) }
+}
+
 spec fn is_hidden(entry: Frozen<Entry>, earlier: [Frozen<Catalogue>]) -> Bool {
   any each in earlier {
     each.owned_keys.has(entry.key) or each.unusable_files.has(entry.file_name)
   }
 }
 
-spec fn is_offered(entry: Frozen<Entry>, chosen: [Frozen<Catalogue>]) -> Bool {
+pub spec fn is_offered(entry: Frozen<Entry>, chosen: [Frozen<Catalogue>]) -> Bool {
   any at, each in chosen {
     not is_hidden(entry, chosen[..at]) and any own in each.fonts.entries { identical(own, entry) }
   }

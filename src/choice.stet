@@ -54,6 +54,18 @@ pub fn Choice.font_named(self, name: [u8], shelved: Library) -> Frozen<Font>? {
     result is some(font) and identical(font, first)
   }
 
+  // Any other is from a file with that short name, and follows the same rules as a listed font.
+  spec chosen = @catalogues_in(shelved)
+  claim if @offer_in(shelved).first_match(Pattern(name)) is none {
+    match catalogue.find_by_short_name(chosen, pattern.key_of(name)) {
+      some(entry) => result is some(font)
+        and identical(font, entry.font)
+        and entry.file_name.lower_ascii() == pattern.key_of(name) + ".bdf"
+        and catalogue.is_offered(entry, chosen)
+      none => result is none
+    }
+  }
+
   if @offer_in(shelved).find(Pattern(name), 1) is [font] { return font }
   catalogue.find_by_short_name(@catalogues_in(shelved), pattern.key_of(name))?.font
 }
@@ -70,13 +82,14 @@ fn Choice.keys_in(self, shelved: Library) -> List<Text> {
 
 // However two libraries differ in the catalogues that a client hasn't chosen, it gets the same
 // fonts.
-pub proof fn others_change_nothing(choice: Choice, one: Library, another: Library) {
+pub proof fn others_change_nothing(choice: Choice, one: Library, another: Library, name: [u8]) {
   require not choice.keys.has("all")
   require every key in choice.keys {
     identical(one.catalogues.get(key), another.catalogues.get(key))
   }
 
   claim identical(choice.offer_in(one), choice.offer_in(another))
+  claim identical(choice.font_named(name, one), choice.font_named(name, another))
 
   same_lookups(choice.keys, one.catalogues, another.catalogues)
 }

@@ -98,6 +98,32 @@ spec fn is_shared(key: Text, drafts: Map<Text, Draft>) -> Bool {
   }
 }
 
+spec fn Draft.has_short_name(self, name: Text, key: Text) -> Bool {
+  @outcome is :parsed(_) and short_name.key_of(name) == key
+}
+
+// Whether `names` are those of the whole files, along with any that are `held`.
+spec fn are_short_names_for(names: ShortNames, drafts: Map<Text, Draft>, held: ShortNames) -> Bool {
+  (every key: Text {
+    names.owned.has(key)
+      == (held.owned.has(key) or any name, draft in drafts { draft.has_short_name(name, key) })
+  })
+    and every key: Text {
+      names.shared.has(key) == (held.shared.has(key) or is_short_name_shared(key, drafts))
+    }
+}
+
+spec fn is_short_name_shared(key: Text, drafts: Map<Text, Draft>) -> Bool {
+  any name, draft in drafts {
+    draft.has_short_name(name, key)
+      and any other, each in drafts { other != name and each.has_short_name(other, key) }
+  }
+}
+
+spec fn Folder.held_short_names(self) -> ShortNames {
+  if @may_be_renaming { @catalogue.short_names } else { ShortNames {} }
+}
+
 // Whether each of `fonts` is from the only whole file that has its name, and each such file's name
 // is among them unless it's `held`.
 spec fn are_served_for(
@@ -294,8 +320,30 @@ fn Folder.owned_keys(self) -> Set<Text> {
 
 // A renamed file may keep its short name, and mustn't leave it to another file until it's read.
 fn Folder.short_names(self) -> ShortNames {
+  claim are_short_names_for(result, @drafts, @held_short_names())
+
   var names = ShortNames {}
   for name, draft in @drafts {
+    invariant every key: Text {
+      names.owned.has(key)
+        == any file, each in @drafts { not _rest.has(file) and each.has_short_name(file, key) }
+    }
+
+    invariant every key in names.shared { is_short_name_shared(key, @drafts) }
+    invariant every key: Text {
+      every file, each in @drafts {
+        every other, twin in @drafts {
+          if file != other
+              and not _rest.has(file)
+              and not _rest.has(other)
+              and each.has_short_name(file, key)
+              and twin.has_short_name(other, key) {
+            names.shared.has(key)
+          }
+        }
+      }
+    }
+
     if draft.outcome is :parsed(_) { names.add(name) }
   }
 
@@ -327,6 +375,9 @@ pub fn Folder.publish(edit self) -> Bool {
     @catalogue.unusable_files.has(name)
       == (@file_names.has(name) and @drafts.get(name)?.outcome is not some(:parsed(_)))
   }
+
+  // Its short names are just those of its whole files, and others only during a rename.
+  claim are_short_names_for(@catalogue.short_names, @drafts, (old self).held_short_names())
 
   // A name is only held back while files share it, or while one of those may have been renamed.
   claim every key in @shared_keys {

@@ -3,6 +3,8 @@ import ./pattern
 
 // Returns the short name's `pattern.key_of`, or none if the file has no short name.
 pub fn key_of(file_name: Str) -> Text? {
+  claim if result is some(key) { file_name.lower_ascii() == key + ".bdf" }
+
   lowered = file_name.lower_ascii()
   stem = try lowered.strip_suffix(".bdf")
   if pattern.is_plain(stem) { stem } else { none }
