@@ -21,6 +21,21 @@ A slip doesn't bring up an older round. If `sketch.bdf` is broken, unreadable or
 
 **Don't keep a backup beside its draft.** Put it in a catalogue of its own, which only clients that choose it or `all` will see. Or put it where nobody will: in a folder whose name starts with a dot, such as `fonts/.backups`, in a deeper one, such as `fonts/round1/old`, or outside the fonts folder. A copy in the same catalogue has the same `FONT` name as its draft, and the server can't know which you mean, so it serves neither while both are whole. Worse, if a slip then breaks the draft, the copy is the only whole file with that name, and people proof the old drawing.
 
+Two limits are accepted. A subfolder whose listing hangs, and doesn't fail, may hold up new drafts. And a folder that has never been listable hides nothing in later catalogues.
+
+## Short names
+A reviewer can also open a font by its *short name*, which is its file's name without the final `.bdf`, ignoring case. So `sketch` opens `sketch.bdf`, and a draft that's saved as `fixed.bdf` stands in for `fixed`. The font's `FONT` property is still its full name. A file only has a short name if that has nothing but ASCII letters, digits, spaces, `.`, `_` and `-`.
+
+| A client that has chosen | and asks for | gets |
+|-|-|-|
+| nothing, or `top`, `round1` | `sketch` or `SKETCH` | `sketch.bdf` |
+| `round1`, `top` | `sketch` | `round1/sketch.bdf` |
+| any of those | `sketch.bdf`, `round1/sketch`, `sket` or `sketch*` | a Name error |
+
+`FONT` names are tried first, so a font on offer whose `FONT` name is `fixed` comes before `fixed.bdf`. Short names follow the files as they come, go or are renamed. They're neither listed nor matched in a listing.
+
+A short name belongs to the first chosen catalogue that has a whole file with it, and is refused if two there have it, as `sketch.bdf` and `Sketch.bdf` do. **It only opens a font that the client could open by its `FONT` name.** If you rename `sketch.bdf` to `final.bdf`, a client on `top`, `round1` gets a Name error for `sketch`, since `final.bdf` has the `FONT` name of `round1/sketch.bdf`. And to make a draft stand in for `fixed`, rename its file, since a copy or a link beside it would share its `FONT` name.
+
 ## Connecting
 There's no sign-in, so anyone who can reach the port can read the fonts in every catalogue. Listen on another address to let other machines in.
 
@@ -41,7 +56,7 @@ server.flush()
 server.read(4 * struct.unpack(">12xI", server.read(16))[0] - 4)
 # To stay on round one, send SetCatalogues, which has no reply:
 # server.write(struct.pack(">BBH8p", 4, 1, 3, b"round1"))
-ask(struct.pack(">BxH3I12p", 15, 7, 1, 0, 0, b"*-sketch-*"))  # OpenBitmapFont
+ask(struct.pack(">BxH3I8p", 15, 6, 1, 0, 0, b"sketch"))  # OpenBitmapFont, by a short name
 reply = ask(struct.pack(">BBH3I2s2x", 19, 1, 5, 1, 3, 2, b"BD"))  # QueryXBitmaps8
 for letter, (at, size) in zip("BCD", struct.iter_unpack(">II", reply[12:36])):
     print(letter, *(f"{row:08b}".replace("0", " ") for row in reply[36 + at:][:size]), sep="\n")
@@ -50,7 +65,7 @@ for letter, (at, size) in zip("BCD", struct.iter_unpack(">II", reply[12:36])):
 ## The protocol
 All 22 core requests are answered, with all 120 bitmap formats, and the KeepAlive, CatalogueChangeNotify and FontChangeNotify events are sent. These are left out:
 - Authorization. Credentials are ignored, and every access context is granted.
-- Scaled fonts, aliases, and right-to-left or vertical fonts. Resolutions are remembered, but change nothing.
+- Scaled fonts, aliases other than short names, and right-to-left or vertical fonts. Resolutions are remembered, but change nothing.
 - Alternate servers, extensions, and version 1 of the protocol.
 - The "busy" answer. A full server just closes a new connection.
 
@@ -66,14 +81,16 @@ The numbers are those of the rules in NOTES.md. The proofs are about the bytes t
 5. **An open font never changes.** An id keeps the font that it was opened with until that client closes it, whatever it chooses next and whatever is on the shelf by then, and its information, extents and bitmaps all come from that font. Matching a pattern to a name is only tested.
 6. **Only a file that was read without an error is served.** Such a file has an `ENDFONT` line, and its font has exactly the codes up to 65535 that its `ENCODING` lines give. No file or subfolder can make a scan fail, and no client can replace the shelf's fonts. The other ways for a file to be broken, and noticing that a file is new or has changed, are only tested.
 7. **A file with fewer glyphs than it declares is never read as a font.** One that's read has exactly one `CHARS` line, whose number is from 0 up to its count of `ENCODING` lines. That a file with enough glyphs is accepted, and what the log says, are only tested.
-8. **A font comes from the only whole file with its name in the first chosen catalogue that has one.** After a scan, the shelf has each folder's catalogue. Each font in one is from the folder's only draft with its name that was read whole, and each such draft is there, unless its name was shared and a file may just have been renamed. Of a list of catalogues, a font is offered only if no earlier one has a whole file with its name, may just have renamed one, or has a file with its file's name that wasn't read whole. If none does, its name is offered. Opening and both listings use that offer. Putting a client's catalogues in order, what `all` stands for, the order of a listing and that it has each name once are only tested. So are finding every folder and file, noticing a rename, comparing names without case, what the log says, and that clients are offered what the shelf was last given.
-9. **Catalogues that a client hasn't chosen don't change its fonts.** Unless it has chosen `all`, it gets the same fonts from any two shelves that agree on the catalogues that it named. Only its own SetCatalogues changes its choice. That one folder's files don't affect another's catalogue, which names are refused, and which events a client is sent, are only tested.
+8. **A font comes from the only whole file with its name in the first chosen catalogue that has one.** After a scan, the shelf has each folder's catalogue. Each font in one is from the folder's only draft with its name that was read whole, and each such draft is there, unless its name was shared and a file may just have been renamed. Of a list of catalogues, a font is offered only if no earlier one has a whole file with its name, may just have renamed one, or has a file with its file's name that wasn't read whole. If none does, its name is offered. Opening by a `FONT` name and both listings use that offer, and 11 covers short names. Putting a client's catalogues in order, what `all` stands for, the order of a listing and that it has each name once are only tested. So are finding every folder and file, noticing a rename, comparing names without case, what the log says, and that clients are offered what the shelf was last given.
+9. **Catalogues that a client hasn't chosen don't change its fonts.** Unless it has chosen `all`, it gets the same fonts, by any name, from any two shelves that agree on the catalogues that it named. Only its own SetCatalogues changes its choice. That one folder's files don't affect another's catalogue, which names are refused, and which events a client is sent, are only tested.
+10. **A short name never takes the place of a `FONT` name.** If a name or a pattern matches a font on offer, the first that it matches is the one that's opened.
+11. **A font that's opened by a short name comes from a file with that short name.** That file's name is the request and `.bdf`, ignoring case, and its font meets rule 8. The first chosen catalogue that has the short name decides, and only refuses it if two files there have it, or if the file's font is withdrawn or hidden. A catalogue has just its whole files' short names, except that it keeps its earlier ones if a file may just have been renamed. Which files have a short name at all, reading the name from a request, comparing names without case, and that a file is read from the path that its name gives, are only tested.
 
 ## What's only tested
 Besides what's named above:
 - Generated fonts are saved as BDF and served, and a client that shares no code with the server has to see them as they were drawn. With their boxes narrowed, the log has to warn of the first line that loses ink, and of nothing else.
 - The sample is read with slips in each line, with each run of lines lost, with holes of zeros, and with each depth of pixel on each line of its header. A mistyped value has to be blamed on its own line. A smaller font is read with each run of lines pasted in again, and with properties that resemble keywords.
-- Generated saves, half-saves, removals, renames, opens and closes are compared with a plain model. So are two clients' fonts and events, while they choose catalogues and files and folders come and go. Other tests make a file or a folder unreadable.
+- Generated saves, half-saves, removals, renames, opens and closes are compared with a plain model. So are two clients' fonts, short names and events, while they choose catalogues and files and folders come and go. Other tests make a file or a folder unreadable.
 - Generated requests are sent in one go, and several clients ask at once.
 - test/run.stet runs the built server at its limits, and with 100 catalogues, beside a client that has stopped reading. That one client doesn't hold up another is tested only there.
 
