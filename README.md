@@ -72,19 +72,24 @@ All 22 core requests are answered, with all 120 bitmap formats, and the KeepAliv
 The protocol's document wasn't at hand. Layouts follow X.Org's `FSproto.h`, and the rest is from memory of the document. NOTES.md has the limits, and the rules for ranges, where the protocol can be read either way.
 
 ## What's proved
-The numbers are those of the rules in NOTES.md. The proofs are about the bytes that are handed to Stet's listener, on a connection that doesn't fail partway. They don't rule out a panic, or running out of time or memory.
+The numbers are those of the rules in NOTES.md. The proofs are about the bytes that the server sends, on a connection that doesn't fail partway. They don't rule out a panic, or running out of time or memory.
 
-1. **Every number is in the byte order that the client's first byte declared.** That covers the welcome, errors, events, lists, resolutions, font information, properties, extents and offsets. Each kind of packet is proved to have its fields in their places. Apart from the queries in 2 and 3, which kind is sent, and what goes in it, are only tested.
-2. **Every format decodes to the glyph's picture.** Just the protocol's 120 format words are accepted, and each bit means what the protocol says. A bitmap has exactly the pixels in the glyph's `BBX`, with none of that ink cut off, inside the edges that a client works out from the extents and font information that it's sent. Reading a glyph's pixels and measurements from its file, working out the font's flags, and that the extents and bounds are no looser than they need be, are only tested.
-3. **A missing character shifts nothing.** This is proved from a query's bytes to its reply's, however many pieces that's sent in. The nth extents are the nth code's, and are all zeros exactly when the font lacks it. The bytes at the nth offset are the nth code's bitmap, which is empty if it's missing. A well-formed query about an open font is answered, unless a range runs backward or reaches outside the first and last code that the font reports, or the query is over a size limit in NOTES.md.
-4. **Each packet is exactly as long as it says, and has its request's number.** A request is read to just the length that it states. It gets one error, which changes nothing in the session but the count, or else whole replies if the protocol gives it any. Events come only between requests. Which error it gets, and how many replies a listing has, are only tested.
-5. **An open font never changes.** An id keeps the font that it was opened with until that client closes it, whatever it chooses next and whatever is on the shelf by then, and its information, extents and bitmaps all come from that font. Matching a pattern to a name is only tested.
-6. **Only a file that was read without an error is served.** Such a file has an `ENDFONT` line, and its font has exactly the codes up to 65535 that its `ENCODING` lines give. No file or subfolder can make a scan fail, and no client can replace the shelf's fonts. The other ways for a file to be broken, and noticing that a file is new or has changed, are only tested.
-7. **A file with fewer glyphs than it declares is never read as a font.** One that's read has exactly one `CHARS` line, whose number is from 0 up to its count of `ENCODING` lines. That a file with enough glyphs is accepted, and what the log says, are only tested.
-8. **A font comes from the only whole file with its name in the first chosen catalogue that has one.** After a scan, the shelf has each folder's catalogue. Each font in one is from the folder's only draft with its name that was read whole, and each such draft is there, unless its name was shared and a file may just have been renamed. Of a list of catalogues, a font is offered only if no earlier one has a whole file with its name, may just have renamed one, or has a file with its file's name that wasn't read whole. If none does, its name is offered. Opening by a `FONT` name and both listings use that offer, and 11 covers short names. Putting a client's catalogues in order, what `all` stands for, the order of a listing and that it has each name once are only tested. So are finding every folder and file, noticing a rename, comparing names without case, what the log says, and that clients are offered what the shelf was last given.
-9. **Catalogues that a client hasn't chosen don't change its fonts.** Unless it has chosen `all`, it gets the same fonts, by any name, from any two shelves that agree on the catalogues that it named. Only its own SetCatalogues changes its choice. That one folder's files don't affect another's catalogue, which names are refused, and which events a client is sent, are only tested.
-10. **A short name never takes the place of a `FONT` name.** If a name or a pattern matches a font on offer, the first that it matches is the one that's opened.
-11. **A font that's opened by a short name comes from a file with that short name.** That file's name is the request and `.bdf`, ignoring case, and its font meets rule 8. The first chosen catalogue that has the short name decides, and only refuses it if two files there have it, or if the file's font is withdrawn or hidden. A catalogue has just its whole files' short names, except that it keeps its earlier ones if a file may just have been renamed. Which files have a short name at all, reading the name from a request, comparing names without case, and that a file is read from the path that its name gives, are only tested.
+Several rules rest on these jobs, which are only tested:
+- **Keeping up with the folders.** The proofs are about files as the server last read them. Finding each folder and file, noticing a save or a rename, reading the right file, and then bringing the catalogues and the clients up to date are only tested. So is what the log says.
+- **Working out what a client means.** That's matching a pattern, comparing names without case, finding its chosen catalogues and putting them in order, and what `all` stands for.
+- **Reading most requests.** Queries about a font are proved to be read correctly, and so is the id in an open or a close. The name in an open, and all other requests, are only tested.
+
+1. **Every number is in the byte order that the client declared.** Each kind of packet also has its fields in their places. Except for the queries in 2 and 3, which kind is sent and what goes in it are only tested.
+2. **Every format decodes to the glyph's picture.** Just the protocol's 120 formats are accepted. In each, a client that goes by the measurements it's sent sees exactly the ink in the glyph's `BBX`. Reading a glyph's pixels and measurements from its file, working out the font's flags, and that extents and bounds fit the ink tightly, are only tested.
+3. **A missing character shifts nothing.** The nth extents and the nth bitmap in a reply are those of the nth code that was asked for. A missing character has an empty bitmap, and only a missing one has extents of all zeros. A well-formed query about an open font is always answered, unless a range runs backward or reaches outside the font's first and last code, or the query is over a size limit in NOTES.md.
+4. **Each packet is exactly as long as it says, and has its request's number.** The server reads just the length that a request states. It then sends whole replies, if the request has any, or else one error, which leaves the client's fonts and settings as they were. Events come only between requests. Which error is sent, and how many replies a listing has, are only tested.
+5. **An open font never changes.** Until the client closes it, its information, extents and bitmaps all come from the font as it was opened, whatever the client chooses next and whatever happens to the file.
+6. **Only a file that was read without an error is served.** Such a file has an `ENDFONT` line, and its font has exactly the codes up to 65535 that its `ENCODING` lines give. No bad file or subfolder stops the others from being read, and no client can change the fonts in a catalogue. The other ways for a file to be broken are only tested.
+7. **A file with fewer glyphs than it declares is never served.** One that's served has exactly one `CHARS` line, and at least that many `ENCODING` lines. That a good file is accepted is only tested.
+8. **A font comes from the only whole file with its name in the first chosen catalogue that has one.** Such a font is offered, to list or to open, except in two cases. One is that an earlier catalogue has a file with the same file name which is broken, unreadable or not yet read. The other is that the server is holding the name back because a file may just have been renamed. The order of a listing, and that it has each name once, are only tested.
+9. **Catalogues that a client hasn't chosen don't change its fonts,** whatever name it asks for, unless it has chosen `all`. Only its own SetCatalogues changes its choice. That one folder's files don't affect another folder's catalogue, which folders are skipped, and which events a client is sent, are only tested.
+10. **A font on offer comes before any short name.** If a name or a pattern matches fonts on offer, the first of them in a listing is opened. A font whose file is broken, or shares its `FONT` name, isn't on offer, so its name may then open another file as a short name.
+11. **A font that's opened by a short name comes from a file with that short name,** and meets rule 8. The first chosen catalogue that has a whole file with the short name decides. It only refuses if two whole files there have the short name, or if rule 8 keeps that file's font from the client. While a file may just have been renamed, a catalogue also holds back the short names that it had. Which characters a short name may have is only tested.
 
 ## What's only tested
 Besides what's named above:
