@@ -30,3 +30,30 @@ These limits, which are already accepted, are as described: a save that keeps a 
 - Files that were swapped, renamed, cut short or saved slowly. The fonts folder renamed, deleted, replaced, and reached through a link that changed. Restarts.
 - Fonts of about 60 MB, 1 MiB of properties, 31,000 files, and two replies of nearly 4 GiB at once. Another client waited 0.2 s at most, and new drafts still came within two seconds.
 - A full server, 8,000 opens sent in one go, a half-closed connection, a stalled request, ten minutes of silence, and README.md's example.
+
+## 2027-01-06, second review, of aa8f0cf
+This looked where the review above didn't, on the built server and with a new client. The code hasn't changed, so that review's two bugs are still open.
+
+### Bugs
+**3. Renaming a draft just after a large font is saved serves its backup, or an older round.**
+- Input: `sketch.bdf` has the new A, and `backup.bdf` beside it has the old A. Start the server, and save `big.bdf` beside them, with the `FONT` name `big` and 65,000 glyphs of 16 by 16 (10 MB). Between 0.5 and 1.1 s later, run `mv sketch.bdf final.bdf`. Meanwhile keep opening the sample by its `FONT` name. To hit it at will, rename as soon as the server's processor time starts to rise.
+- Right answer: a Name error throughout. Two whole files have the name at every moment (rule 8), and NOTES.md says that over a rename "a shared name stays withdrawn until the next scan".
+- What it did: the log said "serving backup.bdf", and for a second the name opened with **the old A**, in 7 of 40 runs. By rule 5, a client that opens it then keeps it.
+- With `round1/sketch.bdf` in place of the backup, a client on `top`, `round1` should get the new A or a Name error, since "the catalogue keeps its `FONT` names from later ones". It got **the old A** for half a second, in 11 of 40 runs.
+- So did a client on `top`, `b`, `round1` that opened `sketch`, when the new A was moved by `mv b/sketch.bdf sketch.bdf`, in 13 of 40 runs.
+- Without the save of `big.bdf`, none of 120 runs went wrong. Unlike the half seconds in the review above, each of these is one rename of one file, which the notes cover.
+
+### For the owner to decide
+- **Taking away a round's permissions doesn't withdraw it.** After `chmod 000 a`, a client could still open the fonts in `a`, as for any folder that can't be listed. `chmod 444 a` did withdraw them.
+- **A link that goes out and comes back in is skipped.** `ln -s ../fonts/round2 current` leads to a folder inside the fonts folder, but the log says "access is denied". The same link by its absolute path works.
+- **A stray minus drops a glyph with no warning.** With `ENCODING -65`, the sample is served without its A. BDF has only -1 for a glyph with no code.
+- **Each open takes longer with more fonts chosen.** On `all`, with 30,000 different names in 100 catalogues, 3,000 opens took 60 s, though another client waited only 0.05 s. With two rounds of 1,000 fonts, an open took 0.4 ms.
+
+### Tried, with nothing found
+- Files and folders without permission, at the start and later, with the server started without root's right to ignore permissions.
+- Links by absolute path, with a final slash, in a chain, and to the fonts folder itself. `--fonts` as `.`, `..` and other odd paths. File times from 1901 to 2446. Files over 64 MiB.
+- `FONT` names with UTF-8, Latin-1, brackets, quotes and backslashes. Files with CRLF, tabs, BDF 2.2's vertical metrics, trailing zeros, or a second font after the first.
+- A save while the server was full, with 64, 256 and 1,024 file descriptors. Thirty saves of a large font, with no growth in memory after the first few.
+- Twenty minutes of silence, with and without an answer to KeepAlive. A 9 MB reply read at 7 and 50 KB a second, and a request that took five minutes to arrive.
+
+There was still no real X client, and no listing that hangs.
