@@ -1632,3 +1632,50 @@ test "clients that ask for one short name at once each get their own round" with
     expect fonts == ["old Medium", "Medium", "old Medium", "Medium"]
   })
 }
+
+// Runs `scenario` on a server that starts with these files.
+fn with_files(files: [(Str, [u8])], scenario: fn()) {
+  scenarios.run(
+    main,
+    settings: ["--listen", "127.0.0.1:8090", "--fonts", "fonts"],
+    files: files,
+    scenario,
+  )
+}
+
+const old_sketch: List<u8> = backup(sketch_name).into_bytes()
+
+// Makes a link, or points it somewhere else, in one step.
+fn point_link(at: Path, to: Path) {
+  make_link("link", to)
+  move("link", at)
+}
+
+fn count_logged(text: Str, since: Checkpoint = Checkpoint {}) -> Int {
+  since.log_lines().count(line => line.contains(text))
+}
+
+test "a catalogue is deleted while its link leads outside or can't be followed" with scenarios {
+  targets: List<Path> = ["../round2", "current"]
+  target = targets[each(0..targets.size)]
+  with_files([("fonts/round1/sketch.bdf", old_sketch), ("round2/sketch.bdf", sketch)], () => {
+    point_link("fonts/current", to: "round1")
+    wait(2s)
+    client = connect_to_catalogues("a", ["current"])
+    expect client.exchange(client.about(6, 3)) == []
+    client.open(1, "sketch")
+
+    point_link("fonts/current", to: target)
+    wait(2s)
+    expect events(client) == ["catalogues deleted", "fonts deleted"]
+    expect client.list_catalogues("*") == ["all", "round1", "top"]
+    expect client.refusal(client.choose_request(["current"])) == (7, [])
+    expect opened_by(client, "sketch") == "Name error" and rows_of(client, 'A') == old_rows_of_a
+    expect count_logged("skipping current") == 1
+
+    point_link("fonts/current", to: "round1")
+    wait(2s)
+    expect events(client) == ["catalogues added", "fonts added"]
+    expect opened_by(client, "sketch") == "old Medium"
+  })
+}
