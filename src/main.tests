@@ -2,6 +2,7 @@
 import cursor { ByteOrder }
 import file_details
 import io
+import system
 import tasks
 import server/scenarios {
   Checkpoint, checkpoint, main_host, remove_file, run_command, send_sigterm, wait, write_bytes,
@@ -1677,5 +1678,40 @@ test "a catalogue is deleted while its link leads outside or can't be followed" 
     wait(2s)
     expect events(client) == ["catalogues added", "fonts added"]
     expect opened_by(client, "sketch") == "old Medium"
+  })
+}
+
+// Where a link to a folder or to a file may lead, and what a client should then get through it.
+table Target | folder: Str       | file: Str              | font: Str {
+  older      | "round1"          | "round1/sketch.bdf"    | "old Medium"
+  newer      | "round2"          | "round2/sketch.bdf"    | "Medium"
+  outside    | "../round3"       | "../round3/sketch.bdf" | "Name error"
+  back_in    | "../fonts/round2" | "../fonts/draft"       | "Name error"
+  itself     | "current"         | "sketch.bdf"           | "Name error"
+  nowhere    | "nowhere"         | "nowhere"              | "Name error"
+  past_file  | "draft/round1"    | "draft/sketch.bdf"     | "Name error"
+}
+
+test "what a link gives depends on where it leads, and not on where it led" with scenarios {
+  (is_folder, first, second) = (each(true, false), each(Target.all), each(Target.all))
+  files: List<(Str, [u8])> = [
+    ("fonts/draft", sketch),
+    ("fonts/round1/sketch.bdf", old_sketch),
+    ("fonts/round2/sketch.bdf", sketch),
+    ("round3/sketch.bdf", sketch),
+  ]
+  with_files(files, () => {
+    link: Path = if is_folder { "fonts/current" } else { "fonts/sketch.bdf" }
+    point_link("fonts/current", to: "round1")
+    wait(2s)
+    client = connect_to_catalogues("a", [if is_folder { "current" } else { "top" }])
+    for target in [first, second] {
+      point_link(link, to: system.any_path(if is_folder { target.folder } else { target.file }))
+      wait(2s)
+      for name in [sketch_name, "sketch"] { expect opened_by(client, name) == target.font }
+      if is_folder {
+        expect client.list_catalogues("current").is_empty() == (target.font == "Name error")
+      }
+    }
   })
 }
