@@ -15,12 +15,13 @@
 9. No catalogue that I haven't chosen, and no other client's choice, changes the fonts that I'm offered.
 10. A name or pattern that matches a font on offer opens that font, whatever short names there are.
 11. A font that I open by a short name comes from a file with that short name.
+12. A link that leads outside the fonts folder, or can't be followed, gives me no fonts, whatever it led to before, and the log names it.
 
 ## Other rules
 **Catalogues**
 - Each folder directly inside the fonts folder is a catalogue, even if it's empty, and the files beside them are the catalogue `top`. They come and go with no restart. Deeper folders, and names that start with a dot, are ignored.
 - A folder is skipped, and logged once, if its name has anything but ASCII letters, digits, spaces, `.`, `_` and `-`, or is, ignoring case, `top`, `all` or another folder's.
-- A link to a folder inside the fonts folder is a catalogue too. One that leads outside, or can't be followed, is skipped and logged once. A renamed folder, even if only its case changes, is one catalogue deleted and another added.
+- A link to a folder inside the fonts folder is a catalogue too. One that leads outside, or can't be followed, is skipped and logged once, and any catalogue that it was is deleted. A renamed folder, even if only its case changes, is one catalogue deleted and another added.
 - A subfolder that can't be listed is logged once, keeps any fonts that it has, and holds up neither the others nor the start.
 - ListCatalogues gives `all`, `top` and the folders' names as spelled, which are matched, ordered and limited as font names are.
 - SetCatalogues chooses an ordered list for one connection, ignoring case. `all` stands for `top` and then every folder, present or future, in listing order. A catalogue that comes twice keeps its first place. An unknown name gets a Name error, and changes nothing.

@@ -15,6 +15,8 @@ Each folder directly inside the fonts folder is a *catalogue*, and the files bes
 
 A folder's name may have ASCII letters, digits, spaces, `.`, `_` and `-`. Ignoring case, it can't be `top`, `all` or another folder's. The log says if one is skipped.
 
+A link to a folder inside the fonts folder is a catalogue too, so `ln -sfn round1 fonts/current` gives a round a second name. A link that leads outside, loops or leads nowhere is skipped, whatever it led to before. So is one that leaves the fonts folder by `..`, even if it comes back in, as `../fonts/round1` does.
+
 A client gets `top` until it chooses a list of catalogues with SetCatalogues, as the example below shows. An X server does that for a font path such as `tcp/HOST:7100/round1`, or `tcp/HOST:7100/top+round1`. Each `FONT` name comes from the first on the list that has a whole file with it, and `all` stands for `top` and then every folder in the order of their names.
 
 A slip doesn't bring up an older round. If `sketch.bdf` is broken, unreadable or not yet read, a client on `top`, `round1` gets nothing from `round1/sketch.bdf`. **That goes by the exact file name alone,** since a broken file has no `FONT` name to go by. If the older round's file is `sketch-v1.bdf` or `Sketch.bdf`, the client gets the old drawing, so keep a font's file name the same in every round. It also gets the old drawing if you remove `sketch.bdf`.

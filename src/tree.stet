@@ -5,6 +5,7 @@ import ./catalogue { Catalogue }
 import ./folder { Folder }
 import ./font { Name }
 import ./library { Library }
+import ./link
 import ./pattern
 import ./shelf { Fonts }
 
@@ -79,11 +80,12 @@ fn Tree.find_subfolders(edit self, names: [Text]) -> Set<Text> {
   var found = Set<Text>(), counts = Map<Text, Int>(), skipped = Map<Text, Text>()
   for name in names {
     _ = tasks.yield_now()
-    is_folder = (io.stat("{@path}/{name}")?.kind is some(:folder)) catch e {
-      // A catalogue that can't be looked at stays, like one that can't be listed.
-      is_known = @folders.any((_, known) => known.prefix == prefix_of(name))
-      if not is_known { skipped[name] = e.unquoted() }
-      is_known
+    path: Path = "{@path}/{name}"
+    is_folder = (io.stat(path)?.kind is some(:folder)) catch e {
+      // A real folder that can't be looked at stays, like one that can't be listed.
+      stays = @folders.any((_, known) => known.prefix == prefix_of(name)) and not link.is_at(path)
+      if not stays { skipped[name] = e.unquoted() }
+      stays
     }
 
     if is_folder {
