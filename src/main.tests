@@ -1657,7 +1657,7 @@ fn count_logged(text: Str, since: Checkpoint = Checkpoint {}) -> Int {
 }
 
 test "a catalogue is deleted while its link leads outside or can't be followed" with scenarios {
-  targets: List<Path> = ["../round2", "current"]
+  targets: List<Path> = ["../round2", "current", "nowhere"]
   target = targets[each(0..targets.size)]
   with_files([("fonts/round1/sketch.bdf", old_sketch), ("round2/sketch.bdf", sketch)], () => {
     point_link("fonts/current", to: "round1")
@@ -1713,5 +1713,33 @@ test "what a link gives depends on where it leads, and not on where it led" with
         expect client.list_catalogues("current").is_empty() == (target.font == "Name error")
       }
     }
+  })
+}
+
+test "a link that leads nowhere is logged once, unless its name is ignored" with scenarios {
+  is_before_start = each(true, false)
+  files: List<(Str, [u8])> = [("fonts/round1/sketch.bdf", old_sketch)]
+  links: List<Path> = [
+    "fonts/current", "fonts/sketch.bdf", "fonts/.#sketch.bdf", "fonts/round1/bold.bdf",
+    "fonts/round1/deep",
+  ]
+  scenarios.run(main, autostart: false, files: files, () => {
+    if not is_before_start {
+      scenarios.start(["--listen", "127.0.0.1:8090", "--fonts", "fonts"])
+    }
+
+    for link in links { make_link(link, to: "nowhere") }
+    if is_before_start {
+      scenarios.start(["--listen", "127.0.0.1:8090", "--fonts", "fonts"])
+    }
+
+    wait(5s)
+    for line in ["skipping current", "not serving sketch.bdf", "not serving round1/bold.bdf"] {
+      expect count_logged(line) == 1
+    }
+
+    expect count_logged("the link leads nowhere") == 3
+    expect count_logged(".#sketch.bdf") == 0 and count_logged("deep") == 0
+    expect opened_by(connect_to_catalogues("a", ["top", "round1"]), "sketch") == "Name error"
   })
 }
