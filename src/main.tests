@@ -1705,10 +1705,18 @@ test "what a link gives depends on where it leads, and not on where it led" with
     point_link("fonts/current", to: "round1")
     wait(2s)
     client = connect_to_catalogues("a", [if is_folder { "current" } else { "top" }])
-    for target in [first, second] {
+    for i, target in [first, second] {
+      since = checkpoint()
       point_link(link, to: system.any_path(if is_folder { target.folder } else { target.file }))
       wait(2s)
       for name in [sketch_name, "sketch"] { expect opened_by(client, name) == target.font }
+
+      // The log names the link once, when it stops giving a font.
+      if i == 0 or first.font != "Name error" {
+        complaint = if is_folder { "skipping current: " } else { "not serving sketch.bdf: " }
+        expect count_logged(complaint, since) == Int(target.font == "Name error")
+      }
+
       if is_folder {
         expect client.list_catalogues("current").is_empty() == (target.font == "Name error")
       }
