@@ -22,6 +22,7 @@
 - Each folder directly inside the fonts folder is a catalogue, even if it's empty, and the files beside them are the catalogue `top`. They come and go with no restart. Deeper folders, and names that start with a dot, are ignored.
 - A folder is skipped, and logged once, if its name has anything but ASCII letters, digits, spaces, `.`, `_` and `-`, or is, ignoring case, `top`, `all` or another folder's.
 - A link to a folder inside the fonts folder is a catalogue too. One that leads outside, or can't be followed, is skipped and logged once, and any catalogue that it was is deleted. A renamed folder, even if only its case changes, is one catalogue deleted and another added.
+- A link that leads nowhere is logged once, at the start or later: as a file that isn't served if it has a font file's name, and otherwise as a skipped folder. A name that's ignored for its dot or its depth isn't logged.
 - A subfolder that can't be listed is logged once, keeps any fonts that it has, and holds up neither the others nor the start.
 - ListCatalogues gives `all`, `top` and the folders' names as spelled, which are matched, ordered and limited as font names are.
 - SetCatalogues chooses an ordered list for one connection, ignoring case. `all` stands for `top` and then every folder, present or future, in listing order. A catalogue that comes twice keeps its first place. An unknown name gets a Name error, and changes nothing.

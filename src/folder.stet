@@ -5,6 +5,7 @@ import tasks
 import ./bdf
 import ./catalogue { Catalogue }
 import ./font { Name }
+import ./link
 import ./offer { Entry, Offer }
 import ./pattern
 import ./short_name { ShortNames }
@@ -181,8 +182,8 @@ pub fn Folder.scan(edit self, is_first: Bool) -> List<Text> {
 
     _ = tasks.yield_now()
     file: Path = "{@path}/{name}"
-    found = io.stat(file) catch e {
-      drafts[name] = @new_draft(none, :unusable(e.unquoted()))
+    found = link.follow(file) catch e {
+      drafts[name] = @new_draft(none, :unusable(e.reason))
       none
     }
 

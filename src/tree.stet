@@ -1,5 +1,4 @@
 // Keeps the shelf in step with the fonts folder and the folders inside it.
-import io
 import tasks
 import ./catalogue { Catalogue }
 import ./folder { Folder }
@@ -81,10 +80,10 @@ fn Tree.find_subfolders(edit self, names: [Text]) -> Set<Text> {
   for name in names {
     _ = tasks.yield_now()
     path: Path = "{@path}/{name}"
-    is_folder = (io.stat(path)?.kind is some(:folder)) catch e {
+    is_folder = (link.follow(path)?.kind is some(:folder)) catch e {
       // A real folder that can't be looked at stays, like one that can't be listed.
       stays = @folders.any((_, known) => known.prefix == prefix_of(name)) and not link.is_at(path)
-      if not stays { skipped[name] = e.unquoted() }
+      if not stays { skipped[name] = e.reason }
       stays
     }
 
