@@ -1751,3 +1751,28 @@ test "a link that leads nowhere is logged once, unless its name is ignored" with
     expect opened_by(connect_to_catalogues("a", ["top", "round1"]), "sketch") == "Name error"
   })
 }
+
+test "a font with a mistyped number is withdrawn, and the log says where" with scenarios {
+  (line, text) = each(
+    (21, "ENCODING -65"),
+    (21, "ENCODING -2"),
+    (21, "ENCODING -1 -65"),
+    (8, `FONT_ASCENT "9"`),
+    (9, `FONT_DESCENT "3"`),
+    (10, `DEFAULT_CHAR "32"`),
+  )
+  with_sample(client => {
+    logged = save("sketch.bdf", sample_with(line, line, "{text}\n"))
+    expect client.list_fonts("*") == []
+    expect logged.size == 1 and logged[0].contains("not serving sketch.bdf")
+    expect logged[0].contains("line {line}:")
+  })
+}
+
+test "a glyph may have no code, and another property may be a quoted number" with scenarios {
+  (line, text, has_a) =
+    each((21, "ENCODING -1", false), (21, "ENCODING -1 65", true), (7, `FAMILY_NAME "9"`, true))
+  with_font(sample_with(line, line, "{text}\n"), :big, client => {
+    expect rows_of(client, 'A') == if has_a { rows_of_a } else { "" }
+  })
+}
