@@ -36,6 +36,9 @@ pub fn parse(file: [u8]) -> Parsed fails Error {
     every code: u16 { result.font.glyphs.has(code) == has_encoding(file, code) }
   }
 
+  // A stray minus doesn't cost a glyph either, since its file is refused.
+  claim if succeeds { not has_stray_minus(file) }
+
   // A file that stops before its ENDFONT is refused.
   claim if succeeds { has_end(file) }
 
@@ -51,6 +54,7 @@ pub fn parse(file: [u8]) -> Parsed fails Error {
   var declaration: Declaration? = none, glyph_count = 0  // That includes any that are left out.
   loop {
     invariant if has_end(reader.rest) { has_end(file) }
+    invariant has_stray_minus(file) == has_stray_minus(reader.rest)
     invariant every code: u16 {
       has_encoding(file, code) == (glyphs.has(code) or has_encoding(reader.rest, code))
     }
@@ -86,12 +90,19 @@ pub fn parse(file: [u8]) -> Parsed fails Error {
   Parsed { font: drawn, first_cut_line: reader.first_cut_line }
 }
 
-// These four look at each line by itself, and know nothing of how a file is arranged.
+// These five look at each line by itself, and know nothing of how a file is arranged.
 spec fn has_encoding(text: [u8], code: Int) -> Bool {
   if text.is_empty() { return false }
   (line, after) = text.cut('\n')
   gives_code(keyword_of(line.trim()), arguments_of(line.trim()), code)
     or has_encoding(after else [], code)
+}
+
+spec fn has_stray_minus(text: [u8]) -> Bool {
+  if text.is_empty() { return false }
+  (line, after) = text.cut('\n')
+  goes_below_minus_one(keyword_of(line.trim()), arguments_of(line.trim()))
+    or has_stray_minus(after else [])
 }
 
 spec fn has_end(text: [u8]) -> Bool {
@@ -130,6 +141,11 @@ spec fn gives_code(keyword: [u8], arguments: [u8], code: Int) -> Bool {
   is_statement("ENCODING", keyword, arguments) and ends_in(arguments, code)
 }
 
+spec fn goes_below_minus_one(keyword: [u8], arguments: [u8]) -> Bool {
+  is_statement("ENCODING", keyword, arguments)
+    and any word in arguments.word_list() { parsed_int(word) is some(number) and number < -1 }
+}
+
 spec fn declared_by(keyword: [u8], arguments: [u8]) -> Int? {
   if is_statement("CHARS", keyword, arguments) { parsed_int(arguments) else -1 } else { none }
 }
@@ -151,6 +167,8 @@ spec fn Reader.has_read(self, before: Reader, keyword: [u8], arguments: [u8]) ->
   glyphs = Int(is_statement("ENCODING", keyword, arguments))
   has_counted(before.rest, @rest, glyphs, declared_by(keyword, arguments))
     and has_end(before.rest) == (keyword == "ENDFONT" or has_end(@rest))
+    and has_stray_minus(before.rest)
+      == (goes_below_minus_one(keyword, arguments) or has_stray_minus(@rest))
     and every code: u16 {
       has_encoding(before.rest, code)
         == (gives_code(keyword, arguments, code) or has_encoding(@rest, code))
@@ -161,6 +179,7 @@ spec fn Reader.has_read(self, before: Reader, keyword: [u8], arguments: [u8]) ->
 spec fn Reader.has_passed_no_code(self, before: Reader) -> Bool {
   (has_end(before.rest) or not has_end(@rest))
     and has_counted(before.rest, @rest, 0, none)
+    and has_stray_minus(before.rest) == has_stray_minus(@rest)
     and every code: u16 { has_encoding(before.rest, code) == has_encoding(@rest, code) }
 }
 
@@ -242,7 +261,9 @@ fn Reader.read_trailer(edit self) fails Error {
     every code: u16 { not has_encoding(old @rest, code) }
   }
 
-  claim if succeeds { has_counted(old @rest, [], 0, none) }
+  claim if succeeds {
+    has_counted(old @rest, [], 0, none) and not has_stray_minus(old @rest)
+  }
 
   while not @rest.is_empty() {
     invariant @has_passed_no_code(old self)
@@ -352,6 +373,7 @@ fn describe(name: Name, given: Properties) -> Description {
 fn Reader.read_glyph(edit self, edit glyphs: Map<u16, Glyph>) fails Error {
   claim if succeeds and has_end(@rest) { has_end(old @rest) }
   claim if succeeds { has_counted(old @rest, @rest, 1, none) }
+  claim if succeeds { has_stray_minus(old @rest) == has_stray_minus(@rest) }
   claim if succeeds {
     every code: u16 {
       (glyphs.has(code) or has_encoding(@rest, code))
@@ -366,6 +388,7 @@ fn Reader.read_glyph(edit self, edit glyphs: Map<u16, Glyph>) fails Error {
     }
 
     invariant has_counted(old @rest, @rest, Int(encoding is not none), none)
+    invariant has_stray_minus(old @rest) == has_stray_minus(@rest)
 
     (keyword, arguments) = @next_statement()
     match keyword {
@@ -395,6 +418,8 @@ fn Reader.encoding(self, arguments: [u8], taken: Map<u16, Glyph>) -> Int fails E
   claim if succeeds {
     ends_in(arguments, result) and not arguments.starts_with("\"")
   }
+
+  claim if succeeds { not goes_below_minus_one("ENCODING", arguments) }
 
   number = match @numbers(arguments) {
     [code] | [-1, code] => code

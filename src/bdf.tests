@@ -244,6 +244,25 @@ test "a value that's mistyped is blamed on its own line" {
   }
 }
 
+test "a number that's put in quotes is blamed on its own line, unless the font is the same" {
+  whole = parse(sketch).font
+  for at, line in sketch_lines() {
+    words = line.words().map(word => "{word}")
+    for place, word in words {
+      if word.to_int() is none { continue }
+      var lines = sketch_lines(), mistyped = copy words
+      mistyped[place] = "\"{word}\""
+      lines[at] = "{mistyped.join(" ")}\n"
+      accepted = parse(lines.join("")).font catch e {
+        expect e.line_number == at + 1
+        continue
+      }
+
+      expect accepted.description == whole.description and accepted.glyphs == whole.glyphs
+    }
+  }
+}
+
 test "whichever lines are lost, a file is only read if it still has every glyph as it was drawn" {
   whole = parse(sketch).font
   lines = sketch_lines()
