@@ -16,6 +16,7 @@
 10. A name or pattern that matches a font on offer opens that font, whatever short names there are.
 11. A font that I open by a short name comes from a file with that short name.
 12. A link that leads outside the fonts folder, or can't be followed, gives me no fonts, whatever it led to before, and the log names it.
+13. A file with an `ENCODING` number below -1 is never served.
 
 ## Other rules
 **Catalogues**
@@ -49,6 +50,7 @@
 - A new copy only counts once it's read, up to a second after it's saved. But if one file goes as another appears, that may be a rename, so a shared name stays withdrawn until the next scan.
 - A file that's broken, or can't be read, shares a name with nothing.
 - A file is broken if it's cut short, has no glyph with a code, has two glyphs with one code, or has `*` or `?` in its font's name.
+- A file is broken if an `ENCODING` line has a number below -1, or if the value of its `FONT_ASCENT`, `FONT_DESCENT` or `DEFAULT_CHAR` property is quoted. The log gives that line.
 - A gray font is broken. That's one whose `SIZE` has a fourth number other than 1, or that has `BITS_PER_PIXEL` with any value but the number 1, as a property or as a line of its header.
 - A file needs exactly one `CHARS` line, with a whole number from 0 up, outside its properties and glyphs and before `ENDFONT`. If it has fewer glyphs than that, counting those that are left out, it's broken, and the log has that line and both numbers. More glyphs are fine. A property named `CHARS` or `ENCODING` is only a property if its value is a quoted string. The count after `STARTPROPERTIES` isn't checked.
 - It's broken too if a glyph's lines have no `STARTCHAR` or come after `ENDFONT`, if a glyph has two of `ENCODING`, `DWIDTH` or `BBX`, if `ENDPROPERTIES` has no start, if `FONT` or `STARTPROPERTIES` is repeated or is inside a glyph, or if a second `STARTFONT` or a zero byte comes before `ENDFONT`. A keyword that the server doesn't know is skipped.

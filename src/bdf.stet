@@ -339,16 +339,20 @@ fn Reader.read_properties(edit self) -> Properties fails Error {
 }
 
 fn Reader.add_property(self, edit properties: Properties, take property: Property) fails Error {
-  if property.value is :number(number) {
-    match property.name[..] {
-      "FONT_ASCENT" => properties.ascent = @coordinate(number)
-      "FONT_DESCENT" => properties.descent = @coordinate(number)
-      "DEFAULT_CHAR" => properties.default_char = u16.of(number)
-      else => {}
-    }
+  match property.name[..] {
+    "FONT_ASCENT" => properties.ascent = @coordinate(@number_in(property))
+    "FONT_DESCENT" => properties.descent = @coordinate(@number_in(property))
+    "DEFAULT_CHAR" => properties.default_char = u16.of(@number_in(property))
+    else => {}
   }
 
   properties.all.push(property)
+}
+
+fn Reader.number_in(self, property: Property) -> Int fails Error {
+  :number(number) =
+    property.value else @refuse("{property.name.utf8_lossy()} needs a number, without quotes")
+  number
 }
 
 fn Reader.property_value(self, text: [u8]) -> Value fails Error {
@@ -426,6 +430,7 @@ fn Reader.encoding(self, arguments: [u8], taken: Map<u16, Glyph>) -> Int fails E
     else => @refuse("ENCODING needs a code")
   }
 
+  if number < -1 { @refuse("ENCODING can't have a number below -1") }
   if u16.of(number) is some(code) and taken.has(code) { @refuse("two glyphs have the code {code}") }
   number
 }
