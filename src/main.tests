@@ -1776,3 +1776,107 @@ test "a glyph may have no code, and another property may be a quoted number" wit
     expect rows_of(client, 'A') == if has_a { rows_of_a } else { "" }
   })
 }
+
+// Opens each of `names` in one go, and returns the A of each font that isn't a Name error.
+fn drawings_by(client: Client, names: [Str]) -> List<Text> {
+  query = client.bitmaps_request(99, plain.word(), Chars { codes: [65, 65] })
+  packets = client.exchange(
+    names.flat_map(name => client.open_request(99, name) + query + client.about(21, 99))
+  )
+  expect packets.all(packet => packet.kind == 0 or packet.detail is 2 | 7)
+  packets
+    .filter(packet => packet.kind == 0 and packet.body.size > 8)
+    .map(reply => reply.body[20..27].map(byte => Int(byte).hex(2).upper_ascii()).join(" "))
+}
+
+// Keeps opening `names` for this long, and returns each A that it gets.
+fn drawings_during(time: Duration, client: Client, names: [Str]) -> Set<Text> {
+  end = checkpoint().at + time.ms()
+  var drawings = Set<Text>()
+  while checkpoint().at < end { drawings.extend(drawings_by(client, names)) }
+  drawings
+}
+
+// Makes a change while the server is held up at big.bdf, having already listed its folder.
+fn during_slow_scan(delay: Duration, change: fn()) {
+  write_file("fonts/big.bdf", bar_font("big", 16))
+  scenarios.set_disk_fault(:stalled("fonts/big.bdf"))
+  wait(600ms)
+  change()
+  wait(delay)
+  scenarios.set_disk_fault(:ok)
+}
+
+test "a backup isn't served when its draft is renamed during a slow scan" with scenarios {
+  delay = each(100ms, 10s)
+  with_files([("fonts/sketch.bdf", sketch), ("fonts/backup.bdf", old_sketch)], () => {
+    client = connect("a", :big)
+    during_slow_scan(delay, () => move("fonts/sketch.bdf", "fonts/final.bdf"))
+    expect drawings_during(5s, client, [sketch_name]).is_empty()
+    expect count_logged("serving backup.bdf") == count_logged("not serving backup.bdf")
+  })
+}
+
+test "an older round isn't served when the draft is renamed or moved during a slow scan"
+    with scenarios {
+  (is_move, delay) = (each(false, true), each(100ms, 10s))
+  (from, to) = if is_move {
+    ("fonts/b/sketch.bdf", "fonts/sketch.bdf")
+  } else {
+    ("fonts/sketch.bdf", "fonts/final.bdf")
+  }
+
+  with_files(
+    [(from, sketch), ("fonts/b/notes", ""), ("fonts/round1/sketch.bdf", old_sketch)],
+    () => {
+      client = connect_to_catalogues("a", ["top", "b", "round1"])
+      during_slow_scan(delay, () => move(system.any_path(from), system.any_path(to)))
+      expect drawings_during(5s, client, [sketch_name, "sketch"]).keys() == [rows_of_a]
+      expect current_a(client) == rows_of_a
+    },
+  )
+}
+
+test "an older round isn't served during a save that moves the draft aside" with scenarios {
+  (gap, ending) = (each(100ms, 600ms, 1500ms), each("ENDFONT", ""))
+  draft = sketch.replace("ENDFONT", ending)
+  with_files([("fonts/sketch.bdf", draft), ("fonts/round1/sketch.bdf", old_sketch)], () => {
+    client = connect_to_catalogues("a", ["top", "round1"])
+    move("fonts/sketch.bdf", "fonts/sketch.bdf~")
+    expect not drawings_during(gap, client, [sketch_name, "sketch"]).has(old_rows_of_a)
+    write_file("fonts/sketch.bdf", sketch)
+    for time in [1200ms, 3s] {
+      expect drawings_during(time, client, [sketch_name, "sketch"]).keys() == [rows_of_a]
+    }
+  })
+}
+
+test "an older round isn't served when the draft is renamed and saved again" with scenarios {
+  offset = 100ms * each(0..5)
+  with_files([("fonts/sketch.bdf", sketch), ("fonts/round1/sketch.bdf", old_sketch)], () => {
+    client = connect_to_catalogues("a", ["top", "round1"])
+    wait(offset)
+    move("fonts/sketch.bdf", "fonts/final.bdf")
+    expect not drawings_during(550ms, client, [sketch_name]).has(old_rows_of_a)
+    write_file("fonts/final.bdf", concat([sketch, "\n"]))
+    expect drawings_during(4s, client, [sketch_name]).keys() == [rows_of_a]
+  })
+}
+
+test "what a file hid stays hidden for two seconds after it goes, and is served within five"
+    with scenarios {
+  with_files([("fonts/v2.bdf", sketch), ("fonts/round1/sketch.bdf", old_sketch)], () => {
+    make_folder("a")
+    (client, other) = (connect_to_catalogues("a", ["all"]), connect_to_catalogues("b", ["round1"]))
+    move("fonts/v2.bdf", "fonts/a/v2.bdf")
+    expect drawings_during(5s, client, [sketch_name]).keys() == [rows_of_a]
+    expect current_a(client) == rows_of_a
+
+    remove_file("fonts/a/v2.bdf")
+    expect not drawings_during(1500ms, client, [sketch_name]).has(old_rows_of_a)
+    expect client.list_fonts("*") == [] and drawings_by(other, [sketch_name]) == [old_rows_of_a]
+    expect drawings_during(400ms, client, [sketch_name, "sketch"]).is_empty()
+    wait(2500ms)
+    expect current_a(client) == old_rows_of_a
+  })
+}
