@@ -1880,3 +1880,78 @@ test "what a file hid stays hidden for two seconds after it goes, and is served 
     expect current_a(client) == old_rows_of_a
   })
 }
+
+// The ways in which b/sketch.bdf keeps an old drawing from a client that asks for it by `asked`.
+table Rival | file: Str                 | font: Str | asked: Str {
+  backup    | "fonts/b/backup.bdf"      | "draft"   | "backup"
+  round     | "fonts/round1/v1.bdf"     | "draft"   | "v1"
+  twin      | "fonts/b/SKETCH.bdf"      | "other"   | "sketch"
+  namesake  | "fonts/round1/Sketch.bdf" | "other"   | "sketch"
+  stand_in  | "fonts/round1/draft.bdf"  | "other"   | "draft"
+}
+
+type Upheaval = rename | rename_often | move_earlier | move_later | save_aside | save_aside_slowly
+type Tenths = Int where 0 <= it <= 18
+
+test "a drawing that's kept from a client before and after a change is kept throughout" (
+  offset: Tenths,
+  gap: Tenths,
+  is_scan_slow: Bool,
+  rival: Rival,
+  upheaval: Upheaval,
+) with scenarios {
+  expect_kept_throughout(rival, upheaval, 100ms * offset, 100ms * gap, is_scan_slow)
+}
+
+test "each kind of old drawing is kept throughout each kind of change" with scenarios {
+  expect_kept_throughout(each(Rival.all), each(Upheaval.all), 0s, 1800ms, is_scan_slow: false)
+}
+
+fn expect_kept_throughout(
+  rival: Rival,
+  upheaval: Upheaval,
+  offset: Duration,
+  gap: Duration,
+  is_scan_slow: Bool,
+) {
+  (draft, older) = (sketch.replace(sketch_name, "draft"), backup(rival.font))
+  names: List<Str> = ["draft", rival.asked]
+  destination: Path = match upheaval {
+    :rename | :rename_often => "fonts/b/sketch.BDF"
+    :move_earlier => "fonts/sketch.bdf"
+    :move_later => "fonts/c/sketch.bdf"
+    :save_aside | :save_aside_slowly => "fonts/b/sketch.bdf~"
+  }
+
+  with_files(
+    [("fonts/b/sketch.bdf", draft), ("fonts/c/notes", ""), (rival.file, older.bytes)],
+    () => {
+      client = connect_to_catalogues("a", ["all"])
+      expect not drawings_during(100ms + offset, client, names).has(old_rows_of_a)
+      if is_scan_slow and upheaval is not :save_aside | :save_aside_slowly {
+        during_slow_scan(gap * 3, () => move("fonts/b/sketch.bdf", destination))
+      } else {
+        move("fonts/b/sketch.bdf", destination)
+      }
+
+      var seen = Set<Text>()
+      match upheaval {
+        :save_aside | :save_aside_slowly => {
+          if upheaval is :save_aside_slowly { write_file("fonts/b/sketch.bdf", draft[..100]) }
+          seen.add_all(drawings_during(gap, client, names))
+          write_file("fonts/b/sketch.bdf", draft)
+        }
+        :rename_often => for _ in 0..4 {
+          seen.add_all(drawings_during(500ms, client, names))
+          move(destination, "fonts/b/sketch.Bdf")
+          seen.add_all(drawings_during(500ms, client, names))
+          move("fonts/b/sketch.Bdf", destination)
+        }
+        else => {}
+      }
+
+      seen.add_all(drawings_during(5s, client, names))
+      expect drawings_by(client, names).has(old_rows_of_a) or not seen.has(old_rows_of_a)
+    },
+  )
+}
