@@ -1,7 +1,7 @@
 # Notes
 
 ## Open questions
-- Should a short name reach a round that its `FONT` name can't? If `sketch.bdf` is renamed to `final.bdf`, a client on `top`, `round1` gets a Name error for `sketch`. Rule 8 forbids `round1/sketch.bdf`, since `top` has its `FONT` name, and rule 11 forbids `final.bdf`.
+- If a backup is removed and its draft is saved at once, which rule wins? The draft should come as soon as ever, but what the backup kept from clients should stay kept. The server can't tell which of the two was the backup, so the name stays withdrawn until the hold ends.
 
 ## Rules that must always hold
 1. Every number that I'm sent is in the byte order that I declared, whoever else is connected.
@@ -17,6 +17,7 @@
 11. A font that I open by a short name comes from a file with that short name.
 12. A link that leads outside the fonts folder, or can't be followed, gives me no fonts, whatever it led to before, and the log names it.
 13. A file with an `ENCODING` number below -1 is never served.
+14. A drawing that's kept from me both before and after one rename or move of a file, or a save that moves it aside for under two seconds, is never served to me in between.
 
 ## Other rules
 **Catalogues**
@@ -30,14 +31,18 @@
 - A new connection, or an empty list, chooses `top`. GetCatalogues then gives `top`, and otherwise the list as it was sent. A chosen catalogue that disappears stays chosen, and is empty until it's back.
 - The chosen catalogues' fonts make one list, with each name once. A `FONT` name belongs to the first that has a whole file with it. The client gets no font of that name if two whole files there share it, or if an earlier chosen catalogue has a file with exactly that file's name which is broken, unreadable or not yet read.
 - A changed file counts as what it last was until it's read again, so only a new file is "not yet read". A link that leads nowhere is an unreadable file, and a folder is never a file.
-- If one file goes as another appears, that may be a rename, so the catalogue keeps its `FONT` names from later ones until the next scan.
 - CatalogueChangeNotify says that catalogues were added, deleted or both. FontChangeNotify tells a client only of changes to the fonts that it can open, and never of its own SetCatalogues.
 
 **Short names**
 - A file's short name is its name without the final `.bdf`, in any case, if that has only ASCII letters, digits, spaces, `.`, `_` and `-`. Only OpenBitmapFont tries it, ignoring case, and only if no font on offer matches. A `FONT` name that's withdrawn matches nothing.
-- A short name belongs to the first chosen catalogue that has a whole file with it. It gets a Name error if two whole files there have it, as `a.bdf` and `a.BDF` do, or if the client isn't offered that very file's font. It never passes to a later catalogue instead.
+- A short name belongs to the first chosen catalogue that has a whole file with it. It gets a Name error if two whole files there have it, as `a.bdf` and `a.BDF` do, or if the client isn't offered that very file's font. It never passes to a later catalogue instead, so it can't reach a round that its `FONT` name can't.
 - A file that's broken, unreadable or not yet read has no short name. By rule 6, it hides only a later file with exactly its name, so a broken `Sketch.bdf` leaves `sketch` to `round1/sketch.bdf`.
-- If one file goes as another appears, the catalogue keeps its short names from later ones until the next scan, and one that two files shared stays refused.
+
+**Files that go**
+- When a file goes from a catalogue, whatever it kept from clients is *held* for at least two seconds, and until the files that were saved by then have been read. With nothing else to read, it's served within five seconds. The file's own font goes at once, so clients may hear of two changes.
+- A whole file holds its `FONT` name and its short name from later catalogues, even one that it has moved to, and from its own if another file there shared them. If it didn't share its `FONT` name, no short name stands in for that. A file that was broken, unreadable or never read holds only its file name.
+- A file has gone if its name has, if it can no longer be reached by that name, or if it has another name in the same folder and a new file has its old one. One that's written over, or replaced in one step, has only changed. A whole catalogue that's deleted or renamed holds nothing.
+- A hold goes on while a file that has taken its name waits to be read. If a file goes before it's read, its catalogue's holds start again.
 
 **Files**
 - These rules hold within each catalogue, so different catalogues may share a `FONT` name. The log names a folder's file as `round1/sketch.bdf`.
@@ -47,7 +52,7 @@
 - A file that becomes broken is withdrawn, so that nobody proofs the version before it by mistake.
 - If the fonts folder can't be listed, the server doesn't start. If that happens later, it keeps the catalogues and fonts that it has.
 - While two or more whole files have the same `FONT` name, ignoring case, none of them is listed or opened, and the log gives each one's file name with another's. Once just one has the name, it's served again. Clients hear of both changes as of any font that goes or comes.
-- A new copy only counts once it's read, up to a second after it's saved. But if one file goes as another appears, that may be a rename, so a shared name stays withdrawn until the next scan.
+- A new copy only counts once it's read, up to a second after it's saved.
 - A file that's broken, or can't be read, shares a name with nothing.
 - A file is broken if it's cut short, has no glyph with a code, has two glyphs with one code, or has `*` or `?` in its font's name.
 - A file is broken if an `ENCODING` line has a number below -1, or if the value of its `FONT_ASCENT`, `FONT_DESCENT` or `DEFAULT_CHAR` property is quoted. The log gives that line.

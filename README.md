@@ -21,6 +21,8 @@ A client gets `top` until it chooses a list of catalogues with SetCatalogues, as
 
 A slip doesn't bring up an older round. If `sketch.bdf` is broken, unreadable or not yet read, a client on `top`, `round1` gets nothing from `round1/sketch.bdf`. **That goes by the exact file name alone,** since a broken file has no `FONT` name to go by. If the older round's file is `sketch-v1.bdf` or `Sketch.bdf`, the client gets the old drawing, so keep a font's file name the same in every round. It also gets the old drawing if you remove `sketch.bdf`.
 
+Nor does a rename, a move, or a save that first moves the file aside. **For at least two seconds after a file goes from a catalogue,** whatever it kept from clients stays kept from them, in listings and by either kind of name. After that it may count as removed, and with nothing else to read, what it hid is served **within five seconds** of its going. A draft that's saved or renamed within its catalogue doesn't wait for that, but one that's moved to a later catalogue does. A whole catalogue that's deleted or renamed holds nothing back.
+
 **Don't keep a backup beside its draft.** Put it in a catalogue of its own, which only clients that choose it or `all` will see. Or put it where nobody will: in a folder whose name starts with a dot, such as `fonts/.backups`, in a deeper one, such as `fonts/round1/old`, or outside the fonts folder. A copy in the same catalogue has the same `FONT` name as its draft, and the server can't know which you mean, so it serves neither while both are whole. Worse, if a slip then breaks the draft, the copy is the only whole file with that name, and people proof the old drawing.
 
 Two limits are accepted. A subfolder whose listing hangs, and doesn't fail, may hold up new drafts. And a folder that has never been listable hides nothing in later catalogues.
@@ -88,16 +90,20 @@ Several rules rest on these jobs, which are only tested:
 5. **An open font never changes.** Until the client closes it, its information, extents and bitmaps all come from the font as it was opened, whatever the client chooses next and whatever happens to the file.
 6. **Only a file that was read without an error is served.** Such a file has an `ENDFONT` line, and its font has exactly the codes up to 65535 that its `ENCODING` lines give. No bad file or subfolder stops the others from being read, and no client can change the fonts in a catalogue. The other ways for a file to be broken are only tested.
 7. **A file with fewer glyphs than it declares is never served.** One that's served has exactly one `CHARS` line, and at least that many `ENCODING` lines. That a good file is accepted is only tested.
-8. **A font comes from the only whole file with its name in the first chosen catalogue that has one.** Such a font is offered, to list or to open, except in two cases. One is that an earlier catalogue has a file with the same file name which is broken, unreadable or not yet read. The other is that the server is holding the name back because a file may just have been renamed. The order of a listing, and that it has each name once, are only tested.
+8. **A font comes from the only whole file with its name in the first chosen catalogue that has one.** Such a font is offered, to list or to open, except in two cases. One is that an earlier catalogue has a file with the same file name which is broken, unreadable or not yet read. The other is that the server is holding the name back because a file has just gone. The order of a listing, and that it has each name once, are only tested.
 9. **Catalogues that a client hasn't chosen don't change its fonts,** whatever name it asks for, unless it has chosen `all`. Only its own SetCatalogues changes its choice. That one folder's files don't affect another folder's catalogue, which folders are skipped, and which events a client is sent, are only tested.
 10. **A font on offer comes before any short name.** If a name or a pattern matches fonts on offer, the first of them in a listing is opened. A font whose file is broken, or shares its `FONT` name, isn't on offer, so its name may then open another file as a short name.
-11. **A font that's opened by a short name comes from a file with that short name,** and meets rule 8. The first chosen catalogue that has a whole file with the short name decides. It only refuses if two whole files there have the short name, or if rule 8 keeps that file's font from the client. While a file may just have been renamed, a catalogue also holds back the short names that it had. Which characters a short name may have is only tested.
+11. **A font that's opened by a short name comes from a file with that short name,** and meets rule 8. The first chosen catalogue that has a whole file with the short name decides. It only refuses if two whole files there have the short name, or if rule 8 keeps that file's font from the client. It's also refused while it's held back as the short name or the `FONT` name of a file that has just gone. Which characters a short name may have is only tested.
+12. That a bad link gives no fonts, and is logged, is only tested.
+13. **A file with an `ENCODING` number below -1 is never served.** That a quoted ascent, descent or default character breaks a file is only tested.
+14. **While a name is held for a file that has gone, no older round is served by it,** and nor is a backup, if it's held as a shared name. Noticing that a file has gone, which names it holds, and for how long, are only tested.
 
 ## What's only tested
 Besides what's named above:
 - Generated fonts are saved as BDF and served, and a client that shares no code with the server has to see them as they were drawn. With their boxes narrowed, the log has to warn of the first line that loses ink, and of nothing else.
 - The sample is read with slips in each line, with each run of lines lost, with holes of zeros, and with each depth of pixel on each line of its header. A mistyped value has to be blamed on its own line. A smaller font is read with each run of lines pasted in again, and with properties that resemble keywords.
 - Generated saves, half-saves, removals, renames, opens and closes are compared with a plain model. So are two clients' fonts, short names and events, while they choose catalogues and files and folders come and go. Other tests make a file or a folder unreadable.
+- A client keeps opening a font while its file is renamed, moved or saved by way of another name, beside each kind of old drawing, and while a scan is held up. Links are pointed from each kind of target to each other.
 - Generated requests are sent in one go, and several clients ask at once.
 - test/run.stet runs the built server at its limits, and with 100 catalogues, beside a client that has stopped reading. That one client doesn't hold up another is tested only there.
 

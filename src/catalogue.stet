@@ -7,6 +7,7 @@ pub data Catalogue {
   name: Name,
   fonts: Frozen<Offer>,
   owned_keys: Set<Text> = Set(),  // of the names that its whole files have, even if they share one
+  awaited_keys: Set<Text> = Set(),  // of the fonts whose files have just gone, and may be back
   unusable_files: Set<Text> = Set(),  // those that are broken, unreadable or not yet read
   short_names: ShortNames = ShortNames {},
 }
@@ -65,10 +66,14 @@ pub fn find_by_short_name(chosen: [Frozen<Catalogue>], key: Str) -> Frozen<Entry
     entry.file_name.lower_ascii() == key + ".bdf" and is_offered(entry, chosen)
   }
 
-  // The first catalogue that has the short name decides, and refuses it only for these reasons.
+  // It doesn't stand in for a font with that FONT name, whose file has just gone.
+  spec is_awaited = any each in chosen { each.awaited_keys.has(key) }
+  claim if is_awaited { result is none }
+
+  // Otherwise the first catalogue that has it decides, and refuses it only for these reasons.
   claim result is none or any each in chosen { each.short_names.owned.has(key) }
   claim every at, each in chosen {
-    if is_first_with(key, chosen, at) {
+    if not is_awaited and is_first_with(key, chosen, at) {
       match result {
         some(entry) => not each.short_names.shared.has(key)
           and any own in each.fonts.entries { identical(own, entry) }
@@ -80,6 +85,8 @@ pub fn find_by_short_name(chosen: [Frozen<Catalogue>], key: Str) -> Frozen<Entry
       }
     }
   }
+
+  if chosen.any(each => each.awaited_keys.has(key)) { return none }
 
   at = try chosen.find_where(each => each.short_names.owned.has(key))
   if chosen[at].short_names.shared.has(key) { return none }

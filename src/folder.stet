@@ -5,6 +5,7 @@ import tasks
 import ./bdf
 import ./catalogue { Catalogue }
 import ./font { Name }
+import ./hold { Held, Hold, Owners }
 import ./link
 import ./offer { Entry, Offer }
 import ./pattern
@@ -28,7 +29,9 @@ pub type Folder {
   problems: Map<Text, Text> = Map(),
   served: Set<Int> = Set(),        // the numbers of the drafts in the catalogue
   shared_keys: Set<Text> = Set(),  // of the names that aren't served because files share them
-  may_be_renaming: Bool = false,   // whether one file has just gone, and another is yet to be read
+  holds: List<Hold> = [],
+  held: Held = Held {},               // what `holds` come to
+  scanned_at: MonotonicTime? = none,  // when the last scan began
   readings: Int = 0,
   history: ProofOnly<List<Outcome>> = proof_only([]),                // of each reading
   shelved: ProofOnly<Map<Text, Frozen<Entry>>> = proof_only(Map()),  // the last fonts put there
@@ -121,10 +124,6 @@ spec fn is_short_name_shared(key: Text, drafts: Map<Text, Draft>) -> Bool {
   }
 }
 
-spec fn Folder.held_short_names(self) -> ShortNames {
-  if @may_be_renaming { @catalogue.short_names } else { ShortNames {} }
-}
-
 // Whether each of `fonts` is from the only whole file that has its name, and each such file's name
 // is among them unless it's `held`.
 spec fn are_served_for(
@@ -157,9 +156,10 @@ pub fn Folder.scan(edit self, is_first: Bool) -> List<Text> {
   claim every name, draft in @drafts {
     draft.outcome is :unusable(_)
       or ((old @drafts).get(name) is some(earlier) and identical(earlier, draft))
-      or any Folder.read_draft(_, _, _, _) returned fresh { identical(fresh, draft) }
+      or any Folder.read_draft(_, _, _, _) returned some(fresh) { identical(fresh, draft) }
   }
 
+  began = Clock.monotonic()
   var sightings = Map<Text, io.Stat>(), drafts = Map<Text, Draft>()
   var file_names = List<Text>(), others = List<Text>()
   for name in io.list_names(@path) {
@@ -170,7 +170,7 @@ pub fn Folder.scan(edit self, is_first: Bool) -> List<Text> {
     invariant every each, draft in drafts {
       draft.outcome is :unusable(_)
         or (@drafts.get(each) is some(earlier) and identical(earlier, draft))
-        or any Folder.read_draft(_, _, _, _) returned fresh { identical(fresh, draft) }
+        or any Folder.read_draft(_, _, _, _) returned some(fresh) { identical(fresh, draft) }
     }
 
     // Editors and file systems keep their own files under names that start with a dot.
@@ -198,34 +198,126 @@ pub fn Folder.scan(edit self, is_first: Bool) -> List<Text> {
 
     // A file that changed since the last scan may still be being written, so it waits for the next.
     is_settled = is_first or @sightings.get(name) == stat
-    if is_settled and @drafts.get(name)?.stat != stat {
-      drafts[name] = @read_draft(name, file, stat)
+    is_due = is_settled and @drafts.get(name)?.stat != stat
+    if is_due and @read_draft(name, file, stat) is some(latest) {
+      drafts[name] = latest
     } else if @drafts.get(name) is some(earlier) {
       drafts[name] = earlier
     }
   }
 
-  @may_be_renaming = @sightings.any((name, _) => not sightings.has(name))
-    and sightings.any((name, stat) => @sightings.get(name) != stat)
+  @holds = @next_holds(@find_gone(file_names, sightings), sightings, drafts)
+  @held = Held.of(@holds)
+  @scanned_at = began
   @file_names = file_names
   @sightings = sightings
   @drafts = drafts
   others
 }
 
+// Returns the files that have gone since the last scan, given what this one found.
+fn Folder.find_gone(self, file_names: [Text], sightings: Map<Text, io.Stat>) -> List<Text> {
+  listed = Set.of(file_names)
+  var gone = List<Text>(), replaced = Map<Text, io.Stat>()
+  for name in @file_names {
+    earlier = @sightings.get(name) else {
+      if not listed.has(name) { gone.push(name) }
+      continue
+    }
+
+    match sightings.get(name) {
+      some(stat) => if not stat.is_same_file(earlier) { replaced[name] = earlier }
+      none => gone.push(name)
+    }
+  }
+
+  if replaced.is_empty() { return gone }
+
+  // One that was moved aside has gone, even if another already has its name. If there's no telling,
+  // it's safer to say that it has.
+  entries = io.list(@path) catch _ { return gone + replaced.keys() }
+  remaining = Set.of(entries.map(entry => (entry.stat.device, entry.stat.inode)))
+  gone + replaced.filter((_, stat) => remaining.has((stat.device, stat.inode))).keys()
+}
+
+// Returns the holds that outlast this scan, and one for each file that has gone.
+fn Folder.next_holds(
+  self,
+  gone: [Text],
+  sightings: Map<Text, io.Stat>,
+  drafts: Map<Text, Draft>,
+) -> List<Hold> {
+  now = Clock.monotonic()
+
+  // A file that goes before it's read may be any of the held ones, on the move again.
+  is_renewed = gone.any(name => is_unread(name, @sightings, @drafts))
+  var holds = List<Hold>()
+  for each in @holds {
+    is_over = @scanned_at is some(time) and each.is_over(time)
+    if is_renewed {
+      holds.push(Hold { ..each, since: now })
+    } else if not is_over or is_unread(each.file_name, sightings, drafts) {
+      holds.push(each)
+    }
+  }
+
+  if gone.is_empty() { return holds }
+
+  owners = @owners(sightings, drafts)
+  for name in gone {
+    holds.push(owners.hold_for(name, key_in(@drafts, name), now))
+  }
+
+  holds
+}
+
+// Returns the whole files that may have been here together since the last scan. One that has come
+// back counts as what it was.
+fn Folder.owners(self, sightings: Map<Text, io.Stat>, drafts: Map<Text, Draft>) -> Owners {
+  var owners = Owners {}
+  for name in @file_names {
+    if key_in(@drafts, name) is some(key) { owners.add(name, key) }
+    if key_in(drafts, name) is some(key) { owners.add(name, key) }
+  }
+
+  for each in @holds {
+    if sightings.has(each.file_name) and each.key is some(key) { owners.add(each.file_name, key) }
+  }
+
+  owners
+}
+
+fn key_in(drafts: Map<Text, Draft>, name: Str) -> Text? {
+  if drafts.get(name)?.outcome is some(:parsed(entry)) { entry.key } else { none }
+}
+
+// Whether the file is waiting to be read. One that couldn't be read isn't.
+fn is_unread(name: Str, sightings: Map<Text, io.Stat>, drafts: Map<Text, Draft>) -> Bool {
+  stat = sightings.get(name) else return false
+  draft = drafts.get(name) else return true
+  draft.stat is some(last_read) and last_read != stat
+}
+
 fn Folder.label(self, name: Str) -> Text { "{@prefix}{name}" }
 
-fn Folder.read_draft(edit self, name: Str, file: Path, stat: io.Stat) -> Draft {
-  claim is_recorded(result, @history) and (old @history).is_prefix_of(@history)
-  claim result.outcome.is_from(name)
-  claim if result.outcome is :parsed(entry) {
+// Returns none if the file has been moved or changed since `stat`, which the next scan will see.
+fn Folder.read_draft(edit self, name: Str, file: Path, stat: io.Stat) -> Draft? {
+  claim (old @history).is_prefix_of(@history)
+  claim if result is some(draft) { is_recorded(draft, @history) and draft.outcome.is_from(name) }
+  claim if result is some(draft) and draft.outcome is :parsed(entry) {
     any io.read(from, _) returned bytes {
       from == file and identical(entry.font.value, bdf.parse(bytes).font)
     }
   }
 
   if stat.kind is not :file { return @new_draft(stat, :unusable("it isn't a plain file")) }
-  bytes = io.read(file, max_file_size) catch e { return @new_draft(none, :unusable(e.unquoted())) }
+  bytes = io.read(file, max_file_size) catch e {
+    if e.reason is :missing { return none }
+    return @new_draft(none, :unusable(e.unquoted()))
+  }
+
+  after = io.stat(file) catch _ { return none }
+  if after != stat { return none }
   @new_draft(stat, parse(name, @label(name), stat, bytes))
 }
 
@@ -300,18 +392,19 @@ fn find_namesakes(drafts: Map<Text, Draft>) -> Map<Text, Text> {
 }
 
 fn Folder.unusable_files(self) -> Set<Text> {
-  Set.of(@file_names.filter(name => @drafts.get(name)?.outcome is not some(:parsed(_))))
+  var names = Set.of(@file_names.filter(name => @drafts.get(name)?.outcome is not some(:parsed(_))))
+  names.add_all(@held.unusable_files)
+  names
 }
 
-// A renamed file isn't read until the next scan, and mustn't leave its name to an older round
-// meanwhile.
 fn Folder.owned_keys(self) -> Set<Text> {
   claim every key: Text {
     result.has(key)
-      == (has_whole_file(key, @drafts) or (@may_be_renaming and @catalogue.owned_keys.has(key)))
+      == (has_whole_file(key, @drafts) or @held.sole_keys.has(key) or @held.shared_keys.has(key))
   }
 
-  var keys = if @may_be_renaming { copy @catalogue.owned_keys } else { Set<Text>() }
+  var keys = copy @held.sole_keys
+  keys.add_all(@held.shared_keys)
   for _, draft in @drafts {
     if draft.outcome is :parsed(entry) { keys.add(entry.key) }
   }
@@ -319,9 +412,8 @@ fn Folder.owned_keys(self) -> Set<Text> {
   keys
 }
 
-// A renamed file may keep its short name, and mustn't leave it to another file until it's read.
 fn Folder.short_names(self) -> ShortNames {
-  claim are_short_names_for(result, @drafts, @held_short_names())
+  claim are_short_names_for(result, @drafts, @held.short_names)
 
   var names = ShortNames {}
   for name, draft in @drafts {
@@ -348,11 +440,8 @@ fn Folder.short_names(self) -> ShortNames {
     if draft.outcome is :parsed(_) { names.add(name) }
   }
 
-  if @may_be_renaming {
-    names.owned.add_all(@catalogue.short_names.owned)
-    names.shared.add_all(@catalogue.short_names.shared)
-  }
-
+  names.owned.add_all(@held.short_names.owned)
+  names.shared.add_all(@held.short_names.shared)
   names
 }
 
@@ -364,37 +453,38 @@ pub fn Folder.publish(edit self) -> Bool {
   claim are_served_for(@shelved, @drafts, @shared_keys) and identical(@drafts, old @drafts)
   claim result or identical(@catalogue, old @catalogue)
 
-  // It keeps the names of its whole files from later catalogues, and others only during a rename.
+  // It keeps the names of its whole files from later catalogues, and those that are held.
   claim every key: Text {
     @catalogue.owned_keys.has(key)
-      == (has_whole_file(key, @drafts)
-        or (old @may_be_renaming and (old @catalogue).owned_keys.has(key)))
+      == (has_whole_file(key, @drafts) or @held.sole_keys.has(key) or @held.shared_keys.has(key))
   }
 
-  // It hides their files by the names of just those of its own that weren't read whole.
+  claim @catalogue.awaited_keys == @held.sole_keys and identical(@held, old @held)
+
+  // It hides their files by the names of just those of its own that weren't read whole, even
+  // if they've gone and are held.
   claim every name: Text {
     @catalogue.unusable_files.has(name)
-      == (@file_names.has(name) and @drafts.get(name)?.outcome is not some(:parsed(_)))
+      == (@held.unusable_files.has(name)
+        or (@file_names.has(name) and @drafts.get(name)?.outcome is not some(:parsed(_))))
   }
 
-  // Its short names are just those of its whole files, and others only during a rename.
-  claim are_short_names_for(@catalogue.short_names, @drafts, (old self).held_short_names())
+  // Its short names are just those of its whole files, and those that are held.
+  claim are_short_names_for(@catalogue.short_names, @drafts, @held.short_names)
 
-  // A name is only held back while files share it, or while one of those may have been renamed.
-  claim every key in @shared_keys {
-    is_shared(key, @drafts) or (old @may_be_renaming and (old @shared_keys).has(key))
-  }
+  // A name is only held back while files share it, or while one of those has gone and is held.
+  claim every key in @shared_keys { is_shared(key, @drafts) or @held.shared_keys.has(key) }
 
-  // A renamed file isn't read until the next scan, and mustn't leave its name to a backup
-  // meanwhile.
-  var shared_keys = if @may_be_renaming { copy @shared_keys } else { Set<Text>() }
+  // No backup takes the name of a draft that has gone and is held.
+  claim every key in @held.shared_keys { not @shelved.has(key) }
+
+  var shared_keys = copy @held.shared_keys
   namesakes = find_namesakes(@drafts)
   var fonts = Map<Text, Frozen<Entry>>(), served = Set<Int>(), problems = Map<Text, Text>()
   for name, draft in @drafts {
     invariant are_numbered(fonts, served, @history)
-    invariant every key in shared_keys {
-      is_shared(key, @drafts) or (@may_be_renaming and @shared_keys.has(key))
-    }
+    invariant every key in @held.shared_keys { shared_keys.has(key) and not fonts.has(key) }
+    invariant every key in shared_keys { is_shared(key, @drafts) or @held.shared_keys.has(key) }
 
     invariant every key, entry in fonts {
       any other, each in @drafts {
@@ -425,7 +515,10 @@ pub fn Folder.publish(edit self) -> Bool {
   }
 
   prove are_served_for(fonts, @drafts, shared_keys)
-  prove if served == @served { are_served_for(@shelved, @drafts, shared_keys) } by {
+  prove if served == @served {
+    are_served_for(@shelved, @drafts, shared_keys)
+      and every key in @held.shared_keys { not @shelved.has(key) }
+  } by {
     numbers_decide_fonts(fonts, @shelved, served, @history)
   }
 
@@ -436,6 +529,7 @@ pub fn Folder.publish(edit self) -> Bool {
   (owned_keys, unusable_files, short_names) = (@owned_keys(), @unusable_files(), @short_names())
   has_changed = served != @served
     or owned_keys != @catalogue.owned_keys
+    or @held.sole_keys != @catalogue.awaited_keys
     or unusable_files != @catalogue.unusable_files
     or short_names != @catalogue.short_names
   if has_changed {
@@ -444,6 +538,7 @@ pub fn Folder.publish(edit self) -> Bool {
       name: copy @catalogue.name,
       fonts: offered,
       owned_keys,
+      awaited_keys: @held.sole_keys,
       unusable_files,
       short_names,
     })

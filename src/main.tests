@@ -21,6 +21,9 @@ const wide: List<u8> = sketch
   .replace("ENCODING 66", "ENCODING 510")
   .replace("ENCODING 68", "ENCODING 513")
 
+// What a file hid is served within this long of its going.
+const removal_time = 5s
+
 fn with_server(scenario: fn()) {
   scenarios.run(
     main,
@@ -517,7 +520,7 @@ test "files that share a name at the start are each logged once, and the last on
       for file in ["a", "b"] {
         expect client.list_fonts("*") == []
         remove_file("fonts/{file}.bdf")
-        wait(2s)
+        wait(removal_time)
       }
 
       expect client.list_fonts("wide") == ["WIDE"]
@@ -616,6 +619,12 @@ test "the fonts on offer and those that are open agree with a plain model" (step
         expect client.list_fonts("*")[1..]
           .all(name => offered_before.has(name) or on_offer.has(name))
         wait(275ms)  // A listing takes another 100ms.
+      }
+
+      if step is :remove(_) | :rename(_, _) {
+        expect client.list_fonts("*")[1..].filter(name => offered_before.has(name))
+          == on_offer.filter(name => offered_before.has(name))
+        wait(removal_time - 1600ms)
       }
 
       expect client.list_fonts("*")[1..] == on_offer
@@ -806,13 +815,14 @@ test "neither a draft nor its backup is served, until just one is whole and has 
     expect logged[0].contains(`not serving "sketch copy.bdf": "sketch.bdf has the same FONT name"`)
     expect logged[1].contains(`not serving sketch.bdf: "sketch copy.bdf has the same FONT name"`)
 
-    match each(0..3) {
+    remedy = each(0..3)
+    match remedy {
       0 => remove_file("fonts/sketch copy.bdf")
       1 => write_file("fonts/sketch copy.bdf", backup("old"))
       else => write_file("fonts/sketch copy.bdf", twin.replace("ENDFONT\n", ""))
     }
 
-    wait(2s)
+    wait(if remedy == 0 { removal_time } else { 2s })
     expect font_changes(client) == [(1, 0)]
     expect client.list_fonts("*sketch*") == [sketch_name]
     expect client.exchange(client.about(21, 1)) == []
@@ -853,7 +863,7 @@ test "a file that never settles doesn't keep a name from being served again" wit
   with_sample(client => {
     _ = save("sketch_old.bdf", backup(sketch_name))
     remove_file("fonts/sketch_old.bdf")
-    for size in 0..10 {
+    for size in 0..25 {
       write_file("fonts/slow.bdf", sketch[..size])
       wait(200ms)
     }
@@ -1170,7 +1180,7 @@ test "a slip doesn't bring up an older round, but removing the draft does" with 
     main_host().edit_disk(disk => disk.denied.clear())
     move("fonts/sketch.bdf", "sketch.bdf")
     if slip == 2 { remove_file("fonts/copy.bdf") }
-    wait(2s)
+    wait(removal_time)
     expect current_a(client) == old_rows_of_a
   })
 }
@@ -1220,6 +1230,8 @@ test "an older round isn't offered for a moment when the draft is renamed or mov
       }
     }
 
+    // `top` holds the name back from later catalogues for a while.
+    if destination.starts_with("Try/") { wait(3s) }
     expect current_a(client) == rows_of_a
   })
 }
@@ -1320,7 +1332,7 @@ test "each client's fonts and events agree with a plain model of the catalogues"
       take_step(edit disk, :save(file, face), 1 + i)
     }
 
-    wait(1500ms)
+    wait(removal_time)
     clients = [first, connect("b", :little)]
     var picks = first_picks
     for at, client in clients {
@@ -1340,7 +1352,7 @@ test "each client's fonts and events agree with a plain model of the catalogues"
         }
       }
 
-      wait(1500ms)
+      wait(if step is :remove(_) { removal_time } else { 1500ms })
       midway = before.on_the_way_to(disk)
       for at, client in clients {
         expect events(client) == before.events(midway, picks[at]) + midway.events(disk, picks[at])
@@ -1534,7 +1546,7 @@ test "a short name is refused if two files have it, or if it has an odd characte
       == ["Medium", "Light", "Wide"]
 
     remove_file("fonts/{twin}")
-    wait(2s)
+    wait(removal_time)
     expect opened_by(client, "sketch") == "Medium"
   })
 }
@@ -1577,7 +1589,7 @@ test "a slip doesn't pass a short name to an older round, but removing the draft
     for name in ["sketch", "copy"] { expect opened_by(client, name) == "Name error" }
 
     for name in Set.of([file, "sketch.bdf"]) { remove_file("fonts/{name}") }
-    wait(2s)
+    wait(removal_time)
     expect opened_by(client, "sketch") == "Light"
   })
 }
@@ -1617,7 +1629,7 @@ test "a short name goes with its file, even if no font changes" with scenarios {
     expect opened_by(client, "bold") == "Name error"
 
     remove_file("fonts/bold.bdf")
-    wait(2s)
+    wait(removal_time)
     expect opened_by(client, "bold") == "Bold"
   })
 }

@@ -88,12 +88,16 @@ pub fn Disk.on_the_way_to(self, next: Disk) -> Disk {
 // Returns the events that a client should get if the server goes from this to `next` in one scan.
 pub fn Disk.events(self, next: Disk, picks: Picks) -> List<Text> {
   (before, after) = (@offer(picks).entry_list(), next.offer(picks).entry_list())
+  is_added = after.any(font => not before.has(font))
+  is_deleted = before.any(font => not after.has(font))
+
+  // A removed file's font goes at once, and what it hid comes later.
+  if @files.any((file, _) => not next.files.has(file)) {
+    return event("fonts", false, is_deleted) + event("fonts", is_added, false)
+  }
+
   event("catalogues", not @folders.has_all(next.folders), not next.folders.has_all(@folders))
-    + event(
-      "fonts",
-      after.any(font => not before.has(font)),
-      before.any(font => not after.has(font)),
-    )
+    + event("fonts", is_added, is_deleted)
 }
 
 table event(topic: Str, is_added: Bool, is_deleted: Bool) -> List<Text> {

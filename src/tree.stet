@@ -31,7 +31,9 @@ spec fn are_kept_by(catalogues: Map<Text, Frozen<Catalogue>>, folders: Map<Text,
 pub fn load(path: Path) -> Tree {
   var tree = Tree { path, folders: Map() }
   tree.folders[library.top] = Folder(path, concat([library.top]), prefix: "")
-  tree.scan(is_first: true)
+
+  // The second scan finds any file that was renamed while the first was reading others.
+  for _ in 0..2 { tree.scan(is_first: true) }
   tree.publish()
   tree
 }
