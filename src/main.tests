@@ -1812,6 +1812,7 @@ fn drawings_during(time: Duration, client: Client, names: [Str]) -> Set<Text> {
 // Makes a change while the server is held up at big.bdf, having already listed its folder.
 fn during_slow_scan(delay: Duration, change: fn()) {
   write_file("fonts/big.bdf", bar_font("big", 16))
+  wait(500ms)  // One scan sees it, and the next reads it.
   scenarios.set_disk_fault(:stalled("fonts/big.bdf"))
   wait(600ms)
   change()
