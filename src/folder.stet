@@ -263,7 +263,7 @@ fn Folder.next_holds(
 
   if gone.is_empty() { return holds }
 
-  owners = @owners(sightings, drafts)
+  owners = @owners(drafts)
   for name in gone {
     holds.push(owners.hold_for(name, key_in(@drafts, name), now))
   }
@@ -271,17 +271,12 @@ fn Folder.next_holds(
   holds
 }
 
-// Returns the whole files that may have been here together since the last scan. One that has come
-// back counts as what it was.
-fn Folder.owners(self, sightings: Map<Text, io.Stat>, drafts: Map<Text, Draft>) -> Owners {
+// Returns the whole files that may have been here together since the last scan.
+fn Folder.owners(self, drafts: Map<Text, Draft>) -> Owners {
   var owners = Owners {}
   for name in @file_names {
     if key_in(@drafts, name) is some(key) { owners.add(name, key) }
     if key_in(drafts, name) is some(key) { owners.add(name, key) }
-  }
-
-  for each in @holds {
-    if sightings.has(each.file_name) and each.key is some(key) { owners.add(each.file_name, key) }
   }
 
   owners

@@ -1920,6 +1920,21 @@ test "each kind of old drawing is kept throughout each kind of change" with scen
   expect_kept_throughout(each(Rival.all), each(Upheaval.all), 0s, 1800ms, is_scan_slow: false)
 }
 
+test "no short name stands in for a font that's renamed back and forth" with scenarios {
+  expect_kept_throughout(:stand_in, :rename_often, 1600ms, 1800ms, is_scan_slow: true)
+}
+
+test "a draft that's renamed, and renamed back, doesn't wait for a hold" with scenarios {
+  with_sample(client => {
+    move("fonts/sketch.bdf", "fonts/final.bdf")
+    wait(1100ms)
+    expect drawings_by(client, ["final"]) == [rows_of_a]
+    move("fonts/final.bdf", "fonts/sketch.bdf")
+    wait(1100ms)
+    expect drawings_by(client, ["sketch"]) == [rows_of_a]
+  })
+}
+
 fn expect_kept_throughout(
   rival: Rival,
   upheaval: Upheaval,
