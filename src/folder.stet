@@ -454,7 +454,8 @@ pub fn Folder.publish(edit self) -> Bool {
       == (has_whole_file(key, @drafts) or @held.sole_keys.has(key) or @held.shared_keys.has(key))
   }
 
-  claim @catalogue.awaited_keys == @held.sole_keys and identical(@held, old @held)
+  claim every key: Text { @catalogue.awaited_keys.has(key) == @held.sole_keys.has(key) }
+  claim identical(@held, old @held)
 
   // It hides their files by the names of just those of its own that weren't read whole, even
   // if they've gone and are held.

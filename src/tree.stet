@@ -150,6 +150,12 @@ fn Tree.publish(edit self) {
 
   var catalogues = Map<Text, Frozen<Catalogue>>()
   for key, edit each in @folders {
+    invariant @is_stale or are_kept_by(@shelved, @folders)
+    invariant every done, _ in catalogues { @folders.has(done) }
+    invariant every done, known in @folders {
+      _rest.has(done) or (catalogues.get(done) is some(found) and identical(found, known.catalogue))
+    }
+
     if each.publish() { @is_stale = true }
     catalogues[key] = each.catalogue
   }
