@@ -1,6 +1,7 @@
 // Runs the built server on real sockets and files, for what a simulation can't show: a font with
 // every code, the largest glyph, the largest requests, many catalogues and many clients.
 import exec
+import file_details
 import io
 import net
 import settings
@@ -28,6 +29,8 @@ fn main() {
   check_oversized_file(port)
   check_many_catalogues(port)
   check_short_names(port)
+  check_rename_beside_largest_file(port)
+  check_links(port)
 
   ensure(long_at(stalled.receive(20), 16) == 2047 << 21, "the largest reply is under way")
 
@@ -201,6 +204,38 @@ fn check_short_names(port: net.Port) {
   wait_until(30s, "the file is read", () => client.count_names(13) == 23)
   ensure(client.width_of(longest.upper_ascii()) == 7, "the longest short name opens")
   ensure(client.open(2, "x".repeat(255)).starts_with(name_error), "a longer name doesn't")
+}
+
+// `small.bdf` hides each round's `19.bdf`. It's renamed at about the time that 64 MiB are read.
+fn check_rename_beside_largest_file(port: net.Port) {
+  var client = connect(port, "full")
+  client.send(4, 1, concat([[3], "all"]))
+  glyphs = List.filled_by(65_000, code => glyph(code, "16 16 0 0", "a5a5\n".repeat(16)))
+  io.save("fonts/big.bdf", font_file("big", glyphs).pad_end(64 << 20), durable: false)
+  _ = tasks.sleep(1s)
+  io.rename("fonts/small.bdf", "fonts/final.bdf", durable: false)
+  wait_until(30s, "the renamed draft is read", () => {
+    ensure(client.open(2, "19").starts_with(name_error), "a rename doesn't uncover an older round")
+    client.open(3, "final")[0] == 0
+  })
+}
+
+fn check_links(port: net.Port) {
+  var client = connect(port, "full")
+  count = client.count_names(3)
+  io.make_folders("outside")
+  targets: List<Path> = ["../outside", "../fonts/round1", "current", "nowhere"]
+  for target in targets {
+    point_current_at("round1")
+    wait_until(30s, "a link is a catalogue", () => client.count_names(3) == count + 1)
+    point_current_at(target)
+    wait_until(30s, "a bad link's catalogue goes", () => client.count_names(3) == count)
+  }
+}
+
+fn point_current_at(target: Path) {
+  file_details.make_symlink(target, "link")
+  io.rename("link", "fonts/current", durable: false)
 }
 
 fn bar_font(name: Str, width: Int) -> Text {
