@@ -392,7 +392,6 @@ fn Reader.read_glyph(edit self, edit glyphs: Map<u16, Glyph>) fails Error {
     }
 
     invariant has_counted(old @rest, @rest, Int(encoding is not none), none)
-    invariant has_stray_minus(old @rest) == has_stray_minus(@rest)
 
     (keyword, arguments) = @next_statement()
     match keyword {
