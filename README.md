@@ -96,7 +96,7 @@ Several rules rest on these jobs, which are only tested:
 11. **A font that's opened by a short name comes from a file with that short name,** and meets rule 8. The first chosen catalogue that has a whole file with the short name decides. It only refuses if two whole files there have the short name, or if rule 8 keeps that file's font from the client. It's also refused while it's held back as the short name or the `FONT` name of a file that has just gone. Which characters a short name may have is only tested.
 12. That a bad link gives no fonts, and is logged, is only tested.
 13. **A file with an `ENCODING` number below -1 is never served.** That a quoted ascent, descent or default character breaks a file is only tested.
-14. **While a name is held for a file that has gone, no older round is served by it,** and nor is a backup, if it's held as a shared name. Noticing that a file has gone, which names it holds, and for how long, are only tested.
+14. **While a name is held for a file that has gone, it opens no font of that name in a later catalogue,** nor a backup, if it's held as a shared name. Noticing that a file has gone, which names it holds, and for how long, are only tested.
 
 ## What's only tested
 Besides what's named above:
