@@ -1,15 +1,12 @@
 # Notes
 
-## Open questions
-- If a backup is removed and its draft is saved at once, which rule wins? The draft should come as soon as ever, but what the backup kept from clients should stay kept. The server can't tell which of the two was the backup, so the name stays withdrawn until the hold ends.
-
 ## Rules that must always hold
 1. Every number that I'm sent is in the byte order that I declared, whoever else is connected.
 2. Whatever bit order, byte order, padding, unit and rectangle I ask for, I decode the picture that the designer drew.
 3. A missing character keeps its place in the answer, so no other character lands on the wrong code.
 4. Each reply is exactly as long as it says and carries its request's number, and a refused request doesn't spoil the next.
 5. A font that I have open never changes, whatever I choose next and whatever happens to its folder, so its measurements and bitmaps belong together.
-6. A broken or half-saved file is never served, and neither it nor another client takes the other fonts from me. The one exception is a font in a later one of my catalogues whose file has exactly the broken file's name.
+6. A broken or half-saved file is never served, and neither it nor another client takes the other fonts from me. The one exception is a font in a later one of my catalogues whose file has exactly the broken file's name. README.md has the limit for a save that stalls while it writes over a file.
 7. A file with fewer glyphs than it declares is never served.
 8. Each font that I list or open comes from the only whole file with its name in the first of my chosen catalogues that has one.
 9. No catalogue that I haven't chosen, and no other client's choice, changes the fonts that I'm offered.
@@ -17,7 +14,7 @@
 11. A font that I open by a short name comes from a file with that short name.
 12. A link that leads outside the fonts folder, or can't be followed, gives me no fonts, whatever it led to before, and the log names it.
 13. A file with an `ENCODING` number below -1 is never served.
-14. A drawing that's kept from me both before and after one rename or move of a file, or a save that moves it aside for under two seconds, is never served to me in between.
+14. A drawing that's kept from me both before and after one rename or move of a file, or a save that moves it aside for under two seconds, is never served to me in between. The one limit is a save that moves the file right out of its folder, and at once starts a new one that stalls half-written. That looks like a broken draft, so I may get a backup, or an older round under another file name.
 
 ## Other rules
 **Catalogues**
@@ -48,7 +45,6 @@
 - These rules hold within each catalogue, so different catalogues may share a `FONT` name. The log names a folder's file as `round1/sketch.bdf`.
 - Only `.bdf` files are read. Names that start with a dot are skipped, and a link has to stay inside the folder that it's in. So one round can't link to another's file.
 - A changed file is read once it has stayed the same for half a second.
-- Two limits are accepted. A change that keeps both a file's size and its time isn't seen. And if a save writes over a file without emptying it, and stalls, a mix of both drafts may be served until it's done, despite rule 6.
 - A file that becomes broken is withdrawn, so that nobody proofs the version before it by mistake.
 - If the fonts folder can't be listed, the server doesn't start. If that happens later, it keeps the catalogues and fonts that it has.
 - While two or more whole files have the same `FONT` name, ignoring case, none of them is listed or opened, and the log gives each one's file name with another's. Once just one has the name, it's served again. Clients hear of both changes as of any font that goes or comes.

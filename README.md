@@ -25,8 +25,6 @@ Nor does a rename, a move, or a save that first moves the file aside. **For at l
 
 **Don't keep a backup beside its draft.** Put it in a catalogue of its own, which only clients that choose it or `all` will see. Or put it where nobody will: in a folder whose name starts with a dot, such as `fonts/.backups`, in a deeper one, such as `fonts/round1/old`, or outside the fonts folder. A copy in the same catalogue has the same `FONT` name as its draft, and the server can't know which you mean, so it serves neither while both are whole. Worse, if a slip then breaks the draft, the copy is the only whole file with that name, and people proof the old drawing.
 
-Two limits are accepted. A subfolder whose listing hangs, and doesn't fail, may hold up new drafts. And a folder that has never been listable hides nothing in later catalogues.
-
 ## Short names
 A reviewer can also open a font by its *short name*, which is its file's name without the final `.bdf`, ignoring case. So `sketch` opens `sketch.bdf`, and a draft that's saved as `fixed.bdf` stands in for `fixed`. The font's `FONT` property is still its full name. A file only has a short name if that has nothing but ASCII letters, digits, spaces, `.`, `_` and `-`.
 
@@ -65,6 +63,16 @@ reply = ask(struct.pack(">BBH3I2s2x", 19, 1, 5, 1, 3, 2, b"BD"))  # QueryXBitmap
 for letter, (at, size) in zip("BCD", struct.iter_unpack(">II", reply[12:36])):
     print(letter, *(f"{row:08b}".replace("0", " ") for row in reply[36 + at:][:size]), sep="\n")
 ```
+
+## Accepted limits
+The server only knows what it finds when it looks at the folders, so it has these limits.
+- A change that keeps both a file's size and its time isn't seen.
+- If a save writes over a file without emptying it, and stalls, a mix of both drafts may be served until the save is done.
+- A save that moves a file right out of its folder, and at once starts a new one that stalls half-written, looks like a broken draft. A backup, or an older round under another file name, may then be served, as it may for any broken draft.
+- If a backup is removed and its draft is saved at once, the name stays withdrawn until the hold ends, because the server can't tell which of the two was the backup.
+- A file that goes before it's ever read holds only its file name.
+- A folder that has never been listable hides nothing in later catalogues.
+- A subfolder whose listing hangs, and doesn't fail, may hold up new drafts.
 
 ## The protocol
 All 22 core requests are answered, with all 120 bitmap formats, and the KeepAlive, CatalogueChangeNotify and FontChangeNotify events are sent. These are left out:
