@@ -24,21 +24,33 @@ const wide: List<u8> = sketch
 // What a file hid is served within this long of its going.
 const removal_time = 5s
 
-fn with_server(scenario: fn()) {
-  scenarios.run(
-    main,
-    settings: ["--listen", "127.0.0.1:8090", "--fonts", "fonts"],
-    files: [
-      ("fonts/a-wide.bdf", wide),
-      ("fonts/broken.bdf", "STARTFONT 2.1\nFONT broken\n"),
-      ("fonts/notes.txt", "not a font"),
-      ("fonts/sketch.bdf", sketch),
-    ],
-    scenario,
-  )
+const arguments: List<Text> = ["--listen", "127.0.0.1:8090", "--fonts", "fonts"]
+
+// Runs `scenario` on a server that starts with these files.
+fn with_files(files: [(Str, [u8])], scenario: fn()) {
+  scenarios.run(main, settings: arguments.map(each => each[..]), files: files, scenario)
 }
 
-// Runs `scenario` for a client of each byte order.
+// The same, but `scenario` has to call `start_server`. Don't use it with `simulate`, which would
+// take the server for a command, and pause it for seconds at a time.
+fn before_start(files: [(Str, [u8])], scenario: fn()) {
+  scenarios.run(main, autostart: false, files: files, scenario)
+}
+
+fn start_server() { scenarios.start(arguments) }
+
+// Runs `scenario` on a server that has the sample, `wide`, and two files that give no font.
+fn with_server(scenario: fn()) {
+  files: List<(Str, [u8])> = [
+    ("fonts/a-wide.bdf", wide),
+    ("fonts/broken.bdf", "STARTFONT 2.1\nFONT broken\n"),
+    ("fonts/notes.txt", "not a font"),
+    ("fonts/sketch.bdf", sketch),
+  ]
+  with_files(files, scenario)
+}
+
+// Runs `scenario` for a client of `with_server`, in each byte order.
 fn with_client(scenario: fn(Client)) {
   order = each(ByteOrder.all)
   with_server(() => scenario(connect("a", order)))
@@ -161,7 +173,7 @@ test "the log says why a font file isn't served" with scenarios {
 }
 
 test "the server doesn't start without its folder" with scenarios {
-  scenarios.run(main, autostart: false, () => {
+  before_start([], () => {
     expect run_command("--listen 127.0.0.1:8090 --fonts nowhere").exit_code == 1
   })
 }
@@ -317,16 +329,11 @@ test "every bitmap format decodes to the pictures that were drawn" with scenario
 
 // Runs `scenario` for a client that has opened the font in `file`, with the id 1.
 fn with_font(file: Str, order: ByteOrder, scenario: fn(Client)) {
-  scenarios.run(
-    main,
-    settings: ["--listen", "127.0.0.1:8090", "--fonts", "fonts"],
-    files: [("fonts/only.bdf", file)],
-    () => {
-      client = connect("a", order)
-      client.open(1, "*")
-      scenario(client)
-    },
-  )
+  with_files([("fonts/only.bdf", file)], () => {
+    client = connect("a", order)
+    client.open(1, "*")
+    scenario(client)
+  })
 }
 
 type LayoutChoice = Int where 0 <= it < 40
@@ -500,32 +507,28 @@ test "a half-saved file is withdrawn until it's whole, and logged once" with sce
 
 test "files that share a name at the start are each logged once, and the last one left is served"
     with scenarios {
-  scenarios.run(
-    main,
-    settings: ["--listen", "127.0.0.1:8090", "--fonts", "fonts"],
-    files: [
-      ("fonts/a.bdf", bar_font("wide", 1)),
-      ("fonts/b.bdf", bar_font("Wide", 2)),
-      ("fonts/c.bdf", bar_font("WIDE", 3)),
-    ],
-    () => {
-      client = connect("a", :big)
-      wait(5s)
-      problems = Checkpoint {}.log_lines().filter(line => line.contains("serving"))
-      expect problems.size == 3
-      for i, (file, other) in [("a", "c"), ("b", "a"), ("c", "a")] {
-        expect problems[i].contains("not serving {file}.bdf: \"{other}.bdf has the same FONT name")
-      }
+  files: List<(Str, [u8])> = [
+    ("fonts/a.bdf", bar_font("wide", 1)),
+    ("fonts/b.bdf", bar_font("Wide", 2)),
+    ("fonts/c.bdf", bar_font("WIDE", 3)),
+  ]
+  with_files(files, () => {
+    client = connect("a", :big)
+    wait(5s)
+    problems = Checkpoint {}.log_lines().filter(line => line.contains("serving"))
+    expect problems.size == 3
+    for i, (file, other) in [("a", "c"), ("b", "a"), ("c", "a")] {
+      expect problems[i].contains("not serving {file}.bdf: \"{other}.bdf has the same FONT name")
+    }
 
-      for file in ["a", "b"] {
-        expect client.list_fonts("*") == []
-        remove_file("fonts/{file}.bdf")
-        wait(removal_time)
-      }
+    for file in ["a", "b"] {
+      expect client.list_fonts("*") == []
+      remove_file("fonts/{file}.bdf")
+      wait(removal_time)
+    }
 
-      expect client.list_fonts("wide") == ["WIDE"]
-    },
-  )
+    expect client.list_fonts("wide") == ["WIDE"]
+  })
 }
 
 test "clients that open a font while it's being saved each get one whole version" with scenarios {
@@ -741,12 +744,7 @@ test "a client that stalls partway through a request is disconnected" with scena
 
 // Runs `scenario` for a client of a folder that has only the sample.
 fn with_sample(scenario: fn(Client)) {
-  scenarios.run(
-    main,
-    settings: ["--listen", "127.0.0.1:8090", "--fonts", "fonts"],
-    files: [("fonts/sketch.bdf", sketch)],
-    () => scenario(connect("a", :big)),
-  )
+  with_files([("fonts/sketch.bdf", sketch)], () => scenario(connect("a", :big)))
 }
 
 // Saves a file in the folder, and returns what the server logs in the next two seconds.
@@ -833,7 +831,7 @@ test "neither a draft nor its backup is served, until just one is whole and has 
 
 test "a backup isn't served for a moment when its draft is renamed" with scenarios {
   with_sample(client => {
-    _ = save("sketch_old.bdf", backup(sketch_name))
+    _ = save("sketch_old.bdf", old_sketch)
     expect client.exchange(client.about(6, 2)) == []
 
     remove_file("fonts/sketch.bdf")
@@ -846,7 +844,7 @@ test "a backup isn't served for a moment when its draft is renamed" with scenari
 test "a name stays withdrawn while its files are renamed at scan after scan" with scenarios {
   with_sample(client => {
     _ = save("0.bdf", sketch)
-    _ = save("1.bdf", backup(sketch_name))
+    _ = save("1.bdf", old_sketch)
     remove_file("fonts/sketch.bdf")
     expect client.exchange(client.about(6, 2)) == []
     for i in 0..6 {
@@ -861,7 +859,7 @@ test "a name stays withdrawn while its files are renamed at scan after scan" wit
 
 test "a file that never settles doesn't keep a name from being served again" with scenarios {
   with_sample(client => {
-    _ = save("sketch_old.bdf", backup(sketch_name))
+    _ = save("sketch_old.bdf", old_sketch)
     remove_file("fonts/sketch_old.bdf")
     for size in 0..25 {
       write_file("fonts/slow.bdf", sketch[..size])
@@ -955,20 +953,16 @@ const bold_name = "-Draft-Sketch-Bold-R-Normal--10-100-75-75-P-60-ISO8859-1"
 // has a bold font, and an empty folder.
 fn with_rounds(scenario: fn(Client)) {
   order = each(ByteOrder.all)
-  scenarios.run(
-    main,
-    settings: ["--listen", "127.0.0.1:8090", "--fonts", "fonts"],
-    files: [
-      ("fonts/sketch.bdf", sketch),
-      ("fonts/round1/sketch.bdf", backup(sketch_name)),
-      ("fonts/round1/bold.bdf", sketch.replace(sketch_name, bold_name)),
-    ],
-    () => {
-      make_folder("Try")
-      wait(1s)
-      scenario(connect("a", order))
-    },
-  )
+  files: List<(Str, [u8])> = [
+    ("fonts/sketch.bdf", sketch),
+    ("fonts/round1/sketch.bdf", old_sketch),
+    ("fonts/round1/bold.bdf", weight("Bold")),
+  ]
+  with_files(files, () => {
+    make_folder("Try")
+    wait(1s)
+    scenario(connect("a", order))
+  })
 }
 
 fn make_folder(name: Str) {
@@ -1147,9 +1141,9 @@ test "a subfolder that can't be listed keeps its fonts, and doesn't hold up the 
 
 test "the server starts although a subfolder can't be listed" with scenarios {
   files: List<(Str, [u8])> = [("fonts/a/sketch.bdf", sketch), ("fonts/b/wide.bdf", wide)]
-  scenarios.run(main, autostart: false, files: files, () => {
+  before_start(files, () => {
     set_mode("fonts/a", 0)
-    scenarios.start(["--listen", "127.0.0.1:8090", "--fonts", "fonts"])
+    start_server()
     client = connect_to_catalogues("a", ["a", "b"])
     expect client.list_fonts("*") == ["Wide"]
     expect Checkpoint {}.was_logged("can't look for new drafts in a/")
@@ -1646,16 +1640,6 @@ test "clients that ask for one short name at once each get their own round" with
   })
 }
 
-// Runs `scenario` on a server that starts with these files.
-fn with_files(files: [(Str, [u8])], scenario: fn()) {
-  scenarios.run(
-    main,
-    settings: ["--listen", "127.0.0.1:8090", "--fonts", "fonts"],
-    files: files,
-    scenario,
-  )
-}
-
 const old_sketch: List<u8> = backup(sketch_name).into_bytes()
 
 // Makes a link, or points it somewhere else, in one step.
@@ -1743,15 +1727,11 @@ test "a link that leads nowhere is logged once, unless its name is ignored" with
     "fonts/current", "fonts/sketch.bdf", "fonts/.#sketch.bdf", "fonts/round1/bold.bdf",
     "fonts/round1/deep",
   ]
-  scenarios.run(main, autostart: false, files: files, () => {
-    if not is_before_start {
-      scenarios.start(["--listen", "127.0.0.1:8090", "--fonts", "fonts"])
-    }
+  before_start(files, () => {
+    if not is_before_start { start_server() }
 
     for link in links { make_link(link, to: "nowhere") }
-    if is_before_start {
-      scenarios.start(["--listen", "127.0.0.1:8090", "--fonts", "fonts"])
-    }
+    if is_before_start { start_server() }
 
     wait(5s)
     for line in ["skipping current", "not serving sketch.bdf", "not serving round1/bold.bdf"] {
