@@ -184,7 +184,10 @@ fn Client.extents_at(self, bytes: [u8], at: Int) -> Extents {
 }
 
 pub fn Client.extents(self, id: Int, chars: Chars) -> List<Extents> {
-  body = @ask(@extents_request(id, chars)).body
+  @extents_in(@ask(@extents_request(id, chars)).body)
+}
+
+pub fn Client.extents_in(self, body: [u8]) -> List<Extents> {
   count = @number_at(body, 0, 4)
   expect body.size == 4 + 12 * count
   List.filled_by(count, i => @extents_at(body, 4 + 12 * i))
@@ -247,7 +250,10 @@ pub fn Client.bitmaps_request(self, id: Int, format: Int, chars: Chars) -> List<
 }
 
 pub fn Client.bitmaps(self, id: Int, layout: Layout, chars: Chars) -> List<List<u8>> {
-  body = @ask(@bitmaps_request(id, layout.word(), chars)).body
+  @bitmaps_in(@ask(@bitmaps_request(id, layout.word(), chars)).body, layout)
+}
+
+pub fn Client.bitmaps_in(self, body: [u8], layout: Layout) -> List<List<u8>> {
   count = @number_at(body, 4, 4)
   images = body[12 + 8 * count..]
   expect @number_at(body, 0, 4) == 0 and images.size == @number_at(body, 8, 4).round_up(4)

@@ -772,12 +772,6 @@ test "a font that has lost a glyph is withdrawn, and the log has both counts" wi
   })
 }
 
-// Returns the rows of a character in an open font, in hex.
-fn rows_of(client: Client, code: Int, id: Int = 1) -> Text {
-  image = client.bitmaps(id, plain, Chars { codes: [code, code] })[0]
-  image.map(byte => Int(byte).hex(2).upper_ascii()).join(" ")
-}
-
 test "a glyph can be removed along with its count, or added without it" with scenarios {
   (file, rows_of_b) =
     each((sample_with(34, 47, ""), ""), (sketch.utf8_lossy(), "F0 88 88 F0 88 88 F0"))
@@ -1027,14 +1021,6 @@ test "the log names a folder's files by their folder" with scenarios {
 
 const old_rows_of_a = "20 50 88 88 88 88 88"
 
-// Returns the A that the client gets if it opens the medium font now.
-fn current_a(client: Client) -> Text {
-  client.open(99, "*medium*")
-  rows = rows_of(client, 'A', 99)
-  expect client.exchange(client.about(21, 99)) == []
-  rows
-}
-
 fn connect_to_catalogues(name: Str, catalogues: [Str]) -> Client {
   client = connect(name, :big)
   client.choose(catalogues)
@@ -1044,7 +1030,7 @@ fn connect_to_catalogues(name: Str, catalogues: [Str]) -> Client {
 test "a new connection has chosen top" with scenarios {
   with_rounds(client => {
     expect client.chosen() == ["top"]
-    expect client.list_fonts("*") == [sketch_name] and current_a(client) == rows_of_a
+    expect client.list_fonts("*") == [sketch_name] and opened_by(client, "*medium*") == "Medium"
   })
 }
 
@@ -1052,8 +1038,8 @@ test "a client's choice changes neither another's fonts nor those that it has op
   with_rounds(client => {
     client.choose(["ROUND1"])
     expect client.list_fonts("*") == [bold_name, sketch_name]
-    expect current_a(client) == old_rows_of_a
-    expect current_a(connect("b", :big)) == rows_of_a
+    expect opened_by(client, "*medium*") == "old Medium"
+    expect opened_by(connect("b", :big), "*medium*") == "Medium"
 
     for unknown in ["nope", "", "round*"] {
       expect client.refusal(client.choose_request(["top", unknown])) == (7, [])
@@ -1071,11 +1057,11 @@ test "a client's choice changes neither another's fonts nor those that it has op
 test "each name is listed once, and belongs to the first chosen catalogue that has it"
     with scenarios {
   with_rounds(client => {
-    for (choice, rows) in [
-      ("top round1", rows_of_a),
-      ("all", rows_of_a),
-      ("round1 all", old_rows_of_a),
-      ("try Round1 top round1", old_rows_of_a),
+    for (choice, font) in [
+      ("top round1", "Medium"),
+      ("all", "Medium"),
+      ("round1 all", "old Medium"),
+      ("try Round1 top round1", "old Medium"),
     ] {
       client.choose(choice.words().list())
       expect client.chosen().join(" ") == choice
@@ -1083,7 +1069,7 @@ test "each name is listed once, and belongs to the first chosen catalogue that h
       expect client.list_fonts("*", 1) == [bold_name]
       expect client.exchange(client.search(14, "*")).map(listed => Int(listed.detail))
         == [bold_name.size, sketch_name.size, 0]
-      expect current_a(client) == rows
+      expect opened_by(client, "*medium*") == font
     }
 
     client.choose(["Try"])
@@ -1168,14 +1154,14 @@ test "a slip doesn't bring up an older round, but removing the draft does" with 
     wait(2s)
     expect client.list_fonts("*") == [bold_name]
     expect client.refusal(client.open_request(1, "*medium*")) == (7, [])
-    expect current_a(connect_to_catalogues("b", ["round1"])) == old_rows_of_a
-    expect current_a(connect_to_catalogues("c", ["round1", "top"])) == old_rows_of_a
+    expect opened_by(connect_to_catalogues("b", ["round1"]), "*medium*") == "old Medium"
+    expect opened_by(connect_to_catalogues("c", ["round1", "top"]), "*medium*") == "old Medium"
 
     main_host().edit_disk(disk => disk.denied.clear())
     move("fonts/sketch.bdf", "sketch.bdf")
     if slip == 2 { remove_file("fonts/copy.bdf") }
     wait(removal_time)
-    expect current_a(client) == old_rows_of_a
+    expect opened_by(client, "*medium*") == "old Medium"
   })
 }
 
@@ -1226,7 +1212,7 @@ test "an older round isn't offered for a moment when the draft is renamed or mov
 
     // `top` holds the name back from later catalogues for a while.
     if destination.starts_with("Try/") { wait(3s) }
-    expect current_a(client) == rows_of_a
+    expect opened_by(client, "*medium*") == "Medium"
   })
 }
 
@@ -1388,22 +1374,16 @@ fn path_of(file: File, disk: rounds.Disk) -> Text {
 
 // Opens each font that's listed, and returns its name and its bar's width.
 fn widths_on_offer(client: Client) -> List<Text> {
-  client.list_fonts("*").map(name => "{name} {width_of(client, name) else panic("a Name error")}")
-}
-
-// Returns the width of the bar in the font that `name` opens now, or none for a Name error.
-fn width_of(client: Client, name: Str) -> Int? {
-  [answer] = client.exchange(client.open_request(99, name)) else panic("not one answer")
-  if (answer.kind, answer.detail) == (1, 7) { return none }
-
-  expect answer.kind == 0 and answer.body == [0, 0, 0, 0, 1, 0, 0, 0]
-  width = client.extents(99, Chars { codes: [66, 66] })[0][1]
-  expect client.exchange(client.about(21, 99)) == []
-  width
+  client.list_fonts("*").map(name => {
+    seen = glimpse(client, name) else panic("a Name error")
+    "{name} {seen.width_of_b}"
+  })
 }
 
 fn expect_short_names(client: Client, disk: rounds.Disk, picks: Picks) {
-  for name in ["one", "two"] { expect width_of(client, name) == disk.open(picks, name) }
+  for name in ["one", "two"] {
+    expect glimpse(client, name)?.width_of_b == disk.open(picks, name)
+  }
 }
 
 // Each of the nine files is missing, broken or whole.
@@ -1435,31 +1415,89 @@ test "clients that choose at once each get their own round" with scenarios {
     drawings = simulate(only: [], () => tasks.map_index(4, i => {
       client = connect("client-{i}", ByteOrder.all[i / 2])
       client.choose([if i % 2 == 0 { "round1" } else { "all" }])
-      current_a(client)
+      opened_by(client, "*medium*")
     }))
 
-    expect drawings == [old_rows_of_a, rows_of_a, old_rows_of_a, rows_of_a]
+    expect drawings == ["old Medium", "Medium", "old Medium", "Medium"]
   })
 }
 
 // The sample, with another word for `Medium` in its name.
 fn weight(word: Str) -> List<u8> { sketch.replace("-Medium-", "-{word}-") }
 
-// Says which weight of the sample, and which round of its A, the client gets for `name` now.
-fn opened_by(client: Client, name: Str) -> Text {
-  [answer] = client.exchange(client.open_request(99, name)) else panic("not one answer")
-  if (answer.kind, answer.detail) == (1, 7) { return "Name error" }
-
-  font = font_property(client, 99).trim_prefix("-Draft-Sketch-").cut('-').0
-  rows = rows_of(client, 'A', 99)
-  expect rows == rows_of_a or rows == old_rows_of_a
-  expect client.exchange(client.about(21, 99)) == []
-  if rows == rows_of_a { font } else { "old {font}" }
+// Returns the rows of a character in an open font, in hex.
+fn rows_of(client: Client, code: Int, id: Int = 1) -> Text {
+  in_hex(client.bitmaps(id, plain, Chars { codes: [code, code] })[0])
 }
 
+fn in_hex(image: [u8]) -> Text { image.map(byte => Int(byte).hex(2).upper_ascii()).join(" ") }
+
 fn font_property(client: Client, id: Int) -> Text {
-  properties = client.properties_in(client.ask(client.about(16, id)).body).0
-  properties.filter_map(property => property.strip_prefix("FONT=")).join(" and ")
+  font_property_in(client, client.ask(client.about(16, id)).body)
+}
+
+fn font_property_in(client: Client, info: [u8]) -> Text {
+  client.properties_in(info).0.filter_map(property => property.strip_prefix("FONT=")).join(" and ")
+}
+
+// Enough of a font to tell it from any other in these tests.
+data Glimpse { font_name: Text, rows_of_a: Text, width_of_b: Int }
+
+// Opens each of `names`, looks at its font and closes it. A name that gets a Name error is left
+// out. It's all sent in one go, so it takes only 100 ms, and can catch a font that's served
+// briefly.
+fn glimpses(client: Client, names: [Str]) -> List<Glimpse> {
+  id = 99
+  look_and_close = concat([
+    client.about(16, id),
+    client.bitmaps_request(id, plain.word(), Chars { codes: ['A'], is_ranges: false }),
+    client.extents_request(id, Chars { codes: ['B', 'B'] }),
+    client.about(21, id),
+  ])
+
+  packets = client.exchange(names.flat_map(name => client.open_request(id, name) + look_and_close))
+  var rest = packets[..], seen = List<Glimpse>()
+  for _ in names {
+    [opened, info, bitmaps, extents, ..] = rest else panic("too few answers")
+    if opened.kind == 1 {
+      // After the Name error, each of the other requests gets a Font error.
+      expect rest[..5].map(error => (error.kind, error.detail))
+        == [(1, 7), (1, 2), (1, 2), (1, 2), (1, 2)]
+      rest = rest[5..]
+      continue
+    }
+
+    expect rest[..4].all(reply => reply.kind == 0) and opened.body == [0, 0, 0, 0, 1, 0, 0, 0]
+    rest = rest[4..]
+    seen.push(Glimpse {
+      font_name: font_property_in(client, info.body),
+      rows_of_a: in_hex(client.bitmaps_in(bitmaps.body, plain)[0]),
+      width_of_b: client.extents_in(extents.body)[0][1],
+    })
+  }
+
+  expect rest.is_empty()
+  seen
+}
+
+// Returns none for a Name error. Otherwise it also waits a second, in which nothing more may come.
+fn glimpse(client: Client, name: Str) -> Glimpse? {
+  [seen] = glimpses(client, [name]) else return none
+  expect client.exchange([]) == []
+  seen
+}
+
+// Says which weight of the sample, and which round of its A, the client gets for `name` now.
+fn opened_by(client: Client, name: Str) -> Text {
+  seen = glimpse(client, name) else return "Name error"
+  font = seen.font_name.trim_prefix("-Draft-Sketch-").cut('-').0
+  expect seen.rows_of_a == rows_of_a or seen.rows_of_a == old_rows_of_a
+  if seen.rows_of_a == rows_of_a { font } else { "old {font}" }
+}
+
+// Returns the A of each font that one of `names` opens now.
+fn drawings_by(client: Client, names: [Str]) -> List<Text> {
+  glimpses(client, names).map(seen => seen.rows_of_a)
 }
 
 test "a font opens by its file's short name, in any case, and by nothing like it" with scenarios {
@@ -1769,18 +1807,6 @@ test "a glyph may have no code, and another property may be a quoted number" wit
   })
 }
 
-// Opens each of `names` in one go, and returns the A of each font that isn't a Name error.
-fn drawings_by(client: Client, names: [Str]) -> List<Text> {
-  query = client.bitmaps_request(99, plain.word(), Chars { codes: [65, 65] })
-  packets = client.exchange(
-    names.flat_map(name => client.open_request(99, name) + query + client.about(21, 99))
-  )
-  expect packets.all(packet => packet.kind == 0 or packet.detail is 2 | 7)
-  packets
-    .filter(packet => packet.kind == 0 and packet.body.size > 8)
-    .map(reply => reply.body[20..27].map(byte => Int(byte).hex(2).upper_ascii()).join(" "))
-}
-
 // Keeps opening `names` for this long, and returns each A that it gets.
 fn drawings_during(time: Duration, client: Client, names: [Str]) -> Set<Text> {
   end = checkpoint().at + time.ms()
@@ -1825,7 +1851,7 @@ test "an older round isn't served when the draft is renamed or moved during a sl
       client = connect_to_catalogues("a", ["top", "b", "round1"])
       during_slow_scan(delay, () => move(system.any_path(from), system.any_path(to)))
       expect drawings_during(5s, client, [sketch_name, "sketch"]).keys() == [rows_of_a]
-      expect current_a(client) == rows_of_a
+      expect opened_by(client, "*medium*") == "Medium"
     },
   )
 }
@@ -1863,14 +1889,14 @@ test "what a file hid stays hidden for two seconds after it goes, and is served 
     (client, other) = (connect_to_catalogues("a", ["all"]), connect_to_catalogues("b", ["round1"]))
     move("fonts/v2.bdf", "fonts/a/v2.bdf")
     expect drawings_during(5s, client, [sketch_name]).keys() == [rows_of_a]
-    expect current_a(client) == rows_of_a
+    expect opened_by(client, "*medium*") == "Medium"
 
     remove_file("fonts/a/v2.bdf")
     expect not drawings_during(1500ms, client, [sketch_name]).has(old_rows_of_a)
     expect client.list_fonts("*") == [] and drawings_by(other, [sketch_name]) == [old_rows_of_a]
     expect drawings_during(400ms, client, [sketch_name, "sketch"]).is_empty()
     wait(2500ms)
-    expect current_a(client) == old_rows_of_a
+    expect opened_by(client, "*medium*") == "old Medium"
   })
 }
 
