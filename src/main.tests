@@ -166,7 +166,7 @@ test "fonts are listed by pattern, in the order of their names" with scenarios {
 
 test "the log says why a font file isn't served" with scenarios {
   with_server(() => {
-    problems = Checkpoint {}.log_lines().filter(line => line.contains("not serving"))
+    problems = lines_logged("not serving")
     expect problems.size == 1
     expect problems[0].contains("broken.bdf") and problems[0].contains("line 2: the file ends")
   })
@@ -497,7 +497,7 @@ test "a half-saved file is withdrawn until it's whole, and logged once" with sce
     write_file("fonts/sketch.bdf", sketch[..sketch.size - 10])
     wait(10s)
     expect client.list_fonts("*") == ["Wide"]
-    expect since.log_lines().count(line => line.contains("not serving")) == 1
+    expect count_logged("not serving", since) == 1
 
     write_file("fonts/sketch.bdf", sketch)
     wait(2s)
@@ -515,7 +515,7 @@ test "files that share a name at the start are each logged once, and the last on
   with_files(files, () => {
     client = connect("a", :big)
     wait(5s)
-    problems = Checkpoint {}.log_lines().filter(line => line.contains("serving"))
+    problems = lines_logged("serving")
     expect problems.size == 3
     for i, (file, other) in [("a", "c"), ("b", "a"), ("c", "a")] {
       expect problems[i].contains("not serving {file}.bdf: \"{other}.bdf has the same FONT name")
@@ -666,7 +666,7 @@ test "the fonts stay on offer while their folder can't be listed" with scenarios
     main_host().edit_disk(disk => disk.denied.push("fonts"))
     wait(5s)
     expect client.list_fonts("*") == [sketch_name, "Wide"]
-    expect since.log_lines().count(line => line.contains("can't look for new drafts")) == 1
+    expect count_logged("can't look for new drafts", since) == 1
 
     main_host().edit_disk(disk => disk.denied.clear())
     remove_file("fonts/sketch.bdf")
@@ -797,7 +797,7 @@ test "neither a draft nor its backup is served, until just one is whole and has 
 
     twin = backup(sketch_name.upper_ascii())
     logged = save("sketch copy.bdf", twin)
-    expect font_changes(client) == [(0, 1)]
+    expect events(client) == ["fonts deleted"]
     expect client.list_fonts("*") == ["other"]
     client.open(2, "*")
     expect drawing_of_b(client, 2) == ["###"]
@@ -815,7 +815,7 @@ test "neither a draft nor its backup is served, until just one is whole and has 
     }
 
     wait(if remedy == 0 { removal_time } else { 2s })
-    expect font_changes(client) == [(1, 0)]
+    expect events(client) == ["fonts added"]
     expect client.list_fonts("*sketch*") == [sketch_name]
     expect client.exchange(client.about(21, 1)) == []
     client.open(1, "*sketch*")
@@ -830,7 +830,7 @@ test "a backup isn't served for a moment when its draft is renamed" with scenari
 
     remove_file("fonts/sketch.bdf")
     _ = save("sketch_new.bdf", sketch)
-    expect font_changes(client) == []
+    expect events(client) == []
     expect client.list_fonts("*") == []
   })
 }
@@ -847,7 +847,7 @@ test "a name stays withdrawn while its files are renamed at scan after scan" wit
       wait(500ms)
     }
 
-    expect font_changes(client) == []
+    expect events(client) == []
   })
 }
 
@@ -864,14 +864,6 @@ test "a file that never settles doesn't keep a name from being served again" wit
   })
 }
 
-// Returns whether fonts were added and removed, for each FontChangeNotify that has arrived.
-fn font_changes(client: Client) -> List<(u8, u8)> {
-  client.exchange([]).map(event => {
-    expect (event.kind, event.detail) == (2, 2)
-    (event.body[4], event.body[5])
-  })
-}
-
 test "ink outside a BBX is cut off, with one warning that has its first line" with scenarios {
   row = each("FC", "F880")
   with_sample(client => {
@@ -881,7 +873,7 @@ test "ink outside a BBX is cut off, with one warning that has its first line" wi
     client.open(1, sketch_name)
     expect rows_of(client, 'A') == rows_of_a
 
-    warnings = warnings_in(since.log_lines())
+    warnings = lines_logged("warning", since)
     expect warnings.size == 1 and warnings[0].contains("sketch.bdf, line 30:")
   })
 }
@@ -920,7 +912,7 @@ test "each pixel that's drawn is either served or warned of, and nothing else is
       }
     }
 
-    warnings = warnings_in(Checkpoint {}.log_lines())
+    warnings = lines_logged("warning")
     if lines_cut.min() is some(first) {
       expect warnings.size == 1 and warnings[0].contains("only.bdf, line {first}:")
     } else {
@@ -1114,7 +1106,7 @@ test "a subfolder that can't be listed keeps its fonts, and doesn't hold up the 
     _ = save("Try/new.bdf", bar_font("new", 3))
     client.choose(["round1", "try"])
     expect client.list_fonts("*") == [bold_name, sketch_name, "new"]
-    expect since.log_lines().count(line => line.contains("round1")) == 1
+    expect count_logged("round1", since) == 1
     expect since.was_logged("can't look for new drafts in round1/")
 
     main_host().edit_disk(disk => disk.denied.clear())
@@ -1220,6 +1212,7 @@ test "an older round isn't offered for a moment when the draft is renamed or mov
 fn events(client: Client) -> List<Text> {
   client.exchange([]).map(event => {
     expect event.kind == 2 and event.detail is 1 | 2 and event.body.size == 8
+    expect event.body[4] is 0 | 1 and event.body[5] is 0 | 1
     var text = if event.detail == 1 { "catalogues" } else { "fonts" }
     if event.body[4] == 1 { text.add(" added") }
     if event.body[5] == 1 { text.add(" deleted") }
@@ -1686,8 +1679,13 @@ fn point_link(at: Path, to: Path) {
   move("link", at)
 }
 
+// Returns the lines of the log that contain `text`.
+fn lines_logged(text: Str, since: Checkpoint = Checkpoint {}) -> List<Text> {
+  since.log_lines().filter(line => line.contains(text))
+}
+
 fn count_logged(text: Str, since: Checkpoint = Checkpoint {}) -> Int {
-  since.log_lines().count(line => line.contains(text))
+  lines_logged(text, since).size
 }
 
 test "a catalogue is deleted while its link leads outside or can't be followed" with scenarios {
