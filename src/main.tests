@@ -24,6 +24,8 @@ const wide: List<u8> = sketch
 // What a file hid is served within this long of its going.
 const removal_time = 5s
 
+fn time_since(start: Checkpoint) -> Duration { Duration.from_ms(checkpoint().at - start.at) }
+
 const arguments: List<Text> = ["--listen", "127.0.0.1:8090", "--fonts", "fonts"]
 
 // Runs `scenario` on a server that starts with these files.
@@ -31,8 +33,8 @@ fn with_files(files: [(Str, [u8])], scenario: fn()) {
   scenarios.run(main, settings: arguments.map(each => each[..]), files: files, scenario)
 }
 
-// The same, but `scenario` has to call `start_server`. Don't use it with `simulate`, which would
-// take the server for a command, and pause it for seconds at a time.
+// The same, but `scenario` has to call `start_server`. Don't use it with `simulate`, which may then
+// pause the whole server for seconds at a time, as it does a command.
 fn before_start(files: [(Str, [u8])], scenario: fn()) {
   scenarios.run(main, autostart: false, files: files, scenario)
 }
@@ -616,6 +618,8 @@ test "the fonts on offer and those that are open agree with a plain model" (step
         }
       }
 
+      changed = checkpoint()
+
       // The server may lag, but never offers a name that the folder didn't, before or after.
       on_offer = names_on_offer(whole)
       for _ in 0..4 {
@@ -627,7 +631,9 @@ test "the fonts on offer and those that are open agree with a plain model" (step
       if step is :remove(_) | :rename(_, _) {
         expect client.list_fonts("*")[1..].filter(name => offered_before.has(name))
           == on_offer.filter(name => offered_before.has(name))
-        wait(removal_time - 1600ms)
+
+        // What the file hid is due by `removal_time`, of which the listings have used some.
+        wait(removal_time - time_since(changed))
       }
 
       expect client.list_fonts("*")[1..] == on_offer
@@ -675,15 +681,21 @@ test "the fonts stay on offer while their folder can't be listed" with scenarios
   })
 }
 
+type FontChange = added | redrawn | removed
+
 test "a client that asks is told when fonts are added, redrawn or removed" with scenarios {
   with_client(client => {
     bystander = connect("b", :big)
     expect client.ask(client.about(6, 3) + client.request(7)).body == client.longs([3])
-    for (step, expected) in [(0, [u8(1), 0]), (1, [1, 1]), (2, [0, 1])] {
-      match step {
-        0 => write_file("fonts/new.bdf", sketch.replace(sketch_name, "new"))
-        1 => write_file("fonts/new.bdf", redrawn.replace(sketch_name, "new"))
-        else => remove_file("fonts/new.bdf")
+    for (change, expected) in [
+      (FontChange.added, [u8(1), 0]),
+      (:redrawn, [1, 1]),
+      (:removed, [0, 1]),
+    ] {
+      match change {
+        :added => write_file("fonts/new.bdf", sketch.replace(sketch_name, "new"))
+        :redrawn => write_file("fonts/new.bdf", redrawn.replace(sketch_name, "new"))
+        :removed => remove_file("fonts/new.bdf")
       }
 
       wait(2s)
@@ -788,6 +800,9 @@ const rows_of_a = "20 50 88 88 F8 88 88"
 // An older draft of the sample, whose A has no bar.
 fn backup(name: Str) -> Text { sample_with(30, 30, "88\n").replace(sketch_name, name) }
 
+// What's done to a backup so that it no longer shares its draft's name.
+type Remedy = removed | given_another_name | broken
+
 test "neither a draft nor its backup is served, until just one is whole and has the name"
     with scenarios {
   with_sample(client => {
@@ -807,14 +822,14 @@ test "neither a draft nor its backup is served, until just one is whole and has 
     expect logged[0].contains(`not serving "sketch copy.bdf": "sketch.bdf has the same FONT name"`)
     expect logged[1].contains(`not serving sketch.bdf: "sketch copy.bdf has the same FONT name"`)
 
-    remedy = each(0..3)
+    remedy = each(Remedy.all)
     match remedy {
-      0 => remove_file("fonts/sketch copy.bdf")
-      1 => write_file("fonts/sketch copy.bdf", backup("old"))
-      else => write_file("fonts/sketch copy.bdf", twin.replace("ENDFONT\n", ""))
+      :removed => remove_file("fonts/sketch copy.bdf")
+      :given_another_name => write_file("fonts/sketch copy.bdf", backup("old"))
+      :broken => write_file("fonts/sketch copy.bdf", twin.replace("ENDFONT\n", ""))
     }
 
-    wait(if remedy == 0 { removal_time } else { 2s })
+    wait(if remedy is :removed { removal_time } else { 2s })
     expect events(client) == ["fonts added"]
     expect client.list_fonts("*sketch*") == [sketch_name]
     expect client.exchange(client.about(21, 1)) == []
@@ -1128,16 +1143,18 @@ test "the server starts although a subfolder can't be listed" with scenarios {
   })
 }
 
+type Slip = emptied | cut_short | copied | unreadable | linked_nowhere
+
 test "a slip doesn't bring up an older round, but removing the draft does" with scenarios {
-  slip = each(0..5)
+  slip = each(Slip.all)
   with_rounds(client => {
     client.choose(["top", "round1"])
     match slip {
-      0 => write_file("fonts/sketch.bdf", "")
-      1 => write_file("fonts/sketch.bdf", sketch.replace("ENDFONT\n", ""))
-      2 => write_file("fonts/copy.bdf", sketch)
-      3 => main_host().edit_disk(disk => disk.denied.push("fonts/sketch.bdf"))
-      else => {
+      :emptied => write_file("fonts/sketch.bdf", "")
+      :cut_short => write_file("fonts/sketch.bdf", sketch.replace("ENDFONT\n", ""))
+      :copied => write_file("fonts/copy.bdf", sketch)
+      :unreadable => main_host().edit_disk(disk => disk.denied.push("fonts/sketch.bdf"))
+      :linked_nowhere => {
         remove_file("fonts/sketch.bdf")
         make_link("fonts/sketch.bdf", to: "nowhere")
       }
@@ -1151,7 +1168,7 @@ test "a slip doesn't bring up an older round, but removing the draft does" with 
 
     main_host().edit_disk(disk => disk.denied.clear())
     move("fonts/sketch.bdf", "sketch.bdf")
-    if slip == 2 { remove_file("fonts/copy.bdf") }
+    if slip is :copied { remove_file("fonts/copy.bdf") }
     wait(removal_time)
     expect opened_by(client, "*medium*") == "old Medium"
   })
@@ -1807,9 +1824,9 @@ test "a glyph may have no code, and another property may be a quoted number" wit
 
 // Keeps opening `names` for this long, and returns each A that it gets.
 fn drawings_during(time: Duration, client: Client, names: [Str]) -> Set<Text> {
-  end = checkpoint().at + time.ms()
+  start = checkpoint()
   var drawings = Set<Text>()
-  while checkpoint().at < end { drawings.extend(drawings_by(client, names)) }
+  while time_since(start) < time { drawings.extend(drawings_by(client, names)) }
   drawings
 }
 
@@ -1830,7 +1847,9 @@ test "a backup isn't served when its draft is renamed during a slow scan" with s
     client = connect("a", :big)
     during_slow_scan(delay, () => move("fonts/sketch.bdf", "fonts/final.bdf"))
     expect drawings_during(5s, client, [sketch_name]).is_empty()
-    expect count_logged("serving backup.bdf") == count_logged("not serving backup.bdf")
+
+    // Nor was it served while the client wasn't asking, or the log would have said so.
+    expect lines_logged("serving backup.bdf").all(line => line.contains("not serving"))
   })
 }
 
