@@ -8,9 +8,9 @@ import server/scenarios {
   Checkpoint, checkpoint, main_host, remove_file, run_command, send_sigterm, wait, write_bytes,
   write_file,
 }
-import ./client { Chars, Client, Extents, Layout, Packet, all_layouts, connect, plain }
-import ./drawing { Typeface, Width }
-import ./rounds { Face, File, Picks, Place }
+import ./testing/client { Chars, Client, Extents, Layout, Packet, all_layouts, connect, plain }
+import ./testing/drawing { Typeface, Width }
+import ./testing/rounds { Face, File, Picks, Place }
 
 const sketch: [u8] = embed "../fonts/sketch.bdf"
 const sketch_name = "-Draft-Sketch-Medium-R-Normal--10-100-75-75-P-60-ISO8859-1"

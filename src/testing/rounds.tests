@@ -1,4 +1,5 @@
-// A plain model of the catalogues, written from the ticket. It shares no code with the server.
+// A plain model of the rules for catalogues and short names, as README.md and NOTES.md give them.
+// It shares no code with the server.
 
 // With so few of each, steps often meet on the same one. `top` isn't a folder, and the others are
 // in listing order, which isn't that of their bytes.
