@@ -1,7 +1,5 @@
 // These tests run the real main on a simulated network, disk and clock.
 import cursor { ByteOrder }
-import file_details
-import io
 import system
 import tasks
 import server/scenarios {
@@ -10,21 +8,19 @@ import server/scenarios {
 }
 import ./testing/client { Chars, Client, Extents, Layout, Packet, all_layouts, connect, plain }
 import ./testing/drawing { Typeface, Width }
+import ./testing/machine {
+  count_logged, lines_logged, make_folder, make_link, move, point_link, removal_time, save,
+  set_mode, time_since,
+}
+import ./testing/proofing {
+  connect_to_catalogues, drawing_of_b, drawings_by, events, font_property, glimpse, opened_by,
+  rows_of,
+}
 import ./testing/rounds { Face, File, Picks, Place }
-
-const sketch: [u8] = embed "../fonts/sketch.bdf"
-const sketch_name = "-Draft-Sketch-Medium-R-Normal--10-100-75-75-P-60-ISO8859-1"
-
-// The sample under another name, with its B and D moved to codes of two bytes.
-const wide: List<u8> = sketch
-  .replace(sketch_name, "Wide")
-  .replace("ENCODING 66", "ENCODING 510")
-  .replace("ENCODING 68", "ENCODING 513")
-
-// What a file hid is served within this long of its going.
-const removal_time = 5s
-
-fn time_since(start: Checkpoint) -> Duration { Duration.from_ms(checkpoint().at - start.at) }
+import ./testing/samples {
+  backup, bar_font, bold_name, letter_b, old_rows_of_a, old_sketch, redrawn, rows_of_a, sample_with,
+  sketch, sketch_name, weight, wide,
+}
 
 const arguments: List<Text> = ["--listen", "127.0.0.1:8090", "--fonts", "fonts"]
 
@@ -286,7 +282,6 @@ test "a query is refused for a bad font, range or count" with scenarios {
   })
 }
 
-const letter_b: List<Text> = ["####.", "#...#", "#...#", "####.", "#...#", "#...#", "####."]
 const letter_d: List<Text> = ["####.", "#...#", "#...#", "#...#", "#...#", "#...#", "####."]
 const letter_j: List<Text> = ["..#", "...", "..#", "..#", "..#", "..#", "..#", "..#", "##."]
 
@@ -467,15 +462,6 @@ test "resolutions are kept until they're replaced or reset" with scenarios {
   })
 }
 
-// The sample, with its B redrawn as a short bar.
-const redrawn: List<u8> =
-  sketch.replace("5 7 0 0\nBITMAP\nF0\n88\n88\nF0\n88\n88\nF0", "2 1 0 0\nBITMAP\nC0")
-
-fn drawing_of_b(client: Client, id: Int) -> List<Text> {
-  chars = Chars { codes: [66, 66] }
-  plain.decode(client.bitmaps(id, plain, chars)[0], client.extents(id, chars)[0][1])
-}
-
 test "a saved draft is served within two seconds, and a font that's open stays as it was"
     with scenarios {
   with_client(client => {
@@ -546,12 +532,6 @@ test "clients that open a font while it's being saved each get one whole version
     expect drawings[0] == letter_b and drawings[2] == ["##"]
     expect drawings[1] == letter_b or drawings[1] == ["##"]
   })
-}
-
-// A font whose only glyph is a bar, so that its width tells one version from another.
-fn bar_font(name: Str, width: Int) -> Text {
-  glyph = "STARTCHAR x\nENCODING 66\nDWIDTH 9 0\nBBX {width} 1 0 0\nBITMAP\nFFFF\nENDCHAR"
-  "STARTFONT 2.1\nFONT {name}\nCHARS 1\n{glyph}\nENDFONT\n"
 }
 
 // With so few, steps often meet on the same one.
@@ -759,20 +739,6 @@ fn with_sample(scenario: fn(Client)) {
   with_files([("fonts/sketch.bdf", sketch)], () => scenario(connect("a", :big)))
 }
 
-// Saves a file in the folder, and returns what the server logs in the next two seconds.
-fn save(name: Str, contents: [u8]) -> List<Text> {
-  since = checkpoint()
-  write_file("fonts/{name}", contents)
-  wait(2s)
-  since.log_lines()
-}
-
-// The sample, with `text` in place of its lines from `first` to `last`.
-fn sample_with(first: Int, last: Int, text: Str) -> Text {
-  lines = sketch.utf8_lossy().lines().map(line => "{line}\n")
-  "{lines[..first - 1].join("")}{text}{lines[last..].join("")}"
-}
-
 test "a font that has lost a glyph is withdrawn, and the log has both counts" with scenarios {
   (first, last) = each((39, 52), (34, 47))
   with_sample(client => {
@@ -794,11 +760,6 @@ test "a glyph can be removed along with its count, or added without it" with sce
     expect rows_of(client, 'D') == "F0 88 88 88 88 88 F0"
   })
 }
-
-const rows_of_a = "20 50 88 88 F8 88 88"
-
-// An older draft of the sample, whose A has no bar.
-fn backup(name: Str) -> Text { sample_with(30, 30, "88\n").replace(sketch_name, name) }
 
 // What's done to a backup so that it no longer shares its draft's name.
 type Remedy = removed | given_another_name | broken
@@ -948,8 +909,6 @@ test "a font with two bits for each pixel is withdrawn, and the log says where" 
   })
 }
 
-const bold_name = "-Draft-Sketch-Bold-R-Normal--10-100-75-75-P-60-ISO8859-1"
-
 // Runs `scenario` for a client of a folder that has the sample, an earlier round of it that also
 // has a bold font, and an empty folder.
 fn with_rounds(scenario: fn(Client)) {
@@ -964,14 +923,6 @@ fn with_rounds(scenario: fn(Client)) {
     wait(1s)
     scenario(connect("a", order))
   })
-}
-
-fn make_folder(name: Str) {
-  main_host().run_function(() => io.make_folders("fonts/{name}") catch e { panic("{e}") })
-}
-
-fn move(from: Path, to: Path) {
-  main_host().run_function(() => io.rename(from, to) catch e { panic("{e}") })
 }
 
 test "catalogues are listed by pattern, in the order of their names" with scenarios {
@@ -1024,14 +975,6 @@ test "the log names a folder's files by their folder" with scenarios {
     expect logged[1].contains(`not serving round1/copy.bdf: "round1/sketch.bdf has the same`)
     expect logged[2].contains(`not serving round1/sketch.bdf: "round1/copy.bdf has the same`)
   })
-}
-
-const old_rows_of_a = "20 50 88 88 88 88 88"
-
-fn connect_to_catalogues(name: Str, catalogues: [Str]) -> Client {
-  client = connect(name, :big)
-  client.choose(catalogues)
-  client
 }
 
 test "a new connection has chosen top" with scenarios {
@@ -1103,10 +1046,6 @@ test "a chosen catalogue that goes is empty until it's back" with scenarios {
   })
 }
 
-fn set_mode(path: Path, mode: Int) {
-  main_host().run_function(() => file_details.chmod(path, mode) catch e { panic("{e}") })
-}
-
 test "a subfolder that can't be listed keeps its fonts, and doesn't hold up the others"
     with scenarios {
   is_visible = each(true, false)
@@ -1174,10 +1113,6 @@ test "a slip doesn't bring up an older round, but removing the draft does" with 
   })
 }
 
-fn make_link(at: Path, to: Path) {
-  main_host().run_function(() => file_details.make_symlink(to, at) catch e { panic("{e}") })
-}
-
 test "a broken file hides only a file with exactly its name, and a folder hides nothing"
     with scenarios {
   with_rounds(client => {
@@ -1222,18 +1157,6 @@ test "an older round isn't offered for a moment when the draft is renamed or mov
     // `top` holds the name back from later catalogues for a while.
     if destination.starts_with("Try/") { wait(3s) }
     expect opened_by(client, "*medium*") == "Medium"
-  })
-}
-
-// Describes each event that has arrived, as in "fonts added deleted".
-fn events(client: Client) -> List<Text> {
-  client.exchange([]).map(event => {
-    expect event.kind == 2 and event.detail is 1 | 2 and event.body.size == 8
-    expect event.body[4] is 0 | 1 and event.body[5] is 0 | 1
-    var text = if event.detail == 1 { "catalogues" } else { "fonts" }
-    if event.body[4] == 1 { text.add(" added") }
-    if event.body[5] == 1 { text.add(" deleted") }
-    text
   })
 }
 
@@ -1432,84 +1355,6 @@ test "clients that choose at once each get their own round" with scenarios {
   })
 }
 
-// The sample, with another word for `Medium` in its name.
-fn weight(word: Str) -> List<u8> { sketch.replace("-Medium-", "-{word}-") }
-
-// Returns the rows of a character in an open font, in hex.
-fn rows_of(client: Client, code: Int, id: Int = 1) -> Text {
-  in_hex(client.bitmaps(id, plain, Chars { codes: [code, code] })[0])
-}
-
-fn in_hex(image: [u8]) -> Text { image.map(byte => Int(byte).hex(2).upper_ascii()).join(" ") }
-
-fn font_property(client: Client, id: Int) -> Text {
-  font_property_in(client, client.ask(client.about(16, id)).body)
-}
-
-fn font_property_in(client: Client, info: [u8]) -> Text {
-  client.properties_in(info).0.filter_map(property => property.strip_prefix("FONT=")).join(" and ")
-}
-
-// Enough of a font to tell it from any other in these tests.
-data Glimpse { font_name: Text, rows_of_a: Text, width_of_b: Int }
-
-// Opens each of `names`, looks at its font and closes it. A name that gets a Name error is left
-// out. It's all sent in one go, so it takes only 100 ms, and can catch a font that's served
-// briefly.
-fn glimpses(client: Client, names: [Str]) -> List<Glimpse> {
-  id = 99
-  look_and_close = concat([
-    client.about(16, id),
-    client.bitmaps_request(id, plain.word(), Chars { codes: ['A'], is_ranges: false }),
-    client.extents_request(id, Chars { codes: ['B', 'B'] }),
-    client.about(21, id),
-  ])
-
-  packets = client.exchange(names.flat_map(name => client.open_request(id, name) + look_and_close))
-  var rest = packets[..], seen = List<Glimpse>()
-  for _ in names {
-    [opened, info, bitmaps, extents, ..] = rest else panic("too few answers")
-    if opened.kind == 1 {
-      // After the Name error, each of the other requests gets a Font error.
-      expect rest[..5].map(error => (error.kind, error.detail))
-        == [(1, 7), (1, 2), (1, 2), (1, 2), (1, 2)]
-      rest = rest[5..]
-      continue
-    }
-
-    expect rest[..4].all(reply => reply.kind == 0) and opened.body == [0, 0, 0, 0, 1, 0, 0, 0]
-    rest = rest[4..]
-    seen.push(Glimpse {
-      font_name: font_property_in(client, info.body),
-      rows_of_a: in_hex(client.bitmaps_in(bitmaps.body, plain)[0]),
-      width_of_b: client.extents_in(extents.body)[0][1],
-    })
-  }
-
-  expect rest.is_empty()
-  seen
-}
-
-// Returns none for a Name error. Otherwise it also waits a second, in which nothing more may come.
-fn glimpse(client: Client, name: Str) -> Glimpse? {
-  [seen] = glimpses(client, [name]) else return none
-  expect client.exchange([]) == []
-  seen
-}
-
-// Says which weight of the sample, and which round of its A, the client gets for `name` now.
-fn opened_by(client: Client, name: Str) -> Text {
-  seen = glimpse(client, name) else return "Name error"
-  font = seen.font_name.trim_prefix("-Draft-Sketch-").cut('-').0
-  expect seen.rows_of_a == rows_of_a or seen.rows_of_a == old_rows_of_a
-  if seen.rows_of_a == rows_of_a { font } else { "old {font}" }
-}
-
-// Returns the A of each font that one of `names` opens now.
-fn drawings_by(client: Client, names: [Str]) -> List<Text> {
-  glimpses(client, names).map(seen => seen.rows_of_a)
-}
-
 test "a font opens by its file's short name, in any case, and by nothing like it" with scenarios {
   with_rounds(client => {
     for name in ["sketch", "SKETCH"] { expect opened_by(client, name) == "Medium" }
@@ -1686,23 +1531,6 @@ test "clients that ask for one short name at once each get their own round" with
 
     expect fonts == ["old Medium", "Medium", "old Medium", "Medium"]
   })
-}
-
-const old_sketch: List<u8> = backup(sketch_name).into_bytes()
-
-// Makes a link, or points it somewhere else, in one step.
-fn point_link(at: Path, to: Path) {
-  make_link("link", to)
-  move("link", at)
-}
-
-// Returns the lines of the log that contain `text`.
-fn lines_logged(text: Str, since: Checkpoint = Checkpoint {}) -> List<Text> {
-  since.log_lines().filter(line => line.contains(text))
-}
-
-fn count_logged(text: Str, since: Checkpoint = Checkpoint {}) -> Int {
-  lines_logged(text, since).size
 }
 
 test "a catalogue is deleted while its link leads outside or can't be followed" with scenarios {
