@@ -3,8 +3,7 @@ import cursor { ByteOrder }
 import system
 import tasks
 import server/scenarios {
-  Checkpoint, checkpoint, main_host, remove_file, run_command, send_sigterm, wait, write_bytes,
-  write_file,
+  Checkpoint, checkpoint, main_host, remove_file, run_command, send_sigterm, wait, write_file,
 }
 import ./testing/client { Chars, Client, Extents, Layout, Packet, all_layouts, connect, plain }
 import ./testing/drawing { Typeface, Width }
@@ -38,7 +37,7 @@ fn before_start(files: [(Str, [u8])], scenario: fn()) {
 fn start_server() { scenarios.start(arguments) }
 
 // Runs `scenario` on a server that has the sample, `wide`, and two files that give no font.
-fn with_server(scenario: fn()) {
+pub fn with_server(scenario: fn()) {
   files: List<(Str, [u8])> = [
     ("fonts/a-wide.bdf", wide),
     ("fonts/broken.bdf", "STARTFONT 2.1\nFONT broken\n"),
@@ -49,97 +48,9 @@ fn with_server(scenario: fn()) {
 }
 
 // Runs `scenario` for a client of `with_server`, in each byte order.
-fn with_client(scenario: fn(Client)) {
+pub fn with_client(scenario: fn(Client)) {
   order = each(ByteOrder.all)
   with_server(() => scenario(connect("a", order)))
-}
-
-test "the welcome is in the byte order that the client declared" with scenarios {
-  with_server(() => {
-    vendor = "Bitmap Font Proofing Server\0"
-    big: List<u8> = [0, 0, 0, 2, 0, 0, 0, 0, 0, 0, 0, 0, 0, 0, 0, 10, 255, 255, 0, 27, 0, 0, 0, 1]
-    expect write_bytes("a", ['B', 0, 0, 2, 0, 0, 0, 0], 1s).bytes() == concat([big, vendor])
-
-    small: List<u8> = [0, 0, 2, 0, 0, 0, 0, 0, 0, 0, 0, 0, 10, 0, 0, 0, 255, 255, 27, 0, 1, 0, 0, 0]
-    expect write_bytes("b", ['l', 0, 2, 0, 0, 0, 0, 0], 1s).bytes() == concat([small, vendor])
-  })
-}
-
-test "credentials are skipped, and a client of another version is offered 2.0" with scenarios {
-  with_server(() => {
-    client = Client { name: "a", order: :big }
-    greeting = concat(["B", [1], client.shorts([3, 1, 3, 4, 4]), "namedata"])
-    expect client.send(greeting).starts_with(client.shorts([0, 2, 0]))
-    expect client.ask(client.request(1)).sequence == 1
-  })
-}
-
-test "a connection that declares no byte order is closed" with scenarios {
-  with_server(() => {
-    reply = write_bytes("a", "hello, world", 1s)
-    expect reply.bytes().is_empty() and reply.is_closed()
-  })
-}
-
-test "there are no extensions" with scenarios {
-  with_client(client => {
-    expect client.ask(client.request(1)) == Packet { kind: 0, detail: 0, sequence: 1, body: [] }
-    answer = client.ask(client.request(2, 5, "SHAPE"))
-    expect answer == Packet { kind: 0, detail: 0, sequence: 2, body: List.filled(12, u8(0)) }
-  })
-}
-
-test "a refused request is numbered, and doesn't spoil the next" with scenarios {
-  with_client(client => {
-    expect client.refusal(client.request(99, 0, "anything")) == (0, [])
-    expect client.refusal(client.request(1, 0, "long")) == (10, client.longs([2]))
-    expect client.refusal(client.request(2, 9, "short")) == (10, client.longs([3]))
-    expect client.exchange(client.request(0)) == []
-    expect client.ask(client.request(1)).sequence == 5
-  })
-}
-
-type Opcode = u8 where it <= 23
-type Word = Int where 0 <= it <= 3
-type Words = List<Word> where it.size <= 5
-type Attempts = List<(Opcode, Word, Words)> where it.size <= 12
-
-test "whatever is sent in one go, each answer is whole and has its own request's number" (
-  attempts: Attempts,
-  order: ByteOrder,
-) with scenarios {
-  with_server(() => {
-    client = connect("a", order)
-    client.open(1, "wide")
-    requests = attempts.flat_map(
-      ((opcode, detail, words)) => client.request(opcode, u8(detail), client.longs(words))
-    )
-    packets = client.exchange(requests + client.search(13, "wide"))
-    for i, (opcode, _, _) in attempts {
-      kinds = packets.filter(packet => packet.sequence == i + 2).map(packet => packet.kind)
-      is_silent = opcode is 0 | 4 | 6 | 9 | 10 | 11 | 21
-      expect kinds == [1] or kinds == if is_silent { [] } else { [0] }
-    }
-
-    last = packets.last() else panic("no reply")
-    expect packets.is_sorted_by(packet => packet.sequence)
-    expect last.sequence == attempts.size + 2 and client.names_in(last) == ["Wide"]
-  })
-}
-
-test "a request may arrive a byte at a time" with scenarios {
-  with_client(client => {
-    request = client.request(2, 1, "X")
-    for byte in request[..7] { expect client.send([byte]) == [] }
-    expect client.ask(request[7..]).sequence == 1
-  })
-}
-
-test "a request of no length is refused, and ends the connection" with scenarios {
-  with_client(client => {
-    reply = write_bytes(client.name, [1, 0, 0, 0], 1s)
-    expect reply.bytes().starts_with([1, 10]) and reply.is_closed()
-  })
 }
 
 test "a shutdown doesn't wait for an idle client" with scenarios {
@@ -148,17 +59,6 @@ test "a shutdown doesn't wait for an idle client" with scenarios {
     send_sigterm()
     expect since.exit_codes() == [0]
     expect checkpoint().at - since.at < 1000
-  })
-}
-
-test "fonts are listed by pattern, in the order of their names" with scenarios {
-  with_client(client => {
-    expect client.list_fonts("*") == [sketch_name, "Wide"]
-    expect client.list_fonts("*", 0xffff_ffff) == [sketch_name, "Wide"]
-    expect client.list_fonts("*", 1) == [sketch_name]
-    expect client.list_fonts("w?DE") == ["Wide"]
-    expect client.list_fonts("*", 0) == []
-    expect client.list_fonts("") == []
   })
 }
 
@@ -173,73 +73,6 @@ test "the log says why a font file isn't served" with scenarios {
 test "the server doesn't start without its folder" with scenarios {
   before_start([], () => {
     expect run_command("--listen 127.0.0.1:8090 --fonts nowhere").exit_code == 1
-  })
-}
-
-test "an open font has its measurements and properties" with scenarios {
-  with_client(client => {
-    client.open(0x0102_0304, "*-sketch-*")
-    info = client.ask(client.about(16, 0x0102_0304)).body
-    expect info[..40] == concat([
-      client.longs([0]),
-      [0, 32, 0, 106, 0, 0, 0, 32],
-      client.shorts([-1, 0, 3, 0, 0, 0]),
-      client.shorts([0, 11, 12, 7, 2, 0]),
-      client.shorts([8, 2]),
-    ])
-    expect client.properties_in(info)
-      == (
-        [
-          "FAMILY_NAME=Sketch",
-          "FONT_ASCENT=8",
-          "FONT_DESCENT=2",
-          "DEFAULT_CHAR=32",
-          "FONT={sketch_name}",
-        ],
-        [],
-      )
-  })
-}
-
-test "a listing with information has a reply for each font, and one to end it" with scenarios {
-  with_client(client => {
-    [first, second, last] = client.exchange(client.search(14, "*")) else panic("not three replies")
-    expect last == Packet { kind: 0, detail: 0, sequence: 1, body: [] }
-    for (listed, name, following) in [(first, sketch_name, 2), (second, "Wide", 1)] {
-      client.open(following, name)
-      info = client.ask(client.about(16, following)).body
-      expect (listed.sequence, Int(listed.detail)) == (1, name.size)
-      expect listed.body.starts_with(concat([client.longs([following]), info, name]))
-    }
-  })
-}
-
-test "an id names one font, for one client, until it's closed" with scenarios {
-  with_client(client => {
-    client.open(7, "wide")
-    expect client.refusal(client.open_request(7, "*")) == (6, client.longs([7]))
-
-    other = connect("b", :big)
-    expect other.refusal(other.about(16, 7)) == (2, other.longs([7]))
-
-    expect client.exchange(client.about(21, 7)) == []
-    for opcode in [u8(16), 21] {
-      expect client.refusal(client.about(opcode, 7)) == (2, client.longs([7]))
-    }
-
-    client.open(7, "*")
-  })
-}
-
-test "an open is refused for a bad id, name or hint, and leaves the id free" with scenarios {
-  with_client(client => {
-    for id in [0, 1 << 29] {
-      expect client.refusal(client.open_request(id, "*")) == (6, client.longs([id]))
-    }
-
-    expect client.refusal(client.open_request(1, "broken")) == (7, [])
-    expect client.refusal(client.open_request(1, "*", 0x1f, 0x1000)) == (1, client.longs([0x1000]))
-    client.open(1, "*")
   })
 }
 
@@ -325,7 +158,7 @@ test "every bitmap format decodes to the pictures that were drawn" with scenario
 }
 
 // Runs `scenario` for a client that has opened the font in `file`, with the id 1.
-fn with_font(file: Str, order: ByteOrder, scenario: fn(Client)) {
+pub fn with_font(file: Str, order: ByteOrder, scenario: fn(Client)) {
   with_files([("fonts/only.bdf", file)], () => {
     client = connect("a", order)
     client.open(1, "*")
@@ -361,17 +194,6 @@ test "a client sees any font as it was drawn, going only by what it's sent" (
         }
       }
     }
-  })
-}
-
-test "a font's flags are sent, and its default character and ascent needn't be given"
-    with scenarios {
-  (advance, flags) = each((2, 1 | 2), (1, 1 | 4))
-  glyph = "STARTCHAR x\nENCODING 7\nDWIDTH {advance} 0\nBBX 2 1 0 3\nBITMAP\nC0\nENDCHAR"
-  with_font("STARTFONT 2.1\nFONT bar\nCHARS 1\n{glyph}\nENDFONT\n", each(ByteOrder.all), client => {
-    info = client.ask(client.about(16, 1)).body
-    expect info[..12] == concat([client.longs([flags]), [0, 7, 0, 7, 0, 0, 255, 255]])
-    expect info[36..40] == client.shorts([4, -3])
   })
 }
 
@@ -431,34 +253,6 @@ test "with no folders, the catalogues are all and top" with scenarios {
     expect client.refusal(client.request(4, 2, concat([[3], "all", [4], "misc"]))) == (7, [])
     expect client.ask(client.request(5))
       == Packet { kind: 0, detail: 1, sequence: 8, body: concat([[3], "top"]) }
-  })
-}
-
-test "an access context can be used from when it's created until it's freed" with scenarios {
-  with_client(client => {
-    // X servers send four spare bytes when they have no credentials.
-    expect client.ask(client.request(8, 0, client.longs([5, 0]))).body == [0, 0, 0, 0]
-    expect client.refusal(client.about(8, 5)) == (6, client.longs([5]))
-    expect client.exchange(client.about(10, 5) + client.about(10, 0) + client.about(9, 5)) == []
-    for opcode in [u8(9), 10] {
-      expect client.refusal(client.about(opcode, 5)) == (5, client.longs([5]))
-    }
-  })
-}
-
-test "resolutions are kept until they're replaced or reset" with scenarios {
-  with_client(client => {
-    two = client.shorts([100, 100, 120, 300, 600, 90])
-    expect client.exchange(client.request(11, 2, two)) == []
-
-    [refused] = client.exchange(client.request(11, 1, client.shorts([96, 0, 120])))
-      else panic("not one error")
-    expect (refused.kind, refused.detail) == (1, 8)
-      and refused.body[6..] == client.shorts([96, 0, 120])
-    expect client.ask(client.request(12)) == Packet { kind: 0, detail: 2, sequence: 3, body: two }
-
-    expect client.ask(client.request(11) + client.request(12)).body
-      == client.shorts([75, 75, 120, 0])
   })
 }
 
@@ -708,29 +502,6 @@ test "an event mask is refused for an unknown event or extension" with scenarios
     expect client.refusal(client.request(6, 128, client.longs([0]))) == (0, [])
     expect client.refusal(client.request(7, 128)) == (0, [])
     expect client.ask(client.request(7)).body == client.longs([0])
-  })
-}
-
-test "a silent client stays connected for as long as it answers KeepAlive" with scenarios {
-  with_client(client => {
-    wait(11m, jumps: 11)
-    expect client.exchange([]).map(event => (event.kind, event.detail)) == [(2, 0)]
-    expect client.exchange(client.request(0)) == []
-
-    wait(15m, jumps: 15)
-    expect not write_bytes(client.name, [], 1s).is_closed()
-    wait(11m, jumps: 11)
-    expect write_bytes(client.name, [], 1s).is_closed()
-  })
-}
-
-test "a client that stalls partway through a request is disconnected" with scenarios {
-  with_client(client => {
-    expect client.send(client.about(16, 1)[..each(2, 6)]) == []
-    wait(55s)
-    expect not write_bytes(client.name, [], 1s).is_closed()
-    wait(10s)
-    expect write_bytes(client.name, [], 1s).is_closed()
   })
 }
 
