@@ -5,8 +5,7 @@ import tasks
 import server/scenarios {
   Checkpoint, checkpoint, main_host, remove_file, run_command, send_sigterm, wait, write_file,
 }
-import ./testing/client { Chars, Client, Packet, connect, plain }
-import ./testing/drawing { Typeface, Width }
+import ./testing/client { Client, Packet, connect }
 import ./testing/machine {
   count_logged, lines_logged, make_folder, make_link, move, point_link, removal_time, save,
   set_mode, time_since,
@@ -17,14 +16,14 @@ import ./testing/proofing {
 }
 import ./testing/rounds { Face, File, Picks, Place }
 import ./testing/samples {
-  backup, bar_font, bold_name, letter_b, old_rows_of_a, old_sketch, redrawn, rows_of_a, sample_with,
-  sketch, sketch_name, weight, wide,
+  backup, bar_font, bold_name, old_rows_of_a, old_sketch, redrawn, rows_of_a, sample_with, sketch,
+  sketch_name, weight, wide,
 }
 
 const arguments: List<Text> = ["--listen", "127.0.0.1:8090", "--fonts", "fonts"]
 
 // Runs `scenario` on a server that starts with these files.
-fn with_files(files: [(Str, [u8])], scenario: fn()) {
+pub fn with_files(files: [(Str, [u8])], scenario: fn()) {
   scenarios.run(main, settings: arguments.map(each => each[..]), files: files, scenario)
 }
 
@@ -62,14 +61,6 @@ test "a shutdown doesn't wait for an idle client" with scenarios {
   })
 }
 
-test "the log says why a font file isn't served" with scenarios {
-  with_server(() => {
-    problems = lines_logged("not serving")
-    expect problems.size == 1
-    expect problems[0].contains("broken.bdf") and problems[0].contains("line 2: the file ends")
-  })
-}
-
 test "the server doesn't start without its folder" with scenarios {
   before_start([], () => {
     expect run_command("--listen 127.0.0.1:8090 --fonts nowhere").exit_code == 1
@@ -95,205 +86,6 @@ test "with no folders, the catalogues are all and top" with scenarios {
     expect client.refusal(client.request(4, 2, concat([[3], "all", [4], "misc"]))) == (7, [])
     expect client.ask(client.request(5))
       == Packet { kind: 0, detail: 1, sequence: 8, body: concat([[3], "top"]) }
-  })
-}
-
-test "a saved draft is served within two seconds, and a font that's open stays as it was"
-    with scenarios {
-  with_client(client => {
-    client.open(1, sketch_name)
-    write_file("fonts/sketch.bdf", redrawn)
-    wait(2s)
-    client.open(2, sketch_name)
-    expect drawing_of_b(client, 2) == ["##"]
-
-    remove_file("fonts/sketch.bdf")
-    wait(2s)
-    expect client.list_fonts("*") == ["Wide"]
-    expect drawing_of_b(client, 1) == letter_b
-    expect drawing_of_b(client, 2) == ["##"]
-  })
-}
-
-test "a half-saved file is withdrawn until it's whole, and logged once" with scenarios {
-  with_client(client => {
-    since = checkpoint()
-    write_file("fonts/sketch.bdf", sketch[..sketch.size - 10])
-    wait(10s)
-    expect client.list_fonts("*") == ["Wide"]
-    expect count_logged("not serving", since) == 1
-
-    write_file("fonts/sketch.bdf", sketch)
-    wait(2s)
-    expect client.list_fonts("*") == [sketch_name, "Wide"]
-  })
-}
-
-test "files that share a name at the start are each logged once, and the last one left is served"
-    with scenarios {
-  files: List<(Str, [u8])> = [
-    ("fonts/a.bdf", bar_font("wide", 1)),
-    ("fonts/b.bdf", bar_font("Wide", 2)),
-    ("fonts/c.bdf", bar_font("WIDE", 3)),
-  ]
-  with_files(files, () => {
-    client = connect("a", :big)
-    wait(5s)
-    problems = lines_logged("serving")
-    expect problems.size == 3
-    for i, (file, other) in [("a", "c"), ("b", "a"), ("c", "a")] {
-      expect problems[i].contains("not serving {file}.bdf: \"{other}.bdf has the same FONT name")
-    }
-
-    for file in ["a", "b"] {
-      expect client.list_fonts("*") == []
-      remove_file("fonts/{file}.bdf")
-      wait(removal_time)
-    }
-
-    expect client.list_fonts("wide") == ["WIDE"]
-  })
-}
-
-test "clients that open a font while it's being saved each get one whole version" with scenarios {
-  with_server(() => {
-    write_file("fonts/sketch.bdf", redrawn)
-    drawings = simulate(only: [], () => tasks.map_index(3, i => {
-      client = connect("client-{i}", :little)
-      _ = tasks.sleep(750ms * i)
-      client.open(1, sketch_name)
-      drawing_of_b(client, 1)
-    }))
-
-    expect drawings[0] == letter_b and drawings[2] == ["##"]
-    expect drawings[1] == letter_b or drawings[1] == ["##"]
-  })
-}
-
-// With so few, steps often meet on the same one.
-type FileName = first | second | third
-type FontName = ant | bee
-
-type Step =
-  | save(FileName, FontName)
-  | save_half(FileName, FontName)
-  | remove(FileName)
-  | rename(FileName, FileName)
-  | open(FontName)
-  | close_oldest
-
-type Steps = List<Step> where it.size <= 10
-
-// Takes the font's name and width in each whole file.
-fn names_on_offer(whole: Map<FileName, (FontName, Int)>) -> List<Text> {
-  FontName.all
-    .filter(font => whole.count((_, saved) => saved.0 == font) == 1)
-    .map(font => "{font.name}")
-}
-
-test "the fonts on offer and those that are open agree with a plain model" (steps: Steps)
-    with scenarios {
-  with_font(bar_font("anchor", 1), :little, client => {
-    var whole = Map<FileName, (FontName, Int)>(), existing = Set<FileName>()
-    var widths_by_id: List<(Int, Int)> = [(1, 1)]
-    for i, step in steps {
-      fresh = i + 2  // as a width or an id
-      offered_before = names_on_offer(whole)
-      match step {
-        :save(file, font) | :save_half(file, font) => {
-          text = bar_font(font.name, fresh)
-          is_whole = step is :save(_, _)
-          write_file(
-            "fonts/{file.name}.bdf",
-            if is_whole { text[..] } else { text[..text.size - 8] },
-          )
-          existing.add(file)
-          if is_whole { whole[file] = (font, fresh) } else { _ = whole.swap_remove(file) }
-        }
-        :remove(file) => if existing.swap_remove(file) {
-          remove_file("fonts/{file.name}.bdf")
-          _ = whole.swap_remove(file)
-        }
-        :rename(from, to) => if whole.swap_remove(from) is some(saved) {
-          existing.swap_remove(from)
-          remove_file("fonts/{from.name}.bdf")
-          write_file("fonts/{to.name}.bdf", bar_font(saved.0.name, saved.1))
-          existing.add(to)
-          whole[to] = saved
-        }
-        :open(font) => {
-          if whole.values().filter(saved => saved.0 == font) is [found] {
-            client.open(fresh, font.name)
-            widths_by_id.push((fresh, found.1))
-          } else {
-            expect client.refusal(client.open_request(fresh, font.name)) == (7, [])
-          }
-        }
-        :close_oldest => if not widths_by_id.is_empty() {
-          expect client.exchange(client.about(21, widths_by_id.remove(0).0)) == []
-        }
-      }
-
-      changed = checkpoint()
-
-      // The server may lag, but never offers a name that the folder didn't, before or after.
-      on_offer = names_on_offer(whole)
-      for _ in 0..4 {
-        expect client.list_fonts("*")[1..]
-          .all(name => offered_before.has(name) or on_offer.has(name))
-        wait(275ms)  // A listing takes another 100ms.
-      }
-
-      if step is :remove(_) | :rename(_, _) {
-        expect client.list_fonts("*")[1..].filter(name => offered_before.has(name))
-          == on_offer.filter(name => offered_before.has(name))
-
-        // What the file hid is due by `removal_time`, of which the listings have used some.
-        wait(removal_time - time_since(changed))
-      }
-
-      expect client.list_fonts("*")[1..] == on_offer
-      for (id, width) in widths_by_id { expect drawing_of_b(client, id) == ["#".repeat(width)] }
-    }
-  })
-}
-
-test "a font that has lost a STARTCHAR is withdrawn, and the log says where" with scenarios {
-  with_client(client => {
-    since = checkpoint()
-    write_file("fonts/sketch.bdf", sketch.replace("STARTCHAR B\n", each("", "STARTCHR B\n")))
-    wait(2s)
-    expect client.list_fonts("*") == ["Wide"]
-    expect since.was_logged("ENCODING has no STARTCHAR before it")
-  })
-}
-
-test "a file that can't be read costs only its own font, until it can be" with scenarios {
-  with_client(client => {
-    main_host().edit_disk(disk => disk.denied.push("fonts/sketch.bdf"))
-    write_file("fonts/a-folder.bdf/inside", "")
-    write_file("fonts/new.bdf", bar_font("new", 3))
-    wait(2s)
-    expect client.list_fonts("*") == ["new", "Wide"]
-
-    main_host().edit_disk(disk => disk.denied.clear())
-    wait(2s)
-    expect client.list_fonts("*") == [sketch_name, "new", "Wide"]
-  })
-}
-
-test "the fonts stay on offer while their folder can't be listed" with scenarios {
-  with_client(client => {
-    since = checkpoint()
-    main_host().edit_disk(disk => disk.denied.push("fonts"))
-    wait(5s)
-    expect client.list_fonts("*") == [sketch_name, "Wide"]
-    expect count_logged("can't look for new drafts", since) == 1
-
-    main_host().edit_disk(disk => disk.denied.clear())
-    remove_file("fonts/sketch.bdf")
-    wait(2s)
-    expect client.list_fonts("*") == ["Wide"]
   })
 }
 
@@ -348,68 +140,8 @@ test "an event mask is refused for an unknown event or extension" with scenarios
 }
 
 // Runs `scenario` for a client of a folder that has only the sample.
-fn with_sample(scenario: fn(Client)) {
+pub fn with_sample(scenario: fn(Client)) {
   with_files([("fonts/sketch.bdf", sketch)], () => scenario(connect("a", :big)))
-}
-
-test "a font that has lost a glyph is withdrawn, and the log has both counts" with scenarios {
-  (first, last) = each((39, 52), (34, 47))
-  with_sample(client => {
-    logged = save("sketch.bdf", sample_with(first, last, ""))
-    expect client.list_fonts("*") == []
-    expect client.refusal(client.open_request(1, "*")) == (7, [])
-    expect logged.size == 1 and logged[0].contains("not serving sketch.bdf")
-    expect logged[0].contains("line 12: CHARS says 6, but the file has 5")
-  })
-}
-
-test "a glyph can be removed along with its count, or added without it" with scenarios {
-  (file, rows_of_b) =
-    each((sample_with(34, 47, ""), ""), (sketch.utf8_lossy(), "F0 88 88 F0 88 88 F0"))
-  with_sample(client => {
-    _ = save("sketch.bdf", file.replace("CHARS 6", "CHARS 5"))
-    client.open(1, "*")
-    expect rows_of(client, 'B') == rows_of_b
-    expect rows_of(client, 'D') == "F0 88 88 88 88 88 F0"
-  })
-}
-
-// What's done to a backup so that it no longer shares its draft's name.
-type Remedy = removed | given_another_name | broken
-
-test "neither a draft nor its backup is served, until just one is whole and has the name"
-    with scenarios {
-  with_sample(client => {
-    _ = save("other.bdf", bar_font("other", 3))
-    client.open(1, sketch_name)
-    expect client.exchange(client.about(6, 2)) == []
-
-    twin = backup(sketch_name.upper_ascii())
-    logged = save("sketch copy.bdf", twin)
-    expect events(client) == ["fonts deleted"]
-    expect client.list_fonts("*") == ["other"]
-    client.open(2, "*")
-    expect drawing_of_b(client, 2) == ["###"]
-    expect client.refusal(client.open_request(3, "*sketch*")) == (7, [])
-    expect rows_of(client, 'A') == rows_of_a
-    expect logged.size == 2
-    expect logged[0].contains(`not serving "sketch copy.bdf": "sketch.bdf has the same FONT name"`)
-    expect logged[1].contains(`not serving sketch.bdf: "sketch copy.bdf has the same FONT name"`)
-
-    remedy = each(Remedy.all)
-    match remedy {
-      :removed => remove_file("fonts/sketch copy.bdf")
-      :given_another_name => write_file("fonts/sketch copy.bdf", backup("old"))
-      :broken => write_file("fonts/sketch copy.bdf", twin.replace("ENDFONT\n", ""))
-    }
-
-    wait(if remedy is :removed { removal_time } else { 2s })
-    expect events(client) == ["fonts added"]
-    expect client.list_fonts("*sketch*") == [sketch_name]
-    expect client.exchange(client.about(21, 1)) == []
-    client.open(1, "*sketch*")
-    expect rows_of(client, 'A') == rows_of_a
-  })
 }
 
 test "a backup isn't served for a moment when its draft is renamed" with scenarios {
@@ -449,75 +181,6 @@ test "a file that never settles doesn't keep a name from being served again" wit
       wait(200ms)
     }
 
-    expect client.list_fonts("*") == [sketch_name]
-  })
-}
-
-test "ink outside a BBX is cut off, with one warning that has its first line" with scenarios {
-  row = each("FC", "F880")
-  with_sample(client => {
-    since = checkpoint()
-    _ = save("sketch.bdf", sample_with(41, 41, "8C\n").replace("\nF8\n", "\n{row}\n"))
-    _ = save("other.bdf", bar_font("other", 16))
-    client.open(1, sketch_name)
-    expect rows_of(client, 'A') == rows_of_a
-
-    warnings = lines_logged("warning", since)
-    expect warnings.size == 1 and warnings[0].contains("sketch.bdf, line 30:")
-  })
-}
-
-test "each save of a whole file is warned of, whether or not it's served" with scenarios {
-  with_sample(_ => {
-    cut = sample_with(30, 30, "FC\n")
-    expect warnings_in(save("sketch.bdf", cut)).size == 1
-    expect warnings_in(save("sketch.bdf", "{cut}\n")).size == 1
-    expect warnings_in(save("twin.bdf", cut)).size == 1
-    expect warnings_in(save("sketch.bdf", cut.replace("CHARS 6", "CHARS 7"))) == []
-    expect warnings_in(save("sketch.bdf", sample_with(30, 30, "F800\n"))) == []
-  })
-}
-
-fn warnings_in(logged: [Text]) -> List<Text> { logged.filter(line => line.contains("warning")) }
-
-test "each pixel that's drawn is either served or warned of, and nothing else is" (
-  face: Typeface,
-  max_box: Width,
-) with scenarios {
-  file = face.file("drawn", max_box)
-  with_font(file, :big, client => {
-    info = client.ask(client.about(16, 1)).body
-    var lines_cut = List<Int>()
-    for code, drawn in face.by_code() {
-      chars = Chars { codes: [code, code], is_wide: true }
-      served =
-        client.ink_in(client.bitmaps(1, plain, chars)[0], plain, client.extents(1, chars)[0], info)
-      expect served == drawn.ink().filter(((x, _)) => x - drawn.x < max_box)
-
-      // The top row is the sixth line after STARTCHAR.
-      start = 1 + (file.lines().find("STARTCHAR c{code}") else panic("no STARTCHAR"))
-      for (x, y) in drawn.ink() {
-        if not served.has((x, y)) { lines_cut.push(start + 6 + (drawn.y + drawn.height - 1 - y)) }
-      }
-    }
-
-    warnings = lines_logged("warning")
-    if lines_cut.min() is some(first) {
-      expect warnings.size == 1 and warnings[0].contains("only.bdf, line {first}:")
-    } else {
-      expect warnings == []
-    }
-  })
-}
-
-test "a font with two bits for each pixel is withdrawn, and the log says where" with scenarios {
-  line = each(6, 11)  // in the header, or among the properties
-  with_sample(client => {
-    logged = save("sketch.bdf", sample_with(line, line - 1, "BITS_PER_PIXEL 2\n"))
-    expect client.list_fonts("*") == []
-    expect logged.size == 1 and logged[0].contains("line {line}: only fonts with one bit")
-
-    _ = save("sketch.bdf", sample_with(line, line - 1, "BITS_PER_PIXEL 1\n"))
     expect client.list_fonts("*") == [sketch_name]
   })
 }
@@ -1235,31 +898,6 @@ test "a link that leads nowhere is logged once, unless its name is ignored" with
     expect count_logged("the link leads nowhere") == 3
     expect count_logged(".#sketch.bdf") == 0 and count_logged("deep") == 0
     expect opened_by(connect_to_catalogues("a", ["top", "round1"]), "sketch") == "Name error"
-  })
-}
-
-test "a font with a mistyped number is withdrawn, and the log says where" with scenarios {
-  (line, text) = each(
-    (21, "ENCODING -65"),
-    (21, "ENCODING -2"),
-    (21, "ENCODING -1 -65"),
-    (8, `FONT_ASCENT "9"`),
-    (9, `FONT_DESCENT "3"`),
-    (10, `DEFAULT_CHAR "32"`),
-  )
-  with_sample(client => {
-    logged = save("sketch.bdf", sample_with(line, line, "{text}\n"))
-    expect client.list_fonts("*") == []
-    expect logged.size == 1 and logged[0].contains("not serving sketch.bdf")
-    expect logged[0].contains("line {line}:")
-  })
-}
-
-test "a glyph may have no code, and another property may be a quoted number" with scenarios {
-  (line, text, has_a) =
-    each((21, "ENCODING -1", false), (21, "ENCODING -1 65", true), (7, `FAMILY_NAME "9"`, true))
-  with_font(sample_with(line, line, "{text}\n"), :big, client => {
-    expect rows_of(client, 'A') == if has_a { rows_of_a } else { "" }
   })
 }
 
