@@ -2,22 +2,17 @@
 import cursor { ByteOrder }
 import system
 import tasks
-import server/scenarios {
-  Checkpoint, checkpoint, main_host, remove_file, run_command, send_sigterm, wait, write_file,
-}
-import ./testing/client { Client, Packet, connect }
-import ./testing/machine {
-  count_logged, lines_logged, make_folder, make_link, move, point_link, removal_time, save,
-  set_mode, time_since,
-}
+import server/scenarios { checkpoint, remove_file, run_command, send_sigterm, wait, write_file }
+import ./testing/client { Client, connect }
+import ./testing/machine { lines_logged, make_folder, move, removal_time, save, time_since }
 import ./testing/proofing {
   connect_to_catalogues, drawing_of_b, drawings_by, events, font_property, glimpse, opened_by,
   rows_of,
 }
 import ./testing/rounds { Face, File, Picks, Place }
 import ./testing/samples {
-  backup, bar_font, bold_name, old_rows_of_a, old_sketch, redrawn, rows_of_a, sample_with, sketch,
-  sketch_name, weight, wide,
+  backup, bar_font, bold_name, old_rows_of_a, old_sketch, redrawn, rows_of_a, sketch, sketch_name,
+  weight, wide,
 }
 
 const arguments: List<Text> = ["--listen", "127.0.0.1:8090", "--fonts", "fonts"]
@@ -29,11 +24,11 @@ pub fn with_files(files: [(Str, [u8])], scenario: fn()) {
 
 // The same, but `scenario` has to call `start_server`. Don't use it with `simulate`, which may then
 // pause the whole server for seconds at a time, as it does a command.
-fn before_start(files: [(Str, [u8])], scenario: fn()) {
+pub fn before_start(files: [(Str, [u8])], scenario: fn()) {
   scenarios.run(main, autostart: false, files: files, scenario)
 }
 
-fn start_server() { scenarios.start(arguments) }
+pub fn start_server() { scenarios.start(arguments) }
 
 // Runs `scenario` on a server that has the sample, `wide`, and two files that give no font.
 pub fn with_server(scenario: fn()) {
@@ -73,19 +68,6 @@ pub fn with_font(file: Str, order: ByteOrder, scenario: fn(Client)) {
     client = connect("a", order)
     client.open(1, "*")
     scenario(client)
-  })
-}
-
-test "with no folders, the catalogues are all and top" with scenarios {
-  with_client(client => {
-    expect client.list_catalogues("*") == ["all", "top"]
-    expect client.names_in(client.ask(client.search(3, "A*"))) == ["all"]
-    expect client.names_in(client.ask(client.search(3, "b*"))) == []
-    expect client.names_in(client.ask(client.search(3, "*", 0))) == []
-    expect client.exchange(client.request(4, 1, concat([[3], "ALL"])) + client.request(4)) == []
-    expect client.refusal(client.request(4, 2, concat([[3], "all", [4], "misc"]))) == (7, [])
-    expect client.ask(client.request(5))
-      == Packet { kind: 0, detail: 1, sequence: 8, body: concat([[3], "top"]) }
   })
 }
 
@@ -187,7 +169,7 @@ test "a file that never settles doesn't keep a name from being served again" wit
 
 // Runs `scenario` for a client of a folder that has the sample, an earlier round of it that also
 // has a bold font, and an empty folder.
-fn with_rounds(scenario: fn(Client)) {
+pub fn with_rounds(scenario: fn(Client)) {
   order = each(ByteOrder.all)
   files: List<(Str, [u8])> = [
     ("fonts/sketch.bdf", sketch),
@@ -198,224 +180,6 @@ fn with_rounds(scenario: fn(Client)) {
     make_folder("Try")
     wait(1s)
     scenario(connect("a", order))
-  })
-}
-
-test "catalogues are listed by pattern, in the order of their names" with scenarios {
-  with_rounds(client => {
-    expect client.list_catalogues("*") == ["all", "round1", "top", "Try"]
-    expect client.list_catalogues("*", 2) == ["all", "round1"]
-    expect client.list_catalogues("T*") == ["top", "Try"]
-    expect client.list_catalogues("A??", 0xffff_ffff) == ["all"]
-    expect client.list_catalogues("b*") == []
-    expect client.list_catalogues("*", 0) == []
-  })
-}
-
-test "a folder whose name won't do is skipped, and logged once" with scenarios {
-  with_rounds(client => {
-    since = checkpoint()
-    for i, name in ["ALL", "Top", "a+b", "é", "try", ".git", "round1/deep", "round1/deep.bdf"] {
-      write_file("fonts/{name}/new.bdf", bar_font("new{i}", 3))
-    }
-
-    wait(5s)
-    expect client.list_catalogues("*") == ["all", "round1", "top"]
-    logged = since.log_lines().map(line => line.replace("\"", ""))
-    client.choose(["all"])
-    expect client.list_fonts("*") == [bold_name, sketch_name]
-    expect logged.size == 6
-    for (name, reason) in [
-      ("ALL", "the names all and top are reserved"),
-      ("Top", "the names all and top are reserved"),
-      ("a+b", "a catalogue's name may have only"),
-      ("é", "a catalogue's name may have only"),
-      ("try", "another folder has the same name"),
-      ("Try", "another folder has the same name"),
-    ] {
-      expect logged.any(line => line.contains("skipping {name}: {reason}"))
-    }
-
-    move("fonts/try", "fonts/a-1_b c.bdf")
-    move("fonts/round1", "fonts/Round1")
-    wait(2s)
-    expect client.list_catalogues("*") == ["a-1_b c.bdf", "all", "Round1", "top", "Try"]
-  })
-}
-
-test "the log names a folder's files by their folder" with scenarios {
-  with_rounds(_ => {
-    expect Checkpoint {}.was_logged("serving round1/bold.bdf")
-    logged = save("round1/copy.bdf", sample_with(30, 30, "FC\n"))
-    expect logged.size == 3 and logged[0].contains("warning: round1/copy.bdf, line 30")
-    expect logged[1].contains(`not serving round1/copy.bdf: "round1/sketch.bdf has the same`)
-    expect logged[2].contains(`not serving round1/sketch.bdf: "round1/copy.bdf has the same`)
-  })
-}
-
-test "a new connection has chosen top" with scenarios {
-  with_rounds(client => {
-    expect client.chosen() == ["top"]
-    expect client.list_fonts("*") == [sketch_name] and opened_by(client, "*medium*") == "Medium"
-  })
-}
-
-test "a client's choice changes neither another's fonts nor those that it has open" with scenarios {
-  with_rounds(client => {
-    client.choose(["ROUND1"])
-    expect client.list_fonts("*") == [bold_name, sketch_name]
-    expect opened_by(client, "*medium*") == "old Medium"
-    expect opened_by(connect("b", :big), "*medium*") == "Medium"
-
-    for unknown in ["nope", "", "round*"] {
-      expect client.refusal(client.choose_request(["top", unknown])) == (7, [])
-      expect client.chosen() == ["ROUND1"]
-    }
-
-    client.open(1, sketch_name)
-    client.choose([])
-    client.open(2, sketch_name)
-    expect client.chosen() == ["top"]
-    expect rows_of(client, 'A', 1) == old_rows_of_a and rows_of(client, 'A', 2) == rows_of_a
-  })
-}
-
-test "each name is listed once, and belongs to the first chosen catalogue that has it"
-    with scenarios {
-  with_rounds(client => {
-    for (choice, font) in [
-      ("top round1", "Medium"),
-      ("all", "Medium"),
-      ("round1 all", "old Medium"),
-      ("try Round1 top round1", "old Medium"),
-    ] {
-      client.choose(choice.words().list())
-      expect client.chosen().join(" ") == choice
-      expect client.list_fonts("*") == [bold_name, sketch_name]
-      expect client.list_fonts("*", 1) == [bold_name]
-      expect client.exchange(client.search(14, "*")).map(listed => Int(listed.detail))
-        == [bold_name.size, sketch_name.size, 0]
-      expect opened_by(client, "*medium*") == font
-    }
-
-    client.choose(["Try"])
-    expect client.list_fonts("*") == []
-    expect client.refusal(client.open_request(1, "*")) == (7, [])
-  })
-}
-
-test "a chosen catalogue that goes is empty until it's back" with scenarios {
-  with_rounds(client => {
-    client.choose(["round1"])
-    client.open(1, sketch_name)
-    move("fonts/round1", "round1")
-    wait(2s)
-    expect client.list_fonts("*") == [] and client.chosen() == ["round1"]
-    expect rows_of(client, 'A') == old_rows_of_a
-
-    other = connect("b", :big)
-    expect other.refusal(other.choose_request(["round1"])) == (7, [])
-
-    move("round1", "fonts/round1")
-    wait(2s)
-    expect client.list_fonts("*") == [bold_name, sketch_name]
-  })
-}
-
-test "a subfolder that can't be listed keeps its fonts, and doesn't hold up the others"
-    with scenarios {
-  is_visible = each(true, false)
-  with_rounds(client => {
-    since = checkpoint()
-    if is_visible {
-      set_mode("fonts/round1", 0)
-    } else {
-      main_host().edit_disk(disk => disk.denied.push("fonts/round1"))
-    }
-
-    _ = save("Try/new.bdf", bar_font("new", 3))
-    client.choose(["round1", "try"])
-    expect client.list_fonts("*") == [bold_name, sketch_name, "new"]
-    expect count_logged("round1", since) == 1
-    expect since.was_logged("can't look for new drafts in round1/")
-
-    main_host().edit_disk(disk => disk.denied.clear())
-    set_mode("fonts/round1", 0x1ed)
-    remove_file("fonts/round1/bold.bdf")
-    wait(2s)
-    expect client.list_fonts("*") == [sketch_name, "new"]
-  })
-}
-
-test "the server starts although a subfolder can't be listed" with scenarios {
-  files: List<(Str, [u8])> = [("fonts/a/sketch.bdf", sketch), ("fonts/b/wide.bdf", wide)]
-  before_start(files, () => {
-    set_mode("fonts/a", 0)
-    start_server()
-    client = connect_to_catalogues("a", ["a", "b"])
-    expect client.list_fonts("*") == ["Wide"]
-    expect Checkpoint {}.was_logged("can't look for new drafts in a/")
-  })
-}
-
-type Slip = emptied | cut_short | copied | unreadable | linked_nowhere
-
-test "a slip doesn't bring up an older round, but removing the draft does" with scenarios {
-  slip = each(Slip.all)
-  with_rounds(client => {
-    client.choose(["top", "round1"])
-    match slip {
-      :emptied => write_file("fonts/sketch.bdf", "")
-      :cut_short => write_file("fonts/sketch.bdf", sketch.replace("ENDFONT\n", ""))
-      :copied => write_file("fonts/copy.bdf", sketch)
-      :unreadable => main_host().edit_disk(disk => disk.denied.push("fonts/sketch.bdf"))
-      :linked_nowhere => {
-        remove_file("fonts/sketch.bdf")
-        make_link("fonts/sketch.bdf", to: "nowhere")
-      }
-    }
-
-    wait(2s)
-    expect client.list_fonts("*") == [bold_name]
-    expect client.refusal(client.open_request(1, "*medium*")) == (7, [])
-    expect opened_by(connect_to_catalogues("b", ["round1"]), "*medium*") == "old Medium"
-    expect opened_by(connect_to_catalogues("c", ["round1", "top"]), "*medium*") == "old Medium"
-
-    main_host().edit_disk(disk => disk.denied.clear())
-    move("fonts/sketch.bdf", "sketch.bdf")
-    if slip is :copied { remove_file("fonts/copy.bdf") }
-    wait(removal_time)
-    expect opened_by(client, "*medium*") == "old Medium"
-  })
-}
-
-test "a broken file hides only a file with exactly its name, and a folder hides nothing"
-    with scenarios {
-  with_rounds(client => {
-    client.choose(["top", "round1"])
-    for name in ["Bold.bdf", "other.bdf", "bold.bdf/bold.bdf", "Try/bold.bdf"] {
-      _ = save(name, sketch.replace(sketch_name, bold_name).replace("ENDFONT\n", ""))
-      expect client.list_fonts("*") == [bold_name, sketch_name]
-    }
-
-    // The name doesn't pass to a third catalogue either.
-    _ = save("round0/heavy.bdf", backup(bold_name))
-    client.choose(["Try", "round1", "round0"])
-    expect client.list_fonts("*") == [sketch_name]
-  })
-}
-
-test "a new file hides its namesake until it's read" with scenarios {
-  with_rounds(client => {
-    client.choose(["top", "round1"])
-    for spaces in 0..10 {
-      write_file("fonts/bold.bdf", bar_font("new", 3) + " ".repeat(spaces))
-      wait(200ms)
-    }
-
-    expect client.list_fonts("*") == [sketch_name]
-    wait(2s)
-    expect client.list_fonts("*") == [bold_name, sketch_name, "new"]
   })
 }
 
@@ -619,18 +383,6 @@ test "short names agree with the plain model, in each order of the catalogues" (
   })
 }
 
-test "clients that choose at once each get their own round" with scenarios {
-  with_rounds(_ => {
-    drawings = simulate(only: [], () => tasks.map_index(4, i => {
-      client = connect("client-{i}", ByteOrder.all[i / 2])
-      client.choose([if i % 2 == 0 { "round1" } else { "all" }])
-      opened_by(client, "*medium*")
-    }))
-
-    expect drawings == ["old Medium", "Medium", "old Medium", "Medium"]
-  })
-}
-
 test "a font opens by its file's short name, in any case, and by nothing like it" with scenarios {
   with_rounds(client => {
     for name in ["sketch", "SKETCH"] { expect opened_by(client, name) == "Medium" }
@@ -806,98 +558,6 @@ test "clients that ask for one short name at once each get their own round" with
     }))
 
     expect fonts == ["old Medium", "Medium", "old Medium", "Medium"]
-  })
-}
-
-test "a catalogue is deleted while its link leads outside or can't be followed" with scenarios {
-  targets: List<Path> = ["../round2", "current", "nowhere"]
-  target = targets[each(0..targets.size)]
-  with_files([("fonts/round1/sketch.bdf", old_sketch), ("round2/sketch.bdf", sketch)], () => {
-    point_link("fonts/current", to: "round1")
-    wait(2s)
-    client = connect_to_catalogues("a", ["current"])
-    expect client.exchange(client.about(6, 3)) == []
-    client.open(1, "sketch")
-
-    point_link("fonts/current", to: target)
-    wait(2s)
-    expect events(client) == ["catalogues deleted", "fonts deleted"]
-    expect client.list_catalogues("*") == ["all", "round1", "top"]
-    expect client.refusal(client.choose_request(["current"])) == (7, [])
-    expect opened_by(client, "sketch") == "Name error" and rows_of(client, 'A') == old_rows_of_a
-    expect count_logged("skipping current") == 1
-
-    point_link("fonts/current", to: "round1")
-    wait(2s)
-    expect events(client) == ["catalogues added", "fonts added"]
-    expect opened_by(client, "sketch") == "old Medium"
-  })
-}
-
-// Where a link to a folder or to a file may lead, and what a client should then get through it.
-table Target | folder: Str       | file: Str              | font: Str {
-  older      | "round1"          | "round1/sketch.bdf"    | "old Medium"
-  newer      | "round2"          | "round2/sketch.bdf"    | "Medium"
-  outside    | "../round3"       | "../round3/sketch.bdf" | "Name error"
-  back_in    | "../fonts/round2" | "../fonts/draft"       | "Name error"
-  itself     | "current"         | "sketch.bdf"           | "Name error"
-  nowhere    | "nowhere"         | "nowhere"              | "Name error"
-  past_file  | "draft/round1"    | "draft/sketch.bdf"     | "Name error"
-}
-
-test "what a link gives depends on where it leads, and not on where it led" with scenarios {
-  (is_folder, first, second) = (each(true, false), each(Target.all), each(Target.all))
-  files: List<(Str, [u8])> = [
-    ("fonts/draft", sketch),
-    ("fonts/round1/sketch.bdf", old_sketch),
-    ("fonts/round2/sketch.bdf", sketch),
-    ("round3/sketch.bdf", sketch),
-  ]
-  with_files(files, () => {
-    link: Path = if is_folder { "fonts/current" } else { "fonts/sketch.bdf" }
-    point_link("fonts/current", to: "round1")
-    wait(2s)
-    client = connect_to_catalogues("a", [if is_folder { "current" } else { "top" }])
-    for i, target in [first, second] {
-      since = checkpoint()
-      point_link(link, to: system.any_path(if is_folder { target.folder } else { target.file }))
-      wait(2s)
-      for name in [sketch_name, "sketch"] { expect opened_by(client, name) == target.font }
-
-      // The log names the link once, when it stops giving a font.
-      if i == 0 or first.font != "Name error" {
-        complaint = if is_folder { "skipping current: " } else { "not serving sketch.bdf: " }
-        expect count_logged(complaint, since) == Int(target.font == "Name error")
-      }
-
-      if is_folder {
-        expect client.list_catalogues("current").is_empty() == (target.font == "Name error")
-      }
-    }
-  })
-}
-
-test "a link that leads nowhere is logged once, unless its name is ignored" with scenarios {
-  is_before_start = each(true, false)
-  files: List<(Str, [u8])> = [("fonts/round1/sketch.bdf", old_sketch)]
-  links: List<Path> = [
-    "fonts/current", "fonts/sketch.bdf", "fonts/.#sketch.bdf", "fonts/round1/bold.bdf",
-    "fonts/round1/deep",
-  ]
-  before_start(files, () => {
-    if not is_before_start { start_server() }
-
-    for link in links { make_link(link, to: "nowhere") }
-    if is_before_start { start_server() }
-
-    wait(5s)
-    for line in ["skipping current", "not serving sketch.bdf", "not serving round1/bold.bdf"] {
-      expect count_logged(line) == 1
-    }
-
-    expect count_logged("the link leads nowhere") == 3
-    expect count_logged(".#sketch.bdf") == 0 and count_logged("deep") == 0
-    expect opened_by(connect_to_catalogues("a", ["top", "round1"]), "sketch") == "Name error"
   })
 }
 
