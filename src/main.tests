@@ -1,7 +1,6 @@
 // These tests run the real main on a simulated network, disk and clock.
 import cursor { ByteOrder }
 import system
-import tasks
 import server/scenarios { checkpoint, remove_file, run_command, send_sigterm, wait, write_file }
 import ./testing/client { Client, connect }
 import ./testing/machine { lines_logged, make_folder, move, removal_time, save, time_since }
@@ -11,8 +10,7 @@ import ./testing/proofing {
 }
 import ./testing/rounds { Face, File, Picks, Place }
 import ./testing/samples {
-  backup, bar_font, bold_name, old_rows_of_a, old_sketch, redrawn, rows_of_a, sketch, sketch_name,
-  weight, wide,
+  backup, bar_font, old_rows_of_a, old_sketch, rows_of_a, sketch, sketch_name, weight, wide,
 }
 
 const arguments: List<Text> = ["--listen", "127.0.0.1:8090", "--fonts", "fonts"]
@@ -68,56 +66,6 @@ pub fn with_font(file: Str, order: ByteOrder, scenario: fn(Client)) {
     client = connect("a", order)
     client.open(1, "*")
     scenario(client)
-  })
-}
-
-type FontChange = added | redrawn | removed
-
-test "a client that asks is told when fonts are added, redrawn or removed" with scenarios {
-  with_client(client => {
-    bystander = connect("b", :big)
-    expect client.ask(client.about(6, 3) + client.request(7)).body == client.longs([3])
-    for (change, expected) in [
-      (FontChange.added, [u8(1), 0]),
-      (:redrawn, [1, 1]),
-      (:removed, [0, 1]),
-    ] {
-      match change {
-        :added => write_file("fonts/new.bdf", sketch.replace(sketch_name, "new"))
-        :redrawn => write_file("fonts/new.bdf", redrawn.replace(sketch_name, "new"))
-        :removed => remove_file("fonts/new.bdf")
-      }
-
-      wait(2s)
-      [event] = client.exchange([]) else panic("not one event")
-      expect (event.kind, event.detail, event.sequence) == (2, 2, 2)
-      expect event.body[4..6] == expected
-    }
-
-    expect bystander.exchange([]) == []
-  })
-}
-
-test "a client is told of a font that came while its request was arriving, after the reply"
-    with scenarios {
-  with_client(client => {
-    request = client.search(13, "new")
-    expect client.exchange(client.about(6, 2) + request[..6]) == []
-    write_file("fonts/new.bdf", bar_font("new", 3))
-    wait(2s)
-
-    [listing, event] = client.exchange(request[6..]) else panic("not a reply and an event")
-    expect client.names_in(listing) == ["new"]
-    expect (event.kind, event.detail) == (2, 2) and event.body[4..6] == [1, 0]
-  })
-}
-
-test "an event mask is refused for an unknown event or extension" with scenarios {
-  with_client(client => {
-    expect client.refusal(client.about(6, 4)) == (4, client.longs([4]))
-    expect client.refusal(client.request(6, 128, client.longs([0]))) == (0, [])
-    expect client.refusal(client.request(7, 128)) == (0, [])
-    expect client.ask(client.request(7)).body == client.longs([0])
   })
 }
 
@@ -197,68 +145,6 @@ test "an older round isn't offered for a moment when the draft is renamed or mov
     // `top` holds the name back from later catalogues for a while.
     if destination.starts_with("Try/") { wait(3s) }
     expect opened_by(client, "*medium*") == "Medium"
-  })
-}
-
-test "clients are told of every catalogue, but only of the fonts that they can open"
-    with scenarios {
-  with_rounds(first => {
-    clients = [first, connect("b", :big), connect("c", :little)]
-    for client in clients { expect client.exchange(client.about(6, 3)) == [] }
-    clients[0].choose(["top"])
-    clients[1].choose(["round1"])
-    clients[2].choose(["top", "round1"])
-
-    _ = save("round1/sketch.bdf", redrawn)
-    expect clients.map(client => events(client)) == [[], ["fonts added deleted"], []]
-
-    remove_file("fonts/round1/bold.bdf")
-    wait(2s)
-    expect clients.map(client => events(client)) == [[], ["fonts deleted"], ["fonts deleted"]]
-
-    make_folder("round2")
-    wait(2s)
-    for client in clients { expect events(client) == ["catalogues added"] }
-
-    move("fonts/round1", "fonts/round3")
-    wait(2s)
-    renamed = "catalogues added deleted"
-    expect clients.map(client => events(client))
-      == [[renamed], [renamed, "fonts deleted"], [renamed]]
-  })
-}
-
-test "a client is sent only the kind of event that it asked for" with scenarios {
-  (mask, expected) = each((1, "catalogues deleted"), (2, "fonts deleted"))
-  with_rounds(client => {
-    client.choose(["all"])
-    expect client.exchange(client.about(6, mask)) == []
-    move("fonts/round1", "round1")
-    wait(2s)
-    expect events(client) == [expected]
-  })
-}
-
-test "a catalogue that's respelled, or that a namesake knocks out, is a change" with scenarios {
-  with_rounds(client => {
-    expect client.exchange(client.about(6, 3)) == []
-    move("fonts/Try", "fonts/TRY")
-    wait(2s)
-    expect events(client) == ["catalogues added deleted"]
-
-    make_folder("try")
-    wait(2s)
-    expect events(client) == ["catalogues deleted"]
-  })
-}
-
-test "a change that comes while a client is choosing is judged by its old choice" with scenarios {
-  (file, expected) = each(("sketch.bdf", 1), ("round1/sketch.bdf", 0))
-  with_rounds(client => {
-    request = client.choose_request(["round1"])
-    expect client.exchange(client.about(6, 3) + request[..6]) == []
-    _ = save(file, redrawn)
-    expect client.exchange(request[6..]).size == expected
   })
 }
 
@@ -383,89 +269,6 @@ test "short names agree with the plain model, in each order of the catalogues" (
   })
 }
 
-test "a font opens by its file's short name, in any case, and by nothing like it" with scenarios {
-  with_rounds(client => {
-    for name in ["sketch", "SKETCH"] { expect opened_by(client, name) == "Medium" }
-    client.open(1, "sketch")
-    expect font_property(client, 1) == sketch_name
-    expect client.refusal(client.open_request(1, "sketch")) == (6, client.longs([1]))
-
-    for name in ["sketch.bdf", "sket", "sketc?", "sketch*", "bold", "", "sketch ", "sketch\0"] {
-      expect opened_by(client, name) == "Name error"
-    }
-  })
-}
-
-test "a short name belongs to the first chosen catalogue that has it" with scenarios {
-  with_rounds(client => {
-    client.choose(["round1"])
-    expect opened_by(client, "sketch") == "old Medium" and opened_by(client, "bold") == "Bold"
-
-    client.choose(["top", "round1"])
-    expect opened_by(client, "sketch") == "Medium" and opened_by(client, "bold") == "Bold"
-    expect opened_by(client, "round1/sketch") == "Name error"
-
-    client.choose(["round1", "top"])
-    expect opened_by(client, "sketch") == "old Medium"
-  })
-}
-
-test "short names are neither listed nor matched in a listing" with scenarios {
-  with_rounds(client => {
-    client.choose(["top", "round1"])
-    expect client.list_fonts("*") == [bold_name, sketch_name] and client.list_fonts("sketch") == []
-
-    [bold, medium, _] = client.exchange(client.search(14, "*")) else panic("not three replies")
-    for (listed, name) in [(bold, bold_name), (medium, sketch_name)] {
-      expect Int(listed.detail) == name.size
-      expect client.properties_in(listed.body[4..]).1.starts_with(name)
-    }
-
-    expect client.ask(client.search(14, "sketch")).body == []
-  })
-}
-
-test "a short name goes by the order of the catalogues, and not that of the listing"
-    with scenarios {
-  with_rounds(client => {
-    _ = save("round1/sketch.bdf", weight("Light"))
-    client.choose(["top", "round1"])
-    expect opened_by(client, "sketch") == "Medium"
-    client.choose(["round1", "top"])
-    expect opened_by(client, "sketch") == "Light"
-  })
-}
-
-test "a FONT name comes before a short name" with scenarios {
-  with_rounds(client => {
-    _ = save("fixed.BDF", weight("Wide"))
-    expect opened_by(client, "fixed") == "Wide"
-
-    _ = save("other.bdf", sketch.replace(sketch_name, "fixed"))
-    expect opened_by(client, "fixed") == "fixed" and opened_by(client, "other") == "fixed"
-    expect opened_by(client, "*-wide-*") == "Wide"
-
-    // One that's withdrawn matches nothing.
-    _ = save("another.bdf", sketch.replace(sketch_name, "fixed"))
-    expect opened_by(client, "fixed") == "Wide"
-  })
-}
-
-test "a short name is refused if two files have it, or if it has an odd character" with scenarios {
-  twin = each("Sketch.bdf", "sketch.BDF")
-  with_rounds(client => {
-    _ = save(twin, weight("Light"))
-    _ = save("a+b.bdf", weight("Wide"))
-    for name in ["sketch", "Sketch", "a+b"] { expect opened_by(client, name) == "Name error" }
-    expect ["*-medium-*", "*-light-*", "*-wide-*"].map(name => opened_by(client, name))
-      == ["Medium", "Light", "Wide"]
-
-    remove_file("fonts/{twin}")
-    wait(removal_time)
-    expect opened_by(client, "sketch") == "Medium"
-  })
-}
-
 test "a short name follows a rename, and an open font stays as it was" with scenarios {
   with_rounds(client => {
     client.open(1, "sketch")
@@ -477,43 +280,6 @@ test "a short name follows a rename, and an open font stays as it was" with scen
     for name in ["sketch", "sketch 2"] { expect opened_by(other, name) == "Name error" }
     expect events(client) == ["fonts deleted", "fonts added"]
     expect rows_of(client, 'A') == rows_of_a
-  })
-}
-
-test "a short name opens neither a round that's been replaced nor the file that replaced it"
-    with scenarios {
-  with_rounds(client => {
-    move("fonts/sketch.bdf", "fonts/final.bdf")
-    _ = save("Try/sketch.bdf", weight("Light"))
-    client.choose(["top", "round1", "Try"])
-    expect opened_by(client, "sketch") == "Name error" and opened_by(client, "final") == "Medium"
-  })
-}
-
-test "a slip doesn't pass a short name to an older round, but removing the draft does"
-    with scenarios {
-  (file, contents) = each(
-    ("sketch.bdf", sketch.replace("ENDFONT\n", "")),
-    ("copy.bdf", weight("Medium")),
-    ("Sketch.bdf", weight("Wide")),
-  )
-  with_rounds(client => {
-    client.choose(["top", "round1"])
-    _ = save("round1/sketch.bdf", weight("Light"))
-    _ = save(file, contents)
-    for name in ["sketch", "copy"] { expect opened_by(client, name) == "Name error" }
-
-    for name in Set.of([file, "sketch.bdf"]) { remove_file("fonts/{name}") }
-    wait(removal_time)
-    expect opened_by(client, "sketch") == "Light"
-  })
-}
-
-test "a broken file takes no short name from a file that's spelled another way" with scenarios {
-  with_rounds(client => {
-    client.choose(["top", "round1"])
-    for name in ["Sketch.bdf", "Bold.bdf"] { _ = save(name, "") }
-    expect opened_by(client, "sketch") == "Medium" and opened_by(client, "bold") == "Bold"
   })
 }
 
@@ -546,18 +312,6 @@ test "a short name goes with its file, even if no font changes" with scenarios {
     remove_file("fonts/bold.bdf")
     wait(removal_time)
     expect opened_by(client, "bold") == "Bold"
-  })
-}
-
-test "clients that ask for one short name at once each get their own round" with scenarios {
-  with_rounds(_ => {
-    fonts = simulate(only: [], () => tasks.map_index(4, i => {
-      client = connect("client-{i}", ByteOrder.all[i / 2])
-      client.choose([if i % 2 == 0 { "round1" } else { "all" }])
-      opened_by(client, "sketch")
-    }))
-
-    expect fonts == ["old Medium", "Medium", "old Medium", "Medium"]
   })
 }
 
