@@ -46,6 +46,16 @@ test "a query is refused for a bad font, range or count" with scenarios {
   })
 }
 
+test "a range can't reach past the font's last code, but a list can" with scenarios {
+  with_client(client => {
+    client.open(1, sketch_name)
+    expect client.refusal(client.bitmaps_request(1, plain.word(), Chars { codes: ['a', 'z'] }))
+      == (3, [0, 0x61, 0, 0x7a])
+    expect client.bitmaps(1, plain, Chars { codes: ['a', 'j', 'z'], is_ranges: false })
+      == [[], [0x20, 0, 0x20, 0x20, 0x20, 0x20, 0x20, 0x20, 0xc0], []]
+  })
+}
+
 const letter_d: List<Text> = ["####.", "#...#", "#...#", "#...#", "#...#", "#...#", "####."]
 const letter_j: List<Text> = ["..#", "...", "..#", "..#", "..#", "..#", "..#", "..#", "##."]
 

@@ -1,9 +1,11 @@
 // A file that can't be used hides its namesakes in later catalogues.
 import server/scenarios { main_host, remove_file, wait, write_file }
-import ../main { with_rounds }
+import ../main { with_files, with_rounds }
 import ../testing/machine { make_link, move, removal_time, save }
-import ../testing/proofing { connect_to_catalogues, opened_by }
-import ../testing/samples { backup, bar_font, bold_name, sketch, sketch_name }
+import ../testing/proofing { connect_to_catalogues, drawings_by, opened_by }
+import ../testing/samples {
+  backup, bar_font, bold_name, old_rows_of_a, old_sketch, sketch, sketch_name,
+}
 
 type Slip = emptied | cut_short | copied | unreadable | linked_nowhere
 
@@ -63,5 +65,17 @@ test "a new file hides its namesake until it's read" with scenarios {
     expect client.list_fonts("*") == [sketch_name]
     wait(2s)
     expect client.list_fonts("*") == [bold_name, sketch_name, "new"]
+  })
+}
+
+test "an older round under another file name is served once the draft is broken" with scenarios {
+  with_files([("fonts/sketch.bdf", sketch), ("fonts/round1/sketch-v1.bdf", old_sketch)], () => {
+    client = connect_to_catalogues("a", ["top", "round1"])
+    expect opened_by(client, sketch_name) == "Medium"
+    expect opened_by(client, "sketch-v1") == "Name error"
+
+    _ = save("sketch.bdf", sketch.replace("ENDFONT\n", ""))
+    expect drawings_by(client, [sketch_name, "sketch-v1"]) == [old_rows_of_a, old_rows_of_a]
+    expect opened_by(client, "sketch") == "Name error"
   })
 }

@@ -2,7 +2,7 @@
 import system
 import server/scenarios { checkpoint, wait }
 import ../main { before_start, start_server, with_files }
-import ../testing/machine { count_logged, make_link, point_link }
+import ../testing/machine { count_logged, make_folder, make_link, point_link }
 import ../testing/proofing { connect_to_catalogues, events, opened_by, rows_of }
 import ../testing/samples { old_rows_of_a, old_sketch, sketch, sketch_name }
 
@@ -95,5 +95,17 @@ test "a link that leads nowhere is logged once, unless its name is ignored" with
     expect count_logged("the link leads nowhere") == 3
     expect count_logged(".#sketch.bdf") == 0 and count_logged("deep") == 0
     expect opened_by(connect_to_catalogues("a", ["top", "round1"]), "sketch") == "Name error"
+  })
+}
+
+test "one round can't link to another's file" with scenarios {
+  with_files([("fonts/round1/sketch.bdf", old_sketch)], () => {
+    make_folder("round2")
+    make_link("fonts/round2/sketch.bdf", to: "../round1/sketch.bdf")
+    wait(2s)
+    expect connect_to_catalogues("a", ["round2"]).list_fonts("*") == []
+    expect count_logged("not serving round2/sketch.bdf") == 1
+    expect opened_by(connect_to_catalogues("b", ["round2", "round1"]), "sketch") == "Name error"
+    expect opened_by(connect_to_catalogues("c", ["round1"]), "sketch") == "old Medium"
   })
 }

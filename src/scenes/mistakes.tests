@@ -76,6 +76,23 @@ test "a font with a mistyped number is withdrawn, and the log says where" with s
   })
 }
 
+test "a file can't start with a byte order mark" with scenarios {
+  with_sample(client => {
+    logged = save("sketch.bdf", concat([[0xef, 0xbb, 0xbf], sketch]))
+    expect client.list_fonts("*") == []
+    expect logged.size == 1 and logged[0].contains("line 1: this isn't a BDF font")
+  })
+}
+
+test "a glyph needs its own DWIDTH, even if the font has one" with scenarios {
+  moved = sample_with(23, 23, "").replace("STARTPROPERTIES", "DWIDTH 6 0\nSTARTPROPERTIES")
+  with_sample(client => {
+    logged = save("sketch.bdf", moved)
+    expect client.list_fonts("*") == []
+    expect logged.size == 1 and logged[0].contains("line 25: the glyph has no DWIDTH")
+  })
+}
+
 test "a glyph may have no code, and another property may be a quoted number" with scenarios {
   (line, text, has_a) =
     each((21, "ENCODING -1", false), (21, "ENCODING -1 65", true), (7, `FAMILY_NAME "9"`, true))

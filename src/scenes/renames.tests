@@ -73,6 +73,27 @@ test "a file that never settles doesn't keep a name from being served again" wit
   })
 }
 
+test "if a backup is removed as its draft is saved, the name waits for the hold" with scenarios {
+  with_files([("fonts/sketch.bdf", sketch), ("fonts/backup.bdf", old_sketch)], () => {
+    client = connect("a", :big)
+    remove_file("fonts/backup.bdf")
+    write_file("fonts/sketch.bdf", concat([sketch, "\n"]))
+    expect drawings_during(2s, client, [sketch_name]).is_empty()
+    expect drawings_during(removal_time - 2s, client, [sketch_name]).keys() == [rows_of_a]
+  })
+}
+
+test "a catalogue that's moved away holds nothing back" with scenarios {
+  with_files([("fonts/a/sketch.bdf", sketch), ("fonts/round1/sketch.bdf", old_sketch)], () => {
+    client = connect_to_catalogues("a", ["a", "round1"])
+    expect opened_by(client, sketch_name) == "Medium"
+    move("fonts/a", "a")
+    wait(1500ms)
+    expect drawings_by(client, ["sketch", sketch_name]) == [old_rows_of_a, old_rows_of_a]
+    expect client.chosen() == ["a", "round1"]
+  })
+}
+
 test "a backup isn't served for a moment when its draft is renamed" with scenarios {
   with_sample(client => {
     _ = save("sketch_old.bdf", old_sketch)

@@ -23,6 +23,22 @@ test "an access context can be used from when it's created until it's freed" wit
   })
 }
 
+test "a client may have 16,384 access contexts at a time" with scenarios {
+  with_client(client => {
+    granted: List<u8> = [0, 0, 0, 0]
+    for first in 1..=16_384 by 1024 {
+      replies =
+        client.exchange(List.filled_by(1024, i => first + i).flat_map(id => client.about(8, id)))
+      expect replies.size == 1024
+        and replies.all(reply => reply.kind == 0 and reply.body == granted)
+    }
+
+    expect client.refusal(client.about(8, 16_385)) == (9, [])
+    expect client.ask(client.about(9, 1) + client.about(8, 16_385)).body == granted
+    client.open(1, "sketch")
+  })
+}
+
 test "resolutions are kept until they're replaced or reset" with scenarios {
   with_client(client => {
     two = client.shorts([100, 100, 120, 300, 600, 90])
