@@ -172,6 +172,63 @@ expect problem_with("NOTICE", "CHARS 1\nNOTICE") == "line 5: CHARS can't be amon
 expect problem_with("BITMAP", "CHARS 1\nBITMAP") == "line 14: CHARS can't be inside a glyph"
 expect problem_with("ENDFONT", "ENDFONT\nCHARS 1") == "line 19: CHARS comes after ENDFONT"
 
+// Returns why each keyword is refused, if it's put on a line before `next` and that line is blamed.
+fn misplaced_before(next: Str, value: Str) -> List<Text> {
+  file = "{small}\nCOMMENT last"
+  blame = "line {1 + (file.lines().find(next) else panic("no such line"))}: "
+  keywords.filter_map(keyword => {
+    refusal = refusal_of(file.replace(next, "{keyword} {value}\n{next}"))
+    "{keyword}: {try refusal.strip_prefix(blame)}"
+  })
+}
+
+expect misplaced_before("ENDFONT", "1") == [
+  "STARTFONT: a second font starts here",
+  "FONT: the font has a second FONT line",
+  "STARTPROPERTIES: the font has a second STARTPROPERTIES",
+  "ENDPROPERTIES: ENDPROPERTIES has no STARTPROPERTIES before it",
+  "CHARS: the font has a second CHARS line",
+  "ENCODING: ENCODING has no STARTCHAR before it",
+  "BBX: BBX has no STARTCHAR before it",
+  "BITMAP: BITMAP has no STARTCHAR before it",
+  "ENDCHAR: ENDCHAR has no STARTCHAR before it",
+]
+
+expect misplaced_before("FONT_ASCENT 5", "1") == [
+  "STARTFONT: a second font starts here",
+  "STARTPROPERTIES: the font has a second STARTPROPERTIES",
+  "CHARS: CHARS can't be among the properties",
+  "ENCODING: ENCODING has no STARTCHAR before it",
+]
+
+expect misplaced_before("FONT_ASCENT 5", `"1"`) == [
+  "STARTFONT: a second font starts here",
+  "STARTPROPERTIES: the font has a second STARTPROPERTIES",
+]
+
+expect misplaced_before("BITMAP", "0001") == [
+  "STARTFONT: a second font starts here",
+  "FONT: FONT can't be inside a glyph",
+  "STARTPROPERTIES: STARTPROPERTIES can't be inside a glyph",
+  "ENDPROPERTIES: ENDPROPERTIES has no STARTPROPERTIES before it",
+  "CHARS: CHARS can't be inside a glyph",
+  "STARTCHAR: the glyph has no BITMAP",
+  "ENCODING: the glyph has a second ENCODING",
+  "DWIDTH: the glyph has a second DWIDTH",
+  "BBX: the glyph has a second BBX",
+  "ENDCHAR: the glyph has no BITMAP",
+  "ENDFONT: the glyph has no BITMAP",
+]
+
+expect misplaced_before("COMMENT last", "1") == [
+  "CHARS: CHARS comes after ENDFONT",
+  "STARTCHAR: a glyph comes after ENDFONT",
+  "ENCODING: a glyph comes after ENDFONT",
+  "BBX: a glyph comes after ENDFONT",
+  "BITMAP: a glyph comes after ENDFONT",
+  "ENDCHAR: a glyph comes after ENDFONT",
+]
+
 test "CHARS needs a whole number from 0 up" {
   expect problem_with("CHARS 1", "CHARS {each("six", "-1", "", "1.0", "1 1", "\"1\"")}")
     == "line 8: CHARS needs a whole number from 0 up"
