@@ -63,22 +63,17 @@ pub fn parse(file: [u8]) -> Parsed fails Error {
 
     (keyword, arguments) = reader.next_statement()
     match keyword {
-      "FONT" if name is not none => reader.refuse("the font has a second FONT line")
-      "FONT" => name = reader.font_name(arguments)
+      "FONT" if name is none => name = reader.font_name(arguments)
       "SIZE" => if arguments.words().get(3) is some(depth) { reader.check_depth(depth) }
       "BITS_PER_PIXEL" => reader.check_depth(arguments)
       "STARTPROPERTIES" if properties is none => properties = reader.read_properties()
-      "CHARS" if declaration is not none => reader.refuse("the font has a second CHARS line")
-      "CHARS" => declaration = reader.declaration(arguments)
+      "CHARS" if declaration is none => declaration = reader.declaration(arguments)
       "STARTCHAR" => {
         reader.read_glyph(edit glyphs)
         glyph_count += 1
       }
       "ENDFONT" => break
-      else => {
-        reader.check_not_header(keyword)
-        reader.check_outside_glyph(keyword)
-      }
+      else => reader.check_place(:font, keyword)
     }
   }
 
@@ -236,17 +231,41 @@ fn statement_on(line: [u8]) -> ([u8], [u8]) {
   (line[..end], line[end..].trim())
 }
 
-// DWIDTH isn't here, since a font may have one too.
-fn is_only_for_glyphs(keyword: [u8]) -> Bool {
-  keyword is "STARTCHAR" | "ENCODING" | "BBX" | "BITMAP" | "ENDCHAR"
-}
+// Where a line stands. `font` is outside the properties and glyphs, and `trailer` is after ENDFONT.
+type Place = font | property(is_quoted: Bool) | glyph | trailer
 
-fn Reader.check_outside_glyph(self, keyword: [u8]) fails Error {
-  if is_only_for_glyphs(keyword) { @refuse("{keyword.utf8_lossy()} has no STARTCHAR before it") }
-}
+// Refuses a keyword that can't stand in this place. The readers of a font and of a glyph first take
+// the lines that they're waiting for, so one of those keywords only gets here the second time.
+fn Reader.check_place(self, place: Place, keyword: [u8]) fails Error {
+  match place {
+    :font => match keyword {
+      "FONT" | "CHARS" => @refuse("the font has a second {keyword.utf8_lossy()} line")
+      "ENCODING" | "BBX" | "BITMAP" | "ENDCHAR" =>
+        @refuse("{keyword.utf8_lossy()} has no STARTCHAR before it")
+      else => {}
+    }
+    :property(is_quoted) => match keyword {
+      "ENCODING" if not is_quoted => @refuse("ENCODING has no STARTCHAR before it")
+      "CHARS" if not is_quoted => @refuse("CHARS can't be among the properties")
+      else => {}
+    }
+    :glyph => match keyword {
+      // The end of one glyph has been lost, along with the start of another.
+      "ENCODING" | "DWIDTH" | "BBX" => @refuse("the glyph has a second {keyword.utf8_lossy()}")
+      "STARTCHAR" | "ENDCHAR" | "ENDFONT" => @refuse("the glyph has no BITMAP")
+      "FONT" | "STARTPROPERTIES" | "CHARS" =>
+        @refuse("{keyword.utf8_lossy()} can't be inside a glyph")
+      else => {}
+    }
+    :trailer => match keyword {
+      "STARTCHAR" | "ENCODING" | "BBX" | "BITMAP" | "ENDCHAR" =>
+        @refuse("a glyph comes after ENDFONT")
+      "CHARS" => @refuse("CHARS comes after ENDFONT")
+      else => return
+    }
+  }
 
-// These have one place in a file. Call this for a line that's anywhere else.
-fn Reader.check_not_header(self, keyword: [u8]) fails Error {
+  // These are out of place anywhere before ENDFONT.
   match keyword {
     "STARTFONT" => @refuse("a second font starts here")
     "STARTPROPERTIES" => @refuse("the font has a second STARTPROPERTIES")
@@ -269,8 +288,7 @@ fn Reader.read_trailer(edit self) fails Error {
     invariant @has_passed_no_code(old self)
 
     keyword = statement_on(@take_line()).0
-    if is_only_for_glyphs(keyword) { @refuse("a glyph comes after ENDFONT") }
-    if keyword == "CHARS" { @refuse("CHARS comes after ENDFONT") }
+    @check_place(:trailer, keyword)
   }
 }
 
@@ -327,12 +345,7 @@ fn Reader.read_properties(edit self) -> Properties fails Error {
     (name, value) = @next_statement()
     if unread - @rest.size > max_properties_size { @refuse("the properties take over 1 MiB") }
     if name == "ENDPROPERTIES" { return properties }
-    @check_not_header(name)
-    if name == "ENCODING" and not value.starts_with("\"") { @check_outside_glyph(name) }
-    if name == "CHARS" and not value.starts_with("\"") {
-      @refuse("CHARS can't be among the properties")
-    }
-
+    @check_place(:property(is_quoted: value.starts_with("\"")), name)
     if name == "BITS_PER_PIXEL" { @check_depth(value) }
     @add_property(edit properties, Property { name, value: @property_value(value) })
   }
@@ -395,19 +408,12 @@ fn Reader.read_glyph(edit self, edit glyphs: Map<u16, Glyph>) fails Error {
 
     (keyword, arguments) = @next_statement()
     match keyword {
-      // The end of one glyph has been lost, along with the start of another.
-      "ENCODING" if encoding is not none => @refuse("the glyph has a second ENCODING")
-      "DWIDTH" if advance is not none => @refuse("the glyph has a second DWIDTH")
-      "BBX" if rect is not none => @refuse("the glyph has a second BBX")
-      "ENCODING" => encoding = @encoding(arguments, glyphs)
-      "DWIDTH" => advance = @advance(arguments)
-      "BBX" => rect = @bounding_box(arguments)
+      "ENCODING" if encoding is none => encoding = @encoding(arguments, glyphs)
+      "DWIDTH" if advance is none => advance = @advance(arguments)
+      "BBX" if rect is none => rect = @bounding_box(arguments)
       "ATTRIBUTES" => attributes = @attributes(arguments)
       "BITMAP" => break
-      "STARTCHAR" | "ENDCHAR" | "ENDFONT" => @refuse("the glyph has no BITMAP")
-      "FONT" | "STARTPROPERTIES" | "CHARS" =>
-        @refuse("{keyword.utf8_lossy()} can't be inside a glyph")
-      else => @check_not_header(keyword)
+      else => @check_place(:glyph, keyword)
     }
   }
 
