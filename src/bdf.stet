@@ -2,6 +2,10 @@
 // that the protocol has no use for are skipped, and so is the count of properties. But a line
 // that's out of place is never skipped, since a glyph could be lost with it.
 import codec
+import ./bdf_lines {
+  Tally, arguments_of, as_list, has_end, has_passed, has_passed_line, keyword_of, tally,
+  tally_of_line,
+}
 import ./font { Description, Font, Glyph, Name, Property, Value }
 import ./picture { Coordinate, Picture, Rect, Span, max_reach }
 
@@ -33,18 +37,18 @@ type Declaration { glyph_count: Int, line_number: Int } where glyph_count >= 0
 pub fn parse(file: [u8]) -> Parsed fails Error {
   // No glyph is lost or made up, wherever in the file its ENCODING line is.
   claim if succeeds {
-    every code: u16 { result.font.glyphs.has(code) == has_encoding(file, code) }
+    every code: u16 { result.font.glyphs.has(code) == tally(file).codes.has(code) }
   }
 
   // A stray minus doesn't cost a glyph either, since its file is refused.
-  claim if succeeds { not has_stray_minus(file) }
+  claim if succeeds { not tally(file).has_stray_minus }
 
   // A file that stops before its ENDFONT is refused.
   claim if succeeds { has_end(file) }
 
   // So is one that doesn't say once how many glyphs it has, or has fewer. Each has an ENCODING.
   claim if succeeds {
-    count_lines(file, "CHARS") == 1 and 0 <= declared_glyphs(file) <= count_lines(file, "ENCODING")
+    tally(file).declared is [count] and 0 <= count <= tally(file).codes.size
   }
 
   var reader = Reader { rest: file }
@@ -52,14 +56,14 @@ pub fn parse(file: [u8]) -> Parsed fails Error {
 
   var name: Name? = none, properties: Properties? = none, glyphs = Map<u16, Glyph>()
   var declaration: Declaration? = none, glyph_count = 0  // That includes any that are left out.
+  spec var codes: List<Int> = []
   loop {
-    invariant if has_end(reader.rest) { has_end(file) }
-    invariant has_stray_minus(file) == has_stray_minus(reader.rest)
-    invariant every code: u16 {
-      has_encoding(file, code) == (glyphs.has(code) or has_encoding(reader.rest, code))
-    }
+    invariant has_passed(file, reader.rest, Tally {
+      codes,
+      declared: as_list(declaration?.glyph_count),
+    })
 
-    invariant has_counted(file, reader.rest, glyph_count, declaration?.glyph_count)
+    invariant codes.size == glyph_count and every code: u16 { glyphs.has(code) == codes.has(code) }
 
     (keyword, arguments) = reader.next_statement()
     match keyword {
@@ -69,7 +73,9 @@ pub fn parse(file: [u8]) -> Parsed fails Error {
       "STARTPROPERTIES" if properties is none => properties = reader.read_properties()
       "CHARS" if declaration is none => declaration = reader.declaration(arguments)
       "STARTCHAR" => {
+        spec ahead = tally(reader.rest).codes
         reader.read_glyph(edit glyphs)
+        spec codes = codes + [ahead[0]]
         glyph_count += 1
       }
       "ENDFONT" => break
@@ -85,105 +91,12 @@ pub fn parse(file: [u8]) -> Parsed fails Error {
   Parsed { font: drawn, first_cut_line: reader.first_cut_line }
 }
 
-// These five look at each line by itself, and know nothing of how a file is arranged.
-spec fn has_encoding(text: [u8], code: Int) -> Bool {
-  if text.is_empty() { return false }
-  (line, after) = text.cut('\n')
-  gives_code(keyword_of(line.trim()), arguments_of(line.trim()), code)
-    or has_encoding(after else [], code)
-}
-
-spec fn has_stray_minus(text: [u8]) -> Bool {
-  if text.is_empty() { return false }
-  (line, after) = text.cut('\n')
-  goes_below_minus_one(keyword_of(line.trim()), arguments_of(line.trim()))
-    or has_stray_minus(after else [])
-}
-
-spec fn has_end(text: [u8]) -> Bool {
-  if text.is_empty() { return false }
-  (line, after) = text.cut('\n')
-  keyword_of(line.trim()) == "ENDFONT" or has_end(after else [])
-}
-
-spec fn count_lines(text: [u8], keyword: [u8]) -> Int {
-  if text.is_empty() { return 0 }
-  (line, after) = text.cut('\n')
-  Int(is_statement(keyword, keyword_of(line.trim()), arguments_of(line.trim())))
-    + count_lines(after else [], keyword)
-}
-
-spec fn declared_glyphs(text: [u8]) -> Int {
-  if text.is_empty() { return 0 }
-  (line, after) = text.cut('\n')
-  (declared_by(keyword_of(line.trim()), arguments_of(line.trim())) else 0)
-    + declared_glyphs(after else [])
-}
-
-spec fn keyword_of(line: [u8]) -> [u8] {
-  line[..line.find_where(byte => byte.is_space()) else line.size]
-}
-
-spec fn arguments_of(line: [u8]) -> [u8] { line[keyword_of(line).size..].trim() }
-
-// With a quoted string, a line is a property that happens to have the keyword's name.
-spec fn is_statement(wanted: [u8], keyword: [u8], arguments: [u8]) -> Bool {
-  keyword == wanted and not arguments.starts_with("\"")
-}
-
-// The code is the last number, since it may follow a -1.
-spec fn gives_code(keyword: [u8], arguments: [u8], code: Int) -> Bool {
-  is_statement("ENCODING", keyword, arguments) and ends_in(arguments, code)
-}
-
-spec fn goes_below_minus_one(keyword: [u8], arguments: [u8]) -> Bool {
-  is_statement("ENCODING", keyword, arguments)
-    and any word in arguments.word_list() { parsed_int(word) is some(number) and number < -1 }
-}
-
-spec fn declared_by(keyword: [u8], arguments: [u8]) -> Int? {
-  if is_statement("CHARS", keyword, arguments) { parsed_int(arguments) else -1 } else { none }
-}
-
-spec fn ends_in(arguments: [u8], number: Int) -> Bool {
-  arguments.word_list().last() is some(word) and parsed_int(word) == number
-}
-
-// Whether the lines of `text` before `rest` have this many glyphs, and only this CHARS line, if
-// any.
-spec fn has_counted(text: [u8], rest: [u8], glyphs: Int, declared: Int?) -> Bool {
-  count_lines(text, "ENCODING") == glyphs + count_lines(rest, "ENCODING")
-    and count_lines(text, "CHARS") == Int(declared is not none) + count_lines(rest, "CHARS")
-    and declared_glyphs(text) == (declared else 0) + declared_glyphs(rest)
-}
-
-// Whether `keyword` and `arguments` were the only statement that was read since `before`.
-spec fn Reader.has_read(self, before: Reader, keyword: [u8], arguments: [u8]) -> Bool {
-  glyphs = Int(is_statement("ENCODING", keyword, arguments))
-  has_counted(before.rest, @rest, glyphs, declared_by(keyword, arguments))
-    and has_end(before.rest) == (keyword == "ENDFONT" or has_end(@rest))
-    and has_stray_minus(before.rest)
-      == (goes_below_minus_one(keyword, arguments) or has_stray_minus(@rest))
-    and every code: u16 {
-      has_encoding(before.rest, code)
-        == (gives_code(keyword, arguments, code) or has_encoding(@rest, code))
-    }
-}
-
-// Whether nothing that was read since `before` gave a code or a count.
-spec fn Reader.has_passed_no_code(self, before: Reader) -> Bool {
-  (has_end(before.rest) or not has_end(@rest))
-    and has_counted(before.rest, @rest, 0, none)
-    and has_stray_minus(before.rest) == has_stray_minus(@rest)
-    and every code: u16 { has_encoding(before.rest, code) == has_encoding(@rest, code) }
-}
-
 fn Reader.refuse(self, problem: Str) -> never fails Error {
   fail Error { line_number: @line_number, problem }
 }
 
 fn Reader.take_line(edit self) -> [u8] {
-  claim @has_read(old self, keyword_of(result), arguments_of(result))
+  claim has_passed_line(old @rest, @rest, keyword_of(result), arguments_of(result))
 
   (line, after) = @rest.cut('\n')
   @rest = after else []
@@ -194,11 +107,11 @@ fn Reader.take_line(edit self) -> [u8] {
 // Returns the next line that isn't blank or a comment.
 fn Reader.next_line(edit self) -> [u8] fails Error {
   claim if succeeds {
-    @has_read(old self, keyword_of(result), arguments_of(result))
+    has_passed_line(old @rest, @rest, keyword_of(result), arguments_of(result))
   }
 
   loop {
-    invariant @has_read(old self, [], [])
+    invariant has_passed_line(old @rest, @rest, [], [])
 
     if @rest.is_empty() { @refuse("the file ends before ENDFONT") }
     line = @take_line()
@@ -218,7 +131,7 @@ fn is_comment(line: [u8]) -> Bool {
 }
 
 fn Reader.next_statement(edit self) -> ([u8], [u8]) fails Error {
-  claim if succeeds { @has_read(old self, result.0, result.1) }
+  claim if succeeds { has_passed_line(old @rest, @rest, result.0, result.1) }
 
   statement_on(@next_line())
 }
@@ -276,16 +189,10 @@ fn Reader.check_place(self, place: Place, keyword: [u8]) fails Error {
 
 // Reads what follows ENDFONT.
 fn Reader.read_trailer(edit self) fails Error {
-  claim if succeeds {
-    every code: u16 { not has_encoding(old @rest, code) }
-  }
-
-  claim if succeeds {
-    has_counted(old @rest, [], 0, none) and not has_stray_minus(old @rest)
-  }
+  claim if succeeds { tally(old @rest) == Tally {} }
 
   while not @rest.is_empty() {
-    invariant @has_passed_no_code(old self)
+    invariant has_passed(old @rest, @rest, Tally {})
 
     keyword = statement_on(@take_line()).0
     @check_place(:trailer, keyword)
@@ -335,12 +242,12 @@ fn Reader.check_depth(self, depth: [u8]) fails Error {
 }
 
 fn Reader.read_properties(edit self) -> Properties fails Error {
-  claim if succeeds { @has_passed_no_code(old self) }
+  claim if succeeds { has_passed(old @rest, @rest, Tally {}) }
 
   var properties = Properties {}
   unread = @rest.size
   loop {
-    invariant @has_passed_no_code(old self)
+    invariant has_passed(old @rest, @rest, Tally {})
 
     (name, value) = @next_statement()
     if unread - @rest.size > max_properties_size { @refuse("the properties take over 1 MiB") }
@@ -388,23 +295,16 @@ fn describe(name: Name, given: Properties) -> Description {
 
 // Adds the glyph to `glyphs`, unless it has no code that the protocol can ask for.
 fn Reader.read_glyph(edit self, edit glyphs: Map<u16, Glyph>) fails Error {
-  claim if succeeds and has_end(@rest) { has_end(old @rest) }
-  claim if succeeds { has_counted(old @rest, @rest, 1, none) }
-  claim if succeeds { has_stray_minus(old @rest) == has_stray_minus(@rest) }
+  // It passes just one ENCODING line, and that's the code that it adds.
   claim if succeeds {
-    every code: u16 {
-      (glyphs.has(code) or has_encoding(@rest, code))
-        == ((old glyphs).has(code) or has_encoding(old @rest, code))
-    }
+    tally(old @rest).codes.first() is some(own)
+      and has_passed(old @rest, @rest, Tally { codes: [own] })
+      and every code: u16 { glyphs.has(code) == ((old glyphs).has(code) or code == own) }
   }
 
   var encoding: Int? = none, advance: Coordinate? = none, rect: Rect? = none, attributes: u16 = 0
   loop {
-    invariant every code: u16 {
-      has_encoding(old @rest, code) == (encoding == Int(code) or has_encoding(@rest, code))
-    }
-
-    invariant has_counted(old @rest, @rest, Int(encoding is not none), none)
+    invariant has_passed(old @rest, @rest, Tally { codes: as_list(encoding) })
 
     (keyword, arguments) = @next_statement()
     match keyword {
@@ -425,10 +325,8 @@ fn Reader.read_glyph(edit self, edit glyphs: Map<u16, Glyph>) fails Error {
 
 fn Reader.encoding(self, arguments: [u8], taken: Map<u16, Glyph>) -> Int fails Error {
   claim if succeeds {
-    ends_in(arguments, result) and not arguments.starts_with("\"")
+    tally_of_line("ENCODING", arguments) == Tally { codes: [result] }
   }
-
-  claim if succeeds { not goes_below_minus_one("ENCODING", arguments) }
 
   number = match @numbers(arguments) {
     [code] | [-1, code] => code
@@ -464,7 +362,7 @@ fn Reader.attributes(self, arguments: [u8]) -> u16 fails Error {
 
 // Reads the rows that follow BITMAP, and the ENDCHAR after them.
 fn Reader.read_picture(edit self, rect: Rect) -> Picture fails Error {
-  claim if succeeds { @has_passed_no_code(old self) }
+  claim if succeeds { has_passed(old @rest, @rest, Tally {}) }
 
   var rows = List<u8>(), count = 0
   loop {
