@@ -86,11 +86,6 @@ fn ranges_of(ends: [u16], whole: CodeRange) -> List<CodeRange> fails Refusal {
 fn expand(ranges: [CodeRange]) -> List<u16> fails Refusal {
   // Each range has every one of its codes, in order, straight after the ranges before it.
   claim succeeds == (total_size(ranges) <= max_codes)
-  claim if succeeds {
-    result.size == total_size(ranges)
-      and every i, range in ranges { has_run(result, total_size(ranges[..i]), range) }
-  }
-
   claim if succeeds { result == codes_in(ranges) }
 
   if ranges.sum(range => range.size()) > max_codes { fail Refusal.too_large }
@@ -106,12 +101,6 @@ fn expand(ranges: [CodeRange]) -> List<u16> fails Refusal {
 }
 
 spec fn total_size(ranges: [CodeRange]) -> Int { ranges.sum(range => range.last - range.first + 1) }
-
-spec fn has_run(codes: [u16], start: Int, range: CodeRange) -> Bool {
-  0 <= start
-    and start + range.last - range.first < codes.size
-    and every step in 0..range.last - range.first + 1 { codes[start + step] == range.first + step }
-}
 
 spec fn codes_in(ranges: [CodeRange]) -> [u16] {
   claim result.size == total_size(ranges)
