@@ -182,18 +182,15 @@ pub fn Folder.scan(edit self, is_first: Bool) -> List<Text> {
 
     _ = tasks.yield_now()
     file: Path = "{@path}/{name}"
-    found = link.follow(file) catch e {
-      drafts[name] = @new_draft(none, :unusable(e.reason))
-      none
-    }
-
-    if found?.kind is some(:folder) {
+    found = link.follow(file)
+    if found is :folder {
       others.push(name)
       continue
     }
 
     file_names.push(name)
-    stat = found else continue
+    if found is :unreachable(reason) { drafts[name] = @new_draft(none, :unusable(reason)) }
+    :file(stat) = found else continue
     sightings[name] = stat
 
     // A file that changed since the last scan may still be being written, so it waits for the next.

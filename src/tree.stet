@@ -58,7 +58,10 @@ fn Tree.scan(edit self, is_first: Bool) {
   claim if fails { Folder.scan.calls.size == 1 }
 
   others = @folders[library.top].scan(is_first)
-  @keep_subfolders(@find_subfolders(others))
+  var subfolders = @find_subfolders(others)
+  subfolders.skip_bad_names()
+  @log_skipped(subfolders.skipped)
+  @keep_subfolders(subfolders.names)
 
   var unlisted = Set<Text>()
   for key, edit subfolder in @folders {
@@ -76,29 +79,61 @@ fn Tree.scan(edit self, is_first: Bool) {
   @unlisted = unlisted
 }
 
-// Returns those of `names` that are catalogues, and logs each new reason why one is skipped.
-fn Tree.find_subfolders(edit self, names: [Text]) -> Set<Text> {
-  var found = Set<Text>(), counts = Map<Text, Int>(), skipped = Map<Text, Text>()
+// The folders in the fonts folder, as they're spelled, and why each one that's left out is.
+type Subfolders { names: Set<Text> = Set(), skipped: Map<Text, Text> = Map() }
+
+fn Tree.find_subfolders(self, names: [Text]) -> Subfolders {
+  var found = Subfolders {}
   for name in names {
     _ = tasks.yield_now()
     path: Path = "{@path}/{name}"
-    is_folder = (link.follow(path)?.kind is some(:folder)) catch e {
+    match link.follow(path) {
+      :folder => found.names.add(name)
+
       // A real folder that can't be looked at stays, like one that can't be listed.
-      stays = @folders.any((_, known) => known.prefix == prefix_of(name)) and not link.is_at(path)
-      if not stays { skipped[name] = e.reason }
-      stays
-    }
-
-    if is_folder {
-      found.add(name)
-      counts.increment(name.lower_ascii())
+      :unreachable(_) if @has_subfolder(name) and not link.is_link(path) => found.names.add(name)
+      :unreachable(reason) => found.skipped[name] = reason
+      :file(_) | :missing => {}
     }
   }
 
-  for name in found {
-    if fault_of(name, counts[name.lower_ascii()]) is some(fault) { skipped[name] = fault }
+  found
+}
+
+// Whether a subfolder with exactly this spelling is a catalogue already.
+fn Tree.has_subfolder(self, name: Str) -> Bool {
+  key = pattern.key_of(name)
+  key != library.top and @folders.get(key) is some(known) and known.catalogue.name == name.bytes
+}
+
+fn Subfolders.skip_bad_names(edit self) {
+  var counts = Map<Text, Int>()
+  for name in @names { counts.increment(pattern.key_of(name)) }
+  for name in @names {
+    if fault_of(name, counts) is some(fault) { @skipped[name] = fault }
   }
 
+  @names.retain(name => not @skipped.has(name))
+}
+
+// Says why a folder can't be a catalogue. `counts` has how many folders have each key.
+fn fault_of(name: Str, counts: Map<Text, Int>) -> Str? {
+  key = pattern.key_of(name)
+  if not pattern.is_plain(name) {
+    "a catalogue's name may have only ASCII letters, digits, spaces, dots, _ and -"
+  } else if Name.of(copy name.bytes) is none {
+    "the protocol allows a name only 255 bytes"
+  } else if key == library.all or key == library.top {
+    "the names all and top are reserved"
+  } else if counts[key] > 1 {
+    "another folder has the same name, ignoring case"
+  } else {
+    none
+  }
+}
+
+// Logs each reason that's new since the last scan.
+fn Tree.log_skipped(edit self, take skipped: Map<Text, Text>) {
   for name, reason in skipped {
     if @skipped.get(name) != reason and not tasks.is_canceled() {
       Log.line("skipping {name}: {reason}")
@@ -106,37 +141,21 @@ fn Tree.find_subfolders(edit self, names: [Text]) -> Set<Text> {
   }
 
   @skipped = skipped
-  found.filter(name => not @skipped.has(name))
 }
-
-// Says why a folder can't be a catalogue. `count` is how many have its name, ignoring case.
-fn fault_of(name: Str, count: Int) -> Str? {
-  if not pattern.is_plain(name) {
-    "a catalogue's name may have only ASCII letters, digits, spaces, dots, _ and -"
-  } else if Name.of(copy name.bytes) is none {
-    "the protocol allows a name only 255 bytes"
-  } else if name.lower_ascii() is "all" | "top" {
-    "the names all and top are reserved"
-  } else if count > 1 {
-    "another folder has the same name, ignoring case"
-  } else {
-    none
-  }
-}
-
-fn prefix_of(subfolder: Str) -> Text { "{subfolder}/" }
 
 // Forgets the subfolders that aren't among `names`, and starts on those that are new.
 fn Tree.keep_subfolders(edit self, names: Set<Text>) {
-  prefixes = Set.of(names.map(name => prefix_of(name)))
+  // This goes by spelling and not by key, so a folder whose case has changed is a new catalogue.
   count = @folders.size
-  @folders.retain((key, known) => key == library.top or prefixes.has(known.prefix))
+  @folders.retain(
+    (key, known) => key == library.top or names.has(known.catalogue.name.utf8_lossy())
+  )
   if @folders.size != count { @is_stale = true }
 
   for name in names {
     key = pattern.key_of(name)
     if @folders.has(key) { continue }
-    @folders[key] = Folder("{@path}/{name}", copy name.bytes, prefix_of(name))
+    @folders[key] = Folder("{@path}/{name}", copy name.bytes, prefix: "{name}/")
     @is_stale = true
   }
 }
