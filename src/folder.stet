@@ -15,7 +15,7 @@ const max_file_size = 64 << 20  // That's 1 KiB for each code that the protocol 
 
 // What came of reading a file. `number` is different for each reading. Without a `stat`, the file
 // couldn't be read, and is tried again at each scan.
-data Draft { number: Int, stat: io.Stat?, outcome: Outcome }
+data Reading { number: Int, stat: io.Stat?, outcome: Outcome }
 type Outcome = parsed(Frozen<Entry>) | unusable(reason: Text)
 
 // The Maps are by file name, and are as the last scan left them.
@@ -25,27 +25,27 @@ pub type Folder {
   pub readonly catalogue: Frozen<Catalogue>,
   file_names: List<Text> = [],  // of all the font files, even a link that leads nowhere
   sightings: Map<Text, io.Stat> = Map(),
-  drafts: Map<Text, Draft> = Map(),
+  readings: Map<Text, Reading> = Map(),
   problems: Map<Text, Text> = Map(),
-  served: Set<Int> = Set(),        // the numbers of the drafts in the catalogue
+  served: Set<Int> = Set(),        // the numbers of the readings in the catalogue
   shared_keys: Set<Text> = Set(),  // of the names that aren't served because files share them
   holds: List<Hold> = [],
   held: Held = Held {},               // what `holds` come to
   scanned_at: MonotonicTime? = none,  // when the last scan began
-  readings: Int = 0,
+  reading_count: Int = 0,
   history: ProofOnly<List<Outcome>> = proof_only([]),                // of each reading
   shelved: ProofOnly<Map<Text, Frozen<Entry>>> = proof_only(Map()),  // the last fonts put there
 }
   // A draft's number stands for its outcome, so the catalogue isn't stale while `served` is right.
-  claim @history.size == @readings
-  claim every _, draft in @drafts { is_recorded(draft, @history) }
+  claim @history.size == @reading_count
+  claim every _, reading in @readings { is_recorded(reading, @history) }
   claim are_numbered(@shelved, @served, @history)
   claim @catalogue.fonts.holds_just(@shelved)
-  claim every name, draft in @drafts { draft.outcome.is_from(name) }
+  claim every name, reading in @readings { reading.outcome.is_from(name) }
   claim every method except [publish] { identical(@catalogue, old @catalogue) }
 
-spec fn is_recorded(draft: Draft, history: [Outcome]) -> Bool {
-  1 <= draft.number <= history.size and identical(history[draft.number - 1], draft.outcome)
+spec fn is_recorded(reading: Reading, history: [Outcome]) -> Bool {
+  1 <= reading.number <= history.size and identical(history[reading.number - 1], reading.outcome)
 }
 
 // Whether `fonts` are just the ones that the readings with these numbers gave.
@@ -88,39 +88,44 @@ spec fn Outcome.is_from(self, name: Str) -> Bool {
 }
 
 // Whether no whole file other than `name` has this key.
-spec fn is_alone(name: Text, key: Text, drafts: Map<Text, Draft>) -> Bool {
-  every other, draft in drafts { other == name or not draft.outcome.has_key(key) }
+spec fn is_alone(name: Text, key: Text, readings: Map<Text, Reading>) -> Bool {
+  every other, reading in readings { other == name or not reading.outcome.has_key(key) }
 }
 
-spec fn has_whole_file(key: Text, drafts: Map<Text, Draft>) -> Bool {
-  any _, draft in drafts { draft.outcome.has_key(key) }
+spec fn has_whole_file(key: Text, readings: Map<Text, Reading>) -> Bool {
+  any _, reading in readings { reading.outcome.has_key(key) }
 }
 
-spec fn is_shared(key: Text, drafts: Map<Text, Draft>) -> Bool {
-  any name, draft in drafts {
-    draft.outcome.has_key(key) and not is_alone(name, key, drafts)
+spec fn is_shared(key: Text, readings: Map<Text, Reading>) -> Bool {
+  any name, reading in readings {
+    reading.outcome.has_key(key) and not is_alone(name, key, readings)
   }
 }
 
-spec fn Draft.has_short_name(self, name: Text, key: Text) -> Bool {
+spec fn Reading.has_short_name(self, name: Text, key: Text) -> Bool {
   @outcome is :parsed(_) and short_name.key_of(name) == key
 }
 
 // Whether `names` are those of the whole files, along with any that are `held`.
-spec fn are_short_names_for(names: ShortNames, drafts: Map<Text, Draft>, held: ShortNames) -> Bool {
+spec fn are_short_names_for(
+  names: ShortNames,
+  readings: Map<Text, Reading>,
+  held: ShortNames,
+) -> Bool {
   (every key: Text {
     names.owned.has(key)
-      == (held.owned.has(key) or any name, draft in drafts { draft.has_short_name(name, key) })
+      == (held.owned.has(key)
+        or any name, reading in readings { reading.has_short_name(name, key) })
   })
     and every key: Text {
-      names.shared.has(key) == (held.shared.has(key) or is_short_name_shared(key, drafts))
+      names.shared.has(key) == (held.shared.has(key) or is_short_name_shared(key, readings))
     }
 }
 
-spec fn is_short_name_shared(key: Text, drafts: Map<Text, Draft>) -> Bool {
-  any name, draft in drafts {
-    draft.has_short_name(name, key)
-      and any other, each in drafts { other != name and each.has_short_name(other, key) }
+spec fn is_short_name_shared(key: Text, readings: Map<Text, Reading>) -> Bool {
+  any name, reading in readings {
+    reading.has_short_name(name, key)
+      and any other, each in readings { other != name and each.has_short_name(other, key) }
   }
 }
 
@@ -128,16 +133,16 @@ spec fn is_short_name_shared(key: Text, drafts: Map<Text, Draft>) -> Bool {
 // is among them unless it's `held`.
 spec fn are_served_for(
   fonts: Map<Text, Frozen<Entry>>,
-  drafts: Map<Text, Draft>,
+  readings: Map<Text, Reading>,
   held: Set<Text>,
 ) -> Bool {
   (every key, entry in fonts {
-    any name, draft in drafts {
-      draft.outcome.is_font(key, entry) and is_alone(name, key, drafts)
+    any name, reading in readings {
+      reading.outcome.is_font(key, entry) and is_alone(name, key, readings)
     }
   })
-    and every name, draft in drafts {
-      if draft.outcome is :parsed(entry) and is_alone(name, entry.key, drafts) {
+    and every name, reading in readings {
+      if reading.outcome is :parsed(entry) and is_alone(name, entry.key, readings) {
         fonts.has(entry.key) or held.has(entry.key)
       }
     }
@@ -147,30 +152,31 @@ pub fn Folder.new(take path: Path, take name: Name, take prefix: Text) -> Folder
   Folder { path, prefix, catalogue: Frozen.of(Catalogue.empty(name)) }
 }
 
-// Reads the font files that have changed. Returns the other names, which may be those of folders.
-pub fn Folder.scan(edit self, is_first: Bool) -> List<Text> {
+// Reads the font files that have changed. If they `must_settle`, it only reads those that the last
+// scan saw just as they are. Returns the other names, which may be those of folders.
+pub fn Folder.scan(edit self, must_settle: Bool) -> List<Text> {
   // No file, whatever is wrong with it, stops the others from being read.
   claim if fails { io.list_names failed _ and identical(self, old self) }
 
-  // A file's draft is the one that it had, unless it has just been read or is unusable.
-  claim every name, draft in @drafts {
-    draft.outcome is :unusable(_)
-      or ((old @drafts).get(name) is some(earlier) and identical(earlier, draft))
-      or any Folder.read_draft(_, _, _, _) returned some(fresh) { identical(fresh, draft) }
+  // A file's reading is the one that it had, unless it has just been read or is unusable.
+  claim every name, reading in @readings {
+    reading.outcome is :unusable(_)
+      or ((old @readings).get(name) is some(earlier) and identical(earlier, reading))
+      or any Folder.read_file(_, _, _, _) returned some(fresh) { identical(fresh, reading) }
   }
 
   began = Clock.monotonic()
-  var sightings = Map<Text, io.Stat>(), drafts = Map<Text, Draft>()
+  var sightings = Map<Text, io.Stat>(), readings = Map<Text, Reading>()
   var file_names = List<Text>(), others = List<Text>()
   for name in io.list_names(@path) {
-    invariant every each, draft in drafts {
-      is_recorded(draft, @history) and draft.outcome.is_from(each)
+    invariant every each, reading in readings {
+      is_recorded(reading, @history) and reading.outcome.is_from(each)
     }
 
-    invariant every each, draft in drafts {
-      draft.outcome is :unusable(_)
-        or (@drafts.get(each) is some(earlier) and identical(earlier, draft))
-        or any Folder.read_draft(_, _, _, _) returned some(fresh) { identical(fresh, draft) }
+    invariant every each, reading in readings {
+      reading.outcome is :unusable(_)
+        or (@readings.get(each) is some(earlier) and identical(earlier, reading))
+        or any Folder.read_file(_, _, _, _) returned some(fresh) { identical(fresh, reading) }
     }
 
     // Editors and file systems keep their own files under names that start with a dot.
@@ -189,26 +195,26 @@ pub fn Folder.scan(edit self, is_first: Bool) -> List<Text> {
     }
 
     file_names.push(name)
-    if found is :unreachable(reason) { drafts[name] = @new_draft(none, :unusable(reason)) }
+    if found is :unreachable(reason) { readings[name] = @record(none, :unusable(reason)) }
     :file(stat) = found else continue
     sightings[name] = stat
 
     // A file that changed since the last scan may still be being written, so it waits for the next.
-    is_settled = is_first or @sightings.get(name) == stat
-    is_due = is_settled and @drafts.get(name)?.stat != stat
-    if is_due and @read_draft(name, file, stat) is some(latest) {
-      drafts[name] = latest
-    } else if @drafts.get(name) is some(earlier) {
-      drafts[name] = earlier
+    is_settled = not must_settle or @sightings.get(name) == stat
+    is_due = is_settled and @readings.get(name)?.stat != stat
+    if is_due and @read_file(name, file, stat) is some(latest) {
+      readings[name] = latest
+    } else if @readings.get(name) is some(earlier) {
+      readings[name] = earlier
     }
   }
 
-  @holds = @next_holds(@find_gone(file_names, sightings), sightings, drafts)
+  @holds = @next_holds(@find_gone(file_names, sightings), sightings, readings)
   @held = Held.of(@holds)
   @scanned_at = began
   @file_names = file_names
   @sightings = sightings
-  @drafts = drafts
+  @readings = readings
   others
 }
 
@@ -242,83 +248,86 @@ fn Folder.next_holds(
   self,
   gone: [Text],
   sightings: Map<Text, io.Stat>,
-  drafts: Map<Text, Draft>,
+  readings: Map<Text, Reading>,
 ) -> List<Hold> {
   now = Clock.monotonic()
 
   // A file that goes before it's read may be any of the held ones, on the move again.
-  is_renewed = gone.any(name => is_unread(name, @sightings, @drafts))
+  is_renewed = gone.any(name => is_unread(name, @sightings, @readings))
   var holds = List<Hold>()
   for each in @holds {
     is_over = @scanned_at is some(time) and each.is_over(time)
     if is_renewed {
       holds.push(Hold { ..each, since: now })
-    } else if not is_over or is_unread(each.file_name, sightings, drafts) {
+    } else if not is_over or is_unread(each.file_name, sightings, readings) {
       holds.push(each)
     }
   }
 
   if gone.is_empty() { return holds }
 
-  owners = @owners(drafts)
+  owners = @owners(readings)
   for name in gone {
-    holds.push(owners.hold_for(name, key_in(@drafts, name), now))
+    holds.push(owners.hold_for(name, key_in(@readings, name), now))
   }
 
   holds
 }
 
 // Returns the whole files that may have been here together since the last scan.
-fn Folder.owners(self, drafts: Map<Text, Draft>) -> Owners {
+fn Folder.owners(self, readings: Map<Text, Reading>) -> Owners {
   var owners = Owners {}
   for name in @file_names {
-    if key_in(@drafts, name) is some(key) { owners.add(name, key) }
-    if key_in(drafts, name) is some(key) { owners.add(name, key) }
+    if key_in(@readings, name) is some(key) { owners.add(name, key) }
+    if key_in(readings, name) is some(key) { owners.add(name, key) }
   }
 
   owners
 }
 
-fn key_in(drafts: Map<Text, Draft>, name: Str) -> Text? {
-  if drafts.get(name)?.outcome is some(:parsed(entry)) { entry.key } else { none }
+fn key_in(readings: Map<Text, Reading>, name: Str) -> Text? {
+  if readings.get(name)?.outcome is some(:parsed(entry)) { entry.key } else { none }
 }
 
 // Whether the file is waiting to be read. One that couldn't be read isn't.
-fn is_unread(name: Str, sightings: Map<Text, io.Stat>, drafts: Map<Text, Draft>) -> Bool {
+fn is_unread(name: Str, sightings: Map<Text, io.Stat>, readings: Map<Text, Reading>) -> Bool {
   stat = sightings.get(name) else return false
-  draft = drafts.get(name) else return true
-  draft.stat is some(last_read) and last_read != stat
+  reading = readings.get(name) else return true
+  reading.stat is some(last_read) and last_read != stat
 }
 
 fn Folder.label(self, name: Str) -> Text { "{@prefix}{name}" }
 
 // Returns none if the file has been moved or changed since `stat`, which the next scan will see.
-fn Folder.read_draft(edit self, name: Str, file: Path, stat: io.Stat) -> Draft? {
+fn Folder.read_file(edit self, name: Str, file: Path, stat: io.Stat) -> Reading? {
   claim (old @history).is_prefix_of(@history)
-  claim if result is some(draft) { is_recorded(draft, @history) and draft.outcome.is_from(name) }
-  claim if result is some(draft) and draft.outcome is :parsed(entry) {
+  claim if result is some(reading) {
+    is_recorded(reading, @history) and reading.outcome.is_from(name)
+  }
+
+  claim if result is some(reading) and reading.outcome is :parsed(entry) {
     any io.read(from, _) returned bytes {
       from == file and identical(entry.font.value, bdf.parse(bytes).font)
     }
   }
 
-  if stat.kind is not :file { return @new_draft(stat, :unusable("it isn't a plain file")) }
+  if stat.kind is not :file { return @record(stat, :unusable("it isn't a plain file")) }
   bytes = io.read(file, max_file_size) catch e {
     if e.reason is :missing { return none }
-    return @new_draft(none, :unusable(e.unquoted()))
+    return @record(none, :unusable(e.unquoted()))
   }
 
   after = io.stat(file) catch _ { return none }
   if after != stat { return none }
-  @new_draft(stat, parse(name, @label(name), stat, bytes))
+  @record(stat, parse(name, @label(name), stat, bytes))
 }
 
-fn Folder.new_draft(edit self, stat: io.Stat?, take outcome: Outcome) -> Draft {
+fn Folder.record(edit self, stat: io.Stat?, take outcome: Outcome) -> Reading {
   claim is_recorded(result, @history) and (old @history).is_prefix_of(@history)
 
-  @readings += 1
+  @reading_count += 1
   @history = proof_only(@history + [outcome])
-  Draft { number: @readings, stat, outcome }
+  Reading { number: @reading_count, stat, outcome }
 }
 
 // Clients are served while a large font is parsed, and a parse that panics costs only that font.
@@ -346,32 +355,34 @@ fn parse(name: Str, label: Str, stat: io.Stat, bytes: [u8]) -> Outcome {
 }
 
 // Pairs each whole file that shares its font's name with another that has it.
-fn find_namesakes(drafts: Map<Text, Draft>) -> Map<Text, Text> {
-  claim every name, draft in drafts {
-    if draft.outcome is :parsed(entry) { result.has(name) == not is_alone(name, entry.key, drafts) }
+fn find_namesakes(readings: Map<Text, Reading>) -> Map<Text, Text> {
+  claim every name, reading in readings {
+    if reading.outcome is :parsed(entry) {
+      result.has(name) == not is_alone(name, entry.key, readings)
+    }
   }
 
   var first_files = Map<Text, Text>(), namesakes = Map<Text, Text>()
-  for name, draft in drafts {
+  for name, reading in readings {
     invariant every key, first in first_files {
-      not _rest.has(first) and drafts.get(first) is some(each) and each.outcome.has_key(key)
+      not _rest.has(first) and readings.get(first) is some(each) and each.outcome.has_key(key)
     }
 
     invariant every file, other in namesakes {
       file != other
-        and drafts.get(file)?.outcome is some(:parsed(entry))
-        and drafts.get(other) is some(each)
+        and readings.get(file)?.outcome is some(:parsed(entry))
+        and readings.get(other) is some(each)
         and each.outcome.has_key(entry.key)
     }
 
-    invariant every file, each in drafts {
+    invariant every file, each in readings {
       if not _rest.has(file) and each.outcome is :parsed(entry) {
         first_files.get(entry.key) is some(first)
           and (first == file or (namesakes.has(file) and namesakes.has(first)))
       }
     }
 
-    :parsed(entry) = draft.outcome else continue
+    :parsed(entry) = reading.outcome else continue
     if first_files.get(entry.key) is some(first) {
       namesakes[name] = first
       namesakes[first] = name
@@ -384,7 +395,8 @@ fn find_namesakes(drafts: Map<Text, Draft>) -> Map<Text, Text> {
 }
 
 fn Folder.unusable_files(self) -> Set<Text> {
-  var names = Set.of(@file_names.filter(name => @drafts.get(name)?.outcome is not some(:parsed(_))))
+  var names =
+    Set.of(@file_names.filter(name => @readings.get(name)?.outcome is not some(:parsed(_))))
   names.add_all(@held.unusable_files)
   names
 }
@@ -392,32 +404,32 @@ fn Folder.unusable_files(self) -> Set<Text> {
 fn Folder.owned_keys(self) -> Set<Text> {
   claim every key: Text {
     result.has(key)
-      == (has_whole_file(key, @drafts) or @held.sole_keys.has(key) or @held.shared_keys.has(key))
+      == (has_whole_file(key, @readings) or @held.sole_keys.has(key) or @held.shared_keys.has(key))
   }
 
   var keys = copy @held.sole_keys
   keys.add_all(@held.shared_keys)
-  for _, draft in @drafts {
-    if draft.outcome is :parsed(entry) { keys.add(entry.key) }
+  for _, reading in @readings {
+    if reading.outcome is :parsed(entry) { keys.add(entry.key) }
   }
 
   keys
 }
 
 fn Folder.short_names(self) -> ShortNames {
-  claim are_short_names_for(result, @drafts, @held.short_names)
+  claim are_short_names_for(result, @readings, @held.short_names)
 
   var names = ShortNames {}
-  for name, draft in @drafts {
+  for name, reading in @readings {
     invariant every key: Text {
       names.owned.has(key)
-        == any file, each in @drafts { not _rest.has(file) and each.has_short_name(file, key) }
+        == any file, each in @readings { not _rest.has(file) and each.has_short_name(file, key) }
     }
 
-    invariant every key in names.shared { is_short_name_shared(key, @drafts) }
+    invariant every key in names.shared { is_short_name_shared(key, @readings) }
     invariant every key: Text {
-      every file, each in @drafts {
-        every other, twin in @drafts {
+      every file, each in @readings {
+        every other, twin in @readings {
           if file != other
               and not _rest.has(file)
               and not _rest.has(other)
@@ -429,7 +441,7 @@ fn Folder.short_names(self) -> ShortNames {
       }
     }
 
-    if draft.outcome is :parsed(_) { names.add(name) }
+    if reading.outcome is :parsed(_) { names.add(name) }
   }
 
   names.owned.add_all(@held.short_names.owned)
@@ -442,13 +454,13 @@ fn Folder.short_names(self) -> ShortNames {
 // files that share a name, since any of them could be a backup. Returns whether anything changed.
 pub fn Folder.publish(edit self) -> Bool {
   // The catalogue has just the fonts that should be served.
-  claim are_served_for(@shelved, @drafts, @shared_keys) and identical(@drafts, old @drafts)
+  claim are_served_for(@shelved, @readings, @shared_keys) and identical(@readings, old @readings)
   claim result or identical(@catalogue, old @catalogue)
 
   // It keeps the names of its whole files from later catalogues, and those that are held.
   claim every key: Text {
     @catalogue.owned_keys.has(key)
-      == (has_whole_file(key, @drafts) or @held.sole_keys.has(key) or @held.shared_keys.has(key))
+      == (has_whole_file(key, @readings) or @held.sole_keys.has(key) or @held.shared_keys.has(key))
   }
 
   claim every key: Text { @catalogue.awaited_keys.has(key) == @held.sole_keys.has(key) }
@@ -459,40 +471,42 @@ pub fn Folder.publish(edit self) -> Bool {
   claim every name: Text {
     @catalogue.unusable_files.has(name)
       == (@held.unusable_files.has(name)
-        or (@file_names.has(name) and @drafts.get(name)?.outcome is not some(:parsed(_))))
+        or (@file_names.has(name) and @readings.get(name)?.outcome is not some(:parsed(_))))
   }
 
   // Its short names are just those of its whole files, and those that are held.
-  claim are_short_names_for(@catalogue.short_names, @drafts, @held.short_names)
+  claim are_short_names_for(@catalogue.short_names, @readings, @held.short_names)
 
   // A name is only held back while files share it, or while one of those has gone and is held.
-  claim every key in @shared_keys { is_shared(key, @drafts) or @held.shared_keys.has(key) }
+  claim every key in @shared_keys { is_shared(key, @readings) or @held.shared_keys.has(key) }
 
   // No backup takes the name of a draft that has gone and is held.
   claim every key in @held.shared_keys { not @shelved.has(key) }
 
   var shared_keys = copy @held.shared_keys
-  namesakes = find_namesakes(@drafts)
+  namesakes = find_namesakes(@readings)
   var fonts = Map<Text, Frozen<Entry>>(), served = Set<Int>(), problems = Map<Text, Text>()
-  for name, draft in @drafts {
+  for name, reading in @readings {
     invariant are_numbered(fonts, served, @history)
     invariant every key in @held.shared_keys { shared_keys.has(key) and not fonts.has(key) }
-    invariant every key in shared_keys { is_shared(key, @drafts) or @held.shared_keys.has(key) }
+    invariant every key in shared_keys { is_shared(key, @readings) or @held.shared_keys.has(key) }
 
     invariant every key, entry in fonts {
-      any other, each in @drafts {
-        not _rest.has(other) and each.outcome.is_font(key, entry) and is_alone(other, key, @drafts)
+      any other, each in @readings {
+        not _rest.has(other)
+          and each.outcome.is_font(key, entry)
+          and is_alone(other, key, @readings)
       }
     }
 
-    invariant every other, each in @drafts {
+    invariant every other, each in @readings {
       _rest.has(other)
-        or (if each.outcome is :parsed(entry) and is_alone(other, entry.key, @drafts) {
+        or (if each.outcome is :parsed(entry) and is_alone(other, entry.key, @readings) {
           fonts.has(entry.key) or shared_keys.has(entry.key)
         })
     }
 
-    match draft.outcome {
+    match reading.outcome {
       :unusable(reason) => problems[name] = reason
       :parsed(entry) if namesakes.get(name) is some(other) => {
         problems[name] = "{@label(other)} has the same FONT name"
@@ -501,15 +515,15 @@ pub fn Folder.publish(edit self) -> Bool {
       :parsed(entry) if shared_keys.has(entry.key) => {}
       :parsed(entry) => {
         fonts[entry.key] = entry
-        served.add(draft.number)
-        if not @served.has(draft.number) { Log.line("serving {@label(name)}") }
+        served.add(reading.number)
+        if not @served.has(reading.number) { Log.line("serving {@label(name)}") }
       }
     }
   }
 
-  prove are_served_for(fonts, @drafts, shared_keys)
+  prove are_served_for(fonts, @readings, shared_keys)
   prove if served == @served {
-    are_served_for(@shelved, @drafts, shared_keys)
+    are_served_for(@shelved, @readings, shared_keys)
       and every key in @held.shared_keys { not @shelved.has(key) }
   } by {
     numbers_decide_fonts(fonts, @shelved, served, @history)

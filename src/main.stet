@@ -21,7 +21,7 @@ Options is cli.Cli { fonts as "--fonts" }
 fn main() {
   Options { listen: address, fonts } = cli.read<Options>("fontproof")
   with Fonts = Shelf() {
-    drafts = tree.load(fonts.path())
+    loaded = tree.load(fonts.path())
     has_listened = listener.serve(
       address.host,
       address.port,
@@ -30,7 +30,7 @@ fn main() {
       connection => talk.handle_connection(edit connection),
       talk.send_goodbye,
       background: () => {
-        var watched = copy drafts  // A task can't change what it captures.
+        var watched = copy loaded  // A task can't change what it captures.
         watched.watch()
       },
     )

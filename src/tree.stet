@@ -32,8 +32,9 @@ pub fn load(path: Path) -> Tree {
   var tree = Tree { path, folders: Map() }
   tree.folders[library.top] = Folder(path, concat([library.top]), prefix: "")
 
-  // The second scan finds any file that was renamed while the first was reading others.
-  for _ in 0..2 { tree.scan(is_first: true) }
+  // Files are read at once. The second scan finds any file that was renamed while the first was
+  // reading others.
+  for _ in 0..2 { tree.scan(must_settle: false) }
   tree.publish()
   tree
 }
@@ -42,7 +43,7 @@ pub fn load(path: Path) -> Tree {
 pub fn Tree.watch(edit self) {
   var is_failing = false
   while tasks.sleep(scan_interval) is :woke {
-    @scan(is_first: false) catch e {
+    @scan(must_settle: true) catch e {
       if not is_failing and not tasks.is_canceled() { Log.line("can't look for new drafts: {e}") }
       is_failing = true
       continue
@@ -53,11 +54,11 @@ pub fn Tree.watch(edit self) {
   }
 }
 
-fn Tree.scan(edit self, is_first: Bool) {
+fn Tree.scan(edit self, must_settle: Bool) {
   // No subfolder, whatever is wrong with it, stops the others from being read.
   claim if fails { Folder.scan.calls.size == 1 }
 
-  others = @folders[library.top].scan(is_first)
+  others = @folders[library.top].scan(must_settle)
   var subfolders = @find_subfolders(others)
   subfolders.skip_bad_names()
   @log_skipped(subfolders.skipped)
@@ -66,7 +67,7 @@ fn Tree.scan(edit self, is_first: Bool) {
   var unlisted = Set<Text>()
   for key, edit subfolder in @folders {
     if key == library.top { continue }
-    _ = subfolder.scan(is_first) catch e {
+    _ = subfolder.scan(must_settle) catch e {
       if not @unlisted.has(key) and not tasks.is_canceled() {
         Log.line("can't look for new drafts in {subfolder.prefix}: {e}")
       }
