@@ -1,16 +1,10 @@
 // The fonts of one folder at one moment, and which of them a client gets from several.
 import ./font { Name }
+import ./kept_names { Cover, KeptNames }
 import ./offer { Entry, Offer }
-import ./short_name { ShortNames }
+import ./short_name
 
-pub data Catalogue {
-  name: Name,
-  fonts: Frozen<Offer>,
-  owned_keys: Set<Text> = Set(),  // of the names that its whole files have, even if they share one
-  awaited_keys: Set<Text> = Set(),  // of the fonts whose files have just gone, and may be back
-  unusable_files: Set<Text> = Set(),  // those that are broken, unreadable or not yet read
-  short_names: ShortNames = ShortNames {},
-}
+pub data Catalogue { name: Name, fonts: Frozen<Offer>, kept: KeptNames = KeptNames {} }
 
 pub fn Catalogue.empty(take name: Name) -> Catalogue {
   Catalogue { name, fonts: Frozen.of(Offer.of(Map())) }
@@ -29,14 +23,16 @@ pub fn merge(chosen: [Frozen<Catalogue>]) -> Frozen<Offer> {
 
   if chosen is [only] { return only.fonts }
 
-  var fonts = Map<Text, Frozen<Entry>>(), owned_keys = Set<Text>(), unusable_files = Set<Text>()
+  var fonts = Map<Text, Frozen<Entry>>(), cover = Cover {}
   for done, each in chosen {
     invariant every key: Text {
-      owned_keys.has(key) == any earlier in chosen[..done] { earlier.owned_keys.has(key) }
+      cover.owned_keys.has(key)
+        == any earlier in chosen[..done] { earlier.kept.cover.owned_keys.has(key) }
     }
 
     invariant every name: Text {
-      unusable_files.has(name) == any earlier in chosen[..done] { earlier.unusable_files.has(name) }
+      cover.unusable_files.has(name)
+        == any earlier in chosen[..done] { earlier.kept.cover.unusable_files.has(name) }
     }
 
     invariant every key, entry in fonts { entry.key == key and is_offered(entry, chosen) }
@@ -47,12 +43,10 @@ pub fn merge(chosen: [Frozen<Catalogue>]) -> Frozen<Offer> {
     }
 
     for entry in each.fonts.entries {
-      if owned_keys.has(entry.key) or unusable_files.has(entry.file_name) { continue }
-      fonts[entry.key] = entry
+      if not cover.hides(entry.value) { fonts[entry.key] = entry }
     }
 
-    owned_keys.add_all(each.owned_keys)
-    unusable_files.add_all(each.unusable_files)
+    cover.add_all(each.kept.cover)
   }
 
   Frozen.of(Offer.of(fonts))
@@ -67,17 +61,17 @@ pub fn find_by_short_name(chosen: [Frozen<Catalogue>], key: Str) -> Frozen<Entry
   }
 
   // It doesn't stand in for a font with that FONT name, whose file has just gone.
-  spec is_awaited = any each in chosen { each.awaited_keys.has(key) }
+  spec is_awaited = any each in chosen { each.kept.awaited_keys.has(key) }
   claim if is_awaited { result is none }
 
   // Otherwise the first catalogue that has it decides, and refuses it only for these reasons.
-  claim result is none or any each in chosen { each.short_names.owned.has(key) }
+  claim result is none or any each in chosen { each.kept.short_names.owned.has(key) }
   claim every at, each in chosen {
     if not is_awaited and is_first_with(key, chosen, at) {
       match result {
-        some(entry) => not each.short_names.shared.has(key)
+        some(entry) => not each.kept.short_names.shared.has(key)
           and any own in each.fonts.entries { identical(own, entry) }
-        none => each.short_names.shared.has(key)
+        none => each.kept.short_names.shared.has(key)
           or (every own in each.fonts.entries { short_name.key_of(own.file_name) != key })
           or any own in each.fonts.entries {
             short_name.key_of(own.file_name) == key and is_hidden(own, chosen[..at])
@@ -86,28 +80,24 @@ pub fn find_by_short_name(chosen: [Frozen<Catalogue>], key: Str) -> Frozen<Entry
     }
   }
 
-  if chosen.any(each => each.awaited_keys.has(key)) { return none }
+  if chosen.any(each => each.kept.awaited_keys.has(key)) { return none }
 
-  at = try chosen.find_where(each => each.short_names.owned.has(key))
-  if chosen[at].short_names.shared.has(key) { return none }
+  at = try chosen.find_where(each => each.kept.short_names.owned.has(key))
+  if chosen[at].kept.short_names.shared.has(key) { return none }
 
   entry = try chosen[at].fonts.entries.first_where(own => short_name.key_of(own.file_name) == key)
-  if chosen[..at].any(earlier => earlier.hides(entry.value)) { none } else { entry }
-}
-
-fn Catalogue.hides(self, later: Entry) -> Bool {
-  @owned_keys.has(later.key) or @unusable_files.has(later.file_name)
+  if chosen[..at].any(earlier => earlier.kept.cover.hides(entry.value)) { none } else { entry }
 }
 
 spec fn is_first_with(key: Str, chosen: [Frozen<Catalogue>], at: Int) -> Bool {
   0 <= at < chosen.size
-    and chosen[at].short_names.owned.has(key)
-    and every earlier in chosen[..at] { not earlier.short_names.owned.has(key) }
+    and chosen[at].kept.short_names.owned.has(key)
+    and every earlier in chosen[..at] { not earlier.kept.short_names.owned.has(key) }
 }
 
 spec fn is_hidden(entry: Frozen<Entry>, earlier: [Frozen<Catalogue>]) -> Bool {
   any each in earlier {
-    each.owned_keys.has(entry.key) or each.unusable_files.has(entry.file_name)
+    each.kept.cover.owned_keys.has(entry.key) or each.kept.cover.unusable_files.has(entry.file_name)
   }
 }
 

@@ -5,7 +5,8 @@ import tasks
 import ./bdf
 import ./catalogue { Catalogue }
 import ./font { Name }
-import ./hold { Held, Hold, Owners }
+import ./hold { Hold, Owners }
+import ./kept_names { Cover, KeptNames }
 import ./link
 import ./offer { Entry, Offer }
 import ./pattern
@@ -27,10 +28,9 @@ pub type Folder {
   sightings: Map<Text, io.Stat> = Map(),
   readings: Map<Text, Reading> = Map(),
   problems: Map<Text, Text> = Map(),
-  served: Set<Int> = Set(),        // the numbers of the readings in the catalogue
-  shared_keys: Set<Text> = Set(),  // of the names that aren't served because files share them
+  served: Set<Int> = Set(),  // the numbers of the readings in the catalogue
   holds: List<Hold> = [],
-  held: Held = Held {},               // what `holds` come to
+  held: KeptNames = KeptNames {},     // what `holds` come to
   scanned_at: MonotonicTime? = none,  // when the last scan began
   reading_count: Int = 0,
   history: ProofOnly<List<Outcome>> = proof_only([]),                // of each reading
@@ -42,6 +42,7 @@ pub type Folder {
   claim are_numbered(@shelved, @served, @history)
   claim @catalogue.fonts.holds_just(@shelved)
   claim every name, reading in @readings { reading.outcome.is_from(name) }
+  claim hold.covers_its_keys(@held) and every each in @holds { hold.covers_its_keys(each.kept) }
   claim every method except [publish] { identical(@catalogue, old @catalogue) }
 
 spec fn is_recorded(reading: Reading, history: [Outcome]) -> Bool {
@@ -106,20 +107,41 @@ spec fn Reading.has_short_name(self, name: Text, key: Text) -> Bool {
   @outcome is :parsed(_) and short_name.key_of(name) == key
 }
 
-// Whether `names` are those of the whole files, along with any that are `held`.
-spec fn are_short_names_for(
-  names: ShortNames,
-  readings: Map<Text, Reading>,
-  held: ShortNames,
-) -> Bool {
+spec fn has_short_name(key: Text, readings: Map<Text, Reading>) -> Bool {
+  any name, reading in readings { reading.has_short_name(name, key) }
+}
+
+// Whether `kept` has just the names that these files keep from clients, and those that are `held`.
+spec fn Folder.keeps_just(self, kept: KeptNames, held: KeptNames) -> Bool {
   (every key: Text {
-    names.owned.has(key)
-      == (held.owned.has(key)
-        or any name, reading in readings { reading.has_short_name(name, key) })
+    kept.cover.owned_keys.has(key)
+        == (held.cover.owned_keys.has(key) or has_whole_file(key, @readings))
+      and kept.shared_keys.has(key) == (held.shared_keys.has(key) or is_shared(key, @readings))
+      and kept.awaited_keys.has(key) == held.awaited_keys.has(key)
   })
-    and every key: Text {
-      names.shared.has(key) == (held.shared.has(key) or is_short_name_shared(key, readings))
+    and (every key: Text {
+      kept.short_names.owned.has(key)
+          == (held.short_names.owned.has(key) or has_short_name(key, @readings))
+        and kept.short_names.shared.has(key)
+          == (held.short_names.shared.has(key) or is_short_name_shared(key, @readings))
+    })
+    and every name: Text {
+      kept.cover.unusable_files.has(name)
+        == (held.cover.unusable_files.has(name) or @is_unusable(name))
     }
+}
+
+spec fn Folder.is_unusable(self, name: Text) -> Bool {
+  @file_names.has(name) and @readings.get(name)?.outcome is not some(:parsed(_))
+}
+
+// Whether the whole files in `namesakes` are just those that share a FONT name.
+spec fn are_namesakes(namesakes: Map<Text, Text>, readings: Map<Text, Reading>) -> Bool {
+  every name, reading in readings {
+    if reading.outcome is :parsed(entry) {
+      namesakes.has(name) == not is_alone(name, entry.key, readings)
+    }
+  }
 }
 
 spec fn is_short_name_shared(key: Text, readings: Map<Text, Reading>) -> Bool {
@@ -130,11 +152,11 @@ spec fn is_short_name_shared(key: Text, readings: Map<Text, Reading>) -> Bool {
 }
 
 // Whether each of `fonts` is from the only whole file that has its name, and each such file's name
-// is among them unless it's `held`.
+// is among them unless it's one of `shared_keys`.
 spec fn are_served_for(
   fonts: Map<Text, Frozen<Entry>>,
   readings: Map<Text, Reading>,
-  held: Set<Text>,
+  shared_keys: Set<Text>,
 ) -> Bool {
   (every key, entry in fonts {
     any name, reading in readings {
@@ -143,7 +165,7 @@ spec fn are_served_for(
   })
     and every name, reading in readings {
       if reading.outcome is :parsed(entry) and is_alone(name, entry.key, readings) {
-        fonts.has(entry.key) or held.has(entry.key)
+        fonts.has(entry.key) or shared_keys.has(entry.key)
       }
     }
 }
@@ -210,7 +232,8 @@ pub fn Folder.scan(edit self, must_settle: Bool) -> List<Text> {
   }
 
   @holds = @next_holds(@find_gone(file_names, sightings), sightings, readings)
-  @held = Held.of(@holds)
+  @held = KeptNames {}
+  for each in @holds { @held.add_all(each.kept) }
   @scanned_at = began
   @file_names = file_names
   @sightings = sightings
@@ -268,7 +291,11 @@ fn Folder.next_holds(
 
   owners = @owners(readings)
   for name in gone {
-    holds.push(owners.hold_for(name, key_in(@readings, name), now))
+    holds.push(Hold {
+      file_name: name,
+      kept: owners.held_by(name, key_in(@readings, name)),
+      since: now,
+    })
   }
 
   holds
@@ -356,11 +383,7 @@ fn parse(name: Str, label: Str, stat: io.Stat, bytes: [u8]) -> Outcome {
 
 // Pairs each whole file that shares its font's name with another that has it.
 fn find_namesakes(readings: Map<Text, Reading>) -> Map<Text, Text> {
-  claim every name, reading in readings {
-    if reading.outcome is :parsed(entry) {
-      result.has(name) == not is_alone(name, entry.key, readings)
-    }
-  }
+  claim are_namesakes(result, readings)
 
   var first_files = Map<Text, Text>(), namesakes = Map<Text, Text>()
   for name, reading in readings {
@@ -394,30 +417,32 @@ fn find_namesakes(readings: Map<Text, Reading>) -> Map<Text, Text> {
   namesakes
 }
 
-fn Folder.unusable_files(self) -> Set<Text> {
-  var names =
-    Set.of(@file_names.filter(name => @readings.get(name)?.outcome is not some(:parsed(_))))
-  names.add_all(@held.unusable_files)
-  names
-}
+// Returns the names that these files keep from clients, along with those that are `held`.
+fn Folder.kept_names(self, namesakes: Map<Text, Text>, held: KeptNames) -> KeptNames {
+  proved require are_namesakes(namesakes, @readings)
+  claim @keeps_just(result, held)
 
-fn Folder.owned_keys(self) -> Set<Text> {
-  claim every key: Text {
-    result.has(key)
-      == (has_whole_file(key, @readings) or @held.sole_keys.has(key) or @held.shared_keys.has(key))
+  unusable = @file_names.filter(name => @readings.get(name)?.outcome is not some(:parsed(_)))
+  var kept = KeptNames {
+    cover: Cover { unusable_files: Set.of(unusable) },
+    short_names: @short_names(),
   }
 
-  var keys = copy @held.sole_keys
-  keys.add_all(@held.shared_keys)
-  for _, reading in @readings {
-    if reading.outcome is :parsed(entry) { keys.add(entry.key) }
+  for name, reading in @readings {
+    :parsed(entry) = reading.outcome else continue
+    kept.cover.owned_keys.add(entry.key)
+    if namesakes.has(name) { kept.shared_keys.add(entry.key) }
   }
 
-  keys
+  kept.add_all(held)
+  kept
 }
 
 fn Folder.short_names(self) -> ShortNames {
-  claim are_short_names_for(result, @readings, @held.short_names)
+  claim every key: Text { result.owned.has(key) == has_short_name(key, @readings) }
+  claim every key: Text {
+    result.shared.has(key) == is_short_name_shared(key, @readings)
+  }
 
   var names = ShortNames {}
   for name, reading in @readings {
@@ -444,8 +469,6 @@ fn Folder.short_names(self) -> ShortNames {
     if reading.outcome is :parsed(_) { names.add(name) }
   }
 
-  names.owned.add_all(@held.short_names.owned)
-  names.shared.add_all(@held.short_names.shared)
   names
 }
 
@@ -454,37 +477,19 @@ fn Folder.short_names(self) -> ShortNames {
 // files that share a name, since any of them could be a backup. Returns whether anything changed.
 pub fn Folder.publish(edit self) -> Bool {
   // The catalogue has just the fonts that should be served.
-  claim are_served_for(@shelved, @readings, @shared_keys) and identical(@readings, old @readings)
+  claim are_served_for(@shelved, @readings, @catalogue.kept.shared_keys)
+    and identical(@readings, old @readings)
   claim result or identical(@catalogue, old @catalogue)
 
-  // It keeps the names of its whole files from later catalogues, and those that are held.
-  claim every key: Text {
-    @catalogue.owned_keys.has(key)
-      == (has_whole_file(key, @readings) or @held.sole_keys.has(key) or @held.shared_keys.has(key))
-  }
-
-  claim every key: Text { @catalogue.awaited_keys.has(key) == @held.sole_keys.has(key) }
-  claim identical(@held, old @held)
-
-  // It hides their files by the names of just those of its own that weren't read whole, even
-  // if they've gone and are held.
-  claim every name: Text {
-    @catalogue.unusable_files.has(name)
-      == (@held.unusable_files.has(name)
-        or (@file_names.has(name) and @readings.get(name)?.outcome is not some(:parsed(_))))
-  }
-
-  // Its short names are just those of its whole files, and those that are held.
-  claim are_short_names_for(@catalogue.short_names, @readings, @held.short_names)
-
-  // A name is only held back while files share it, or while one of those has gone and is held.
-  claim every key in @shared_keys { is_shared(key, @readings) or @held.shared_keys.has(key) }
+  // It keeps from clients just what its files do, and what's held for those that have gone.
+  claim @keeps_just(@catalogue.kept, @held) and identical(@held, old @held)
 
   // No backup takes the name of a draft that has gone and is held.
   claim every key in @held.shared_keys { not @shelved.has(key) }
 
-  var shared_keys = copy @held.shared_keys
   namesakes = find_namesakes(@readings)
+  kept = @kept_names(namesakes, @held)
+  shared_keys = kept.shared_keys
   var fonts = Map<Text, Frozen<Entry>>(), served = Set<Int>(), problems = Map<Text, Text>()
   for name, reading in @readings {
     invariant are_numbered(fonts, served, @history)
@@ -510,7 +515,6 @@ pub fn Folder.publish(edit self) -> Bool {
       :unusable(reason) => problems[name] = reason
       :parsed(entry) if namesakes.get(name) is some(other) => {
         problems[name] = "{@label(other)} has the same FONT name"
-        shared_keys.add(entry.key)
       }
       :parsed(entry) if shared_keys.has(entry.key) => {}
       :parsed(entry) => {
@@ -533,28 +537,14 @@ pub fn Folder.publish(edit self) -> Bool {
     if @problems.get(name) != reason { Log.line("not serving {@label(name)}: {reason}") }
   }
 
-  (owned_keys, unusable_files, short_names) = (@owned_keys(), @unusable_files(), @short_names())
-  has_changed = served != @served
-    or owned_keys != @catalogue.owned_keys
-    or @held.sole_keys != @catalogue.awaited_keys
-    or unusable_files != @catalogue.unusable_files
-    or short_names != @catalogue.short_names
+  has_changed = served != @served or kept != @catalogue.kept
   if has_changed {
     offered = Frozen.of(Offer.of(fonts))
-    @catalogue = Frozen.of(Catalogue {
-      name: copy @catalogue.name,
-      fonts: offered,
-      owned_keys,
-      awaited_keys: @held.sole_keys,
-      unusable_files,
-      short_names,
-    })
-
+    @catalogue = Frozen.of(Catalogue { name: copy @catalogue.name, fonts: offered, kept })
     @shelved = proof_only(fonts)
   }
 
   @served = served
-  @shared_keys = shared_keys
   @problems = problems
   has_changed
 }

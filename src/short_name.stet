@@ -10,7 +10,7 @@ pub fn key_of(file_name: Str) -> Text? {
   if pattern.is_plain(stem) { stem } else { none }
 }
 
-// The short names of one catalogue's whole files. `shared` has those that more than one has.
+// The short names of some whole files, present or held. `shared` has those that more than one has.
 pub data ShortNames { owned: Set<Text> = Set(), shared: Set<Text> = Set() }
 
 pub fn ShortNames.add(edit self, file_name: Str) {
