@@ -1,5 +1,5 @@
 // The names by which files keep fonts from clients. A catalogue keeps those of the files that it
-// has (src/folder.stet), along with those of the files that have just gone (src/hold.stet).
+// has (src/snapshot.stet), along with those of the files that have just gone (src/hold.stet).
 import ./offer { Entry }
 import ./short_name { ShortNames }
 
