@@ -5,8 +5,7 @@ import tasks
 import ./bdf
 import ./catalogue { Catalogue }
 import ./font { Name }
-import ./hold { Hold, Owners }
-import ./kept_names { KeptNames }
+import ./hold { Holds }
 import ./link
 import ./offer { Entry, Offer }
 import ./pattern
@@ -23,8 +22,7 @@ pub type Folder {
   files: Snapshot = Snapshot {},
   problems: Map<Text, Text> = Map(),
   served: Set<Int> = Set(),  // the numbers of the readings in the catalogue
-  holds: List<Hold> = [],
-  held: KeptNames = KeptNames {},  // what `holds` come to
+  holds: Holds = Holds(),
   reading_count: Int = 0,
   history: ProofOnly<List<Outcome>> = proof_only([]),                // of each reading
   shelved: ProofOnly<Map<Text, Frozen<Entry>>> = proof_only(Map()),  // the last fonts put there
@@ -35,7 +33,6 @@ pub type Folder {
   claim are_numbered(@shelved, @served, @history)
   claim @catalogue.fonts.holds_just(@shelved)
   claim every name, reading in @files.readings { reading.outcome.is_from(name) }
-  claim hold.covers_its_keys(@held) and every each in @holds { hold.covers_its_keys(each.kept) }
   claim every method except [publish] { identical(@catalogue, old @catalogue) }
 
 // Whether `fonts` are just the ones that the readings with these numbers gave.
@@ -148,77 +145,9 @@ pub fn Folder.scan(edit self, must_settle: Bool) -> List<Text> {
   }
 
   files = Snapshot { began, file_names, sightings, readings }
-  @holds = @next_holds(@find_gone(files), files)
-  @held = KeptNames {}
-  for each in @holds { @held.add_all(each.kept) }
+  @holds.update(@path, @files, files)
   @files = files
   others
-}
-
-// Returns the files that have gone since the last scan, given what this one found.
-fn Folder.find_gone(self, after: Snapshot) -> List<Text> {
-  listed = Set.of(after.file_names)
-  var gone = List<Text>(), replaced = Map<Text, io.Stat>()
-  for name in @files.file_names {
-    earlier = @files.sightings.get(name) else {
-      if not listed.has(name) { gone.push(name) }
-      continue
-    }
-
-    match after.sightings.get(name) {
-      some(stat) => if not stat.is_same_file(earlier) { replaced[name] = earlier }
-      none => gone.push(name)
-    }
-  }
-
-  if replaced.is_empty() { return gone }
-
-  // One that was moved aside has gone, even if another already has its name. If there's no telling,
-  // it's safer to say that it has.
-  entries = io.list(@path) catch _ { return gone + replaced.keys() }
-  remaining = Set.of(entries.map(entry => (entry.stat.device, entry.stat.inode)))
-  gone + replaced.filter((_, stat) => remaining.has((stat.device, stat.inode))).keys()
-}
-
-// Returns the holds that outlast this scan, and one for each file that has gone.
-fn Folder.next_holds(self, gone: [Text], after: Snapshot) -> List<Hold> {
-  now = Clock.monotonic()
-
-  // A file that goes before it's read may be any of the held ones, on the move again.
-  is_renewed = gone.any(name => @files.is_waiting_to_read(name))
-  var holds = List<Hold>()
-  for each in @holds {
-    is_over = @files.began is some(time) and each.is_over(time)
-    if is_renewed {
-      holds.push(Hold { ..each, since: now })
-    } else if not is_over or after.is_waiting_to_read(each.file_name) {
-      holds.push(each)
-    }
-  }
-
-  if gone.is_empty() { return holds }
-
-  owners = @owners(after)
-  for name in gone {
-    holds.push(Hold {
-      file_name: name,
-      kept: owners.held_by(name, @files.key_of(name)),
-      since: now,
-    })
-  }
-
-  holds
-}
-
-// Returns the whole files that may have been here together since the last scan.
-fn Folder.owners(self, after: Snapshot) -> Owners {
-  var owners = Owners {}
-  for name in @files.file_names {
-    if @files.key_of(name) is some(key) { owners.add(name, key) }
-    if after.key_of(name) is some(key) { owners.add(name, key) }
-  }
-
-  owners
 }
 
 fn Folder.label(self, name: Str) -> Text { "{@prefix}{name}" }
@@ -289,19 +218,19 @@ pub fn Folder.publish(edit self) -> Bool {
   claim result or identical(@catalogue, old @catalogue)
 
   // It keeps from clients just what its files do, and what's held for those that have gone.
-  claim @files.keeps_just(@catalogue.kept, @held) and identical(@held, old @held)
+  claim @files.keeps_just(@catalogue.kept, @holds.kept) and identical(@holds.kept, old @holds.kept)
 
   // No backup takes the name of a draft that has gone and is held.
-  claim every key in @held.shared_keys { not @shelved.has(key) }
+  claim every key in @holds.kept.shared_keys { not @shelved.has(key) }
 
   namesakes = @files.namesakes()
-  kept = @files.kept_names(namesakes, @held)
+  kept = @files.kept_names(namesakes, @holds.kept)
   shared_keys = kept.shared_keys
   var fonts = Map<Text, Frozen<Entry>>(), served = Set<Int>(), problems = Map<Text, Text>()
   for name, reading in @files.readings {
     invariant are_numbered(fonts, served, @history)
-    invariant every key in @held.shared_keys { shared_keys.has(key) and not fonts.has(key) }
-    invariant every key in shared_keys { @files.is_shared(key) or @held.shared_keys.has(key) }
+    invariant every key in @holds.kept.shared_keys { shared_keys.has(key) and not fonts.has(key) }
+    invariant every key in shared_keys { @files.is_shared(key) or @holds.kept.shared_keys.has(key) }
 
     invariant every key, entry in fonts {
       any other, each in @files.readings {
@@ -333,7 +262,7 @@ pub fn Folder.publish(edit self) -> Bool {
   prove are_served_for(fonts, @files, shared_keys)
   prove if served == @served {
     are_served_for(@shelved, @files, shared_keys)
-      and every key in @held.shared_keys { not @shelved.has(key) }
+      and every key in @holds.kept.shared_keys { not @shelved.has(key) }
   } by {
     numbers_decide_fonts(fonts, @shelved, served, @history)
   }
