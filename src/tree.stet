@@ -69,7 +69,7 @@ fn Tree.scan(edit self, must_settle: Bool) {
     if key == library.top { continue }
     _ = subfolder.scan(must_settle) catch e {
       if not @unlisted.has(key) and not tasks.is_canceled() {
-        Log.line("can't look for new drafts in {subfolder.prefix}: {e}")
+        Log.line("can't look for new drafts in {subfolder.prefix()}: {e}")
       }
 
       unlisted.add(key)
