@@ -7,9 +7,14 @@ import ./snapshot { Snapshot }
 
 const hold_time = 2s
 
-// One file that has gone.
-type Hold { file_name: Text, kept: KeptNames, since: MonotonicTime }
-  claim covers_its_keys(@kept)
+// One file that has gone. It has no `key` if it wasn't read whole.
+type Hold {
+  file_name: Text,
+  key: Text?,
+  shares_key: Bool,
+  shares_short_name: Bool,
+  since: MonotonicTime,
+}
 
 // One catalogue's holds. `kept` is what they come to.
 pub type Holds { all: List<Hold> = [], pub readonly kept: KeptNames = KeptNames {} }
@@ -39,18 +44,10 @@ pub fn Holds.update(edit self, path: Path, before: Snapshot, after: Snapshot) {
 
   if not gone.is_empty() {
     owners = Owners.between(before, after)
-    for name in gone {
-      @all.push(Hold {
-        file_name: name,
-        kept: owners.held_by(name, before.key_of(name)),
-        since: now,
-      })
-    }
+    for name in gone { @all.push(owners.hold_for(name, before.key_of(name), now)) }
   }
 
-  var kept = KeptNames {}
-  for each in @all { kept.add_all(each.kept) }
-  @kept = kept
+  @kept = kept_by(@all)
 }
 
 // A hold is over once the files that were saved in its time have been read, however long that
@@ -59,6 +56,26 @@ pub fn Holds.update(edit self, path: Path, before: Snapshot, after: Snapshot) {
 fn Hold.is_over(self, before: Snapshot, after: Snapshot) -> Bool {
   caught_up_to = before.began else return false
   caught_up_to - @since >= hold_time and not after.is_waiting_to_read(@file_name)
+}
+
+fn kept_by(holds: [Hold]) -> KeptNames {
+  claim covers_its_keys(result)
+
+  var kept = KeptNames {}
+  for each in holds {
+    key = each.key else {
+      kept.cover.unusable_files.add(each.file_name)
+      continue
+    }
+
+    kept.cover.owned_keys.add(key)
+    if each.shares_key { kept.shared_keys.add(key) } else { kept.awaited_keys.add(key) }
+    short = short_name.key_of(each.file_name) else continue
+    kept.short_names.owned.add(short)
+    if each.shares_short_name { kept.short_names.shared.add(short) }
+  }
+
+  kept
 }
 
 // Returns the files that have gone from the folder at `path` between two scans.
@@ -106,21 +123,11 @@ fn Owners.add(edit self, file_name: Str, key: Str) {
   @by_short_name.get_or_insert(short, Set()).add(file_name)
 }
 
-// Returns what a file that has gone holds. It has a `key` if it was whole, and so is an owner.
-fn Owners.held_by(self, file_name: Str, key: Text?) -> KeptNames {
-  claim covers_its_keys(result)
-
-  var kept = KeptNames {}
-  own = key else {
-    kept.cover.unusable_files.add(file_name)
-    return kept
-  }
-
-  kept.cover.owned_keys.add(own)
-  if @by_key[own].size > 1 { kept.shared_keys.add(own) } else { kept.awaited_keys.add(own) }
-
-  short = short_name.key_of(file_name) else return kept
-  kept.short_names.owned.add(short)
-  if @by_short_name[short].size > 1 { kept.short_names.shared.add(short) }
-  kept
+// A file that has a `key` has to be one of the owners.
+fn Owners.hold_for(self, file_name: Str, key: Text?, since: MonotonicTime) -> Hold {
+  shares_key = key is some(own) and @by_key[own].size > 1
+  shares_short_name = key is not none
+    and short_name.key_of(file_name) is some(short)
+    and @by_short_name[short].size > 1
+  Hold { file_name, key, shares_key, shares_short_name, since }
 }
