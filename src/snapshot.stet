@@ -65,20 +65,46 @@ pub fn Snapshot.kept_names(self, namesakes: Map<Text, Text>, held: KeptNames) ->
   proved require @are_namesakes(namesakes)
   claim @keeps_just(result, held)
 
-  unusable = @file_names.filter(name => @readings.get(name)?.outcome is not some(:parsed(_)))
   var kept = KeptNames {
-    cover: Cover { unusable_files: Set.of(unusable) },
+    cover: @cover(),
+    shared_keys: @shared_keys(namesakes),
     short_names: @short_names(),
-  }
-
-  for name, reading in @readings {
-    :parsed(entry) = reading.outcome else continue
-    kept.cover.owned_keys.add(entry.key)
-    if namesakes.has(name) { kept.shared_keys.add(entry.key) }
   }
 
   kept.add_all(held)
   kept
+}
+
+fn Snapshot.cover(self) -> Cover {
+  claim every key: Text { result.owned_keys.has(key) == @has_whole_file(key) }
+  claim every name: Text { result.unusable_files.has(name) == @is_unusable(name) }
+
+  var owned_keys = Set<Text>()
+  for _, reading in @readings {
+    if reading.outcome is :parsed(entry) { owned_keys.add(entry.key) }
+  }
+
+  unusable = @file_names.filter(name => @readings.get(name)?.outcome is not some(:parsed(_)))
+  Cover { owned_keys, unusable_files: Set.of(unusable) }
+}
+
+fn Snapshot.shared_keys(self, namesakes: Map<Text, Text>) -> Set<Text> {
+  proved require @are_namesakes(namesakes)
+  claim every key: Text { result.has(key) == @is_shared(key) }
+
+  var keys = Set<Text>()
+  for name, _ in namesakes {
+    invariant every key in keys { @is_shared(key) }
+    invariant every file, each in @readings {
+      if namesakes.has(file) and not _rest.has(file) and each.outcome is :parsed(entry) {
+        keys.has(entry.key)
+      }
+    }
+
+    if @key_of(name) is some(key) { keys.add(key) }
+  }
+
+  keys
 }
 
 fn Snapshot.short_names(self) -> ShortNames {
