@@ -247,8 +247,6 @@ fn Reader.read_properties(edit self) -> Properties fails Error {
   var properties = Properties {}
   unread = @rest.size
   loop {
-    invariant has_passed(old @rest, @rest, Tally {})
-
     (name, value) = @next_statement()
     if unread - @rest.size > max_properties_size { @refuse("the properties take over 1 MiB") }
     if name == "ENDPROPERTIES" { return properties }

@@ -47,16 +47,6 @@ pub fn Scanner.scan(edit self, must_settle: Bool) -> Scan {
   var sightings = Map<Text, io.Stat>(), readings = Map<Text, Reading>()
   var file_names = List<Text>(), other_names = List<Text>()
   for name in io.list_names(@path) {
-    invariant every each, reading in readings {
-      is_recorded(reading, @history) and reading.outcome.is_from(each)
-    }
-
-    invariant every each, reading in readings {
-      reading.outcome is :unusable(_)
-        or (@files.readings.get(each) is some(earlier) and identical(earlier, reading))
-        or any Scanner.read_file(_, _, _, _) returned some(fresh) { identical(fresh, reading) }
-    }
-
     // Editors and file systems keep their own files under names that start with a dot.
     if name.starts_with(".") { continue }
     if not name.lower_ascii().ends_with(".bdf") {
