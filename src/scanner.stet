@@ -62,6 +62,9 @@ pub fn Scanner.scan(edit self, must_settle: Bool) -> Scan {
       continue
     }
 
+    // A whole file that has gone since the listing mustn't be taken for one that's not yet read.
+    if found is :missing and @files.key_of(name) is not none { continue }
+
     file_names.push(name)
     if found is :unreachable(reason) { readings[name] = @record(none, :unusable(reason)) }
     :file(stat) = found else continue

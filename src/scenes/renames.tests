@@ -94,6 +94,17 @@ test "a catalogue that's moved away holds nothing back" with scenarios {
   })
 }
 
+test "a whole file that's removed during a scan doesn't hide another font by its file name"
+    with scenarios {
+  light = weight("Light")
+  with_files([("fonts/sketch.bdf", sketch), ("fonts/round1/sketch.bdf", light)], () => {
+    client = connect_to_catalogues("a", ["top", "round1"])
+    during_slow_scan(100ms, () => remove_file("fonts/sketch.bdf"))
+    start = checkpoint()
+    while time_since(start) < removal_time { expect client.list_fonts("*-light-*").size == 1 }
+  })
+}
+
 test "a backup isn't served for a moment when its draft is renamed" with scenarios {
   with_sample(client => {
     _ = save("sketch_old.bdf", old_sketch)
