@@ -112,7 +112,7 @@ All 22 core requests are answered, with all 120 bitmap formats, and the KeepAliv
 - There are no alternate servers or extensions, and the server doesn't speak version 1 of the protocol.
 - The "busy" answer is never sent. A full server just closes a new connection.
 
-The protocol's document wasn't at hand. Layouts follow X.Org's `FSproto.h`, and the rest is from memory of the document. NOTES.md has the limits, and the rules for ranges, where the protocol can be read either way.
+The protocol's document wasn't at hand. Layouts follow X.Org's `FSproto.h`, and the rest is from memory of the document. NOTES.md has the limits on sizes and times, and the rules for ranges, where the protocol can be read either way.
 
 ## What's proved
 `stet prove` proves these statements for every input. They're about the bytes that the server sends, on a connection that doesn't fail partway, and about files as the server last read them. They don't rule out a panic, or running out of time or memory, and they rest on the jobs in the next section.

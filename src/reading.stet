@@ -3,8 +3,8 @@ import io
 import ./offer { Entry }
 import ./short_name
 
-// `number` is different for each reading. Without a `stat`, the file
-// couldn't be read, and is tried again at each scan.
+// `number` is different for each reading. Without a `stat`, the file couldn't be read, and is tried
+// again at each scan.
 pub data Reading { number: Int, stat: io.Stat?, outcome: Outcome }
 pub type Outcome = parsed(Frozen<Entry>) | unusable(reason: Text)
 
